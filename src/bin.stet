@@ -1,0 +1,94 @@
+// A bin's lots, their analyses and their weighted average.
+import ./blend { Kg, Level, Percent, Portion, Profile, blend }
+import ./plant { BinSetup }
+import ./recipe { Limit }
+
+// A retest of a lot has a higher revision.
+pub data Analysis { revision: Int, percent: Map<Text, Percent> }
+
+// One delivery. Its weight and its analysis may arrive in either order. A lot that's used up is
+// remembered, so that an outdated result is still refused if its weight is later corrected.
+pub data Lot { kg: Kg = 0, analysis: Analysis? = none }
+
+pub type Bin {
+  pub readonly setup: BinSetup,
+  pub readonly lots: Map<Text, Lot>,
+  pub readonly profile: Profile?,
+}
+  claim @profile == average(@lots, @setup.plausible)
+  // An accepted analysis only ever gives way to a later revision.
+  claim every method {
+    every name, before in old @lots { @lots.get(name) is some(now) and is_as_recent(now, before) }
+  }
+
+spec fn is_as_recent(now: Lot, before: Lot) -> Bool {
+  earlier = before.analysis else return true
+  now.analysis is some(later) and (identical(later, earlier) or later.revision > earlier.revision)
+}
+
+pub type AnalysisRefusal =
+  | outdated(latest: Int)
+  | conflicting(revision: Int)
+  | missing_nutrient(Text)
+  | implausible(Limit)
+
+pub fn Bin.new(take setup: BinSetup, take lots: Map<Text, Lot> = Map()) -> Bin {
+  profile = average(lots, setup.plausible)
+  Bin { setup, lots, profile }
+}
+
+pub fn Bin.set_stock(edit self, lot: Str, kg: Kg) {
+  claim @lots.get(lot) is some(stocked) and stocked.kg == kg
+
+  @lots.get_or_insert(lot, Lot {}).kg = kg
+  @profile = average(@lots, @setup.plausible)
+}
+
+// A repeat of the lot's latest analysis succeeds, and changes nothing.
+pub fn Bin.accept(edit self, lot: Str, analysis: Analysis) {
+  claim if fails { identical(self, old self) }
+  claim every name, before in old @lots { @lots.get(name) is some(now) and now.kg == before.kg }
+
+  if @lots.get(lot)?.analysis is some(latest) {
+    if analysis == latest { return }
+    if analysis.revision == latest.revision { fail AnalysisRefusal.conflicting(latest.revision) }
+    if analysis.revision < latest.revision { fail AnalysisRefusal.outdated(latest.revision) }
+  }
+
+  for limit in @setup.plausible {
+    percent = analysis.percent.get(limit.nutrient)
+      else fail AnalysisRefusal.missing_nutrient(limit.nutrient)
+    if not limit.min <= percent <= limit.max { fail AnalysisRefusal.implausible(limit) }
+  }
+
+  @lots.get_or_insert(lot, Lot {}).analysis = analysis
+  @profile = average(@lots, @setup.plausible)
+}
+
+// The lots that keep this bin from having a profile.
+pub fn Bin.untested_lots(self) -> List<Text> {
+  @lots.filter((_, lot) => lot.kg > 0 and lot.profile(@setup.plausible) is none).keys()
+}
+
+fn average(lots: Map<Text, Lot>, nutrients: [Limit]) -> Profile? {
+  var portions = List<Portion>()
+  for _, lot in lots {
+    if lot.kg > 0 {
+      portions.push(Portion { kg: lot.kg, profile: lot.profile(nutrients) })
+    }
+  }
+
+  blend(portions, nutrients.size)
+}
+
+// An analysis can lack a nutrient that was added to the plant after it was accepted.
+fn Lot.profile(self, nutrients: [Limit]) -> Profile? {
+  analysis = try @analysis
+  var profile = List<Level>()
+  for limit in nutrients {
+    percent = try analysis.percent.get(limit.nutrient)
+    profile.push(Level { low: percent, high: percent })
+  }
+
+  profile
+}
