@@ -1,0 +1,131 @@
+// Every bin and every recipe's current formula, kept in step with each other.
+import ./bin { Analysis, Bin }
+import ./blend { Kg, Portion, Profile }
+import ./check { Fault, meets_limits }
+import ./formula { Formula }
+import ./plant { Plant }
+import ./recipe { Source }
+
+pub type Book {
+  pub readonly bins: List<Bin>,
+  pub readonly formulas: List<Formula>,  // These are in the order of the plant's recipes.
+}
+  claim are_in_order(@formulas, @bins.size)
+  // No verdict is ever out of date.
+  claim every formula in @formulas { is_current(formula, @bins, @formulas) }
+
+spec fn are_in_order(formulas: [Formula], bin_count: Int) -> Bool {
+  every at, formula in formulas {
+    every ingredient in formula.recipe.ingredients {
+      match ingredient.source {
+        :bin(bin) => bin < bin_count
+        :mix(mix) => mix < at
+      }
+    }
+  }
+}
+
+// The formula was judged on the figures that its bins and mixes have now.
+spec fn is_current(formula: Formula, bins: [Bin], formulas: [Formula]) -> Bool {
+  every at, ingredient in formula.recipe.ingredients {
+    match ingredient.source {
+      :bin(bin) => bin < bins.size and formula.portions[at].profile == bins[bin].profile
+      :mix(mix) => mix < formulas.size and formula.portions[at].profile == formulas[mix].profile
+    }
+  }
+}
+
+// Starts with empty bins, and the weights that the nutritionist wrote.
+pub fn Book.new(plant: Plant) -> Book {
+  bins = plant.bins.map(setup => Bin(setup))
+  var formulas = plant.recipes.map(recipe => {
+    portions = recipe.ingredients.map(ingredient => Portion { kg: ingredient.kg, profile: none })
+    Formula(Frozen.of(recipe), portions)
+  })
+
+  recheck(edit formulas, bins, from: 0)
+  Book { bins, formulas }
+}
+
+pub fn Book.find_bin(self, name: Str) -> Size? { @bins.find_where(bin => bin.setup.name == name) }
+
+pub fn Book.find_recipe(self, name: Str) -> Size? {
+  @formulas.find_where(formula => formula.recipe.name == name)
+}
+
+pub fn Book.set_stock(edit self, bin: Size, lot: Str, kg: Kg) {
+  @bins[bin].set_stock(lot, kg)
+  recheck(edit @formulas, @bins, from: 0)
+}
+
+pub fn Book.accept(edit self, bin: Size, lot: Str, analysis: Analysis) {
+  @bins[bin].accept(lot, analysis)
+  recheck(edit @formulas, @bins, from: 0)
+}
+
+// Gives a recipe these weights if they meet its limits, and otherwise returns their faults.
+pub fn Book.offer(edit self, recipe: Size, weights: [Kg]) -> List<Fault> {
+  require recipe < @formulas.size and weights.size == @formulas[recipe].portions.size
+  spec before = old @formulas[recipe]
+  claim result.is_empty() == meets_limits(before.recipe, before.reweighed(weights))
+  claim @formulas.size == old @formulas.size
+  claim if result.is_empty() {
+    @formulas[recipe].is_approved() and @formulas[recipe].portions == before.reweighed(weights)
+  } else {
+    identical(self, old self)
+  }
+
+  offered = Formula(@formulas[recipe].recipe, @formulas[recipe].reweighed(weights))
+  if not offered.is_approved() { return offered.faults }
+  @formulas[recipe] = offered
+  recheck(edit @formulas, @bins, from: recipe + 1)
+  []
+}
+
+// Judges each formula again if its figures have changed. A mix comes before the recipes that use
+// it, so one pass carries a change through any depth of mixes.
+fn recheck(edit formulas: List<Formula>, bins: [Bin], from: Size) {
+  proved require from <= formulas.size and are_in_order(formulas, bins.size)
+  proved require every at in 0..from { is_current(formulas[at], bins, formulas) }
+  claim formulas.size == old formulas.size and are_in_order(formulas, bins.size)
+  claim every formula in formulas { is_current(formula, bins, formulas) }
+  claim every at in 0..from { identical(formulas[at], (old formulas)[at]) }
+
+  for next in from..formulas.size {
+    invariant formulas.size == old formulas.size and are_in_order(formulas, bins.size)
+    invariant every at in 0..next { is_current(formulas[at], bins, formulas) }
+    invariant every at in 0..from { identical(formulas[at], (old formulas)[at]) }
+
+    if is_stale(formulas[next], bins, formulas) {
+      formulas[next] = refreshed(formulas[next], bins, formulas)
+    }
+  }
+}
+
+fn is_stale(formula: Formula, bins: [Bin], formulas: [Formula]) -> Bool {
+  claim result or is_current(formula, bins, formulas)
+
+  for at, ingredient in formula.recipe.ingredients {
+    if formula.portions[at].profile != profile_of(ingredient.source, bins, formulas) { return true }
+  }
+
+  false
+}
+
+fn refreshed(formula: Formula, bins: [Bin], formulas: [Formula]) -> Formula {
+  claim result.recipe == formula.recipe and is_current(result, bins, formulas)
+
+  portions = List.filled_by(formula.portions.size, at => Portion {
+    kg: formula.portions[at].kg,
+    profile: profile_of(formula.recipe.ingredients[at].source, bins, formulas),
+  })
+
+  Formula(formula.recipe, portions)
+}
+
+fn profile_of(source: Source, bins: [Bin], formulas: [Formula]) -> read Profile? {
+  match source {
+    :bin(bin) => bins[bin].profile
+    :mix(mix) => formulas[mix].profile
+  }
+}

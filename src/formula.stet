@@ -1,0 +1,47 @@
+// A recipe with one set of weights, and the verdict on them under one set of figures.
+import ./blend { Kg, Portion, Profile, blend }
+import ./check { Fault, find_faults, meets_limits }
+import ./recipe { Recipe }
+
+pub type Formula {
+  pub readonly recipe: Frozen<Recipe>,
+  pub readonly portions: List<Portion>,
+  pub readonly faults: List<Fault>,
+  // What this contributes as a mix. One that's held has none, which holds the recipes that use it.
+  pub readonly profile: Profile?,
+}
+  claim @portions.size == @recipe.ingredients.size
+  claim @faults.is_empty() == meets_limits(@recipe, @portions)
+  claim @faults.is_empty() == (@profile is not none)
+  claim if @profile is some(levels) {
+    levels.size == @recipe.limits.size
+      and every nutrient, level in levels { blend.is_average(level, @portions, nutrient) }
+  }
+
+pub fn Formula.new(take recipe: Frozen<Recipe>, take portions: List<Portion>) -> Formula {
+  require portions.size == recipe.ingredients.size
+  claim result.recipe == old recipe and result.portions == old portions
+
+  faults = find_faults(recipe, portions)
+  profile = if faults.is_empty() { blend(portions, recipe.limits.size) } else { none }
+  Formula { recipe, portions, faults, profile }
+}
+
+pub fn Formula.is_approved(self) -> Bool { @faults.is_empty() }
+
+// The same figures, with other weights.
+pub fn Formula.reweighed(self, weights: [Kg]) -> List<Portion> {
+  require weights.size == @portions.size
+  claim result.size == weights.size
+  claim every at, portion in result {
+    portion.kg == weights[at] and portion.profile == @portions[at].profile
+  }
+
+  List.filled_by(weights.size, at => Portion { kg: weights[at], profile: @portions[at].profile })
+}
+
+pub fn Formula.weights_by_name(self) -> Map<Text, Kg> {
+  var weights = Map<Text, Kg>()
+  for at, ingredient in @recipe.ingredients { weights[ingredient.name] = @portions[at].kg }
+  weights
+}
