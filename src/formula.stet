@@ -1,4 +1,5 @@
 // A recipe with one set of weights, and the verdict on them under one set of figures.
+import json { Json }
 import ./blend { Kg, Portion, Profile, blend }
 import ./check { Fault, find_faults, meets_limits }
 import ./recipe { Recipe }
@@ -44,4 +45,37 @@ pub fn Formula.weights_by_name(self) -> Map<Text, Kg> {
   var weights = Map<Text, Kg>()
   for at, ingredient in @recipe.ingredients { weights[ingredient.name] = @portions[at].kg }
   weights
+}
+
+pub data Weight { ingredient: Text, kg: Kg }
+
+// An approved recipe, as the mill receives it.
+pub type Release {
+  pub readonly recipe: Text,
+  pub readonly batch_kg: Kg,
+  pub readonly weights: List<Weight>,
+}
+  claim @weights.sum(weight => weight.kg.units) == @batch_kg.units
+
+pub Release is Json
+
+pub fn Formula.release(self) -> Release {
+  proved require meets_limits(@recipe, @portions)
+  claim @is_released_as(result)
+
+  weights = List.filled_by(@portions.size, at => Weight {
+    ingredient: @recipe.ingredients[at].name,
+    kg: @portions[at].kg,
+  })
+
+  Release { recipe: @recipe.name, batch_kg: @recipe.batch_kg, weights }
+}
+
+pub spec fn Formula.is_released_as(self, release: Release) -> Bool {
+  release.recipe == @recipe.name
+    and release.batch_kg == @recipe.batch_kg
+    and release.weights.size == @portions.size
+    and every at, weight in release.weights {
+      weight.ingredient == @recipe.ingredients[at].name and weight.kg == @portions[at].kg
+    }
 }

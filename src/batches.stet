@@ -1,0 +1,111 @@
+// The production schedule, and the batches that are mixing.
+import ./book { Book }
+import ./formula { Release }
+
+pub data Plan { recipe: Text, at: Moment }
+
+// All that the mill needs to make a batch: its recipe, and each mix within that, innermost first.
+pub data Ticket { feed: Release, mixes: List<Release> }
+
+pub type Batches { pub readonly planned: Map<Text, Plan>, pub readonly mixing: Map<Text, Ticket> }
+  // A batch that's mixing never changes.
+  claim every method except [finish] {
+    every batch, ticket in old @mixing { @mixing.get(batch) == ticket }
+  }
+
+pub type BatchRefusal =
+  | unknown_recipe(Text)
+  | not_planned
+  | already_mixing
+  | not_mixing
+  | held(recipe: Size)
+
+pub fn Batches.new(
+  take planned: Map<Text, Plan> = Map(),
+  take mixing: Map<Text, Ticket> = Map(),
+) -> Batches {
+  Batches { planned, mixing }
+}
+
+// Adds a batch to the schedule, or changes its plan.
+pub fn Batches.schedule(edit self, book: Book, batch: Str, plan: Plan) {
+  if @mixing.has(batch) { fail BatchRefusal.already_mixing }
+  if book.find_recipe(plan.recipe) is none { fail BatchRefusal.unknown_recipe(plan.recipe) }
+  @planned[batch] = plan
+}
+
+pub fn Batches.cancel(edit self, batch: Str) {
+  if @mixing.has(batch) { fail BatchRefusal.already_mixing }
+  if @planned.swap_remove(batch) is none { fail BatchRefusal.not_planned }
+}
+
+// Starting a batch again returns the same ticket, in case the mill missed it.
+pub fn Batches.start(edit self, book: Book, batch: Str) -> Ticket {
+  claim if succeeds { @mixing.get(batch) == result }
+  claim if (old @mixing).has(batch) { succeeds }
+  claim if succeeds and not (old @mixing).has(batch) {
+    (old @planned).get(batch) is some(plan)
+      and plan.recipe == result.feed.recipe
+      and is_approved_in(book, result.feed)
+      and every mix in result.mixes { is_approved_in(book, mix) }
+  }
+
+  if @mixing.get(batch) is some(ticket) { return ticket }
+  plan = @planned.get(batch) else fail BatchRefusal.not_planned
+  recipe = book.find_recipe(plan.recipe) else fail BatchRefusal.unknown_recipe(plan.recipe)
+  if not book.formulas[recipe].is_approved() { fail BatchRefusal.held(recipe) }
+
+  ticket = Ticket { feed: book.formulas[recipe].release(), mixes: mixes_within(book, recipe) }
+  @planned.swap_remove(batch)
+  @mixing[batch] = ticket
+  ticket
+}
+
+spec fn is_approved_in(book: Book, release: Release) -> Bool {
+  any formula in book.formulas { formula.is_approved() and formula.is_released_as(release) }
+}
+
+fn mixes_within(book: Book, recipe: Size) -> List<Release> {
+  proved require recipe < book.formulas.size and book.formulas[recipe].is_approved()
+  claim every mix in result { is_approved_in(book, mix) }
+
+  var used = Set<Size>.of([recipe]), mixes = List<Release>()
+  for at, formula in reverse book.formulas {
+    invariant every mix in used {
+      mix < book.formulas.size and book.formulas[mix].is_approved()
+    }
+
+    if not used.has(at) { continue }
+    if at != recipe { mixes.push(formula.release()) }
+    for position, ingredient in formula.recipe.ingredients {
+      if ingredient.source is :mix(mix) and formula.portions[position].kg > 0 { used.add(mix) }
+    }
+  }
+
+  mixes.reversed()
+}
+
+pub fn Batches.finish(edit self, batch: Str) {
+  claim every other, ticket in old @mixing { other == batch or @mixing.get(other) == ticket }
+
+  if @mixing.swap_remove(batch) is none { fail BatchRefusal.not_mixing }
+}
+
+// When each recipe is first needed, for a batch of its own or as a mix within another's.
+pub fn Batches.due_times(self, book: Book) -> List<Moment?> {
+  var soonest = Map<Text, Moment>()
+  for _, plan in @planned { bring_forward(edit soonest, plan.recipe, plan.at) }
+  for formula in reverse book.formulas {
+    due = soonest.get(formula.recipe.name) else continue
+    for ingredient in formula.recipe.ingredients {
+      if ingredient.source is :mix(_) { bring_forward(edit soonest, ingredient.name, due) }
+    }
+  }
+
+  book.formulas.map(formula => copy soonest.get(formula.recipe.name))
+}
+
+fn bring_forward(edit soonest: Map<Text, Moment>, recipe: Str, at: Moment) {
+  edit due = soonest.get_or_insert(recipe, at)
+  due = min(due, at)
+}

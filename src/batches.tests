@@ -1,0 +1,67 @@
+import ./fixtures { analysis, concentrate, grower, stocked_book }
+
+const corn = 0
+
+fn hour(count: Int) -> Moment { Moment.epoch() + 1h * count }
+
+fn one_batch(book: Book) -> Batches {
+  var batches = Batches()
+  batches.schedule(book, "b1", Plan { recipe: "grower", at: hour(8) })
+  batches
+}
+
+test "a ticket has the recipe, and every mix within it" {
+  book = stocked_book()
+  var batches = one_batch(book)
+  ticket = batches.start(book, "b1")
+  expect ticket.feed.weights.map(weight => "{weight.ingredient} {weight.kg}")
+    == ["corn 700.000", "concentrate 300.000"]
+  expect ticket.mixes.map(mix => mix.recipe) == ["minerals", "concentrate"]
+}
+
+test "a batch can't start while its recipe is held, and stays planned" {
+  var book = stocked_book(), batches = one_batch(book)
+  book.accept(corn, "a", analysis(2, 7, 13))
+  expect batches.start(book, "b1") fails :held(2)
+  expect book.offer(grower, [650, 350]) == []
+  expect batches.start(book, "b1").feed.weights[0].kg == 650
+}
+
+test "nothing changes a batch that's mixing" {
+  var book = stocked_book(), batches = one_batch(book)
+  ticket = batches.start(book, "b1")
+  book.accept(corn, "a", analysis(2, 7, 13))
+  expect book.offer(concentrate, [310, 140, 50]) == [] and book.offer(grower, [650, 350]) == []
+  expect batches.schedule(book, "b1", Plan {
+    recipe: "finisher",
+    at: hour(9),
+  }) fails :already_mixing
+
+  expect batches.cancel("b1") fails :already_mixing
+  expect batches.start(book, "b1") == ticket
+}
+
+test "a batch that's canceled or finished can't be started" {
+  book = stocked_book()
+  var batches = one_batch(book)
+  expect batches.finish("b1") fails :not_mixing
+  if each(true, false) {
+    batches.cancel("b1")
+  } else {
+    _ = batches.start(book, "b1")
+    batches.finish("b1")
+  }
+
+  expect batches.start(book, "b1") fails :not_planned
+  expect batches.cancel("b1") fails :not_planned
+}
+
+test "a mix is due with the first planned batch that needs it" {
+  book = stocked_book()
+  var batches = one_batch(book)
+  batches.schedule(book, "b2", Plan { recipe: "grower", at: hour(9) })
+  batches.schedule(book, "b3", Plan { recipe: "finisher", at: hour(6) })
+  expect batches.due_times(book) == [hour(6), hour(8), hour(8), hour(6)]
+  _ = batches.start(book, "b3")
+  expect batches.due_times(book) == [hour(8), hour(8), hour(8), none]
+}
