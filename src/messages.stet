@@ -1,0 +1,35 @@
+// The lines of JSON that come in from the laboratory and the mill, and those that go out.
+import json { Json }
+import ./blend { Kg, Percent }
+import ./formula { Release }
+
+pub type Event =
+  | stock(Stock)
+  | analysis(LabResult)
+  | schedule(Booking)
+  | cancel(BatchName)
+  | start(BatchName)
+  | finish(BatchName)
+
+pub data Stock { bin: Text, lot: Text, kg: Kg }
+pub data LabResult { bin: Text, lot: Text, revision: Int = 1, percent: Map<Text, Percent> }
+pub data Booking { batch: Text, recipe: Text, at: Moment }
+pub data BatchName { batch: Text }
+
+pub Event is Json { tag = :member("type") }
+
+// Each event gets one reply, which has the number of its line.
+pub type Reply = accepted(Accepted) | refused(Refused) | mixing(Mixing)
+
+pub data Accepted { line: Int }
+pub data Refused { line: Int, reasons: List<Text> }
+pub data Mixing { line: Int, batch: Text, feed: Release, mixes: List<Release> }
+
+pub Reply is Json { tag = :member("type") }
+
+pub type Verdict = approved(Release) | held(Hold)
+
+pub data Hold { recipe: Text, reasons: List<Text>, solver: SolverStatus }
+pub type SolverStatus = queued | solving | no_solution | failed | cannot_help
+
+pub Verdict is Json { tag = :member("type") }

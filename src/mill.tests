@@ -1,0 +1,86 @@
+import ./fixtures { stocked_book }
+
+const booking = `{"type":"schedule","batch":"b1","recipe":"grower","at":"2027-01-08T09:00:00Z"}`
+const start = `{"type":"start","batch":"b1"}`
+
+// The reasons for which any of these lines is refused, once b1 has been booked.
+fn refusals(lines: [Str]) -> List<Text> {
+  var mill = Mill { book: stocked_book(), batches: Batches() }, found = List<Text>()
+  expect mill.handle_line(1, booking) == :accepted(Accepted { line: 1 })
+  for line in lines {
+    if mill.handle_line(2, line) is :refused(refused) { found.extend(refused.reasons) }
+  }
+
+  found
+}
+
+fn corn(revision: Int, percent: Str) -> Text {
+  `{"type":"analysis","bin":"corn","lot":"a","revision":`
+    + "{revision}"
+    + `,"percent":`
+    + percent
+    + "}"
+}
+
+test "a start is refused with every reason for the hold" {
+  expect refusals([start]) == []
+  expect refusals([corn(2, `{"protein":7,"moisture":16.5}`), start]) == [
+    "protein is 16.78%, below the minimum of 17%",
+    "moisture is 14.46%, above the maximum of 14%",
+  ]
+  expect refusals([
+    `{"type":"stock","bin":"corn","lot":"b","kg":500}`,
+    `{"type":"stock","bin":"salt","lot":"a","kg":0}`,
+    start,
+  ]) == ["the bin corn has no analysis for lot b", "the mix concentrate is held"]
+  expect refusals([`{"type":"stock","bin":"corn","lot":"a","kg":0}`, start])
+    == ["the bin corn is empty"]
+}
+
+test "a refused analysis says why, and doesn't stop a batch" {
+  expect refusals([
+    corn(0, `{"protein":7,"moisture":13}`),
+    corn(1, `{"protein":7,"moisture":13}`),
+    corn(2, `{"protein":7}`),
+    corn(2, `{"protein":70,"moisture":13}`),
+    start,
+  ])
+    == [
+      "revision 1 has already been accepted",
+      "revision 1 was accepted with other figures",
+      "there's no figure for moisture",
+      "protein is outside the plausible 4% to 16%",
+    ]
+}
+
+test "a batch's steps have to come in order" {
+  (cancel, finish) = (`{"type":"cancel","batch":"b1"}`, `{"type":"finish","batch":"b1"}`)
+  expect refusals([finish, start, cancel, finish, start])
+    == ["the batch isn't mixing", "the batch is already mixing", "the batch isn't on the schedule"]
+}
+
+test "unknown names are refused" {
+  expect refusals([
+    booking.replace("grower", "layer"),
+    `{"type":"stock","bin":"oats","lot":"a","kg":1}`,
+  ]) == ["no recipe is named layer", "no bin is named oats"]
+}
+
+test "a line that can't be read is refused" {
+  line: Text = each(
+    "protein 9",
+    `{"type":"stir"}`,
+    `{"type":"stock","bin":"corn","lot":"a","kg":-1}`,
+    corn(2, `{"protein":9,"moisture":100.000001}`),
+    corn(2, `{"protein":9,"moisture":13}`).replace("revision", "revison"),
+  )
+  expect refusals([line]) is [reason] and reason.starts_with("the line can't be read: ")
+}
+
+test "a damaged line gets a reply" (position: u8, byte: u8) {
+  var mill = Mill { book: stocked_book(), batches: Batches() }
+  var line = corn(2, `{"protein":7,"moisture":13}`).into_bytes()
+  line[Int(position) % line.size] = byte
+  expect mill.handle_line(7, line) is :accepted(Accepted { line: 7 })
+    | :refused(Refused { line: 7, .. })
+}

@@ -1,0 +1,54 @@
+// Holds and refusals, in words for the people at the mill.
+import ./batches { BatchRefusal }
+import ./bin { AnalysisRefusal }
+import ./blend { Kg, Percent }
+import ./book { Book }
+import ./check { Fault }
+import ./recipe { Ingredient, Recipe }
+
+pub fn of_faults(book: Book, recipe: Recipe, faults: [Fault]) -> List<Text> {
+  claim result.size == faults.size
+
+  faults.map(fault => match fault {
+    :wrong_total(batch_kg) => "the weights don't add up to {in_kg(batch_kg)}"
+    :too_little(name, kg, min) => "{name} is {in_kg(kg)}, below the minimum of {in_kg(min)}"
+    :too_much(name, kg, max) => "{name} is {in_kg(kg)}, above the maximum of {in_kg(max)}"
+    :unavailable(position) => why_unavailable(book, recipe.ingredients[position])
+    :below(name, level, min) => "{name} is {percent(level)}, below the minimum of {percent(min)}"
+    :above(name, level, max) => "{name} is {percent(level)}, above the maximum of {percent(max)}"
+  })
+}
+
+pub fn of_hold(book: Book, recipe: Size) -> List<Text> {
+  of_faults(book, book.formulas[recipe].recipe, book.formulas[recipe].faults)
+}
+
+fn why_unavailable(book: Book, ingredient: Ingredient) -> Text {
+  :bin(bin) = ingredient.source else return "the mix {ingredient.name} is held"
+  lots = book.bins[bin].untested_lots()
+  if lots.is_empty() { return "the bin {ingredient.name} is empty" }
+  "the bin {ingredient.name} has no analysis for lot {lots.join(", ")}"
+}
+
+pub fn of_analysis(refusal: AnalysisRefusal) -> Text {
+  match refusal {
+    :outdated(latest) => "revision {latest} has already been accepted"
+    :conflicting(revision) => "revision {revision} was accepted with other figures"
+    :missing_nutrient(nutrient) => "there's no figure for {nutrient}"
+    :implausible(limit) =>
+      "{limit.nutrient} is outside the plausible {percent(limit.min)} to {percent(limit.max)}"
+  }
+}
+
+pub fn of_batch(book: Book, refusal: BatchRefusal) -> List<Text> {
+  match refusal {
+    :unknown_recipe(name) => ["no recipe is named {name}"]
+    :not_planned => ["the batch isn't on the schedule"]
+    :already_mixing => ["the batch is already mixing"]
+    :not_mixing => ["the batch isn't mixing"]
+    :held(recipe) => of_hold(book, recipe)
+  }
+}
+
+fn in_kg(kg: Kg) -> Text { "{kg.text().without_trailing_zeros()} kg" }
+fn percent(level: Percent) -> Text { "{level.text().without_trailing_zeros()}%" }
