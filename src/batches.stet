@@ -61,7 +61,7 @@ pub fn Batches.start(edit self, book: Book, batch: Str) -> Ticket {
   ticket
 }
 
-spec fn is_approved_in(book: Book, release: Release) -> Bool {
+pub spec fn is_approved_in(book: Book, release: Release) -> Bool {
   any formula in book.formulas { formula.is_approved() and formula.is_released_as(release) }
 }
 

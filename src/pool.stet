@@ -96,6 +96,11 @@ fn Pool.is_ahead(self, recipe: Size, rival: Size, due: [Moment?]) -> Bool {
   time < rival_time
 }
 
+// Whether the recipe's solver is working from the figures that the formula has now.
+pub fn Pool.has_latest_figures(self, recipe: Size, formula: Formula) -> Bool {
+  @jobs[recipe] is :solving(portions) and portions == formula.portions
+}
+
 // Frees the recipe's solver. A setback only holds the recipe back on the figures that it was for.
 pub fn Pool.finish(edit self, recipe: Size, setback: Setback? = none) {
   :solving(portions) =

@@ -1,0 +1,128 @@
+// Hands failing recipes to solvers, judges their answers, and says what the mill has to be told.
+import ./batches { is_approved_in }
+import ./book { Book }
+import ./check { meets_limits }
+import ./messages { Hold, SolverStatus, Verdict }
+import ./mill { Mill }
+import ./pool { Pool, Progress }
+import ./reasons
+import ./solver { Answer }
+
+pub type Worker {
+  pub mill: Mill,
+  pub pool: Pool,
+  announced: List<Verdict> = [],  // The mill's latest verdict on each recipe.
+}
+
+pub fn Worker.new(take mill: Mill, solver_count: Size) -> Worker {
+  pool = Pool(solver_count, mill.book.formulas.size)
+  Worker { mill, pool }
+}
+
+// Fills the pool, and returns the recipes whose solvers the caller has to start.
+pub fn Worker.assign_solvers(edit self) -> List<Size> {
+  due = @mill.batches.due_times(@mill.book)
+  var recipes = List<Size>()
+  while @pool.start_next(@mill.book.formulas, due) is some(recipe) { recipes.push(recipe) }
+  recipes
+}
+
+// Returns why the answer was no use, if it wasn't.
+pub fn Worker.take_answer(
+  edit self,
+  recipe: Size,
+  answer: Answer,
+  retry_at: MonotonicTime,
+) -> Text? {
+  require recipe < @mill.book.formulas.size
+  require if answer is :weights(weights) {
+    weights.size == @mill.book.formulas[recipe].portions.size
+  }
+
+  // Only the latest figures decide whether an answer is used, whatever the solver was given.
+  spec before = old @mill.book.formulas[recipe]
+  claim if answer is :weights(weights) and meets_limits(before.recipe, before.reweighed(weights)) {
+    @mill.book.formulas.get(recipe) is some(now)
+      and now.is_approved()
+      and now.portions == before.reweighed(weights)
+  } else {
+    identical(@mill.book, old @mill.book)
+  }
+
+  claim identical(@mill.batches, old @mill.batches)
+
+  problem = match answer {
+    :no_solution => {
+      @pool.finish(recipe, :no_solution)
+      return "the solver found no solution"
+    }
+    :failed(reason) => "the solver failed: {reason}"
+    :weights(weights) => {
+      faults = @mill.book.offer(recipe, weights)
+      if faults.is_empty() {
+        @pool.finish(recipe)
+        return none
+      }
+
+      why = reasons.of_faults(@mill.book, @mill.book.formulas[recipe].recipe, faults).join("; ")
+      if not @pool.has_latest_figures(recipe, @mill.book.formulas[recipe]) {
+        // That's no fault of the solver's, so the recipe goes straight back in the queue.
+        @pool.finish(recipe)
+        return "newer figures rule out the solver's answer: {why}"
+      }
+
+      "the solver's answer was rejected: {why}"
+    }
+  }
+
+  @pool.finish(recipe, :failed(problem, retry_at))
+  problem
+}
+
+// The verdicts that have changed since the last call, which at first is all of them.
+pub fn Worker.new_verdicts(edit self) -> List<Verdict> {
+  claim every verdict in result { is_sound(verdict, @mill.book) }
+
+  verdicts = List.filled_by(@mill.book.formulas.size, recipe => {
+    verdict_on(@mill.book, recipe, @pool.progress(recipe, @mill.book.formulas[recipe]))
+  })
+
+  var changed = List<Verdict>()
+  for recipe, verdict in verdicts {
+    if @announced.get(recipe) != verdict { changed.push(verdict) }
+  }
+
+  @announced = verdicts
+  changed
+}
+
+spec fn is_sound(verdict: Verdict, book: Book) -> Bool {
+  match verdict {
+    :approved(release) => is_approved_in(book, release)
+    :held(hold) => hold.reasons.size > 0
+  }
+}
+
+fn verdict_on(book: Book, recipe: Size, progress: Progress) -> Verdict {
+  require recipe < book.formulas.size
+  claim is_sound(result, book)
+  claim (result is :approved(_)) == book.formulas[recipe].is_approved()
+
+  formula = book.formulas[recipe]
+  if formula.is_approved() { return :approved(formula.release()) }
+
+  var why = reasons.of_hold(book, recipe)
+  status: SolverStatus = match progress {
+    :not_needed => panic("a held recipe needs mending")
+    :cannot_help => :cannot_help
+    :queued => :queued
+    :solving => :solving
+    :set_back(:no_solution) => :no_solution
+    :set_back(:failed(problem, _)) => {
+      why.push(problem)
+      :failed
+    }
+  }
+
+  :held(Hold { recipe: formula.recipe.name, reasons: why, solver: status })
+}
