@@ -1,0 +1,82 @@
+// The solvers that are running, each a child process that's working on one recipe.
+import children { Children }
+import cli
+import exec
+import ./formula { Formula }
+import ./solver { Answer }
+
+// No real answer comes near this. It keeps a runaway solver from using up the worker's memory.
+const max_output_bytes = 16 << 20
+
+pub type SolverProcesses {
+  program: cli.Setting,
+  time_limit: Duration,
+  running: Children<Size>,
+  outputs: Map<Size, List<u8>> = Map(),
+}
+
+pub data CannotRun { reason: Text }
+
+// Fails if there's no such program, so that this isn't first noticed when a recipe needs it.
+pub fn SolverProcesses.new(program: cli.Setting, time_limit: Duration) -> SolverProcesses {
+  exec.check_exists("{program.setting()}") catch e {
+    fail CannotRun { reason: "can't run {program.text()}: {e}" }
+  }
+
+  SolverProcesses { program, time_limit, running: Children<Size>.new(0) }
+}
+
+pub fn SolverProcesses.is_idle(self) -> Bool { @running.is_empty() }
+
+pub fn SolverProcesses.start(edit self, recipe: Size, formula: Formula) {
+  options = exec.Start {
+    input: :pipe,
+    output: :pipe,
+    error: :inherit,
+    group: :tree(0s),  // A solver may be a script, and whatever it starts has to end with it.
+    input_permit: exec.any_input(),
+  }
+
+  if not @running.add(recipe, exec.start("{@program.setting()}", options), @time_limit) {
+    panic("the pool never gives a recipe two solvers")
+  }
+
+  @outputs[recipe] = []
+  _ = @running.send(recipe, "{solver.request(formula)}\n")  // If it didn't start, its exit says so.
+  @running.close(recipe)
+}
+
+// Canceling this loses nothing.
+pub fn SolverProcesses.wait(edit self) { @running.wait() }
+
+// Returns a recipe whose solver has ended, and its answer.
+pub fn SolverProcesses.next_answer(edit self, formulas: [Formula]) -> (Size, Answer)? {
+  loop {
+    match try @running.next() {
+      :output(recipe, bytes) => {
+        edit output = @outputs[recipe]
+        output.extend(bytes)
+        if output.size > max_output_bytes { @running.stop(recipe) }
+      }
+      :exited(recipe, ending) => {
+        output = @outputs.swap_remove(recipe) else panic("every solver has an output")
+        if failure(ending.status) is some(reason) { return (recipe, :failed(reason)) }
+        return (recipe, solver.read_answer(formulas[recipe].recipe, output))
+      }
+      :error(_, _) | :writable(_) => {}
+    }
+  }
+}
+
+fn failure(status: exec.ExitStatus) -> Text? {
+  match status {
+    :exited(0) => none
+    :exited(code) => "it exited with code {code}"
+    :killed(signal) => "it was killed by signal {signal}"
+    :timed_out => "it took too long"
+    :too_large | :canceled => "it printed too much"  // That's the only reason to stop one.
+    :needs_terminal => "it needed the terminal"
+    :not_runnable => "it isn't a program"
+    :failed(e) => "it didn't start: {e}"
+  }
+}
