@@ -1,5 +1,5 @@
 // Every bin and every recipe's current formula, kept in step with each other.
-import ./bin { Analysis, Bin }
+import ./bin { Analysis, Bin, Lot }
 import ./blend { Kg, Portion, Profile }
 import ./check { Fault, meets_limits }
 import ./formula { Formula }
@@ -35,11 +35,24 @@ spec fn is_current(formula: Formula, bins: [Bin], formulas: [Formula]) -> Bool {
   }
 }
 
-// Starts with empty bins, and the weights that the nutritionist wrote.
-pub fn Book.new(plant: Plant) -> Book {
-  bins = plant.bins.map(setup => Bin(setup))
+// A bin that isn't in `lots` is empty. A recipe that isn't in `weights` has those that the
+// nutritionist wrote.
+pub fn Book.new(
+  plant: Plant,
+  lots: Map<Text, Map<Text, Lot>> = Map(),
+  weights: Map<Text, Map<Text, Kg>> = Map(),
+) -> Book {
+  bins = plant.bins.map(setup => Bin(setup, copy lots.get(setup.name) else Map()))
   var formulas = plant.recipes.map(recipe => {
-    portions = recipe.ingredients.map(ingredient => Portion { kg: ingredient.kg, profile: none })
+    portions = recipe.ingredients.map(ingredient => Portion {
+      kg: if weights.get(recipe.name) is some(kept) {
+        kept[ingredient.name]
+      } else {
+        ingredient.kg
+      },
+      profile: none,
+    })
+
     Formula(Frozen.of(recipe), portions)
   })
 

@@ -1,20 +1,20 @@
-// recheck PLANT --solver PROGRAM [--solvers N] [--timeout DURATION] [--retry DURATION]
+// recheck PLANT --state FOLDER --solver PROGRAM [--solvers N] [--timeout TIME] [--retry TIME]
 //
 // Reads events from standard input, and writes replies, approvals and holds to standard output.
 import cli
+import error
 import io
 import system
-import ./batches { Batches }
-import ./book { Book }
-import ./mill { Mill }
 import ./plant
 import ./runner
-import ./solver_processes { CannotRun, SolverProcesses }
+import ./solver_processes { SolverProcesses }
+import ./store { Store }
 import ./worker { Worker }
 
 // Rechecks feed recipes as analyses arrive on standard input.
 data Options {
   plant: cli.File,      // the file of bins and recipes
+  state: cli.File,      // where to keep analyses, weights and batches between runs
   solver: cli.Setting,  // the program that finds new weights for a recipe
   solvers: Count = 2,   // how many solvers to run at once
   timeout: Delay = 5m,  // how long a solver may take
@@ -23,32 +23,28 @@ data Options {
 
 Options is cli.Cli {
   plant as "PLANT"
+  state as "--state FOLDER"
   solver as "--solver PROGRAM"
-  timeout as "--timeout DURATION"
-  retry as "--retry DURATION"
+  timeout as "--timeout TIME"
+  retry as "--retry TIME"
 }
 
 type Count = Size where it >= 1
 type Delay = Duration where it > 0s
 
 fn run(options: Options) {
-  setup = plant.parse(io.read(options.plant.path()))
+  setup = plant.parse(io.read(options.plant.path())) catch plant.InvalidPlant(e) {
+    fail error.other("{options.plant}: {system.unquoted_line(e.reason)}")
+  }
+
   solvers = SolverProcesses(options.solver, options.timeout)
-  mill = Mill { book: Book(setup), batches: Batches() }
-  runner.run(Worker(mill, options.solvers), take solvers, options.retry)
+  store = Store.open(options.state.path())
+  mill = store.load(setup)
+  runner.run(Worker(mill, options.solvers), take solvers, take store, options.retry)
 }
 
 fn main() -> u8 {
   options = cli.read<Options>("recheck") catch e { return cli.report(e) }
-  run(options) catch failure {
-    message = match failure {
-      plant.InvalidPlant(e) => "{options.plant}: {e.reason}"
-      CannotRun(e) => e.reason
-      else => "{failure}"
-    }
-
-    return io.report(1, "recheck: {system.unquoted_line(message)}")
-  }
-
+  run(options) catch e { return io.report(1, "recheck: {e}") }
   0
 }

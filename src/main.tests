@@ -1,13 +1,16 @@
 // These tests run the real main on a simulated machine, with scripted solvers.
 import exec { Script }
 import json
-import server/scenarios { CommandResult, HostProcess, run_command, start_command, wait, write_file }
+import server/scenarios {
+  CommandResult, HostProcess, power_loss, read_file, run_command, set_disk_fault, start_command,
+  wait, write_file,
+}
 import ./fixtures { plant_file }
 import ./messages { Reply, Verdict }
 
 // Stocks every bin, books the grower as b1 and b2, and starts b1.
 const morning: [u8] = embed "../example/morning.jsonl"
-const arguments = "plant.json --solver solve"
+const arguments = "plant.json --state state --solver solve"
 
 const more_concentrate = `{"type":"solved","kg":{"corn":650,"concentrate":350}}`
 const more_soy = `{"type":"solved","kg":{"corn":1500,"soy":450,"minerals":50}}`
@@ -159,5 +162,84 @@ test "a bad plant or option stops it from starting" {
       exit_code: 1,
       stderr: "recheck: plant.json: minerals: the weights don't add up to batch_kg\n",
     }
+  })
+}
+
+test "a power loss keeps analyses, a solver's weights, the schedule and a mixing batch" {
+  at_the_mill(() => {
+    send(start_worker(), corn_retest(3, 7))
+    wait(11s)
+    power_loss()
+    ran = run_command(
+      arguments,
+      input: [corn_retest(2, 9), start_batch("b1"), start_batch("b2")].join("\n"),
+    )
+    expect ran.stdout.contains("revision 3 has already been accepted")
+    expect tickets(ran.stdout) == ["b1 700.000", "b2 650.000"] and Exec.calls.size == 1
+  })
+}
+
+test "a recipe whose solver was interrupted is solved by the next run" {
+  at_the_mill(() => {
+    process = start_worker()
+    send(process, corn_retest(2, 7))
+    process.signal(:term)
+    expect process.wait_for_exit(1s) == 143
+    expect verdict(run_command(arguments).stdout) == "approved 650.000"
+  })
+}
+
+test "whatever fails, a ticket that the mill has seen never changes" {
+  at_the_mill(() => {
+    var seen = List<Text>()
+    simulate(() => {
+      seen = tickets(run_command(arguments, input: morning).stdout)
+    })
+
+    ran = run_command(arguments, input: [corn_retest(2, 7), start_batch("b1")].join("\n"))
+    expect ran.exit_code == 0
+    if not seen.is_empty() { expect tickets(ran.stdout) == seen }
+  })
+}
+
+test "an edited plant applies to saved weights, but not to a mixing batch" {
+  (piece, replacement, expected) = each(
+    (`"min": 17`, `"min": 19`, "failed: protein is 18.41%, below the minimum of 19%"),
+    (`"concentrate": {"kg": 300,`, `"soy": {"kg": 300,`, "approved 700.000"),
+    (`"grower"`, `"starter"`, "none"),
+  )
+  at_the_mill(() => {
+    expect verdict(run_command(arguments, input: concat([morning, corn_retest(2, 7)])).stdout)
+      == "approved 650.000"
+    write_file("plant.json", plant_file.replace(piece, replacement))
+    ran = run_command(arguments, input: start_batch("b1"))
+    expect verdict(ran.stdout).starts_with(expected) and tickets(ran.stdout) == ["b1 700.000"]
+  })
+}
+
+test "an event that can't be saved gets no reply" {
+  at_the_mill(() => {
+    process = start_worker()
+    before = process.stdout()
+    set_disk_fault(:full)
+    send(process, start_batch("b2"))
+    expect process.exit_code() == 1 and process.stdout() == before
+  })
+}
+
+test "a second worker can't share the state" {
+  at_the_mill(() => {
+    _ = start_worker()
+    expect run_command(arguments)
+      == CommandResult { exit_code: 1, stderr: "recheck: another worker is using state\n" }
+  })
+}
+
+test "damaged state is reported, and left as it is" {
+  at_the_mill(() => {
+    write_file("state/mill.json", "[")
+    ran = run_command(arguments)
+    expect ran.exit_code == 1 and ran.stderr.contains("is damaged") and ran.stdout == ""
+    expect read_file("state/mill.json") == "["
   })
 }

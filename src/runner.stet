@@ -6,11 +6,13 @@ import streams { LineReader }
 import system
 import tasks
 import ./solver_processes { SolverProcesses }
+import ./store { Store }
 import ./worker { Worker }
 
 type Runner {
   worker: Worker,
   solvers: SolverProcesses,
+  store: Store,
   retry_delay: Duration,
   lines: LineReader,
   is_input_open: Bool = true,
@@ -18,8 +20,20 @@ type Runner {
 }
 
 // Runs until the input has ended and no recipe is queued or being solved.
-pub fn run(take worker: Worker, take solvers: SolverProcesses, retry_delay: Duration) {
-  var runner = Runner { worker, solvers, retry_delay, lines: LineReader.new(system.no_limit) }
+pub fn run(
+  take worker: Worker,
+  take solvers: SolverProcesses,
+  take store: Store,
+  retry_delay: Duration,
+) {
+  var runner = Runner {
+    worker,
+    solvers,
+    store,
+    retry_delay,
+    lines: LineReader.new(system.no_limit),
+  }
+
   loop {
     runner.start_solvers()
     runner.report()
@@ -41,8 +55,12 @@ fn Runner.start_solvers(edit self) {
 
 // Verdicts are only worked out here, so none is sent that a later line has already overturned.
 fn Runner.report(edit self) {
+  // The mill is told nothing that a crash could take back.
+  claim before io.write_stdout(_) { Store.save returned _ }
+
   for verdict in @worker.new_verdicts() { @output.add("{json.encode(verdict)}\n") }
   if @output.is_empty() { return }
+  @store.save(@worker.mill)
   io.write_stdout(@output)
   @output.clear()
 }

@@ -1,6 +1,7 @@
 // The solvers that are running, each a child process that's working on one recipe.
 import children { Children }
 import cli
+import error
 import exec
 import ./formula { Formula }
 import ./solver { Answer }
@@ -15,12 +16,10 @@ pub type SolverProcesses {
   outputs: Map<Size, List<u8>> = Map(),
 }
 
-pub data CannotRun { reason: Text }
-
 // Fails if there's no such program, so that this isn't first noticed when a recipe needs it.
 pub fn SolverProcesses.new(program: cli.Setting, time_limit: Duration) -> SolverProcesses {
   exec.check_exists("{program.setting()}") catch e {
-    fail CannotRun { reason: "can't run {program.text()}: {e}" }
+    fail error.other("can't run {program.text()}: {e}")
   }
 
   SolverProcesses { program, time_limit, running: Children<Size>.new(0) }

@@ -3,5 +3,5 @@
 set -eu
 example=$(dirname "$0")/../example
 
-"$PROGRAM" "$example/plant.json" --solver false < "$example/morning.jsonl" > out
+"$PROGRAM" "$example/plant.json" --state state --solver false < "$example/morning.jsonl" > out
 grep -qF '{"type":"mixing","line":13,"batch":"b1"' out

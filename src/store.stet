@@ -1,0 +1,74 @@
+// Keeps the mill's state between runs. It's all saved by name, so the plant may be edited
+// meanwhile, and no verdict is saved, so every recipe is judged afresh.
+import error
+import io
+import json { Json }
+import ./batches { Batches, Plan, Ticket }
+import ./bin { Lot }
+import ./blend { Kg }
+import ./book { Book }
+import ./mill { Mill }
+import ./plant { Plant }
+import ./recipe { Recipe }
+
+data Saved {
+  bins: Map<Text, Map<Text, Lot>>,
+  recipes: Map<Text, SavedWeights>,
+  planned: Map<Text, Plan>,
+  mixing: Map<Text, Ticket>,
+}
+
+// `written` is what the nutritionist had at the time. Rewriting a recipe drops a solver's weights.
+data SavedWeights { written: Map<Text, Kg>, current: Map<Text, Kg> }
+  where written.all((name, _) => current.has(name)), "an ingredient has no weight"
+
+Saved is Json { is_saved = true }
+
+pub type Store { file: Path, _lock: io.Lock }
+
+pub fn Store.open(folder: Path) -> Store {
+  io.make_folders(folder)
+  lock = io.lock("{folder}/", 0s) catch io.Error { reason: :busy, .. } {
+    fail error.other("another worker is using {folder.display()}")
+  }
+
+  Store { file: "{folder}/mill.json", _lock: take lock }
+}
+
+pub fn Store.load(self, plant: Plant) -> Mill {
+  contents = io.read(@file) catch io.Error { reason: :missing, .. } {
+    return Mill { book: Book(plant), batches: Batches() }
+  }
+
+  saved = json.decode_saved<Saved>(contents) catch e {
+    fail error.other("{@file.display()} is damaged: {e}")
+  }
+
+  var weights = Map<Text, Map<Text, Kg>>()
+  for recipe in plant.recipes {
+    if saved.recipes.get(recipe.name) is some(kept) and kept.written == written_weights(recipe) {
+      weights[recipe.name] = kept.current
+    }
+  }
+
+  Mill { book: Book(plant, saved.bins, weights), batches: Batches(saved.planned, saved.mixing) }
+}
+
+pub fn Store.save(self, mill: Mill) {
+  claim if succeeds { io.save returned _ }
+
+  recipes = Map.of(mill.book.formulas, formula => {
+    (
+      formula.recipe.name,
+      SavedWeights { written: written_weights(formula.recipe), current: formula.weights_by_name() },
+    )
+  })
+
+  bins = Map.of(mill.book.bins, bin => (bin.setup.name, bin.lots))
+  saved = Saved { bins, recipes, planned: mill.batches.planned, mixing: mill.batches.mixing }
+  io.save(@file, json.encode(saved))
+}
+
+fn written_weights(recipe: Recipe) -> Map<Text, Kg> {
+  Map.of(recipe.ingredients, ingredient => (ingredient.name, ingredient.kg))
+}
