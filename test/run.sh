@@ -1,7 +1,58 @@
 #!/bin/sh
-# Runs the built program, $PROGRAM, on the example. It starts in an empty folder.
+# Runs the built program, $PROGRAM, with real solver processes. It starts in an empty folder.
 set -eu
 example=$(dirname "$0")/../example
 
-"$PROGRAM" "$example/plant.json" --state state --solver false < "$example/morning.jsonl" > out
-grep -qF '{"type":"mixing","line":13,"batch":"b1"' out
+expect_text() {
+  grep -qF -- "$1" out || { echo "expected '$1', but got: $(cat out)"; exit 1; }
+}
+
+# Makes ./solver from a line of shell, and leaves the mill as it is before the delivery.
+prepare() {
+  printf '#!/bin/sh\n%s\n' "$1" > solver
+  chmod +x solver
+  rm -rf state
+  recheck < "$example/morning.jsonl"
+}
+
+recheck() {
+  "$PROGRAM" "$example/plant.json" --state state --solver ./solver "$@" > out 2>&1
+}
+
+# Retries a command for up to 30 seconds.
+eventually() {
+  for _ in $(seq 300); do
+    if "$@"; then return; fi
+    sleep 0.1
+  done
+  echo "never happened: $*"
+  exit 1
+}
+
+prepare "exec '$example/solver.py'"
+expect_text '{"type":"mixing","line":13,"batch":"b1"'
+recheck < "$example/delivery.jsonl"
+expect_text '{"type":"refused","line":3,"reasons":["protein is 16.92%, below the minimum of 17%"]}'
+expect_text '[{"ingredient":"corn","kg":680.000},{"ingredient":"concentrate","kg":320.000}]'
+
+prepare 'yes'
+recheck < "$example/delivery.jsonl"
+expect_text 'the solver failed: it printed too much'
+
+prepare 'sleep 60'
+recheck --timeout 200ms < "$example/delivery.jsonl"
+expect_text 'the solver failed: it took too long'
+
+# A process that a solver started ends with the worker. It holds a lock for as long as it lives.
+prepare 'flock lock sh -c "touch started; sleep 60"'
+"$PROGRAM" "$example/plant.json" --state state --solver ./solver < "$example/delivery.jsonl" > out &
+eventually test -e started
+kill $!
+eventually flock --nonblock lock true
+
+rm solver
+if recheck < /dev/null; then
+  echo "it started without a solver"
+  exit 1
+fi
+expect_text "can't run ./solver"
