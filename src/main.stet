@@ -6,6 +6,7 @@ import error
 import io
 import system
 import ./plant
+import ./pool { PoolSize }
 import ./runner
 import ./solver_processes { SolverProcesses }
 import ./store { Store }
@@ -13,12 +14,12 @@ import ./worker { Worker }
 
 // Rechecks feed recipes as analyses arrive on standard input.
 data Options {
-  plant: cli.File,      // the file of bins and recipes
-  state: cli.File,      // where to keep analyses, weights and batches between runs
-  solver: cli.Setting,  // the program that finds new weights for a recipe
-  solvers: Count = 2,   // how many solvers to run at once
-  timeout: Delay = 5m,  // how long a solver may take
-  retry: Delay = 30s,   // how long to wait before trying a failed solver again
+  plant: cli.File,        // the file of bins and recipes
+  state: cli.File,        // where to keep analyses, weights and batches between runs
+  solver: cli.Setting,    // the program that finds new weights for a recipe
+  solvers: PoolSize = 2,  // how many solvers to run at once
+  timeout: Delay = 5m,    // how long a solver may take
+  retry: Delay = 30s,     // how long to wait before trying a failed solver again
 }
 
 Options is cli.Cli {
@@ -29,7 +30,6 @@ Options is cli.Cli {
   retry as "--retry TIME"
 }
 
-type Count = Size where it >= 1
 type Delay = Duration where it > 0s
 
 fn run(options: Options) {

@@ -4,7 +4,7 @@ import json { Json }
 import ./blend { Kg, Percent }
 import ./recipe { Ingredient, Limit, Recipe, Source }
 
-pub data Plant { nutrients: List<Text>, bins: List<BinSetup>, recipes: List<Recipe> }
+pub data Plant { bins: List<BinSetup>, recipes: List<Recipe> }
   where are_sources_in_order(recipes, bins.size)
 
 // A result outside the plausible limits is taken for a mistake. There's a limit for each nutrient.
@@ -62,7 +62,7 @@ pub fn parse(source: [u8]) -> Plant {
     recipes.push(read_recipe(name, file.recipes[name], sources, file.nutrients))
   }
 
-  Plant { nutrients: file.nutrients, bins, recipes }
+  Plant { bins, recipes }
 }
 
 fn mixes_first(recipes: Map<Text, RecipeEntry>) -> List<Text> {

@@ -10,8 +10,10 @@ type Job = idle | solving(List<Portion>) | set_back(List<Portion>, Setback)
 
 pub type Progress = not_needed | cannot_help | queued | solving | set_back(Setback)
 
+pub type PoolSize = Int where it >= 1
+
 pub type Pool {
-  size: Size,
+  size: PoolSize,
   jobs: List<Job>,  // There's one for each recipe.
   // When each recipe last had a turn, so that recipes that are equally urgent take turns.
   last_turns: List<Int>,
@@ -20,7 +22,7 @@ pub type Pool {
   claim @last_turns.size == @jobs.size
   claim @jobs.count(job => job is :solving(_)) <= @size
 
-pub fn Pool.new(size: Size, recipe_count: Size) -> Pool {
+pub fn Pool.new(size: PoolSize, recipe_count: Size) -> Pool {
   Pool { size, jobs: List.filled(recipe_count, Job.idle), last_turns: List.filled(recipe_count, 0) }
 }
 

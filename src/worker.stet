@@ -4,7 +4,7 @@ import ./book { Book }
 import ./check { meets_limits }
 import ./messages { Hold, SolverStatus, Verdict }
 import ./mill { Mill }
-import ./pool { Pool, Progress }
+import ./pool { Pool, PoolSize, Progress }
 import ./reasons
 import ./solver { Answer }
 
@@ -14,7 +14,7 @@ pub type Worker {
   announced: List<Verdict> = [],  // The mill's latest verdict on each recipe.
 }
 
-pub fn Worker.new(take mill: Mill, solver_count: Size) -> Worker {
+pub fn Worker.new(take mill: Mill, solver_count: PoolSize) -> Worker {
   pool = Pool(solver_count, mill.book.formulas.size)
   Worker { mill, pool }
 }
