@@ -46,7 +46,7 @@ pub fn Bin.set_stock(edit self, lot: Str, kg: Kg) {
 
 // A repeat of the lot's latest analysis succeeds, and changes nothing.
 pub fn Bin.accept(edit self, lot: Str, analysis: Analysis) {
-  claim if fails { identical(self, old self) }
+  claim if fails { identical(self, old self) } else { @lots.get(lot)?.analysis == analysis }
   claim every name, before in old @lots { @lots.get(name) is some(now) and now.kg == before.kg }
 
   if @lots.get(lot)?.analysis is some(latest) {
