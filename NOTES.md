@@ -22,3 +22,32 @@ SPEC.md is a brief, so these were decided without the owner.
 6. A free solver gets the waiting recipe that's needed soonest, and no more solvers run than the
    pool has.
 7. The mill is never given a hold without a reason.
+
+## Other rules
+- Events take effect in the order of their lines. A batch starts on the figures from before its
+  `start`, even if an analysis follows at once.
+- Lines that are read together get their replies first, and then only the verdicts that stand after
+  the last of them.
+- A blank line is counted, and gets no reply. An event with an unknown field is refused. Extra
+  nutrients in an analysis, and extra fields in a solver's answer, are allowed.
+- A lot's stock and analysis may come in either order. Repeating its latest analysis is accepted,
+  but the same revision with other figures is refused.
+- Lots are remembered after they're used up, so a bin's lot names can't be reused. A batch is
+  forgotten when it's finished or canceled, so its name can.
+- Only `stock` changes what a bin holds. A batch draws nothing down, and isn't checked against how
+  much there is.
+- Limits apply to the feed as it's mixed, and not to its dry matter.
+- Rounding can hold a recipe that's within a limit by less than 0.000001 of a percentage point for
+  each level of bins and mixes. It never releases one that's outside.
+- A recipe that draws on an empty bin, an untested lot or a held mix goes to a solver only if it may
+  do without that ingredient. One whose weights are all fixed never goes.
+- A mix is as urgent as the soonest planned batch that lists it. Recipes with no batch come last,
+  equally urgent ones take turns, and a running solver is never stopped for a more urgent recipe.
+- A solver's weights stay until another answer replaces them, or the nutritionist changes the
+  recipe's ingredients or their `kg`.
+- An answer that fails after its figures have changed sends its recipe straight back to the queue.
+  Any other bad answer counts as a failure, as do a crash, a timeout and over 16 MiB of output. A
+  failure is retried after `--retry` while the input is open, or as soon as the figures change.
+- A bin that's removed from the plant loses its lots. A removed recipe's planned batches can't
+  start. After a nutrient is added, lots whose analyses lack it count as untested.
+- Only one worker can use a state folder, and none starts on a damaged one.
