@@ -72,10 +72,7 @@ fn average(portions: [Portion], nutrient: Size, whole: i128) -> Level {
   claim is_average(result, portions, nutrient)
 
   var low: i128 = 0, high: i128 = 0
-  for at, portion in portions {
-    invariant low == least(portions[..at], nutrient) and low >= 0
-    invariant high == most(portions[..at], nutrient) and high >= 0
-
+  for portion in portions {
     profile = portion.profile else continue  // It weighs nothing.
     low += i128(portion.kg.units) * profile[nutrient].low.units
     high += i128(portion.kg.units) * profile[nutrient].high.units

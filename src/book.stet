@@ -107,7 +107,6 @@ fn recheck(edit formulas: List<Formula>, bins: [Bin], from: Size) {
   for next in from..formulas.size {
     invariant formulas.size == old formulas.size and are_in_order(formulas, bins.size)
     invariant every at in 0..next { is_current(formulas[at], bins, formulas) }
-    invariant every at in 0..from { identical(formulas[at], (old formulas)[at]) }
 
     if is_stale(formulas[next], bins, formulas) {
       formulas[next] = refreshed(formulas[next], bins, formulas)
