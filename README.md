@@ -55,7 +55,7 @@ It prints one of these, and exits with 0. An ingredient that's left out weighs n
 These hold for calls that return. It isn't proved that the worker never panics.
 
 - A recipe is approved if, and only if, its weights add up to the batch weight and it meets every limit under the figures that its bins and mixes have now. A batch only starts with the weights of an approved recipe and approved mixes.
-- Averages are weighted, and rounded outward by less than 0.000001 of a percentage point. A bin's average always reflects its current lots. Picking each nutrient out of those lots' analyses is only tested.
+- Averages are weighted, and rounded outward by less than 0.000001 of a percentage point. A bin's average is never out of date. Gathering its lots' weights and analyses for that average is only tested.
 - A lot's analysis only gives way to a higher revision, and a refused one leaves the bin as it was.
 - No answer, and no event but its `finish`, changes a batch that's mixing.
 - A solver's weights are used if they're valid under the latest figures. Otherwise no recipe changes.

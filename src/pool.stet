@@ -72,6 +72,7 @@ pub fn Pool.start_next(edit self, formulas: [Formula], due: [Moment?]) -> Size? 
 
   claim if result is some(chosen) {
     chosen < formulas.size
+      and (old self).progress(chosen, formulas[chosen]) is :queued
       and not formulas[chosen].is_approved()
       and (old @jobs)[chosen] is not :solving(_)
   }

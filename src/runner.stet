@@ -26,6 +26,8 @@ pub fn run(
   take store: Store,
   retry_delay: Duration,
 ) {
+  claim never uses Stdout except [Runner.report]
+
   var runner = Runner {
     worker,
     solvers,
