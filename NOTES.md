@@ -40,7 +40,8 @@ SPEC.md is a brief, so these were decided without the owner.
 - Rounding can hold a recipe that's within a limit by less than 0.000001 of a percentage point for
   each level of bins and mixes. It never releases one that's outside.
 - A recipe that draws on an empty bin, an untested lot or a held mix goes to a solver only if it may
-  do without that ingredient. One whose weights are all fixed never goes.
+  do without that ingredient. One whose weights are all fixed only goes if it still has a solver's
+  weights from before they were fixed.
 - A mix is as urgent as the soonest planned batch that lists it. Recipes with no batch come last,
   equally urgent ones take turns, and a running solver is never stopped for a more urgent recipe.
 - A solver's weights stay until another answer replaces them, or the nutritionist changes the

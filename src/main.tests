@@ -217,6 +217,19 @@ test "an edited plant applies to saved weights, but not to a mixing batch" {
   })
 }
 
+test "a recipe isn't held for good when its weights are fixed after a solver has moved them" {
+  at_the_mill(() => {
+    expect verdict(run_command(arguments, input: concat([morning, corn_retest(2, 7)])).stdout)
+      == "approved 650.000"
+    fixed = plant_file
+      .replace(`, "min_kg": 550, "max_kg": 800`, "")
+      .replace(`, "min_kg": 200, "max_kg": 450`, "")
+    write_file("plant.json", fixed)
+    Exec.register("solve", answering(`{"type":"solved","kg":{"corn":700,"concentrate":300}}`))
+    expect verdict(run_command(arguments, input: corn_retest(3, 9)).stdout) == "approved 700.000"
+  })
+}
+
 test "an event that can't be saved gets no reply" {
   at_the_mill(() => {
     process = start_worker()

@@ -1,5 +1,6 @@
 // Decides which failing recipe goes to a solver next.
 import ./blend { Portion }
+import ./check { meets_limits }
 import ./formula { Formula }
 
 // Why a solver's turn didn't mend its recipe. Only a failure is worth retrying on the same figures.
@@ -28,8 +29,32 @@ pub fn Pool.new(size: PoolSize, recipe_count: Size) -> Pool {
 
 pub fn Pool.has_room(self) -> Bool { @jobs.count(job => job is :solving(_)) < @size }
 
+pub spec fn Pool.is_solving(self, recipe: Int) -> Bool { @jobs.get(recipe) is some(:solving(_)) }
+
+// A solver has already tried these very figures.
+pub spec fn Pool.is_set_back(self, recipe: Int, formula: Formula) -> Bool {
+  @jobs.get(recipe) is some(:set_back(portions, _)) and portions == formula.portions
+}
+
+// The portions have the formula's figures, and weights that meet its limits.
+spec fn is_solution(portions: [Portion], formula: Formula) -> Bool {
+  portions.size == formula.portions.size
+    and meets_limits(formula.recipe, portions)
+    and every at, portion in portions { portion.profile == formula.portions[at].profile }
+}
+
 // The queue isn't stored, so it can't hold a recipe twice, or one that has since recovered.
 pub fn Pool.progress(self, recipe: Size, formula: Formula) -> Progress {
+  claim (result is :solving) == @is_solving(recipe)
+  claim (result is :not_needed) == (formula.is_approved() and not @is_solving(recipe))
+  claim if result is :set_back(setback) { @jobs[recipe] == :set_back(formula.portions, setback) }
+  claim if result is :queued { not @is_set_back(recipe, formula) }
+
+  // A recipe is only given up on if no weights at all could mend it.
+  claim if result is :cannot_help {
+    every portions: List<Portion> { not is_solution(portions, formula) }
+  }
+
   job = @jobs[recipe]
   if job is :solving(_) { return :solving }
   if formula.is_approved() { return :not_needed }
@@ -42,8 +67,29 @@ pub fn Pool.progress(self, recipe: Size, formula: Formula) -> Progress {
 
 // Some weight has to be free to move, and the ingredients that have figures have to fill a batch.
 fn could_be_solved(formula: Formula) -> Bool {
+  claim if not result and not formula.is_approved() {
+    every portions: List<Portion> { not is_solution(portions, formula) }
+  }
+
+  can_move(formula) and can_fill_batch(formula)
+}
+
+// Even a fixed weight has to move, if a solver set it before the nutritionist fixed it.
+fn can_move(formula: Formula) -> Bool {
+  any at, ingredient in formula.recipe.ingredients {
+    formula.portions[at].kg != ingredient.min_kg or formula.portions[at].kg != ingredient.max_kg
+  }
+}
+
+fn can_fill_batch(formula: Formula) -> Bool {
+  claim result or every portions: List<Portion> { not is_solution(portions, formula) }
+
   var available_grams: i128 = 0
   for at, ingredient in formula.recipe.ingredients {
+    invariant every portions: List<Portion> {
+      if is_solution(portions, formula) { blend.grams(portions[..at]) <= available_grams }
+    }
+
     if formula.portions[at].profile is not none {
       available_grams += ingredient.max_kg.units
     } else if ingredient.min_kg > 0 {
@@ -52,7 +98,6 @@ fn could_be_solved(formula: Formula) -> Bool {
   }
 
   available_grams >= formula.recipe.batch_kg.units
-    and formula.recipe.ingredients.any(ingredient => ingredient.min_kg < ingredient.max_kg)
 }
 
 // A recipe that has no batch planned comes after every one that has.
