@@ -16,6 +16,7 @@ pub type Bin {
   pub readonly profile: Profile?,
 }
   claim @profile == average(@lots, @setup.plausible)
+  claim is_average_of(@profile, @lots.values(), @setup.plausible)
   // An accepted analysis only ever gives way to a later revision.
   claim every method {
     every name, before in old @lots { @lots.get(name) is some(now) and is_as_recent(now, before) }
@@ -24,6 +25,34 @@ pub type Bin {
 spec fn is_as_recent(now: Lot, before: Lot) -> Bool {
   earlier = before.analysis else return true
   now.analysis is some(later) and (identical(later, earlier) or later.revision > earlier.revision)
+}
+
+pub spec fn grams_in(lots: [Lot]) -> Int { lots.sum(lot => lot.kg.units) }
+
+// How much of a nutrient the laboratory found in the lots, in grams times Percent's units.
+pub spec fn content_of(lots: [Lot], nutrient: Str) -> Int { lots.sum(lot => lot.content(nutrient)) }
+
+spec fn Lot.content(self, nutrient: Str) -> Int {
+  analysis = @analysis else return 0
+  percent = analysis.percent.get(nutrient) else return 0
+  @kg.units * percent.units
+}
+
+spec fn Lot.is_tested(self, nutrients: [Limit]) -> Bool {
+  @analysis is some(analysis) and every limit in nutrients { analysis.percent.has(limit.nutrient) }
+}
+
+// Every lot counts once, by its weight. There are figures unless the bin is empty or holds an
+// untested lot, and they're rounded outward by less than one unit.
+pub spec fn is_average_of(profile: Profile?, lots: [Lot], nutrients: [Limit]) -> Bool {
+  whole = grams_in(lots)
+  is_known = whole > 0 and every lot in lots { lot.kg == 0 or lot.is_tested(nutrients) }
+  levels = profile else return not is_known
+  is_known and levels.size == nutrients.size and every at, level in levels {
+    content = content_of(lots, nutrients[at].nutrient)
+    level.low.units * whole <= content < (level.low.units + 1) * whole
+      and (level.high.units - 1) * whole < content <= level.high.units * whole
+  }
 }
 
 pub type AnalysisRefusal =
@@ -71,8 +100,12 @@ pub fn Bin.untested_lots(self) -> List<Text> {
 }
 
 fn average(lots: Map<Text, Lot>, nutrients: [Limit]) -> Profile? {
+  claim is_average_of(result, lots.values(), nutrients)
+
   var portions = List<Portion>()
   for _, lot in lots {
+    invariant are_portions_of(portions, lots.values()[..lots.size - _rest.size()], nutrients)
+
     if lot.kg > 0 {
       portions.push(Portion { kg: lot.kg, profile: lot.profile(nutrients) })
     }
@@ -81,8 +114,27 @@ fn average(lots: Map<Text, Lot>, nutrients: [Limit]) -> Profile? {
   blend(portions, nutrients.size)
 }
 
+spec fn are_portions_of(portions: [Portion], lots: [Lot], nutrients: [Limit]) -> Bool {
+  blend.grams(portions) == grams_in(lots)
+    and portions.any(portion => portion.is_unknown())
+      == lots.any(lot => lot.kg > 0 and not lot.is_tested(nutrients))
+    and (portions.any(portion => portion.is_unknown()) or every at, limit in nutrients {
+      blend.least(portions, at) == content_of(lots, limit.nutrient)
+        and blend.most(portions, at) == content_of(lots, limit.nutrient)
+    })
+}
+
 // An analysis can lack a nutrient that was added to the plant after it was accepted.
 fn Lot.profile(self, nutrients: [Limit]) -> Profile? {
+  claim (result is not none) == @is_tested(nutrients)
+  claim if result is some(levels) {
+    levels.size == nutrients.size and every at, level in levels {
+      @analysis is some(found)
+        and found.percent.get(nutrients[at].nutrient) == level.low
+        and level.high == level.low
+    }
+  }
+
   analysis = try @analysis
   var profile = List<Level>()
   for limit in nutrients {
