@@ -24,31 +24,68 @@ pub fn Batches.new(
   take planned: Map<Text, Plan> = Map(),
   take mixing: Map<Text, Ticket> = Map(),
 ) -> Batches {
+  claim identical(result.planned, old planned) and identical(result.mixing, old mixing)
+
   Batches { planned, mixing }
+}
+
+pub spec fn Batches.differs_only_in(self, before: Batches, batch: Str) -> Bool {
+  every other: Text {
+    other == batch
+      or (@planned.get(other) == before.planned.get(other)
+        and @mixing.get(other) == before.mixing.get(other))
+  }
+}
+
+// The batch now has this plan, or none, and isn't mixing.
+pub spec fn Batches.took_plan(self, before: Batches, batch: Str, plan: Plan?) -> Bool {
+  @planned.get(batch) == plan and not @mixing.has(batch) and @differs_only_in(before, batch)
 }
 
 // Adds a batch to the schedule, or changes its plan.
 pub fn Batches.schedule(edit self, book: Book, batch: Str, plan: Plan) {
+  claim succeeds == (not (old @mixing).has(batch) and book.find_recipe(plan.recipe) is not none)
+  claim if fails { identical(self, old self) } else { @took_plan(old self, batch, plan) }
+
   if @mixing.has(batch) { fail BatchRefusal.already_mixing }
   if book.find_recipe(plan.recipe) is none { fail BatchRefusal.unknown_recipe(plan.recipe) }
   @planned[batch] = plan
 }
 
 pub fn Batches.cancel(edit self, batch: Str) {
+  claim succeeds == ((old @planned).has(batch) and not (old @mixing).has(batch))
+  claim if fails { identical(self, old self) } else { @took_plan(old self, batch, none) }
+
   if @mixing.has(batch) { fail BatchRefusal.already_mixing }
   if @planned.swap_remove(batch) is none { fail BatchRefusal.not_planned }
 }
 
+pub spec fn Batches.should_start(self, book: Book, batch: Str) -> Bool {
+  if @mixing.has(batch) { return true }
+  @planned.get(batch) is some(plan)
+    and book.find_recipe(plan.recipe) is some(recipe)
+    and book.formulas[recipe].is_approved()
+}
+
+// The batch is mixing with this ticket, which it either had already or has just been issued.
+pub spec fn Batches.started(self, before: Batches, book: Book, batch: Str, ticket: Ticket) -> Bool {
+  @mixing.get(batch) == ticket
+    and if before.mixing.has(batch) {
+      identical(self, before)
+    } else {
+      before.planned.get(batch) is some(plan)
+        and plan.recipe == ticket.feed.recipe
+        and not @planned.has(batch)
+        and @differs_only_in(before, batch)
+        and is_approved_in(book, ticket.feed)
+        and every mix in ticket.mixes { is_approved_in(book, mix) }
+    }
+}
+
 // Starting a batch again returns the same ticket, in case the mill missed it.
 pub fn Batches.start(edit self, book: Book, batch: Str) -> Ticket {
-  claim if succeeds { @mixing.get(batch) == result }
-  claim if (old @mixing).has(batch) { succeeds }
-  claim if succeeds and not (old @mixing).has(batch) {
-    (old @planned).get(batch) is some(plan)
-      and plan.recipe == result.feed.recipe
-      and is_approved_in(book, result.feed)
-      and every mix in result.mixes { is_approved_in(book, mix) }
-  }
+  claim succeeds == (old self).should_start(book, batch)
+  claim if fails { identical(self, old self) } else { @started(old self, book, batch, result) }
 
   if @mixing.get(batch) is some(ticket) { return ticket }
   plan = @planned.get(batch) else fail BatchRefusal.not_planned
@@ -86,6 +123,13 @@ fn mixes_within(book: Book, recipe: Size) -> List<Release> {
 }
 
 pub fn Batches.finish(edit self, batch: Str) {
+  claim succeeds == (old @mixing).has(batch)
+  claim if fails {
+    identical(self, old self)
+  } else {
+    not @mixing.has(batch) and @differs_only_in(old self, batch)
+  }
+
   claim every other, ticket in old @mixing { other == batch or @mixing.get(other) == ticket }
 
   if @mixing.swap_remove(batch) is none { fail BatchRefusal.not_mixing }

@@ -62,12 +62,43 @@ pub type AnalysisRefusal =
   | implausible(Limit)
 
 pub fn Bin.new(take setup: BinSetup, take lots: Map<Text, Lot> = Map()) -> Bin {
+  claim result.setup == old setup and identical(result.lots, old lots)
+
   profile = average(lots, setup.plausible)
   Bin { setup, lots, profile }
 }
 
+pub spec fn Bin.took_stock(self, before: Bin, lot: Str, kg: Kg) -> Bool {
+  @lots.get(lot) is some(now)
+    and now.kg == kg
+    and now.analysis == before.lots.get(lot)?.analysis
+    and @differs_only_in(before, lot)
+}
+
+pub spec fn Bin.took_analysis(self, before: Bin, lot: Str, analysis: Analysis) -> Bool {
+  @lots.get(lot) is some(now)
+    and now.analysis == analysis
+    and now.kg == (before.lots.get(lot)?.kg else 0)
+    and @differs_only_in(before, lot)
+}
+
+spec fn Bin.differs_only_in(self, before: Bin, lot: Str) -> Bool {
+  @setup == before.setup
+    and every other: Text { other == lot or @lots.get(other) == before.lots.get(other) }
+}
+
+pub spec fn Bin.should_accept(self, lot: Str, analysis: Analysis) -> Bool {
+  if @lots.get(lot)?.analysis is some(latest) and analysis.revision <= latest.revision {
+    return analysis == latest
+  }
+
+  every limit in @setup.plausible {
+    analysis.percent.get(limit.nutrient) is some(percent) and limit.min <= percent <= limit.max
+  }
+}
+
 pub fn Bin.set_stock(edit self, lot: Str, kg: Kg) {
-  claim @lots.get(lot) is some(stocked) and stocked.kg == kg
+  claim @took_stock(old self, lot, kg)
 
   @lots.get_or_insert(lot, Lot {}).kg = kg
   @profile = average(@lots, @setup.plausible)
@@ -75,7 +106,8 @@ pub fn Bin.set_stock(edit self, lot: Str, kg: Kg) {
 
 // A repeat of the lot's latest analysis succeeds, and changes nothing.
 pub fn Bin.accept(edit self, lot: Str, analysis: Analysis) {
-  claim if fails { identical(self, old self) } else { @lots.get(lot)?.analysis == analysis }
+  claim succeeds == (old self).should_accept(lot, analysis)
+  claim if fails { identical(self, old self) } else { @took_analysis(old self, lot, analysis) }
   claim every name, before in old @lots { @lots.get(name) is some(now) and now.kg == before.kg }
 
   if @lots.get(lot)?.analysis is some(latest) {

@@ -60,18 +60,48 @@ pub fn Book.new(
   Book { bins, formulas }
 }
 
-pub fn Book.find_bin(self, name: Str) -> Size? { @bins.find_where(bin => bin.setup.name == name) }
+pub fn Book.find_bin(self, name: Str) -> Size? {
+  claim if result is some(at) {
+    at < @bins.size and @bins[at].setup.name == name
+  } else {
+    every bin in @bins { bin.setup.name != name }
+  }
+
+  @bins.find_where(bin => bin.setup.name == name)
+}
 
 pub fn Book.find_recipe(self, name: Str) -> Size? {
+  claim if result is some(at) {
+    at < @formulas.size and @formulas[at].recipe.name == name
+  } else {
+    every formula in @formulas { formula.recipe.name != name }
+  }
+
   @formulas.find_where(formula => formula.recipe.name == name)
 }
 
+pub spec fn Book.keeps_other_bins(self, before: Book, bin: Int) -> Bool {
+  0 <= bin < @bins.size
+    and @bins.size == before.bins.size
+    and every at, other in before.bins { at == bin or identical(@bins[at], other) }
+}
+
 pub fn Book.set_stock(edit self, bin: Size, lot: Str, kg: Kg) {
+  claim @keeps_other_bins(old self, bin) and @bins[bin].took_stock((old @bins)[bin], lot, kg)
+
   @bins[bin].set_stock(lot, kg)
   recheck(edit @formulas, @bins, from: 0)
 }
 
 pub fn Book.accept(edit self, bin: Size, lot: Str, analysis: Analysis) {
+  require bin < @bins.size
+  claim succeeds == (old @bins)[bin].should_accept(lot, analysis)
+  claim if fails {
+    identical(self, old self)
+  } else {
+    @keeps_other_bins(old self, bin) and @bins[bin].took_analysis((old @bins)[bin], lot, analysis)
+  }
+
   @bins[bin].accept(lot, analysis)
   recheck(edit @formulas, @bins, from: 0)
 }

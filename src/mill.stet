@@ -1,16 +1,74 @@
 // All that's known about the mill, and how each event changes it.
 import json
-import ./batches { BatchRefusal, Batches, Plan }
+import ./batches { BatchRefusal, Batches, Plan, Ticket }
 import ./bin { Analysis, AnalysisRefusal }
 import ./book { Book }
-import ./messages { Accepted, Event, Mixing, Refused, Reply }
+import ./messages { Accepted, Event, LabResult, Mixing, Refused, Reply }
 import ./reasons
 
 pub data Mill { book: Book, batches: Batches }
 
 data UnknownBin { name: Text }
 
+spec fn Mill.should_accept(self, event: Event) -> Bool {
+  match event {
+    :stock(stock) => @book.find_bin(stock.bin) is not none
+    :analysis(lab) =>
+      @book.find_bin(lab.bin) is some(bin) and @book.bins[bin].should_accept(lab.lot, reported(lab))
+    :schedule(booking) =>
+      not @batches.mixing.has(booking.batch) and @book.find_recipe(booking.recipe) is not none
+    :cancel(named) => @batches.planned.has(named.batch) and not @batches.mixing.has(named.batch)
+    :start(named) => @batches.should_start(@book, named.batch)
+    :finish(named) => @batches.mixing.has(named.batch)
+  }
+}
+
+// The event has had its effect on the lot or the batch that it names, and on no other.
+spec fn Mill.took_event(self, before: Mill, event: Event, reply: Reply) -> Bool {
+  is_rest_kept = if event is :stock(_) | :analysis(_) {
+    identical(@batches, before.batches)
+  } else {
+    identical(@book, before.book)
+  }
+
+  is_rest_kept and match event {
+    :stock(stock) => before.book.find_bin(stock.bin) is some(bin)
+      and @book.keeps_other_bins(before.book, bin)
+      and @book.bins[bin].took_stock(before.book.bins[bin], stock.lot, stock.kg)
+    :analysis(lab) => before.book.find_bin(lab.bin) is some(bin)
+      and @book.keeps_other_bins(before.book, bin)
+      and @book.bins[bin].took_analysis(before.book.bins[bin], lab.lot, reported(lab))
+    :schedule(booking) => @batches.took_plan(before.batches, booking.batch, Plan {
+      recipe: booking.recipe,
+      at: booking.at,
+    })
+    :cancel(named) => @batches.took_plan(before.batches, named.batch, none)
+    :start(named) => reply is :mixing(told)
+      and told.batch == named.batch
+      and @batches.started(before.batches, @book, named.batch, Ticket {
+        feed: told.feed,
+        mixes: told.mixes,
+      })
+    :finish(named) =>
+      not @batches.mixing.has(named.batch) and @batches.differs_only_in(before.batches, named.batch)
+  }
+}
+
+spec fn reported(lab: LabResult) -> Analysis {
+  Analysis { revision: lab.revision, percent: lab.percent }
+}
+
 pub fn Mill.handle_line(edit self, line: Int, text: [u8]) -> Reply {
+  claim if result is :refused(_) {
+    identical(self, old self)
+  } else {
+    json.decode_strict<Event>(text) returns event and @took_event(old self, event, result)
+  }
+
+  claim if json.decode_strict<Event>(text) returns event {
+    (result is not :refused(_)) == (old self).should_accept(event)
+  }
+
   @apply(line, json.decode_strict<Event>(text)) catch failure {
     why: List<Text> = match failure {
       json.Error(e) => ["the line can't be read: {e}"]
@@ -24,6 +82,13 @@ pub fn Mill.handle_line(edit self, line: Int, text: [u8]) -> Reply {
 }
 
 fn Mill.apply(edit self, line: Int, event: Event) -> Reply {
+  claim succeeds == (old self).should_accept(event)
+  claim if fails {
+    identical(self, old self)
+  } else {
+    result is not :refused(_) and @took_event(old self, event, result)
+  }
+
   // A batch keeps its ticket until the mill says that it's finished.
   claim every batch, ticket in old @batches.mixing {
     @batches.mixing.get(batch) == ticket or (event is :finish(finished) and finished.batch == batch)
