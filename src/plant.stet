@@ -4,8 +4,31 @@ import json { Json }
 import ./blend { Kg, Percent }
 import ./recipe { Ingredient, Limit, Recipe, Source }
 
-pub data Plant { bins: List<BinSetup>, recipes: List<Recipe> }
-  where are_sources_in_order(recipes, bins.size)
+pub type Plant {
+  pub readonly nutrients: List<Text>,
+  pub readonly bins: List<BinSetup>,
+  pub readonly recipes: List<Recipe>,
+} where are_sources_in_order(recipes, bins.size)
+  claim @bins.all_distinct(bin => bin.name) and @recipes.all_distinct(recipe => recipe.name)
+  // Nutrients and ingredients are looked up by position, so a position has to match its name.
+  claim every bin in @bins { are_limits_for(bin.plausible, @nutrients) }
+  claim every recipe in @recipes { are_limits_for(recipe.limits, @nutrients) }
+  claim every recipe in @recipes {
+    every ingredient in recipe.ingredients {
+      is_named(ingredient.source, ingredient.name, @bins, @recipes)
+    }
+  }
+
+spec fn are_limits_for(limits: [Limit], nutrients: [Text]) -> Bool {
+  limits.size == nutrients.size and every at, limit in limits { limit.nutrient == nutrients[at] }
+}
+
+spec fn is_named(source: Source, name: Str, bins: [BinSetup], recipes: [Recipe]) -> Bool {
+  match source {
+    :bin(bin) => bin < bins.size and bins[bin].name == name
+    :mix(mix) => mix < recipes.size and recipes[mix].name == name
+  }
+}
 
 // A result outside the plausible limits is taken for a mistake. There's a limit for each nutrient.
 pub data BinSetup { name: Text, plausible: List<Limit> }
@@ -41,7 +64,43 @@ data RecipeEntry {
 
 data IngredientEntry { kg: Kg, min_kg: Kg?, max_kg: Kg? }
 
+spec fn is_as_written(recipe: Recipe, entry: RecipeEntry) -> Bool {
+  recipe.batch_kg == entry.batch_kg
+    and are_as_written(recipe.limits, entry.limits)
+    and recipe.ingredients.map(ingredient => ingredient.name) == entry.ingredients.keys()
+    and every ingredient in recipe.ingredients {
+      entry.ingredients.get(ingredient.name) is some(written)
+        and ingredient.kg == written.kg
+        and ingredient.min_kg == (written.min_kg else written.kg)
+        and ingredient.max_kg == (written.max_kg else written.kg)
+    }
+}
+
+// No limit is dropped, changed or made up.
+spec fn are_as_written(limits: [Limit], entries: Map<Text, LimitEntry>) -> Bool {
+  (every nutrient, _ in entries {
+    any limit in limits { limit.nutrient == nutrient }
+  })
+    and every limit in limits {
+      match entries.get(limit.nutrient) {
+        some(written) => limit.min == written.min and limit.max == written.max
+        none => limit.min == 0 and limit.max == 100
+      }
+    }
+}
+
 pub fn parse(source: [u8]) -> Plant {
+  claim if succeeds {
+    json.decode_strict<PlantFile>(source) returns written
+      and result.nutrients == written.nutrients
+      and (every bin in result.bins {
+        written.bins.get(bin.name) is some(entry) and are_as_written(bin.plausible, entry.plausible)
+      })
+      and every recipe in result.recipes {
+        written.recipes.get(recipe.name) is some(entry) and is_as_written(recipe, entry)
+      }
+  }
+
   file = json.decode_strict<PlantFile>(source) catch e { fail InvalidPlant { reason: "{e}" } }
   if Set.of(file.nutrients).size < file.nutrients.size {
     fail InvalidPlant { reason: "a nutrient is listed twice" }
@@ -49,6 +108,9 @@ pub fn parse(source: [u8]) -> Plant {
 
   var sources = Map<Text, Source>(), bins = List<BinSetup>(), recipes = List<Recipe>()
   for name, entry in file.bins {
+    invariant every known, place in sources { is_named(place, known, bins, recipes) }
+    invariant bins.all_distinct(bin => bin.name) and every bin in bins { not _rest.has(bin.name) }
+
     if file.recipes.has(name) {
       fail InvalidPlant { reason: "{name} is both a bin and a recipe" }
     }
@@ -58,11 +120,16 @@ pub fn parse(source: [u8]) -> Plant {
   }
 
   for name in mixes_first(file.recipes) {
+    invariant every known, place in sources { is_named(place, known, bins, recipes) }
+    invariant recipes.all_distinct(recipe => recipe.name)
+      and every recipe in recipes { sources.has(recipe.name) }
+
+    if sources.has(name) { panic("the order has each recipe once") }
     sources[name] = :mix(recipes.size)
     recipes.push(read_recipe(name, file.recipes[name], sources, file.nutrients))
   }
 
-  Plant { bins, recipes }
+  Plant { nutrients: file.nutrients, bins, recipes }
 }
 
 fn mixes_first(recipes: Map<Text, RecipeEntry>) -> List<Text> {
@@ -85,6 +152,15 @@ fn read_recipe(
   sources: Map<Text, Source>,
   nutrients: [Text],
 ) -> Recipe {
+  claim if succeeds {
+    result.name == name
+      and is_as_written(result, entry)
+      and are_limits_for(result.limits, nutrients)
+      and every ingredient in result.ingredients {
+        sources.get(ingredient.name) == ingredient.source
+      }
+  }
+
   var ingredients = List<Ingredient>()
   for ingredient, weights in entry.ingredients {
     source = sources.get(ingredient)
@@ -111,6 +187,10 @@ fn read_recipe(
 }
 
 fn read_limits(owner: Str, entries: Map<Text, LimitEntry>, nutrients: [Text]) -> List<Limit> {
+  claim if succeeds {
+    are_limits_for(result, nutrients) and are_as_written(result, entries)
+  }
+
   for nutrient, _ in entries {
     if not nutrients.has(nutrient) {
       fail InvalidPlant { reason: "{owner}: no nutrient is named {nutrient}" }
