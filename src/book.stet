@@ -9,7 +9,14 @@ import ./recipe { Source }
 pub type Book {
   pub readonly bins: List<Bin>,
   pub readonly formulas: List<Formula>,  // These are in the order of the plant's recipes.
+  pub readonly plant: ProofOnly<Plant>,
 }
+  // Bins and recipes always have the plant's limits.
+  claim @bins.size == @plant.bins.size and every at, bin in @bins { bin.setup == @plant.bins[at] }
+  claim @formulas.size == @plant.recipes.size
+    and every at, formula in @formulas { formula.recipe == @plant.recipes[at] }
+  claim every method { @plant == old @plant }
+  claim every method except [offer] { keep_weights(@formulas, old @formulas) }
   claim are_in_order(@formulas, @bins.size)
   // No verdict is ever out of date.
   claim every formula in @formulas { is_current(formula, @bins, @formulas) }
@@ -35,6 +42,16 @@ spec fn is_current(formula: Formula, bins: [Bin], formulas: [Formula]) -> Bool {
   }
 }
 
+pub spec fn keep_weights(formulas: [Formula], before: [Formula]) -> Bool {
+  formulas.size == before.size
+    and every at, formula in formulas { formula.is_weighed_like(before[at]) }
+}
+
+pub spec fn keep_other_weights(formulas: [Formula], before: [Formula], moved: Int) -> Bool {
+  formulas.size == before.size
+    and every at, formula in formulas { at == moved or formula.is_weighed_like(before[at]) }
+}
+
 // A bin that isn't in `lots` is empty. A recipe that isn't in `weights` has those that the
 // nutritionist wrote.
 pub fn Book.new(
@@ -42,6 +59,24 @@ pub fn Book.new(
   lots: Map<Text, Map<Text, Lot>> = Map(),
   weights: Map<Text, Map<Text, Kg>> = Map(),
 ) -> Book {
+  claim result.plant == plant
+  claim every bin in result.bins {
+    if lots.get(bin.setup.name) is some(kept) {
+      identical(bin.lots, kept)
+    } else {
+      bin.lots.is_empty()
+    }
+  }
+
+  claim every formula in result.formulas {
+    every at, ingredient in formula.recipe.ingredients {
+      match weights.get(formula.recipe.name) {
+        some(kept) => formula.portions[at].kg == kept.get(ingredient.name)
+        none => formula.portions[at].kg == ingredient.kg
+      }
+    }
+  }
+
   bins = plant.bins.map(setup => Bin(setup, copy lots.get(setup.name) else Map()))
   var formulas = plant.recipes.map(recipe => {
     portions = recipe.ingredients.map(ingredient => Portion {
@@ -57,7 +92,7 @@ pub fn Book.new(
   })
 
   recheck(edit formulas, bins, from: 0)
-  Book { bins, formulas }
+  Book { bins, formulas, plant: proof_only(plant) }
 }
 
 pub fn Book.find_bin(self, name: Str) -> Size? {
@@ -111,7 +146,7 @@ pub fn Book.offer(edit self, recipe: Size, weights: [Kg]) -> List<Fault> {
   require recipe < @formulas.size and weights.size == @formulas[recipe].portions.size
   spec before = old @formulas[recipe]
   claim result.is_empty() == meets_limits(before.recipe, before.reweighed(weights))
-  claim @formulas.size == old @formulas.size
+  claim keep_other_weights(@formulas, old @formulas, recipe) and identical(@bins, old @bins)
   claim if result.is_empty() {
     @formulas[recipe].is_approved() and @formulas[recipe].portions == before.reweighed(weights)
   } else {
@@ -133,9 +168,11 @@ fn recheck(edit formulas: List<Formula>, bins: [Bin], from: Size) {
   claim formulas.size == old formulas.size and are_in_order(formulas, bins.size)
   claim every formula in formulas { is_current(formula, bins, formulas) }
   claim every at in 0..from { identical(formulas[at], (old formulas)[at]) }
+  claim keep_weights(formulas, old formulas)
 
   for next in from..formulas.size {
     invariant formulas.size == old formulas.size and are_in_order(formulas, bins.size)
+    invariant keep_weights(formulas, old formulas)
     invariant every at in 0..next { is_current(formulas[at], bins, formulas) }
 
     if is_stale(formulas[next], bins, formulas) {
@@ -155,7 +192,7 @@ fn is_stale(formula: Formula, bins: [Bin], formulas: [Formula]) -> Bool {
 }
 
 fn refreshed(formula: Formula, bins: [Bin], formulas: [Formula]) -> Formula {
-  claim result.recipe == formula.recipe and is_current(result, bins, formulas)
+  claim result.is_weighed_like(formula) and is_current(result, bins, formulas)
 
   portions = List.filled_by(formula.portions.size, at => Portion {
     kg: formula.portions[at].kg,

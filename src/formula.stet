@@ -30,6 +30,11 @@ pub fn Formula.new(take recipe: Frozen<Recipe>, take portions: List<Portion>) ->
 
 pub fn Formula.is_approved(self) -> Bool { @faults.is_empty() }
 
+// The same recipe and weights, though perhaps under other figures.
+pub spec fn Formula.is_weighed_like(self, other: Formula) -> Bool {
+  @recipe == other.recipe and every at, portion in @portions { portion.kg == other.portions[at].kg }
+}
+
 // The same figures, with other weights.
 pub fn Formula.reweighed(self, weights: [Kg]) -> List<Portion> {
   require weights.size == @portions.size

@@ -5,12 +5,16 @@ import cli
 import error
 import io
 import system
+import ./book
 import ./plant
 import ./pool { PoolSize }
 import ./runner
 import ./solver_processes { SolverProcesses }
 import ./store { Store }
 import ./worker { Worker }
+
+// Only a solver's answer moves weights.
+claim never uses book.Book.offer except [Worker.take_answer]
 
 // Rechecks feed recipes as analyses arrive on standard input.
 data Options {

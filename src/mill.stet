@@ -2,7 +2,7 @@
 import json
 import ./batches { BatchRefusal, Batches, Plan, Ticket }
 import ./bin { Analysis, AnalysisRefusal }
-import ./book { Book }
+import ./book { Book, keep_weights }
 import ./messages { Accepted, Event, LabResult, Mixing, Refused, Reply }
 import ./reasons
 
@@ -65,6 +65,8 @@ pub fn Mill.handle_line(edit self, line: Int, text: [u8]) -> Reply {
     json.decode_strict<Event>(text) returns event and @took_event(old self, event, result)
   }
 
+  // No event moves a weight or a limit.
+  claim @book.plant == old @book.plant and keep_weights(@book.formulas, old @book.formulas)
   claim if json.decode_strict<Event>(text) returns event {
     (result is not :refused(_)) == (old self).should_accept(event)
   }

@@ -10,6 +10,9 @@ pub type Plant {
   pub readonly recipes: List<Recipe>,
 } where are_sources_in_order(recipes, bins.size)
   claim @bins.all_distinct(bin => bin.name) and @recipes.all_distinct(recipe => recipe.name)
+  claim every recipe in @recipes {
+    recipe.ingredients.all_distinct(ingredient => ingredient.name)
+  }
   // Nutrients and ingredients are looked up by position, so a position has to match its name.
   claim every bin in @bins { are_limits_for(bin.plausible, @nutrients) }
   claim every recipe in @recipes { are_limits_for(recipe.limits, @nutrients) }

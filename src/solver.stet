@@ -41,6 +41,16 @@ pub fn request(formula: Formula) -> Text {
 }
 
 pub fn read_answer(recipe: Recipe, output: [u8]) -> Answer {
+  // The weights that are judged are the solver's own, matched by name.
+  claim if json.decode_strict<Response>(output, ignores_unknown_names: true) returns :solved(found)
+      and recipe.ingredients.all_distinct(ingredient => ingredient.name)
+      and every name, _ in found.kg {
+        any ingredient in recipe.ingredients { ingredient.name == name }
+      } {
+    result is :weights(judged)
+      and judged == recipe.ingredients.map(ingredient => found.kg.get(ingredient.name) else 0)
+  }
+
   response = json.decode_strict<Response>(output, ignores_unknown_names: true) catch e {
     return :failed("its answer can't be read: {e}")
   }
@@ -48,6 +58,14 @@ pub fn read_answer(recipe: Recipe, output: [u8]) -> Answer {
   :solved(solution) = response else return :no_solution
   var weights = List<Kg>.filled(recipe.ingredients.size, 0)
   for name, kg in solution.kg {
+    invariant weights.size == recipe.ingredients.size
+    invariant if recipe.ingredients.all_distinct(ingredient => ingredient.name) {
+      every position, ingredient in recipe.ingredients {
+        weights[position]
+          == if _rest.has(ingredient.name) { 0 } else { solution.kg.get(ingredient.name) else 0 }
+      }
+    }
+
     at = recipe.ingredients.find_where(ingredient => ingredient.name == name)
       else return :failed("its answer has {name}, which isn't in the recipe")
     weights[at] = kg

@@ -1,6 +1,6 @@
 // Hands failing recipes to solvers, judges their answers, and says what the mill has to be told.
 import ./batches { is_approved_in }
-import ./book { Book }
+import ./book { Book, keep_other_weights }
 import ./check { meets_limits }
 import ./messages { Hold, SolverStatus, Verdict }
 import ./mill { Mill }
@@ -49,6 +49,8 @@ pub fn Worker.take_answer(
     identical(@mill.book, old @mill.book)
   }
 
+  claim keep_other_weights(@mill.book.formulas, old @mill.book.formulas, recipe)
+  claim identical(@mill.book.bins, old @mill.book.bins) and @mill.book.plant == old @mill.book.plant
   claim identical(@mill.batches, old @mill.batches)
 
   problem = match answer {
