@@ -15,7 +15,6 @@ pub type Bin {
   pub readonly lots: Map<Text, Lot>,
   pub readonly profile: Profile?,
 }
-  claim @profile == average(@lots, @setup.plausible)
   claim is_average_of(@profile, @lots.values(), @setup.plausible)
   // An accepted analysis only ever gives way to a later revision.
   claim every method {
