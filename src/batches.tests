@@ -1,4 +1,5 @@
-import ./fixtures { analysis, concentrate, grower, stocked_book }
+import ./fixtures { analysis, concentrate, finisher, grower, plant_file, stocked_book }
+import ./plant
 
 const corn = 0
 
@@ -17,6 +18,22 @@ test "a ticket has the recipe, and every mix within it" {
   expect ticket.feed.weights.map(weight => "{weight.ingredient} {weight.kg}")
     == ["corn 700.000", "concentrate 300.000"]
   expect ticket.mixes.map(mix => mix.recipe) == ["minerals", "concentrate"]
+}
+
+test "a ticket has a shared mix once, and leaves out one that weighs nothing" {
+  edited = plant_file.replace(
+    `"canola": {"kg": 0, "max_kg": 550}`,
+    `"concentrate": {"kg": 0, "max_kg": 550}`,
+  )
+  lots = Map.of(stocked_book().bins, bin => (bin.setup.name, bin.lots))
+  var book = Book(plant.parse(edited), lots), batches = Batches()
+  for batch in ["b1", "b2"] {
+    batches.schedule(book, batch, Plan { recipe: "finisher", at: hour(8) })
+  }
+
+  expect batches.start(book, "b1").mixes.map(mix => mix.recipe) == ["minerals"]
+  expect book.offer(finisher, [1500, 0, 450, 50]) == []
+  expect batches.start(book, "b2").mixes.map(mix => mix.recipe) == ["minerals", "concentrate"]
 }
 
 test "a batch can't start while its recipe is held, and stays planned" {

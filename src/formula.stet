@@ -30,6 +30,12 @@ pub fn Formula.new(take recipe: Frozen<Recipe>, take portions: List<Portion>) ->
 
 pub fn Formula.is_approved(self) -> Bool { @faults.is_empty() }
 
+pub spec fn Formula.draws_on(self, mix: Int) -> Bool {
+  any at, ingredient in @recipe.ingredients {
+    ingredient.source is :mix(source) and source == mix and @portions[at].kg > 0
+  }
+}
+
 // The same recipe and weights, though perhaps under other figures.
 pub spec fn Formula.is_weighed_like(self, other: Formula) -> Bool {
   @recipe == other.recipe and every at, portion in @portions { portion.kg == other.portions[at].kg }
