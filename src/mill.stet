@@ -1,10 +1,11 @@
 // All that's known about the mill, and how each event changes it.
 import json
-import ./batches { BatchRefusal, Batches, Plan, Ticket }
+import ./batches { BatchRefusal, Batches, Plan }
 import ./bin { Analysis, AnalysisRefusal }
 import ./book { Book, keep_weights }
 import ./messages { Accepted, Event, LabResult, Mixing, Refused, Reply }
 import ./reasons
+import ./tickets { Ticket }
 
 pub data Mill { book: Book, batches: Batches }
 

@@ -3,13 +3,14 @@
 import error
 import io
 import json { Json }
-import ./batches { Batches, Plan, Ticket }
+import ./batches { Batches, Plan }
 import ./bin { Lot }
 import ./blend { Kg }
 import ./book { Book }
 import ./mill { Mill }
 import ./plant { Plant }
 import ./recipe { Recipe }
+import ./tickets { Ticket }
 
 data Saved {
   bins: Map<Text, Map<Text, Lot>>,

@@ -1,5 +1,4 @@
 // Hands failing recipes to solvers, judges their answers, and says what the mill has to be told.
-import ./batches { is_approved_in }
 import ./book { Book, keep_other_weights }
 import ./check { meets_limits }
 import ./messages { Hold, SolverStatus, Verdict }
@@ -7,6 +6,7 @@ import ./mill { Mill }
 import ./pool { Pool, PoolSize, Progress }
 import ./reasons
 import ./solver { Answer }
+import ./tickets { is_approved_in }
 
 pub type Worker {
   pub mill: Mill,

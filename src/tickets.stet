@@ -1,0 +1,132 @@
+// What the mill is given when a batch starts, and which mixes go on it.
+import ./book { Book }
+import ./formula { Formula, Release }
+
+// All that the mill needs to make a batch: its recipe, and each mix within that, innermost first.
+pub data Ticket { feed: Release, mixes: List<Release> }
+
+// Working down the ticket, the mill only ever needs a bin or a mix that it has already made.
+pub spec fn Ticket.can_be_made(self, book: Book) -> Bool {
+  has_ingredients(@feed, book, @mixes)
+    and every at, mix in @mixes { has_ingredients(mix, book, @mixes[..at]) }
+}
+
+spec fn has_ingredients(release: Release, book: Book, made: [Release]) -> Bool {
+  every weight in release.weights {
+    weight.kg == 0
+      or (any bin in book.bins { bin.setup.name == weight.ingredient })
+      or any mix in made { mix.recipe == weight.ingredient }
+  }
+}
+
+pub spec fn is_approved_in(book: Book, release: Release) -> Bool {
+  any formula in book.formulas { formula.is_approved() and formula.is_released_as(release) }
+}
+
+// Some of the mix ends up in the recipe, directly or by way of other mixes.
+spec fn goes_into(formulas: [Formula], mix: Int, recipe: Int) -> Bool {
+  decreases formulas.size - mix
+  claim if result { mix < recipe }
+
+  mix >= 0 and any user in mix + 1..formulas.size {
+    formulas[user].draws_on(mix) and (user == recipe or goes_into(formulas, user, recipe))
+  }
+}
+
+// The mixes that go into the recipe, each once and in the plant's order, starting at `from`.
+pub spec fn needed_mixes(formulas: [Formula], recipe: Int, from: Int) -> [Int] {
+  decreases formulas.size - from
+  claim every mix in result {
+    from <= mix < formulas.size and goes_into(formulas, mix, recipe)
+  }
+
+  claim every mix in from..formulas.size { result.has(mix) or not goes_into(formulas, mix, recipe) }
+  claim every at, mix in result {
+    every earlier in 0..at { result[earlier] < mix }
+  }
+
+  if from >= formulas.size { return [] }
+  later = needed_mixes(formulas, recipe, from + 1)
+  if goes_into(formulas, from, recipe) { [from] + later } else { later }
+}
+
+pub spec fn are_releases_of(releases: [Release], formulas: [Formula], recipes: [Int]) -> Bool {
+  releases.size == recipes.size and every at, recipe in recipes {
+    formulas.get(recipe) is some(formula)
+      and formula.is_approved()
+      and formula.is_released_as(releases[at])
+  }
+}
+
+pub fn mixes_within(book: Book, recipe: Size) -> List<Release> {
+  proved require recipe < book.formulas.size and book.formulas[recipe].is_approved()
+  claim every mix in result { is_approved_in(book, mix) }
+  claim are_releases_of(result, book.formulas, needed_mixes(book.formulas, recipe, 0))
+
+  spec formulas = book.formulas
+  var used = Set<Size>.of([recipe]), mixes = List<Release>()
+  for at, formula in reverse book.formulas {
+    invariant every mix in used {
+      mix < book.formulas.size and book.formulas[mix].is_approved()
+    }
+
+    invariant every mix in 0..formulas.size {
+      used.has(mix)
+        == (mix == recipe or any user in at..formulas.size {
+          formulas[user].draws_on(mix) and (user == recipe or goes_into(formulas, user, recipe))
+        })
+    }
+
+    invariant are_releases_of(mixes.reversed(), formulas, needed_mixes(formulas, recipe, at))
+
+    prove goes_into(formulas, at, recipe) == (used.has(at) and at != recipe)
+    if not used.has(at) { continue }
+    if at != recipe { mixes.push(formula.release()) }
+    add_mixes(edit used, formula)
+  }
+
+  mixes.reversed()
+}
+
+fn add_mixes(edit used: Set<Size>, formula: Formula) {
+  claim every mix: Size {
+    used.has(mix) == ((old used).has(mix) or formula.draws_on(mix))
+  }
+
+  for at, ingredient in formula.recipe.ingredients {
+    if ingredient.source is :mix(mix) and formula.portions[at].kg > 0 { used.add(mix) }
+  }
+}
+
+pub proof fn ticket_is_complete(book: Book, recipe: Size, ticket: Ticket) {
+  spec needed = needed_mixes(book.formulas, recipe, 0)
+
+  require recipe < book.formulas.size and book.formulas[recipe].is_released_as(ticket.feed)
+  require are_releases_of(ticket.mixes, book.formulas, needed)
+
+  claim ticket.can_be_made(book)
+
+  mixes_come_first(book, recipe, ticket.feed, needed, ticket.mixes)
+  prove every at, mix in ticket.mixes { has_ingredients(mix, book, ticket.mixes[..at]) } by {
+    prove every inner in 0..needed[at] {
+      if book.formulas[needed[at]].draws_on(inner) { goes_into(book.formulas, inner, recipe) }
+    }
+
+    mixes_come_first(book, needed[at], mix, needed[..at], ticket.mixes[..at])
+  }
+}
+
+proof fn mixes_come_first(book: Book, user: Int, release: Release, mixes: [Int], made: [Release]) {
+  require 0 <= user < book.formulas.size and book.formulas[user].is_released_as(release)
+  require are_releases_of(made, book.formulas, mixes)
+  require every mix in 0..user { mixes.has(mix) or not book.formulas[user].draws_on(mix) }
+  claim has_ingredients(release, book, made)
+
+  prove every at, ingredient in book.plant.recipes[user].ingredients {
+    release.weights[at].ingredient == ingredient.name and match ingredient.source {
+      :bin(bin) => book.bins[bin].setup.name == ingredient.name
+      :mix(mix) => book.formulas[mix].recipe.name == ingredient.name
+        and (release.weights[at].kg == 0 or mixes.has(mix))
+    }
+  }
+}
