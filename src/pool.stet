@@ -14,7 +14,7 @@ pub type Progress = not_needed | cannot_help | queued | solving | set_back(Setba
 pub type PoolSize = Int where it >= 1
 
 pub type Pool {
-  size: PoolSize,
+  pub readonly size: PoolSize,
   jobs: List<Job>,  // There's one for each recipe.
   // When each recipe last had a turn, so that recipes that are equally urgent take turns.
   last_turns: List<Int>,
@@ -22,18 +22,77 @@ pub type Pool {
 }
   claim @last_turns.size == @jobs.size
   claim @jobs.count(job => job is :solving(_)) <= @size
+  claim every method { @size == old @size and @jobs.size == old @jobs.size }
+  claim every method except [start_next, finish] {
+    every recipe in 0..@jobs.size { @is_solving(recipe) == (old self).is_solving(recipe) }
+  }
 
 pub fn Pool.new(size: PoolSize, recipe_count: Size) -> Pool {
+  claim result.size == size
+    and result.busy_count() == 0
+    and every job in result.jobs { job is :idle }
+
   Pool { size, jobs: List.filled(recipe_count, Job.idle), last_turns: List.filled(recipe_count, 0) }
 }
 
-pub fn Pool.has_room(self) -> Bool { @jobs.count(job => job is :solving(_)) < @size }
+pub spec fn Pool.busy_count(self) -> Int { @jobs.count(job => job is :solving(_)) }
+
+pub fn Pool.has_room(self) -> Bool {
+  claim result == (@busy_count() < @size)
+
+  @jobs.count(job => job is :solving(_)) < @size
+}
 
 pub spec fn Pool.is_solving(self, recipe: Int) -> Bool { @jobs.get(recipe) is some(:solving(_)) }
 
 // A solver has already tried these very figures.
 pub spec fn Pool.is_set_back(self, recipe: Int, formula: Formula) -> Bool {
   @jobs.get(recipe) is some(:set_back(portions, _)) and portions == formula.portions
+}
+
+// Whether a solver has anything to work with: some weight isn't where it's fixed, and the
+// ingredients that have figures include all that are required, and can fill a batch.
+spec fn is_worth_solving(formula: Formula) -> Bool {
+  ingredients = formula.recipe.ingredients
+  (any at, portion in formula.portions {
+    portion.kg != ingredients[at].min_kg or portion.kg != ingredients[at].max_kg
+  }) and has_enough(formula)
+}
+
+spec fn has_enough(formula: Formula) -> Bool {
+  available_grams(formula, formula.portions.size) >= formula.recipe.batch_kg.units
+    and every at, portion in formula.portions {
+      portion.profile is not none or formula.recipe.ingredients[at].min_kg == 0
+    }
+}
+
+spec fn available_grams(formula: Formula, count: Int) -> Int {
+  if not 0 < count <= formula.portions.size { return 0 }
+  last = count - 1
+  most = if formula.portions[last].profile is none {
+    0
+  } else {
+    formula.recipe.ingredients[last].max_kg.units
+  }
+
+  available_grams(formula, last) + most
+}
+
+pub spec fn Pool.is_waiting(self, recipe: Int, formula: Formula) -> Bool {
+  not formula.is_approved()
+    and not @is_solving(recipe)
+    and not @is_set_back(recipe, formula)
+    and is_worth_solving(formula)
+}
+
+pub spec fn Pool.has_same_job(self, before: Pool, recipe: Int) -> Bool {
+  @jobs.get(recipe) == before.jobs.get(recipe)
+}
+
+pub spec fn Pool.differs_only_in(self, before: Pool, recipe: Int) -> Bool {
+  @size == before.size
+    and @jobs.size == before.jobs.size
+    and every other in 0..@jobs.size { other == recipe or @has_same_job(before, other) }
 }
 
 // The portions have the formula's figures, and weights that meet its limits.
@@ -48,7 +107,7 @@ pub fn Pool.progress(self, recipe: Size, formula: Formula) -> Progress {
   claim (result is :solving) == @is_solving(recipe)
   claim (result is :not_needed) == (formula.is_approved() and not @is_solving(recipe))
   claim if result is :set_back(setback) { @jobs[recipe] == :set_back(formula.portions, setback) }
-  claim if result is :queued { not @is_set_back(recipe, formula) }
+  claim (result is :queued) == @is_waiting(recipe, formula)
 
   // A recipe is only given up on if no weights at all could mend it.
   claim if result is :cannot_help {
@@ -65,8 +124,8 @@ pub fn Pool.progress(self, recipe: Size, formula: Formula) -> Progress {
   if could_be_solved(formula) { :queued } else { :cannot_help }
 }
 
-// Some weight has to be free to move, and the ingredients that have figures have to fill a batch.
 fn could_be_solved(formula: Formula) -> Bool {
+  claim result == is_worth_solving(formula)
   claim if not result and not formula.is_approved() {
     every portions: List<Portion> { not is_solution(portions, formula) }
   }
@@ -82,44 +141,72 @@ fn can_move(formula: Formula) -> Bool {
 }
 
 fn can_fill_batch(formula: Formula) -> Bool {
+  claim result == has_enough(formula)
   claim result or every portions: List<Portion> { not is_solution(portions, formula) }
 
-  var available_grams: i128 = 0
+  var total: i128 = 0
   for at, ingredient in formula.recipe.ingredients {
+    invariant total == available_grams(formula, at)
     invariant every portions: List<Portion> {
-      if is_solution(portions, formula) { blend.grams(portions[..at]) <= available_grams }
+      if is_solution(portions, formula) { blend.grams(portions[..at]) <= total }
     }
 
     if formula.portions[at].profile is not none {
-      available_grams += ingredient.max_kg.units
+      total += ingredient.max_kg.units
     } else if ingredient.min_kg > 0 {
       return false
     }
   }
 
-  available_grams >= formula.recipe.batch_kg.units
+  total >= formula.recipe.batch_kg.units
 }
 
 // A recipe that has no batch planned comes after every one that has.
-spec fn is_no_later(due: Moment?, other: Moment?) -> Bool {
+pub spec fn is_no_later(due: Moment?, other: Moment?) -> Bool {
   other_time = other else return true
   due is some(time) and time <= other_time
+}
+
+// These waiting recipes have each been given a solver, and none that still waits is due sooner.
+pub spec fn Pool.handed_out(
+  self,
+  before: Pool,
+  chosen: [Size],
+  formulas: [Formula],
+  due: [Moment?],
+) -> Bool {
+  @size == before.size
+    and due.size == formulas.size
+    and @busy_count() == before.busy_count() + chosen.size
+    and chosen.all_distinct(recipe => recipe)
+    and (every recipe in 0..formulas.size { chosen.has(recipe) or @has_same_job(before, recipe) })
+    and every recipe in chosen {
+      recipe < formulas.size
+        and before.is_waiting(recipe, formulas[recipe])
+        and @is_solving(recipe)
+        and every other, formula in formulas {
+          if @is_waiting(other, formula) { is_no_later(due[recipe], due[other]) }
+        }
+    }
 }
 
 // Gives a free solver to the queued recipe that's due first, and returns that recipe.
 pub fn Pool.start_next(edit self, formulas: [Formula], due: [Moment?]) -> Size? {
   require formulas.size == @jobs.size and due.size == @jobs.size
   claim every recipe, formula in formulas {
-    if (old self).has_room() and (old self).progress(recipe, formula) is :queued {
+    if (old self).has_room() and (old self).is_waiting(recipe, formula) {
       result is some(chosen) and chosen < due.size and is_no_later(due[chosen], due[recipe])
     }
   }
 
   claim if result is some(chosen) {
     chosen < formulas.size
-      and (old self).progress(chosen, formulas[chosen]) is :queued
-      and not formulas[chosen].is_approved()
-      and (old @jobs)[chosen] is not :solving(_)
+      and (old self).is_waiting(chosen, formulas[chosen])
+      and @jobs[chosen] == :solving(formulas[chosen].portions)
+      and @busy_count() == (old self).busy_count() + 1
+      and @differs_only_in(old self, chosen)
+  } else {
+    identical(self, old self)
   }
 
   if not @has_room() { return none }
@@ -151,6 +238,11 @@ pub fn Pool.has_latest_figures(self, recipe: Size, formula: Formula) -> Bool {
 
 // Frees the recipe's solver. A setback only holds the recipe back on the figures that it was for.
 pub fn Pool.finish(edit self, recipe: Size, setback: Setback? = none) {
+  claim not @is_solving(recipe) and @differs_only_in(old self, recipe)
+  claim if @jobs[recipe] is :set_back(portions, cause) {
+    cause == setback and (old @jobs)[recipe] == :solving(portions)
+  }
+
   :solving(portions) =
     replace(edit @jobs[recipe], :idle) else panic("only a solver that was started can finish")
   if setback is some(cause) { @jobs[recipe] = :set_back(portions, cause) }
@@ -163,6 +255,14 @@ fn Job.retry_at(self) -> MonotonicTime? {
 pub fn Pool.next_retry(self) -> MonotonicTime? { @jobs.filter_map(job => job.retry_at()).min() }
 
 pub fn Pool.retry_failures(edit self, now: MonotonicTime) {
+  claim every recipe, before in old @jobs {
+    if before is :set_back(_, :failed(_, time)) and time <= now {
+      @jobs[recipe] is :idle
+    } else {
+      @jobs[recipe] == before
+    }
+  }
+
   for edit job in @jobs {
     if job.retry_at() is some(time) and time <= now { job = :idle }
   }

@@ -15,15 +15,35 @@ pub type Worker {
 }
 
 pub fn Worker.new(take mill: Mill, solver_count: PoolSize) -> Worker {
+  claim identical(result.mill, old mill)
+  claim result.pool.size == solver_count and result.pool.busy_count() == 0
+
   pool = Pool(solver_count, mill.book.formulas.size)
   Worker { mill, pool }
 }
 
 // Fills the pool, and returns the recipes whose solvers the caller has to start.
 pub fn Worker.assign_solvers(edit self) -> List<Size> {
+  claim identical(@mill, old @mill)
+  claim @pool.handed_out(
+    old @pool,
+    result,
+    @mill.book.formulas,
+    @mill.batches.due_times(@mill.book),
+  )
+
+  // No solver stands idle while a recipe waits.
+  claim @pool.busy_count() == @pool.size
+    or every recipe, formula in @mill.book.formulas { not @pool.is_waiting(recipe, formula) }
+
   due = @mill.batches.due_times(@mill.book)
   var recipes = List<Size>()
-  while @pool.start_next(@mill.book.formulas, due) is some(recipe) { recipes.push(recipe) }
+  while @pool.start_next(@mill.book.formulas, due) is some(recipe) {
+    invariant @pool.handed_out(old @pool, recipes, @mill.book.formulas, due)
+
+    recipes.push(recipe)
+  }
+
   recipes
 }
 
@@ -52,6 +72,14 @@ pub fn Worker.take_answer(
   claim keep_other_weights(@mill.book.formulas, old @mill.book.formulas, recipe)
   claim identical(@mill.book.bins, old @mill.book.bins) and @mill.book.plant == old @mill.book.plant
   claim identical(@mill.batches, old @mill.batches)
+
+  // Any answer frees its own solver, and no other.
+  claim not @pool.is_solving(recipe) and @pool.differs_only_in(old @pool, recipe)
+
+  // An answer that was made for older figures never keeps its recipe out of the queue.
+  claim if not (old @pool).has_latest_figures(recipe, before) {
+    not @pool.is_set_back(recipe, @mill.book.formulas[recipe])
+  }
 
   problem = match answer {
     :no_solution => {
