@@ -60,8 +60,8 @@ spec fn reported(lab: LabResult) -> Analysis {
 }
 
 pub fn Mill.handle_line(edit self, line: Int, text: [u8]) -> Reply {
-  claim if result is :refused(_) {
-    identical(self, old self)
+  claim if result is :refused(refused) {
+    identical(self, old self) and refused.reasons.size > 0
   } else {
     json.decode_strict<Event>(text) returns event and @took_event(old self, event, result)
   }
@@ -90,6 +90,10 @@ fn Mill.apply(edit self, line: Int, event: Event) -> Reply {
     identical(self, old self)
   } else {
     result is not :refused(_) and @took_event(old self, event, result)
+  }
+
+  claim if fails BatchRefusal.held(recipe) {
+    @book.formulas.get(recipe) is some(formula) and not formula.is_approved()
   }
 
   // A batch keeps its ticket until the mill says that it's finished.

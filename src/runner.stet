@@ -58,7 +58,15 @@ fn Runner.start_solvers(edit self) {
 // Verdicts are only worked out here, so none is sent that a later line has already overturned.
 fn Runner.report(edit self) {
   // The mill is told nothing that a crash could take back.
-  claim before io.write_stdout(_) { Store.save returned _ }
+  claim before io.write_stdout(_) {
+    last Store.save(_, saved) returned _ and identical(saved, old @worker.mill)
+  }
+
+  claim if succeeds {
+    any Worker.new_verdicts returned verdicts { verdicts.is_empty() or io.write_stdout returned _ }
+  }
+
+  claim identical(@worker.mill, old @worker.mill)
 
   for verdict in @worker.new_verdicts() { @output.add("{json.encode(verdict)}\n") }
   if @output.is_empty() { return }

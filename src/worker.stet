@@ -1,6 +1,7 @@
 // Hands failing recipes to solvers, judges their answers, and says what the mill has to be told.
 import ./book { Book, keep_other_weights }
 import ./check { meets_limits }
+import ./formula { Formula }
 import ./messages { Hold, SolverStatus, Verdict }
 import ./mill { Mill }
 import ./pool { Pool, PoolSize, Progress }
@@ -13,9 +14,11 @@ pub type Worker {
   pub pool: Pool,
   announced: List<Verdict> = [],  // The mill's latest verdict on each recipe.
 }
+  // Nothing is taken to be announced unless new_verdicts has returned it.
+  claim every method except [new_verdicts] { @announced == old @announced }
 
 pub fn Worker.new(take mill: Mill, solver_count: PoolSize) -> Worker {
-  claim identical(result.mill, old mill)
+  claim identical(result.mill, old mill) and result.announced.is_empty()
   claim result.pool.size == solver_count and result.pool.busy_count() == 0
 
   pool = Pool(solver_count, mill.book.formulas.size)
@@ -112,6 +115,26 @@ pub fn Worker.take_answer(
 // The verdicts that have changed since the last call, which at first is all of them.
 pub fn Worker.new_verdicts(edit self) -> List<Verdict> {
   claim every verdict in result { is_sound(verdict, @mill.book) }
+  claim are_verdicts_on(@announced, @mill.book)
+  claim every news in result {
+    any recipe, verdict in @announced {
+      news == verdict and (old @announced).get(recipe) != verdict
+    }
+  }
+
+  claim every recipe, verdict in @announced {
+    result.has(verdict) or (old @announced).get(recipe) == verdict
+  }
+
+  // The mill is never left with an approval that has been overturned.
+  claim every recipe, formula in @mill.book.formulas {
+    if (old @announced).get(recipe) is some(:approved(release)) {
+      (formula.is_approved() and formula.is_released_as(release))
+        or any verdict in result { is_verdict_on(verdict, formula) }
+    }
+  }
+
+  claim identical(@mill, old @mill) and identical(@pool, old @pool)
 
   verdicts = List.filled_by(@mill.book.formulas.size, recipe => {
     verdict_on(@mill.book, recipe, @pool.progress(recipe, @mill.book.formulas[recipe]))
@@ -133,10 +156,24 @@ spec fn is_sound(verdict: Verdict, book: Book) -> Bool {
   }
 }
 
+spec fn are_verdicts_on(verdicts: [Verdict], book: Book) -> Bool {
+  verdicts.size == book.formulas.size
+    and every recipe, verdict in verdicts { is_verdict_on(verdict, book.formulas[recipe]) }
+}
+
+spec fn is_verdict_on(verdict: Verdict, formula: Formula) -> Bool {
+  match verdict {
+    :approved(release) => formula.is_approved() and formula.is_released_as(release)
+    :held(hold) => not formula.is_approved()
+      and hold.recipe == formula.recipe.name
+      and hold.reasons.size >= formula.faults.size
+  }
+}
+
 fn verdict_on(book: Book, recipe: Size, progress: Progress) -> Verdict {
   require recipe < book.formulas.size
   claim is_sound(result, book)
-  claim (result is :approved(_)) == book.formulas[recipe].is_approved()
+  claim is_verdict_on(result, book.formulas[recipe])
 
   formula = book.formulas[recipe]
   if formula.is_approved() { return :approved(formula.release()) }
