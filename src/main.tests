@@ -202,6 +202,39 @@ test "whatever fails, a ticket that the mill has seen never changes" {
   })
 }
 
+test "whatever fails, an analysis that was answered as accepted still holds its recipe" {
+  at_the_mill(() => {
+    Exec.register("solve", answering(`{"type":"no_solution"}`))
+    expect run_command(arguments, input: morning).exit_code == 0
+    var was_accepted = false
+    simulate(() => {
+      was_accepted = run_command(arguments, input: corn_retest(2, 7)).stdout.contains("accepted")
+    })
+
+    ran = run_command(arguments, input: start_batch("b2"))
+    expect ran.exit_code == 0
+    if was_accepted {
+      expect tickets(ran.stdout) == [] and verdict(ran.stdout) == "no_solution: {too_low}"
+    }
+  })
+}
+
+test "the largest figures and the furthest dates survive a restart" {
+  at = each("9999-12-31T23:59:59-10:00", "0000-01-01T00:00:00+10:00")
+  extremes = [
+    `{"type":"schedule","batch":"","recipe":"grower","at":"T"}`.replace("T", at),
+    `{"type":"stock","bin":"corn","lot":"a","kg":9223372036854775.807}`,
+    corn_retest(Int.max_value(), 8),
+  ]
+  at_the_mill(() => {
+    first = run_command(arguments, input: concat([morning, extremes.join("\n")]))
+    expect first.exit_code == 0 and not first.stdout.contains("refused")
+    ran = run_command(arguments, input: [corn_retest(2, 7), start_batch("")].join("\n"))
+    expect ran.stdout.contains("revision {Int.max_value()} has already been accepted")
+    expect tickets(ran.stdout) == [" 700.000"]
+  })
+}
+
 test "an edited plant applies to saved weights, but not to a mixing batch" {
   (piece, replacement, expected) = each(
     (`"min": 17`, `"min": 19`, "failed: protein is 18.41%, below the minimum of 19%"),

@@ -45,18 +45,21 @@ pub fn Store.load(self, plant: Plant) -> Mill {
     fail error.other("{@file.display()} is damaged: {e}")
   }
 
-  var weights = Map<Text, Map<Text, Kg>>()
-  for recipe in plant.recipes {
-    if saved.recipes.get(recipe.name) is some(kept) and kept.written == written_weights(recipe) {
-      weights[recipe.name] = kept.current
-    }
-  }
-
-  Mill { book: Book(plant, saved.bins, weights), batches: Batches(saved.planned, saved.mixing) }
+  saved.restore(plant)
 }
 
 pub fn Store.save(self, mill: Mill) {
   claim if succeeds { io.save returned _ }
+
+  io.save(@file, json.encode(Saved(mill)))
+}
+
+fn Saved.new(mill: Mill) -> Saved {
+  claim identical(result.planned, mill.batches.planned)
+    and identical(result.mixing, mill.batches.mixing)
+  claim every bin in mill.book.bins {
+    result.bins.get(bin.setup.name) is some(lots) and identical(lots, bin.lots)
+  }
 
   recipes = Map.of(mill.book.formulas, formula => {
     (
@@ -66,8 +69,31 @@ pub fn Store.save(self, mill: Mill) {
   })
 
   bins = Map.of(mill.book.bins, bin => (bin.setup.name, bin.lots))
-  saved = Saved { bins, recipes, planned: mill.batches.planned, mixing: mill.batches.mixing }
-  io.save(@file, json.encode(saved))
+  Saved { bins, recipes, planned: mill.batches.planned, mixing: mill.batches.mixing }
+}
+
+fn Saved.restore(self, plant: Plant) -> Mill {
+  var weights = Map<Text, Map<Text, Kg>>()
+  for recipe in plant.recipes {
+    if @recipes.get(recipe.name) is some(kept) and kept.written == written_weights(recipe) {
+      weights[recipe.name] = kept.current
+    }
+  }
+
+  Mill { book: Book(plant, @bins, weights), batches: Batches(@planned, @mixing) }
+}
+
+// However the plant has been edited, its limits apply, and no batch or remaining bin's lot changes.
+pub proof fn restart_keeps_batches_and_lots(mill: Mill, plant: Plant) {
+  claim if Saved(mill) returns saved and saved.restore(plant) returns restored {
+    restored.book.plant == plant
+      and identical(restored.batches, mill.batches)
+      and every before in mill.book.bins {
+        every now in restored.book.bins {
+          now.setup.name != before.setup.name or identical(now.lots, before.lots)
+        }
+      }
+  }
 }
 
 fn written_weights(recipe: Recipe) -> Map<Text, Kg> {
