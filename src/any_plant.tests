@@ -1,0 +1,239 @@
+// Runs the worker beside PlainMill on random plants, through events, answers and restarts, and
+// compares every reply, ticket, verdict and choice from the queue.
+import json
+import random { Rng }
+import system { FakeDisk }
+import ./blend { Kg }
+import ./formula { Release }
+import ./messages { BatchName, Booking, Event, LabResult, Mixing, Stock, Verdict }
+import ./plain_mill { PlainMill, Weights }
+import ./plant
+import ./plant_sheet {
+  PlantSheet, bin_names, draw_percent, draw_plant, nutrient_names, pick, recipe_names,
+}
+import ./pool { PoolSize }
+import ./solver
+import ./store { Store }
+import ./worker { Worker }
+
+with Fs, Disk, FileInfo, FileControl = FakeDisk.new()
+
+// The situations that the runs have to reach, or their passing would say little.
+type Milestone =
+  | nested_ticket
+  | sooner_chosen
+  | turns_taken
+  | old_answer_used
+  | restart_while_mixing
+  | answer_restored
+
+type Trial {
+  rng: Rng,
+  store: Store,
+  solver_count: PoolSize,
+  worker: Worker,
+  model: PlainMill,
+  told: Map<Text, Verdict> = Map(),
+  reached: Set<Milestone> = Set(),
+}
+
+fn start_worker(store: Store, sheet: PlantSheet, solver_count: PoolSize) -> Worker {
+  Worker(store.load(plant.parse(json.encode(sheet))), solver_count)
+}
+
+fn weights_of(release: Release) -> Weights {
+  Map.of(release.weights, weight => (weight.ingredient, weight.kg))
+}
+
+fn draw_result(edit rng: Rng, bin: Str, lot: Str, revision: Int) -> Event {
+  nutrients = rng.sample(nutrient_names, if rng.chance(0.1) { 2 } else { 3 })
+  percent = Map.of(nutrients, nutrient => (nutrient, draw_percent(edit rng, 0, 12)))
+  :analysis(LabResult { bin, lot, revision, percent })
+}
+
+fn draw_event(edit rng: Rng, step: Int) -> Event {
+  (bin, lot, batch) = (pick(edit rng, bin_names), "lot{rng.below(3)}", "batch{rng.below(4)}")
+  match rng.below(12) {
+    0..=1 => :stock(Stock { bin, lot, kg: Kg.units(pick(edit rng, [0, 1, 700, 1300, 2900])) })
+    2..=4 => draw_result(edit rng, bin, lot, revision: step / 8 + rng.below(4))
+    5..=7 => :schedule(Booking {
+      batch,
+      recipe: pick(edit rng, recipe_names),
+      at: Moment.epoch() + 1h * rng.between(-1, 2),
+    })
+    8..=9 => :start(BatchName { batch })
+    10 => :finish(BatchName { batch })
+    else => :cancel(BatchName { batch })
+  }
+}
+
+fn Trial.send(edit self, event: Event) {
+  reply = @worker.mill.handle_line(1, json.encode(event))
+  is_accepted = @model.apply(event)
+  match reply {
+    :refused(_) => expect not is_accepted
+    :accepted(_) => expect is_accepted and event is not :start(_)
+    :mixing(ticket) => {
+      expect is_accepted and event == :start(BatchName { batch: ticket.batch })
+      @check_ticket(ticket)
+    }
+  }
+}
+
+fn Trial.check_ticket(edit self, ticket: Mixing) {
+  expected = @model.mixing[ticket.batch]
+  expect ticket.feed.recipe == expected.feed
+  var unmade = Set.of(expected.weights.keys())
+  for release in ticket.mixes + [ticket.feed] {
+    expect unmade.has(release.recipe) and expected.weights[release.recipe] == weights_of(release)
+    expect release.weights.all(weight => weight.kg == 0 or not unmade.has(weight.ingredient))
+    unmade.swap_remove(release.recipe)
+  }
+
+  expect unmade.is_empty()
+  if ticket.mixes.any(mix => not weights_of(ticket.feed).has(mix.recipe)) {
+    @reached.add(:nested_ticket)
+  }
+}
+
+// Moves a few grams from one ingredient to another, and now and then adds one too many.
+fn Trial.draw_answer(edit self, recipe: Str) -> Weights? {
+  if @rng.chance(0.1) { return none }
+  var weights = @model.weights(recipe)
+  (giver, taker) = (pick(edit @rng, weights.keys()), pick(edit @rng, weights.keys()))
+  moved = Kg.units(@rng.between(0, weights[giver].units))
+  weights[giver] -= moved
+  weights[taker] += moved
+  if @rng.chance(0.1) { weights[taker] += 0.001 }
+  weights
+}
+
+fn Trial.answer(edit self) {
+  name = @rng.choice(@model.solving.keys()) else return
+  weights = @draw_answer(name)
+  output: Text = match weights {
+    some(found) => `{"type":"solved","kg":` + json.encode(found.filter((_, kg) => kg > 0)) + "}"
+    none => `{"type":"no_solution"}`
+  }
+
+  recipe = @worker.mill.book.find_recipe(name) else panic("the worker has every recipe")
+  answer = solver.read_answer(@worker.mill.book.formulas[recipe].recipe, output)
+  is_old = @model.is_answer_old(name)
+  is_used = @model.take_answer(name, weights)
+  expect (@worker.take_answer(recipe, answer, Clock.monotonic()) is none) == is_used
+  if is_old and is_used { @reached.add(:old_answer_used) }
+}
+
+fn Trial.restart(edit self) {
+  @store.save(@worker.mill)
+  var sheet = copy @model.plant
+  match @rng.below(4) {
+    0 => sheet = draw_plant(edit @rng)
+    1 => sheet.revise(edit @rng)
+    else => {}
+  }
+
+  @worker = start_worker(@store, sheet, @solver_count)
+  @model = @model.restarted(sheet)
+  @told.clear()
+  if not @model.mixing.is_empty() { @reached.add(:restart_while_mixing) }
+  if not @model.answers.is_empty() { @reached.add(:answer_restored) }
+}
+
+fn Trial.check_queue(edit self) {
+  for recipe in @worker.assign_solvers() {
+    name = @worker.mill.book.formulas[recipe].recipe.name
+    (queue, rank) = (@model.queue(), @model.rank(name))
+    expect queue.has(name)
+    for rival in queue.map(waiting => @model.rank(waiting)) {
+      expect rank <= rival
+      if rank < rival {
+        @reached.add(if rank.0 < rival.0 { :sooner_chosen } else { :turns_taken })
+      }
+    }
+
+    @model.start_solver(name)
+  }
+
+  expect @model.solving.size <= @solver_count
+  expect @model.solving.size == @solver_count or @model.queue() == []
+}
+
+fn Trial.check_verdicts(edit self) {
+  for verdict in @worker.new_verdicts() {
+    name = match verdict {
+      :approved(release) => release.recipe
+      :held(hold) => hold.recipe
+    }
+
+    expect @told.get(name) != verdict
+    @told[name] = verdict
+  }
+
+  expect Set.of(@told.keys()) == Set.of(@model.plant.recipes.keys())
+  for name, verdict in @told {
+    match verdict {
+      :approved(release) =>
+        expect @model.is_approved(name) and weights_of(release) == @model.weights(name)
+      :held(hold) => expect not @model.is_approved(name) and hold.solver == @model.status(name)
+    }
+  }
+}
+
+fn Trial.take_step(edit self, step: Int) {
+  match @rng.below(30) {
+    0 => @restart()
+    1..=3 => {
+      @worker.pool.retry_failures(Clock.monotonic())
+      @model.retry_failures()
+    }
+    4..=10 => @answer()
+    else => {
+      event = draw_event(edit @rng, step)
+      @send(event)
+      if @rng.chance(0.1) { @send(event) }
+    }
+  }
+}
+
+fn run_trial(seed: u64) -> Set<Milestone> {
+  var rng = random.new(seed)
+  (sheet, solver_count) = (draw_plant(edit rng), rng.between(1, 3))
+  store = Store.open("state/{seed}")
+  worker = start_worker(store, sheet, solver_count)
+  var trial = Trial {
+    rng,
+    store: take store,
+    solver_count,
+    worker,
+    model: PlainMill { plant: sheet },
+  }
+
+  for bin in bin_names {
+    for lot in 0..3 {
+      trial.send(draw_result(edit trial.rng, bin, "lot{lot}", revision: 1))
+    }
+
+    trial.send(:stock(Stock { bin, lot: "lot0", kg: 1 }))
+  }
+
+  for step in 0..100 {
+    trial.take_step(step)
+    if trial.rng.chance(0.3) { continue }  // The next step arrives along with this one.
+    trial.check_queue()
+    trial.check_verdicts()
+  }
+
+  trial.reached
+}
+
+test "the worker agrees with the model on any plant" (seed: u64) {
+  set_time_limit(120s)
+  _ = run_trial(seed)
+}
+
+test "the trials reach the situations that matter" {
+  set_time_limit(120s)
+  reached = List.filled_by(40, seed => run_trial(u64(seed)))
+  expect Milestone.all.filter(milestone => reached.count(run => run.has(milestone)) < 3) == []
+}

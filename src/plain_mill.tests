@@ -1,0 +1,217 @@
+// A slow model of any plant, written from NOTES.md. It looks everything up by name, and works
+// everything out from the lots each time.
+import ./blend { Kg, Percent }
+import ./messages { Booking, Event, LabResult, SolverStatus }
+import ./plant_sheet { PlantSheet }
+
+pub type Weights = Map<Text, Kg>
+
+// A low and a high figure for each nutrient, in millionths of a percent.
+type Figures = Map<Text, (Int, Int)>
+
+// Each ingredient's weight and figures, as a solver is given them.
+pub type Problem = Map<Text, (Kg, Figures?)>
+
+pub data PlainLot { kg: Kg = 0, result: LabResult? = none }
+pub data PlainTicket { feed: Text, weights: Map<Text, Weights> }
+
+pub data PlainMill {
+  plant: PlantSheet,
+  lots: Map<(Text, Text), PlainLot> = Map(),
+  answers: Map<Text, Weights> = Map(),
+  planned: Map<Text, Booking> = Map(),
+  mixing: Map<Text, PlainTicket> = Map(),
+  solving: Map<Text, Problem> = Map(),
+  setbacks: Map<Text, (Problem, SolverStatus)> = Map(),
+  turns: List<Text> = [],
+}
+
+fn written_weights(plant: PlantSheet, recipe: Str) -> Weights? {
+  sheet = try plant.recipes.get(recipe)
+  Map.of(sheet.ingredients.entry_list(), dose => (dose.key, dose.value.kg))
+}
+
+pub fn PlainMill.weights(self, recipe: Str) -> Weights {
+  if @answers.get(recipe) is some(answer) { return answer }
+  written_weights(@plant, recipe) else panic("there's no such recipe")
+}
+
+fn PlainMill.average(self, parts: [(Kg, Figures?)]) -> Figures? {
+  whole = parts.sum(part => part.0.units)
+  if whole == 0 { return none }
+  var figures = Map<Text, (Int, Int)>()
+  for nutrient in @plant.nutrients {
+    var low = 0, high = 0
+    for (kg, part) in parts {
+      if kg == 0 { continue }
+      level = try part?.get(nutrient)
+      low += kg.units * level.0
+      high += kg.units * level.1
+    }
+
+    figures[nutrient] = (low.floor_div(whole), high.ceil_div(whole))
+  }
+
+  figures
+}
+
+fn exactly(percent: Map<Text, Percent>) -> Figures {
+  Map.of(
+    percent.entry_list(),
+    found => (found.key, (Int(found.value.units), Int(found.value.units))),
+  )
+}
+
+fn PlainMill.figures(self, name: Str) -> Figures? {
+  if @plant.recipes.has(name) { return @judge(name, @weights(name)) }
+  lots = @lots.filter((place, _) => place.0 == name).values()
+  @average(lots.map(lot => (lot.kg, lot.result.map(lab => exactly(lab.percent)))))
+}
+
+fn PlainMill.problem(self, weights: Weights) -> Problem {
+  Map.of(weights.entry_list(), weight => (weight.key, (weight.value, @figures(weight.key))))
+}
+
+// The recipe's figures with these weights, or none if it may not be released.
+fn PlainMill.judge(self, recipe: Str, weights: Weights) -> Figures? {
+  sheet = @plant.recipes[recipe]
+  if weights.values().sum(kg => kg.units) != sheet.batch_kg.units { return none }
+  if not sheet.ingredients.all((name, dose) => dose.min_kg <= weights[name] <= dose.max_kg) {
+    return none
+  }
+
+  figures = try @average(@problem(weights).values())
+  for nutrient, bounds in sheet.limits {
+    (low, high) = figures[nutrient]
+    if low < bounds.min.units or high > bounds.max.units { return none }
+  }
+
+  figures
+}
+
+pub fn PlainMill.is_approved(self, recipe: Str) -> Bool { @figures(recipe) is not none }
+
+// Returns whether the event is accepted.
+pub fn PlainMill.apply(edit self, event: Event) -> Bool {
+  match event {
+    :stock(stock) => {
+      if not @plant.bins.has(stock.bin) { return false }
+      @lots.get_or_insert((stock.bin, stock.lot), PlainLot {}).kg = stock.kg
+    }
+    :analysis(lab) => return @take_result(lab)
+    :schedule(booking) => {
+      if @mixing.has(booking.batch) or not @plant.recipes.has(booking.recipe) { return false }
+      @planned[booking.batch] = booking
+    }
+    :cancel(named) => return @planned.swap_remove(named.batch) is not none
+    :finish(named) => return @mixing.swap_remove(named.batch) is not none
+    :start(named) => {
+      if @mixing.has(named.batch) { return true }
+      feed = @planned.get(named.batch)?.recipe else return false
+      if not @is_approved(feed) { return false }
+      var weights = Map<Text, Weights>()
+      @gather_weights(feed, edit weights)
+      @mixing[named.batch] = PlainTicket { feed, weights }
+      @planned.swap_remove(named.batch)
+    }
+  }
+
+  true
+}
+
+fn PlainMill.take_result(edit self, lab: LabResult) -> Bool {
+  bin = @plant.bins.get(lab.bin) else return false
+  if @lots.get((lab.bin, lab.lot))?.result is some(latest) and latest.revision >= lab.revision {
+    return latest == lab
+  }
+
+  if not @plant.nutrients.all(nutrient => lab.percent.has(nutrient)) { return false }
+  if not bin.plausible.all(
+    (nutrient, bounds) => bounds.min <= lab.percent[nutrient] <= bounds.max
+  ) {
+    return false
+  }
+
+  @lots.get_or_insert((lab.bin, lab.lot), PlainLot {}).result = lab
+  true
+}
+
+fn PlainMill.gather_weights(self, recipe: Str, edit found: Map<Text, Weights>) {
+  found[recipe] = @weights(recipe)
+  for name, kg in @weights(recipe) {
+    if kg > 0 and @plant.recipes.has(name) { @gather_weights(name, edit found) }
+  }
+}
+
+// Where a held recipe stands with the solvers.
+pub fn PlainMill.status(self, recipe: Str) -> SolverStatus {
+  if @solving.has(recipe) { return :solving }
+  problem = @problem(@weights(recipe))
+  if @setbacks.get(recipe) is some((tried, status)) and tried == problem { return status }
+
+  sheet = @plant.recipes[recipe]
+  is_fixed =
+    sheet.ingredients.all((name, dose) => dose.min_kg == dose.max_kg and problem[name].0 == dose.kg)
+  lacks_one = sheet.ingredients.any((name, dose) => dose.min_kg > 0 and problem[name].1 is none)
+  usable = sheet.ingredients.filter((name, _) => problem[name].1 is not none).values()
+  is_short = usable.sum(dose => dose.max_kg.units) < sheet.batch_kg.units
+  if is_fixed or lacks_one or is_short { :cannot_help } else { :queued }
+}
+
+pub fn PlainMill.queue(self) -> List<Text> {
+  @plant.recipes.keys().filter(recipe => not @is_approved(recipe) and @status(recipe) is :queued)
+}
+
+fn PlainMill.needs(self, feed: Str, recipe: Str) -> Bool {
+  sheet = @plant.recipes.get(feed) else return false
+  feed == recipe or sheet.ingredients.any((name, _) => @needs(name, recipe))
+}
+
+// The lowest goes first: by when it's needed, and then by how long ago it had a turn.
+pub fn PlainMill.rank(self, recipe: Str) -> (Int, Int) {
+  batches = @planned.values().filter(booking => @needs(booking.recipe, recipe))
+  due = batches.map(booking => booking.at.ms()).min() else Int.max_value()
+  (due, @turns.find_last_where(turn => turn == recipe) else -1)
+}
+
+pub fn PlainMill.start_solver(edit self, recipe: Str) {
+  @solving[recipe] = @problem(@weights(recipe))
+  @setbacks.swap_remove(recipe)
+  @turns.push(recipe)
+}
+
+pub fn PlainMill.is_answer_old(self, recipe: Str) -> Bool {
+  @solving[recipe] != @problem(@weights(recipe))
+}
+
+// With no weights, the solver found no solution. Returns whether the answer is used.
+pub fn PlainMill.take_answer(edit self, recipe: Str, answer: Weights?) -> Bool {
+  is_old = @is_answer_old(recipe)
+  asked = @solving.swap_remove(recipe) else panic("it has no solver")
+  match answer {
+    some(weights) if @judge(recipe, weights) is not none => {
+      @answers[recipe] = weights
+      return true
+    }
+    some(_) => if not is_old { @setbacks[recipe] = (asked, :failed) }
+    none => @setbacks[recipe] = (asked, :no_solution)
+  }
+
+  false
+}
+
+pub fn PlainMill.retry_failures(edit self) {
+  @setbacks.retain((_, setback) => setback.1 is not :failed)
+}
+
+pub fn PlainMill.restarted(self, plant: PlantSheet) -> PlainMill {
+  PlainMill {
+    plant,
+    lots: @lots.filter((place, _) => plant.bins.has(place.0)),
+    answers: @answers.filter(
+      (recipe, _) => written_weights(plant, recipe) == written_weights(@plant, recipe)
+    ),
+    planned: @planned,
+    mixing: @mixing,
+  }
+}
