@@ -49,6 +49,12 @@ fn corn_retest(revision: Int, protein: Int) -> Text {
 
 fn start_batch(batch: Str) -> Text { `{"type":"start","batch":"B"}`.replace("B", batch) }
 
+fn hold_line(recipe: Str, reason: Str) -> Text {
+  `{"type":"held","recipe":"R","reasons":["W"],"solver":"cannot_help"}`
+    .replace("R", recipe)
+    .replace("W", reason)
+}
+
 // The last verdict on a recipe. An approval is known by its weight of corn.
 fn verdict(output: Str, recipe: Str = "grower") -> Text {
   var latest = "none"
@@ -113,6 +119,38 @@ test "two solvers work at once" {
     send(process, corn_retest(2, 6))
     expect Exec.calls.size == 2
     expect verdict(process.stdout(), each("grower", "finisher")).starts_with("solving")
+  })
+}
+
+test "each solver is asked about its own recipe, and answers that overlap in pieces are kept apart" {
+  at_the_mill(() => {
+    for at, answer in [more_concentrate, more_soy] {
+      (head, tail) = (answer[..30], answer[30..])
+      Exec.register_once("solve", Script {
+        steps: [:read_to_end, :stdout(head), :sleep(10s - 5s * at), :stdout(tail)],
+      })
+    }
+
+    ran = run_command(arguments, input: concat([morning, corn_retest(2, 6)]))
+    expect Exec.stdin_of(0).starts_with(`{"recipe":"grower"`)
+    expect Exec.stdin_of(1).starts_with(`{"recipe":"finisher"`)
+    expect verdict(ran.stdout) == "approved 650.000"
+    expect verdict(ran.stdout, "finisher") == "approved 1500.000"
+  })
+}
+
+test "every approval that an event overturns is withdrawn at once" {
+  at_the_mill(() => {
+    process = start_worker()
+    before = process.stdout()
+    send(process, `{"type":"stock","bin":"salt","lot":"b","kg":0.001}`)
+    expect process.stdout().trim_prefix(before).lines() == [
+      `{"type":"accepted","line":14}`,
+      hold_line("minerals", "the bin salt has no analysis for lot b"),
+      hold_line("concentrate", "the mix minerals is held"),
+      hold_line("grower", "the mix concentrate is held"),
+      hold_line("finisher", "the mix minerals is held"),
+    ]
   })
 }
 

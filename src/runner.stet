@@ -28,6 +28,11 @@ pub fn run(
 ) {
   claim never uses Stdout except [Runner.report]
 
+  // In each round, input is taken before any answer is judged.
+  claim before Runner.take_answers(_) {
+    Runner.take_input.calls.size > Runner.take_answers.calls.size
+  }
+
   var runner = Runner {
     worker,
     solvers,

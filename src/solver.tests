@@ -1,4 +1,4 @@
-import ./fixtures { example_plant, finisher, grower, stocked_book }
+import ./fixtures { analysis, example_plant, finisher, grower, stocked_book }
 
 fn answer(output: Str) -> Answer { read_answer(example_plant().recipes[grower], output) }
 
@@ -15,6 +15,13 @@ test "a request has the limits, and the figures that the check will use" {
       `"protein":{"low":39.600000,"high":39.600000},`,
       `"moisture":{"low":9.700000,"high":9.700000}}}]}`,
     ].join("")
+}
+
+test "a request has an average that needs rounding both ways" {
+  var book = stocked_book()
+  book.set_stock(0, "b", 20_000)
+  book.accept(0, "b", analysis(1, 8, 13))
+  expect request(book.formulas[grower]).contains(`"protein":{"low":8.333333,"high":8.333334}`)
 }
 
 test "an empty bin isn't offered" {

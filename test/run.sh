@@ -39,6 +39,10 @@ prepare 'yes'
 recheck < "$example/delivery.jsonl"
 expect_text 'the solver failed: it printed too much'
 
+prepare "'$example/solver.py'; kill -9 \$\$"
+recheck < "$example/delivery.jsonl"
+expect_text 'the solver failed: it was killed by signal 9'
+
 prepare 'sleep 60'
 recheck --timeout 200ms < "$example/delivery.jsonl"
 expect_text 'the solver failed: it took too long'
