@@ -145,7 +145,6 @@ pub fn Batches.due_times(self, book: Book) -> List<Moment?> {
 
   var times = @first_batches(book)
   for user, formula in reverse book.formulas {
-    invariant times.size == book.formulas.size
     invariant every recipe, due in times {
       if due is some(first) { @is_needed_through(book, recipe, first, user) }
     }

@@ -172,7 +172,8 @@ fn recheck(edit formulas: List<Formula>, bins: [Bin], from: Size) {
 
   for next in from..formulas.size {
     invariant formulas.size == old formulas.size and are_in_order(formulas, bins.size)
-    invariant keep_weights(formulas, old formulas)
+
+    // Refreshing a formula can't make an earlier one stale, since none of those uses it.
     invariant every at in 0..next { is_current(formulas[at], bins, formulas) }
 
     if is_stale(formulas[next], bins, formulas) {

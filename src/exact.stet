@@ -56,12 +56,6 @@ pub proof fn approved_feed_is_within_limits(
     <= limit.max.units * levels.denominator
 
   recipes_are_bounded(book, recipe + 1, nutrient, levels)
-  formula_is_within_limits(
-    book.formulas[recipe],
-    nutrient,
-    levels.recipes[recipe],
-    levels.denominator,
-  )
 }
 
 // If there are figures, then the true level is between the low one and the high one.
@@ -129,17 +123,4 @@ proof fn content_is_bounded(formula: Formula, count: Int, nutrient: Size, levels
     <= most(formula.portions[..count], nutrient) * levels.denominator
 
   if count > 0 { content_is_bounded(formula, count - 1, nutrient, levels) }
-}
-
-proof fn formula_is_within_limits(
-  formula: Formula,
-  nutrient: Size,
-  numerator: Int,
-  denominator: Int,
-) {
-  require formula.is_approved() and nutrient < formula.recipe.limits.size
-  require denominator > 0 and bounds(formula.profile, nutrient, numerator, denominator)
-
-  spec limit = formula.recipe.limits[nutrient]
-  claim limit.min.units * denominator <= numerator <= limit.max.units * denominator
 }

@@ -146,11 +146,6 @@ fn can_fill_batch(formula: Formula) -> Bool {
 
   var total: i128 = 0
   for at, ingredient in formula.recipe.ingredients {
-    invariant total == available_grams(formula, at)
-    invariant every portions: List<Portion> {
-      if is_solution(portions, formula) { blend.grams(portions[..at]) <= total }
-    }
-
     if formula.portions[at].profile is not none {
       total += ingredient.max_kg.units
     } else if ingredient.min_kg > 0 {

@@ -58,7 +58,6 @@ pub fn read_answer(recipe: Recipe, output: [u8]) -> Answer {
   :solved(solution) = response else return :no_solution
   var weights = List<Kg>.filled(recipe.ingredients.size, 0)
   for name, kg in solution.kg {
-    invariant weights.size == recipe.ingredients.size
     invariant if recipe.ingredients.all_distinct(ingredient => ingredient.name) {
       every position, ingredient in recipe.ingredients {
         weights[position]

@@ -108,10 +108,6 @@ pub proof fn ticket_is_complete(book: Book, recipe: Size, ticket: Ticket) {
 
   mixes_come_first(book, recipe, ticket.feed, needed, ticket.mixes)
   prove every at, mix in ticket.mixes { has_ingredients(mix, book, ticket.mixes[..at]) } by {
-    prove every inner in 0..needed[at] {
-      if book.formulas[needed[at]].draws_on(inner) { goes_into(book.formulas, inner, recipe) }
-    }
-
     mixes_come_first(book, needed[at], mix, needed[..at], ticket.mixes[..at])
   }
 }
