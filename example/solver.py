@@ -13,6 +13,10 @@ def grams(kg):
     return round(kg * 1000)
 
 
+def within_range(weight, ingredient):
+    return min(max(weight, grams(ingredient["min_kg"])), grams(ingredient["max_kg"]))
+
+
 def level(weights, nutrient, side):
     amounts = (weight * each["percent"][nutrient][side] for weight, each in zip(weights, ingredients))
     return sum(amounts) / sum(weights)
@@ -38,11 +42,11 @@ def shifts(weights, step):
 
 def solve():
     batch = grams(request["batch_kg"])
-    weights = [grams(each["kg"]) for each in ingredients]
+    weights = [within_range(grams(each["kg"]), each) for each in ingredients]
 
-    # Make up for any ingredient that isn't on offer.
+    # Make up for any ingredient that isn't on offer, or that was outside its range.
     for at, each in enumerate(ingredients):
-        weights[at] = min(weights[at] + batch - sum(weights), grams(each["max_kg"]))
+        weights[at] = within_range(weights[at] + batch - sum(weights), each)
 
     step = max(batch // 50, 1)
     while distance_from_limits(weights) > 0:

@@ -35,6 +35,11 @@ recheck < "$example/delivery.jsonl"
 expect_text '{"type":"refused","line":3,"reasons":["protein is 16.92%, below the minimum of 17%"]}'
 expect_text '[{"ingredient":"corn","kg":680.000},{"ingredient":"concentrate","kg":320.000}]'
 
+# The nutritionist then fixes the grower's weights as they were written, and the poor corn is used up.
+sed 's/, "min_kg": 550, "max_kg": 800//; s/, "min_kg": 200, "max_kg": 450//' "$example/plant.json" > fixed.json
+echo '{"type":"stock","bin":"corn","lot":"b","kg":0}' | "$PROGRAM" fixed.json --state state --solver ./solver > out
+expect_text '{"type":"approved","recipe":"grower","batch_kg":1000.000,"weights":[{"ingredient":"corn","kg":700.000}'
+
 prepare 'yes'
 recheck < "$example/delivery.jsonl"
 expect_text 'the solver failed: it printed too much'
