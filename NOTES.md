@@ -22,6 +22,12 @@ SPEC.md is a brief, so these were decided without the owner.
 6. A free solver gets the waiting recipe that's needed soonest, and no more solvers run than the
    pool has.
 7. The mill is never given a hold without a reason.
+8. The mill is never left with an approval that has been overturned.
+9. An accepted event changes only the lot or the batch that it names, and a refused one changes
+   nothing.
+10. While the worker runs, no limit changes, and only a recipe's own solver moves its weights.
+11. A batch's ticket has every mix that goes into it.
+12. A recipe is only held as `cannot_help` if no weights could meet its limits.
 
 ## Other rules
 - Events take effect in the order of their lines. A batch starts on the figures from before its

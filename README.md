@@ -44,7 +44,7 @@ Each event gets one reply, with its `line` number: `accepted`, `refused` with `r
 The worker also prints `approved` or `held` for each recipe, when it starts and whenever that changes. A hold's `solver` is `queued`, `solving`, `failed` (it will be tried again), `no_solution` or `cannot_help`. The last two wait for new figures.
 
 ## Solvers
-The solver is run once for each request, with no arguments. It reads one line of JSON, with `recipe`, `batch_kg`, `limits` (each a `nutrient`, `min` and `max`) and the `ingredients` that are available. Each of those has a `name`, `kg`, `min_kg`, `max_kg` and `percent`, which gives a `low` and a `high` for each nutrient: its average, rounded down and up. Minimums are checked with `low`, and maximums with `high`.
+The solver is run once for each request, with no arguments. It reads one line of JSON, with `recipe`, `batch_kg`, `limits` (each a `nutrient`, `min` and `max`) and the `ingredients` that are available. Each of those has a `name`, `kg`, `min_kg`, `max_kg` and `percent`, which gives a `low` and a `high` for each nutrient: its average, rounded down and up. Minimums are checked with `low`, and maximums with `high`. The `kg` is the current weight, which can be outside its range if the plant has been edited.
 
 It prints one of these, and exits with 0. An ingredient that's left out weighs nothing.
 
@@ -52,15 +52,31 @@ It prints one of these, and exits with 0. An ingredient that's left out weighs n
     {"type":"no_solution"}
 
 ## What's proved
-These hold for calls that return. It isn't proved that the worker never panics.
+These hold for calls that return. It isn't proved that the worker never panics, or that it keeps making progress. The proofs begin once JSON has been decoded, and end before it's encoded.
 
-- A recipe is approved if, and only if, its weights add up to the batch weight and it meets every limit under the figures that its bins and mixes have now. A batch only starts with the weights of an approved recipe and approved mixes.
-- Averages are weighted, and rounded outward by less than 0.000001 of a percentage point. A bin's average is never out of date. Gathering its lots' weights and analyses for that average is only tested.
-- A lot's analysis only gives way to a higher revision, and a refused one leaves the bin as it was.
+**Releases**
+- The true, unrounded level of each nutrient in an approved recipe is within the plant's limits. That level is defined from the lots' weights and accepted analyses, through any depth of mixes (src/exact.stet).
+- A recipe is approved if, and only if, its weights add up to the batch weight and it meets every limit under the figures that its bins and mixes have now.
+- A bin's figures are the weighted average of all its lots, and it has none if it's empty or holds an untested lot. Each average is rounded outward by less than 0.000001 of a percentage point.
+- Every bin and recipe has the limits that the plant's file gives it. That none in the file is left out is only tested, and that mixes come before their users, once each, is checked at startup.
+
+**Events**
+- An accepted event changes the lot or the batch that it names as it says, and no other. A refused line changes nothing, and has a reason.
+- An analysis for a known bin is accepted if, and only if, it repeats the lot's latest one, or is newer, complete and plausible. The other events are also accepted just when they're valid, so a planned batch of an approved recipe always starts.
+- A batch starts with its recipe's approved weights, and those of exactly the mixes that go into it, each listed before any that uses it.
 - No answer, and no event but its `finish`, changes a batch that's mixing.
-- A solver's weights are used if they're valid under the latest figures. Otherwise no recipe changes.
-- The pool never hands out more solvers than it has, and a free one gets a queued recipe that's due no later than any other. Which recipes count as queued, and when each is due, are only tested.
-- Every hold has a reason.
-- Replies and verdicts are only printed after a save has succeeded.
 
-The rest is only tested: reading the plant, events and answers, writing the JSON, listing every mix on a ticket, announcing every change, running and retrying solvers, and what a restart restores. The tests include a plain model, simulated crashes and power cuts, real processes, and a mill of 700 recipes and 10,000 events.
+**Solvers**
+- A solver's weights are used if they're valid under the latest figures. Otherwise no recipe changes. An answer moves no other recipe's weights, and an event moves none.
+- A recipe is due with the soonest planned batch that lists it, at any depth. A free solver gets a queued recipe that's due no later than any other. Taking turns on a tie is only tested.
+- The pool never hands out more solvers than it has, or two for one recipe, and leaves none free while a recipe is queued. That each is one process, which gets the right request and is stopped or retried on time, is only tested.
+- A held recipe is queued unless it has a solver, a solver has already tried the same figures, or no weights at all could mend it.
+
+**What the mill is told**
+- Each round of verdicts has the current one for every recipe whose verdict has changed, and no other, so it withdraws any approval that has been overturned. That the loop prints each of them, and each reply, is only tested.
+- Every hold has a reason. Its wording and its `solver` status are only tested.
+- Replies and verdicts are only printed after a save of the current state has succeeded.
+- Restoring the saved state changes no batch, and no lot of a bin that's still in the plant, however the plant was edited. Writing that state to its file and reading it back are only tested, as is keeping a solver's weights.
+
+## How the rest is tested
+Two plain models run beside the worker: one of the example plant, and one of random plants whose averages need rounding. The second checks every reply, ticket, verdict and choice from the queue, across restarts and edits to the plant. There are also simulated crashes and power cuts, real solver processes, and a mill of 700 recipes and 10,000 events.
