@@ -2,6 +2,8 @@
 # Runs the built program, $PROGRAM, with real solver processes. It starts in an empty folder.
 set -eu
 example=$(dirname "$0")/../example
+answer='{"type":"solved","kg":{"corn":680,"concentrate":320}}'
+mended='[{"ingredient":"corn","kg":680.000},{"ingredient":"concentrate","kg":320.000}]'
 
 expect_text() {
   grep -qF -- "$1" out || { echo "expected '$1', but got: $(cat out)"; exit 1; }
@@ -33,7 +35,7 @@ prepare "exec '$example/solver.py'"
 expect_text '{"type":"mixing","line":13,"batch":"b1"'
 recheck < "$example/delivery.jsonl"
 expect_text '{"type":"refused","line":3,"reasons":["protein is 16.92%, below the minimum of 17%"]}'
-expect_text '[{"ingredient":"corn","kg":680.000},{"ingredient":"concentrate","kg":320.000}]'
+expect_text "$mended"
 
 # The nutritionist then fixes the grower's weights as they were written, and the poor corn is used up.
 sed 's/, "min_kg": 550, "max_kg": 800//; s/, "min_kg": 200, "max_kg": 450//' "$example/plant.json" > fixed.json
@@ -51,6 +53,13 @@ expect_text 'the solver failed: it was killed by signal 9'
 prepare 'sleep 60'
 recheck --timeout 200ms < "$example/delivery.jsonl"
 expect_text 'the solver failed: it took too long'
+
+# The mill leaves more replies than a pipe can hold unread, for longer than a solver may take.
+prepare "cat > request; sleep 0.2; echo '$answer'"
+{ cat "$example/delivery.jsonl"; yes | head -n 30000; } > events
+"$PROGRAM" "$example/plant.json" --state state --solver ./solver --timeout 2s < events \
+  | { sleep 3; tail -n 1; } > out
+expect_text "$mended"
 
 # A process that a solver started ends with the worker. It holds a lock for as long as it lives.
 prepare 'flock lock sh -c "touch started; sleep 60"'
