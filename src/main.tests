@@ -5,6 +5,7 @@ import server/scenarios {
   CommandResult, HostProcess, power_loss, read_file, run_command, set_disk_fault, start_command,
   wait, write_file,
 }
+import tasks
 import ./fixtures { plant_file }
 import ./messages { Reply, Verdict }
 
@@ -22,8 +23,10 @@ fn answering(answer: Str, delay: Duration = 10s) -> Script {
   Script { steps: [:read_to_end, :sleep(delay), :stdout(answer)] }
 }
 
-fn at_the_mill(scene: fn()) {
-  scenarios.run(main, autostart: false, files: [("plant.json", plant_file)], () => {
+fn at_the_mill(scene: fn()) { with_program(main, scene) }
+
+fn with_program(program: concurrent fn() -> u8, scene: fn()) {
+  scenarios.run(program, autostart: false, files: [("plant.json", plant_file)], () => {
     Exec.register("solve", answering(more_concentrate))
     scene()
   })
@@ -168,6 +171,49 @@ test "a solver that crashes or hangs leaves a hold, and is tried again" {
     wait(90s)
     expect verdict(process.stdout()) == "approved 650.000" and Exec.calls.size == 2
   })
+}
+
+type SlowReader { delay: Duration }
+
+SlowReader is Stdout {
+  fn write(self, data: [u8]) { Stdout.write(data) }
+  fn flush(self) -> Stdout.flush { Stdout.flush() }
+
+  fn write_unbuffered(self, data: [u8], more_ms: Int) -> Stdout.write_unbuffered {
+    _ = tasks.sleep(@delay)
+    Stdout.write_unbuffered(data, more_ms)
+  }
+}
+
+fn main_with_slow_reader(delay: Duration) -> u8 {
+  with Stdout = SlowReader { delay } { main() }
+}
+
+test "a solver is judged by its own time, however slowly the mill reads" (
+  reading_seconds: u8,
+  grower_seconds: u8,
+  finisher_seconds: u8,
+) {
+  solver_count = each(1, 2)
+  with_program(
+    () => main_with_slow_reader(1s * reading_seconds),
+    () => {
+      Exec.register_once("solve", answering(more_concentrate, 1s * grower_seconds))
+      Exec.register_once("solve", answering(more_soy, 1s * finisher_seconds))
+      process = start_command("{arguments} --timeout 100500ms --solvers {solver_count}")
+      process.type_bytes(concat([morning, corn_retest(2, 6)]))
+      process.close_input()
+      expect process.wait_for_exit(2h) == 0
+      for (recipe, seconds) in [("grower", grower_seconds), ("finisher", finisher_seconds)] {
+        told = verdict(process.stdout(), recipe)
+        expect if seconds <= 100 {
+          told.starts_with("approved")
+        } else {
+          told.ends_with("too long")
+        }
+      }
+    },
+  )
 }
 
 test "a solver that never works doesn't keep the worker from ending" {
