@@ -76,7 +76,16 @@ fn Runner.report(edit self) {
   for verdict in @worker.new_verdicts() { @output.add("{json.encode(verdict)}\n") }
   if @output.is_empty() { return }
   @store.save(@worker.mill)
-  io.write_stdout(@output)
+
+  // The mill may be slow to read, and the solvers' time is running.
+  _ = tasks.all(
+    () => @solvers.keep_running(),
+    () => {
+      io.write_stdout(@output)
+      tasks.cancel_siblings()
+    },
+  )
+
   @output.clear()
 }
 

@@ -3,6 +3,7 @@ import children { Children }
 import cli
 import error
 import exec
+import tasks
 import ./formula { Formula }
 import ./solver { Answer }
 
@@ -14,6 +15,7 @@ pub type SolverProcesses {
   time_limit: Duration,
   running: Children<Size>,
   outputs: Map<Size, List<u8>> = Map(),
+  ended: Deque<(Size, exec.ExitStatus)> = Deque(),  // Their answers haven't been taken yet.
 }
 
 // Fails if there's no such program, so that this isn't first noticed when a recipe needs it.
@@ -25,7 +27,7 @@ pub fn SolverProcesses.new(program: cli.Setting, time_limit: Duration) -> Solver
   SolverProcesses { program, time_limit, running: Children<Size>.new(0) }
 }
 
-pub fn SolverProcesses.is_idle(self) -> Bool { @running.is_empty() }
+pub fn SolverProcesses.is_idle(self) -> Bool { @running.is_empty() and @ended.is_empty() }
 
 pub fn SolverProcesses.start(edit self, recipe: Size, formula: Formula) {
   options = exec.Start {
@@ -46,25 +48,37 @@ pub fn SolverProcesses.start(edit self, recipe: Size, formula: Formula) {
 }
 
 // Canceling this loses nothing.
-pub fn SolverProcesses.wait(edit self) { @running.wait() }
+pub fn SolverProcesses.wait(edit self) {
+  if @ended.is_empty() { @exchange() }
+}
 
-// Returns a recipe whose solver has ended, and its answer.
-pub fn SolverProcesses.next_answer(edit self, formulas: [Formula]) -> (Size, Answer)? {
-  loop {
-    match try @running.next() {
+// Keeps the solvers going until it's canceled, for a caller that can't take their answers yet.
+pub fn SolverProcesses.keep_running(edit self) {
+  while not tasks.is_canceled() { @exchange() }
+}
+
+// It's only in here that requests are written, output is read and time limits are enforced.
+fn SolverProcesses.exchange(edit self) {
+  @running.wait()
+  while @running.next() is some(event) {
+    match event {
       :output(recipe, bytes) => {
         edit output = @outputs[recipe]
         output.extend(bytes)
         if output.size > max_output_bytes { @running.stop(recipe) }
       }
-      :exited(recipe, ending) => {
-        output = @outputs.swap_remove(recipe) else panic("every solver has an output")
-        if failure(ending.status) is some(reason) { return (recipe, :failed(reason)) }
-        return (recipe, solver.read_answer(formulas[recipe].recipe, output))
-      }
+      :exited(recipe, ending) => @ended.push_back((recipe, ending.status))
       :error(_, _) | :writable(_) => {}
     }
   }
+}
+
+// Returns a recipe whose solver has ended, and its answer.
+pub fn SolverProcesses.next_answer(edit self, formulas: [Formula]) -> (Size, Answer)? {
+  (recipe, status) = try @ended.pop_front()
+  output = @outputs.swap_remove(recipe) else panic("every solver has an output")
+  if failure(status) is some(reason) { return (recipe, :failed(reason)) }
+  (recipe, solver.read_answer(formulas[recipe].recipe, output))
 }
 
 fn failure(status: exec.ExitStatus) -> Text? {
