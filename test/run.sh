@@ -54,6 +54,11 @@ prepare 'sleep 60'
 recheck --timeout 200ms < "$example/delivery.jsonl"
 expect_text 'the solver failed: it took too long'
 
+# The answer is still passing through a filter as the solver exits, as after `exec > >(tee log)`.
+prepare "cat > request; echo '$answer' | { sleep 0.1; tee log; } &"
+recheck < "$example/delivery.jsonl"
+expect_text "$mended"
+
 # The mill leaves more replies than a pipe can hold unread, for longer than a solver may take.
 prepare "cat > request; sleep 0.2; echo '$answer'"
 { cat "$example/delivery.jsonl"; yes | head -n 30000; } > events
