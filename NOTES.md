@@ -55,6 +55,8 @@ SPEC.md is a brief, so these were decided without the owner.
 - An answer that fails after its figures have changed sends its recipe straight back to the queue.
   Any other bad answer counts as a failure, as do a crash, a timeout and over 16 MiB of output. A
   failure is retried after `--retry` while the input is open, or as soon as the figures change.
+- Processes that a solver leaves behind get a second to finish, which counts toward `--timeout`.
+- Solvers keep working while the mill is slow to read, but no event or answer is taken meanwhile.
 - A bin that's removed from the plant loses its lots. A removed recipe's planned batches can't
   start. After a nutrient is added, lots whose analyses lack it count as untested.
 - Only one worker can use a state folder, and none starts on a damaged one.

@@ -34,7 +34,9 @@ pub fn SolverProcesses.start(edit self, recipe: Size, formula: Formula) {
     input: :pipe,
     output: :pipe,
     error: :inherit,
-    group: :tree(0s),  // A solver may be a script, and whatever it starts has to end with it.
+    // A solver may be a script, and whatever it starts has to end with it. But a filter such as tee
+    // needs a moment to pass the answer on.
+    group: :tree(1s),
     input_permit: exec.any_input(),
   }
 

@@ -59,6 +59,12 @@ prepare "cat > request; echo '$answer' | { sleep 0.1; tee log; } &"
 recheck < "$example/delivery.jsonl"
 expect_text "$mended"
 
+# A helper that never ends is killed, and doesn't cost the solver its answer.
+prepare "exec 9> lock; flock 9; sleep 60 & exec '$example/solver.py'"
+recheck --timeout 30s < "$example/delivery.jsonl"
+expect_text "$mended"
+flock --nonblock lock true
+
 # The mill leaves more replies than a pipe can hold unread, for longer than a solver may take.
 prepare "cat > request; sleep 0.2; echo '$answer'"
 { cat "$example/delivery.jsonl"; yes | head -n 30000; } > events
