@@ -116,6 +116,25 @@ test "a lone solver takes the soonest production first, and the queue is finishe
   })
 }
 
+test "a mix that no batch is waiting for doesn't go ahead of a recipe that one is" {
+  at_the_mill(() => {
+    // The early feed is approved without the spare mix.
+    more_recipes = [
+      `"recipes": {`,
+      `"early": {"batch_kg": 1, "ingredients": {"corn": {"kg": 1, "min_kg": 0},`,
+      `  "spare": {"kg": 0, "max_kg": 1}}},`,
+      `"spare": {"batch_kg": 1, "limits": {"protein": {"min": 8}},`,
+      `  "ingredients": {"corn": {"kg": 1, "min_kg": 0}, "soy": {"kg": 0, "max_kg": 1}}},`,
+    ]
+    write_file("plant.json", plant_file.replace(`"recipes": {`, more_recipes.join("\n")))
+    process = start_worker("--solvers 1")
+    send(process, `{"type":"schedule","batch":"b3","recipe":"early","at":"2027-01-08T09:00:00Z"}`)
+    send(process, corn_retest(2, 7))
+    expect verdict(process.stdout()) == "solving: {too_low}"
+    expect verdict(process.stdout(), "spare").starts_with("queued")
+  })
+}
+
 test "two solvers work at once" {
   at_the_mill(() => {
     process = start_worker()
