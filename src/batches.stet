@@ -130,6 +130,10 @@ spec fn Batches.is_planned_at(self, recipe: Str, time: Moment) -> Bool {
   any _, plan in @planned { plan.recipe == recipe and plan.at == time }
 }
 
+spec fn Batches.is_held_up_at(self, book: Book, time: Moment) -> Bool {
+  any feed in book.formulas { not feed.is_approved() and @is_planned_at(feed.recipe.name, time) }
+}
+
 // Each recipe is due at the first time that it's needed, and isn't due if there's none.
 pub spec fn Batches.are_due_times(self, book: Book, times: [Moment?]) -> Bool {
   times.size == book.formulas.size and every recipe, due in times {
@@ -142,6 +146,11 @@ pub spec fn Batches.are_due_times(self, book: Book, times: [Moment?]) -> Bool {
 // When each recipe is first needed, for a batch of its own or as a mix within another's.
 pub fn Batches.due_times(self, book: Book) -> List<Moment?> {
   claim @are_due_times(book, result)
+
+  // A held recipe is never hurried for the sake of a batch that can start without it.
+  claim every recipe, due in result {
+    if due is some(time) and not book.formulas[recipe].is_approved() { @is_held_up_at(book, time) }
+  }
 
   var times = @first_batches(book)
   for user, formula in reverse book.formulas {
