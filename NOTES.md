@@ -48,8 +48,8 @@ SPEC.md is a brief, so these were decided without the owner.
 - A recipe that draws on an empty bin, an untested lot or a held mix goes to a solver only if it may
   do without that ingredient. One whose weights are all fixed only goes if it still has a solver's
   weights from before they were fixed.
-- A mix is as urgent as the soonest planned batch that lists it. Recipes with no batch come last,
-  equally urgent ones take turns, and a running solver is never stopped for a more urgent recipe.
+- Recipes with no batch come last, equally urgent ones take turns, and a running solver is never
+  stopped for a more urgent recipe.
 - A solver's weights stay until another answer replaces them, or the nutritionist changes the
   recipe's ingredients or their `kg`.
 - An answer that fails after its figures have changed sends its recipe straight back to the queue.

@@ -68,7 +68,7 @@ These hold for calls that return. It isn't proved that the worker never panics, 
 
 **Solvers**
 - A solver's weights are used if they're valid under the latest figures. Otherwise no recipe changes. An answer moves no other recipe's weights, and an event moves none.
-- A recipe is due with the soonest planned batch that lists it, at any depth. A free solver gets a queued recipe that's due no later than any other. Taking turns on a tie is only tested.
+- A recipe is due with the soonest planned batch that needs it, at any depth. An approved recipe needs the mixes that are in it, and a held one needs any that it may use. So a held recipe is only due when a batch is held up. A free solver gets a queued recipe that's due no later than any other. Taking turns on a tie is only tested.
 - The pool never hands out more solvers than it has, or two for one recipe, and leaves none free while a recipe is queued. That each is one process, which gets the right request and is stopped or retried on time, is only tested.
 - A held recipe is queued unless it has a solver, a solver has already tried the same figures, or no weights at all could mend it.
 

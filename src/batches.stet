@@ -1,6 +1,6 @@
 // The production schedule, and the batches that are mixing.
 import ./book { Book }
-import ./recipe { Recipe }
+import ./formula { Formula }
 import ./tickets {
   Ticket, are_releases_of, is_approved_in, mixes_within, needed_mixes, ticket_is_complete,
 }
@@ -116,13 +116,13 @@ pub fn Batches.finish(edit self, batch: Str) {
   if @mixing.swap_remove(batch) is none { fail BatchRefusal.not_mixing }
 }
 
-// A batch that's planned for this time is of the recipe, or lists it as a mix at any depth.
+// A batch that's planned for this time is of the recipe, or needs it as a mix at any depth.
 spec fn Batches.is_needed_at(self, book: Book, recipe: Int, time: Moment) -> Bool {
   decreases book.formulas.size - recipe
 
   formula = book.formulas.get(recipe) else return false
   @is_planned_at(formula.recipe.name, time) or any user in recipe + 1..book.formulas.size {
-    book.formulas[user].recipe.lists(recipe) and @is_needed_at(book, user, time)
+    book.formulas[user].needs(recipe) and @is_needed_at(book, user, time)
   }
 }
 
@@ -131,7 +131,9 @@ spec fn Batches.is_planned_at(self, recipe: Str, time: Moment) -> Bool {
 }
 
 spec fn Batches.is_held_up_at(self, book: Book, time: Moment) -> Bool {
-  any feed in book.formulas { not feed.is_approved() and @is_planned_at(feed.recipe.name, time) }
+  any feed in book.formulas {
+    not feed.is_approved() and @is_planned_at(feed.recipe.name, time)
+  }
 }
 
 // Each recipe is due at the first time that it's needed, and isn't due if there's none.
@@ -168,10 +170,36 @@ pub fn Batches.due_times(self, book: Book) -> List<Moment?> {
       @is_needed_through(book, user, time, user + 1) == @is_needed_at(book, user, time)
     }
 
-    if times[user] is some(time) { bring_mixes_forward(edit times, formula.recipe, time) }
+    if times[user] is some(time) { bring_mixes_forward(edit times, formula, time) }
+  }
+
+  prove every recipe, due in times {
+    if due is some(time) and not book.formulas[recipe].is_approved() { @is_held_up_at(book, time) }
+  } by {
+    if due is some(first) { hold_reaches_a_batch(self, book, recipe, first) }
   }
 
   times
+}
+
+proof fn hold_reaches_a_batch(batches: Batches, book: Book, recipe: Size, time: Moment) {
+  decreases book.formulas.size - recipe
+  require recipe < book.formulas.size
+  claim if batches.is_needed_at(book, recipe, time) and not book.formulas[recipe].is_approved() {
+    batches.is_held_up_at(book, time)
+  }
+
+  prove every user in recipe + 1..book.formulas.size {
+    if batches.is_needed_at(book, user, time) and not book.formulas[user].is_approved() {
+      batches.is_held_up_at(book, time)
+    }
+  } by {
+    hold_reaches_a_batch(batches, book, user, time)
+  }
+
+  prove every user in book.formulas {
+    if user.needs(recipe) and user.is_approved() { book.formulas[recipe].is_approved() }
+  }
 }
 
 // Like is_needed_at, but it only looks for users of the mix among the recipes from `from` on.
@@ -179,7 +207,7 @@ spec fn Batches.is_needed_through(self, book: Book, recipe: Int, time: Moment, f
   formula = book.formulas.get(recipe) else return false
   @is_planned_at(formula.recipe.name, time)
     or any user in max(from, recipe + 1)..book.formulas.size {
-      book.formulas[user].recipe.lists(recipe) and @is_needed_at(book, user, time)
+      book.formulas[user].needs(recipe) and @is_needed_at(book, user, time)
     }
 }
 
@@ -212,13 +240,19 @@ fn Batches.first_batches(self, book: Book) -> List<Moment?> {
   book.formulas.map(formula => copy soonest.get(formula.recipe.name))
 }
 
-fn bring_mixes_forward(edit times: List<Moment?>, recipe: Recipe, time: Moment) {
+fn bring_mixes_forward(edit times: List<Moment?>, formula: Formula, time: Moment) {
   claim times.size == old times.size
   claim every mix, before in old times {
-    if recipe.lists(mix) { times[mix] == min(before else time, time) } else { times[mix] == before }
+    if formula.needs(mix) {
+      times[mix] == min(before else time, time)
+    } else {
+      times[mix] == before
+    }
   }
 
-  for ingredient in recipe.ingredients {
-    if ingredient.source is :mix(mix) { times[mix] = min(times[mix] else time, time) }
+  for at, ingredient in formula.recipe.ingredients {
+    if ingredient.source is :mix(mix) and formula.needs_ingredient(at) {
+      times[mix] = min(times[mix] else time, time)
+    }
   }
 }

@@ -164,7 +164,12 @@ pub fn PlainMill.queue(self) -> List<Text> {
 
 fn PlainMill.needs(self, feed: Str, recipe: Str) -> Bool {
   sheet = @plant.recipes.get(feed) else return false
-  feed == recipe or sheet.ingredients.any((name, _) => @needs(name, recipe))
+  if feed == recipe { return true }
+  if @is_approved(feed) {
+    return @weights(feed).any((name, kg) => kg > 0 and @needs(name, recipe))
+  }
+
+  sheet.ingredients.any((name, dose) => dose.max_kg > 0 and @needs(name, recipe))
 }
 
 // The lowest goes first: by when it's needed, and then by how long ago it had a turn.

@@ -16,7 +16,3 @@ pub data Recipe {
   ingredients: List<Ingredient>,
   limits: List<Limit>,  // There's one for each of the plant's nutrients, in the plant's order.
 } where batch_kg > 0
-
-pub spec fn Recipe.lists(self, mix: Int) -> Bool {
-  any ingredient in @ingredients { ingredient.source is :mix(source) and source == mix }
-}
