@@ -366,6 +366,24 @@ test "a recipe isn't held for good when its weights are fixed after a solver has
   })
 }
 
+test "a saved figure for a nutrient that's added later has to be plausible" {
+  no_moisture = plant_file.replace(`, "moisture": {"max": 14}`, "").replace(`, "moisture"`, "")
+  with_moisture = plant_file.replace(`"plausible": {`, `"plausible": {"moisture": {"min": 8}, `)
+  mistyped = corn_retest(2, 9).replace("13", "1.8")
+  at_the_mill(() => {
+    write_file("plant.json", no_moisture)
+    expect not run_command(arguments, input: concat([morning, mistyped])).stdout.contains("refused")
+    write_file("plant.json", with_moisture)
+    ran = run_command(arguments, input: [mistyped, start_batch("b2")].join("\n"))
+    expect tickets(ran.stdout) == []
+    expect ran.stdout.contains(
+      `"line":1,"reasons":["moisture is outside the plausible 8% to 100%"]`
+    )
+    retested = run_command(arguments, input: [corn_retest(3, 9), start_batch("b2")].join("\n"))
+    expect tickets(retested.stdout) == ["b2 700.000"]
+  })
+}
+
 test "an event that can't be saved gets no reply" {
   at_the_mill(() => {
     process = start_worker()
