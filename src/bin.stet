@@ -16,10 +16,20 @@ pub type Bin {
   pub readonly profile: Profile?,
 }
   claim is_average_of(@profile, @lots.values(), @setup.plausible)
+  // No figure rests on a result that the plant takes for a mistake, however that result got here.
+  claim @profile is none or every lot in @lots.values() {
+    lot.kg == 0 or (lot.analysis is some(analysis) and analysis.is_plausible(@setup.plausible))
+  }
   // An accepted analysis only ever gives way to a later revision.
   claim every method {
     every name, before in old @lots { @lots.get(name) is some(now) and is_as_recent(now, before) }
   }
+
+spec fn Analysis.is_plausible(self, limits: [Limit]) -> Bool {
+  every limit in limits {
+    @percent.get(limit.nutrient) is some(percent) and limit.min <= percent <= limit.max
+  }
+}
 
 spec fn is_as_recent(now: Lot, before: Lot) -> Bool {
   earlier = before.analysis else return true
