@@ -58,5 +58,6 @@ SPEC.md is a brief, so these were decided without the owner.
 - Processes that a solver leaves behind get a second to finish, which counts toward `--timeout`.
 - Solvers keep working while the mill is slow to read, but no event or answer is taken meanwhile.
 - A bin that's removed from the plant loses its lots. A removed recipe's planned batches can't
-  start. After a nutrient is added, lots whose analyses lack it count as untested.
+  start. A lot counts as untested while its saved analysis is incomplete or implausible under the
+  edited plant.
 - Only one worker can use a state folder, and none starts on a damaged one.

@@ -57,12 +57,12 @@ These hold for calls that return. It isn't proved that the worker never panics, 
 **Releases**
 - The true, unrounded level of each nutrient in an approved recipe is within the plant's limits. That level is defined from the lots' weights and accepted analyses, through any depth of mixes (src/exact.stet).
 - A recipe is approved if, and only if, its weights add up to the batch weight and it meets every limit under the figures that its bins and mixes have now.
-- A bin's figures are the weighted average of all its lots, and it has none if it's empty or holds an untested lot. Each average is rounded outward by less than 0.000001 of a percentage point.
+- A bin's figures are the weighted average of all its lots, and it has none if it's empty or holds a lot with no complete, plausible analysis, even after the plant is edited. Each average is rounded outward by less than 0.000001 of a percentage point.
 - Every bin and recipe has the limits that the plant's file gives it. That none in the file is left out is only tested, and that mixes come before their users, once each, is checked at startup.
 
 **Events**
 - An accepted event changes the lot or the batch that it names as it says, and no other. A refused line changes nothing, and has a reason.
-- An analysis for a known bin is accepted if, and only if, it repeats the lot's latest one, or is newer, complete and plausible. The other events are also accepted just when they're valid, so a planned batch of an approved recipe always starts.
+- An analysis for a known bin is accepted if, and only if, it's complete and plausible, and is the lot's first, is newer than its latest or repeats it. The other events are also accepted just when they're valid, so a planned batch of an approved recipe always starts.
 - A batch starts with its recipe's approved weights, and those of exactly the mixes that go into it, each listed before any that uses it.
 - No answer, and no event but its `finish`, changes a batch that's mixing.
 

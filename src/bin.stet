@@ -48,7 +48,7 @@ spec fn Lot.content(self, nutrient: Str) -> Int {
 }
 
 spec fn Lot.is_tested(self, nutrients: [Limit]) -> Bool {
-  @analysis is some(analysis) and every limit in nutrients { analysis.percent.has(limit.nutrient) }
+  @analysis is some(analysis) and analysis.is_plausible(nutrients)
 }
 
 // Every lot counts once, by its weight. There are figures unless the bin is empty or holds an
@@ -97,13 +97,9 @@ spec fn Bin.differs_only_in(self, before: Bin, lot: Str) -> Bool {
 }
 
 pub spec fn Bin.should_accept(self, lot: Str, analysis: Analysis) -> Bool {
-  if @lots.get(lot)?.analysis is some(latest) and analysis.revision <= latest.revision {
-    return analysis == latest
-  }
-
-  every limit in @setup.plausible {
-    analysis.percent.get(limit.nutrient) is some(percent) and limit.min <= percent <= limit.max
-  }
+  if not analysis.is_plausible(@setup.plausible) { return false }
+  latest = @lots.get(lot)?.analysis else return true
+  analysis == latest or analysis.revision > latest.revision
 }
 
 pub fn Bin.set_stock(edit self, lot: Str, kg: Kg) {
@@ -113,26 +109,32 @@ pub fn Bin.set_stock(edit self, lot: Str, kg: Kg) {
   @profile = average(@lots, @setup.plausible)
 }
 
-// A repeat of the lot's latest analysis succeeds, and changes nothing.
+// A repeat of the lot's latest analysis changes nothing.
 pub fn Bin.accept(edit self, lot: Str, analysis: Analysis) {
   claim succeeds == (old self).should_accept(lot, analysis)
   claim if fails { identical(self, old self) } else { @took_analysis(old self, lot, analysis) }
   claim every name, before in old @lots { @lots.get(name) is some(now) and now.kg == before.kg }
 
-  if @lots.get(lot)?.analysis is some(latest) {
-    if analysis == latest { return }
+  if @lots.get(lot)?.analysis is some(latest) and analysis != latest {
     if analysis.revision == latest.revision { fail AnalysisRefusal.conflicting(latest.revision) }
     if analysis.revision < latest.revision { fail AnalysisRefusal.outdated(latest.revision) }
   }
 
-  for limit in @setup.plausible {
-    percent = analysis.percent.get(limit.nutrient)
-      else fail AnalysisRefusal.missing_nutrient(limit.nutrient)
-    if not limit.min <= percent <= limit.max { fail AnalysisRefusal.implausible(limit) }
-  }
-
+  if analysis.flaw(@setup.plausible) is some(flaw) { fail flaw }
+  if @lots.get(lot)?.analysis == analysis { return }
   @lots.get_or_insert(lot, Lot {}).analysis = analysis
   @profile = average(@lots, @setup.plausible)
+}
+
+pub fn Analysis.flaw(self, plausible: [Limit]) -> AnalysisRefusal? {
+  claim (result is none) == @is_plausible(plausible)
+
+  for limit in plausible {
+    percent = @percent.get(limit.nutrient) else return :missing_nutrient(limit.nutrient)
+    if not limit.min <= percent <= limit.max { return :implausible(limit) }
+  }
+
+  none
 }
 
 // The lots that keep this bin from having a profile.
@@ -165,7 +167,7 @@ spec fn are_portions_of(portions: [Portion], lots: [Lot], nutrients: [Limit]) ->
     })
 }
 
-// An analysis can lack a nutrient that was added to the plant after it was accepted.
+// An analysis is checked again here, since the plant may have been edited after it was accepted.
 fn Lot.profile(self, nutrients: [Limit]) -> Profile? {
   claim (result is not none) == @is_tested(nutrients)
   claim if result is some(levels) {
@@ -177,9 +179,10 @@ fn Lot.profile(self, nutrients: [Limit]) -> Profile? {
   }
 
   analysis = try @analysis
+  if analysis.flaw(nutrients) is not none { return none }
   var profile = List<Level>()
   for limit in nutrients {
-    percent = try analysis.percent.get(limit.nutrient)
+    percent = analysis.percent[limit.nutrient]
     profile.push(Level { low: percent, high: percent })
   }
 

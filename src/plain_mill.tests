@@ -62,10 +62,15 @@ fn exactly(percent: Map<Text, Percent>) -> Figures {
   )
 }
 
+fn PlainMill.lot_figures(self, lot: PlainLot) -> Figures? {
+  lab = try lot.result
+  if @is_believable(lab) { exactly(lab.percent) } else { none }
+}
+
 fn PlainMill.figures(self, name: Str) -> Figures? {
   if @plant.recipes.has(name) { return @judge(name, @weights(name)) }
   lots = @lots.filter((place, _) => place.0 == name).values()
-  @average(lots.map(lot => (lot.kg, lot.result.map(lab => exactly(lab.percent)))))
+  @average(lots.map(lot => (lot.kg, @lot_figures(lot))))
 }
 
 fn PlainMill.problem(self, weights: Weights) -> Problem {
@@ -119,17 +124,16 @@ pub fn PlainMill.apply(edit self, event: Event) -> Bool {
   true
 }
 
-fn PlainMill.take_result(edit self, lab: LabResult) -> Bool {
+fn PlainMill.is_believable(self, lab: LabResult) -> Bool {
   bin = @plant.bins.get(lab.bin) else return false
+  @plant.nutrients.all(nutrient => lab.percent.has(nutrient))
+    and bin.plausible.all((nutrient, bounds) => bounds.min <= lab.percent[nutrient] <= bounds.max)
+}
+
+fn PlainMill.take_result(edit self, lab: LabResult) -> Bool {
+  if not @is_believable(lab) { return false }
   if @lots.get((lab.bin, lab.lot))?.result is some(latest) and latest.revision >= lab.revision {
     return latest == lab
-  }
-
-  if not @plant.nutrients.all(nutrient => lab.percent.has(nutrient)) { return false }
-  if not bin.plausible.all(
-    (nutrient, bounds) => bounds.min <= lab.percent[nutrient] <= bounds.max
-  ) {
-    return false
   }
 
   @lots.get_or_insert((lab.bin, lab.lot), PlainLot {}).result = lab
