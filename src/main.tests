@@ -384,6 +384,16 @@ test "a saved figure for a nutrient that's added later has to be plausible" {
   })
 }
 
+test "a hold says what a saved analysis lacks" {
+  at_the_mill(() => {
+    expect run_command(arguments, input: morning).exit_code == 0
+    write_file("plant.json", plant_file.replace(`"moisture"]`, `"moisture", "fat"]`))
+    expect verdict(run_command(arguments).stdout)
+      == "cannot_help: the bin corn needs a retest of lot a (there's no figure for fat)"
+        + " / the mix concentrate is held"
+  })
+}
+
 test "an event that can't be saved gets no reply" {
   at_the_mill(() => {
     process = start_worker()
