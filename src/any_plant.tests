@@ -5,7 +5,7 @@ import random { Rng }
 import system { FakeDisk }
 import ./blend { Kg }
 import ./formula { Release }
-import ./messages { BatchName, Booking, Event, LabResult, Mixing, Stock, Verdict }
+import ./messages { BatchName, Booking, Event, Hold, LabResult, Mixing, Stock, Verdict }
 import ./plain_mill { PlainMill, Weights }
 import ./plant
 import ./plant_sheet {
@@ -175,8 +175,23 @@ fn Trial.check_verdicts(edit self) {
     match verdict {
       :approved(release) =>
         expect @model.is_approved(name) and weights_of(release) == @model.weights(name)
-      :held(hold) => expect not @model.is_approved(name) and hold.solver == @model.status(name)
+      :held(hold) => {
+        expect not @model.is_approved(name) and hold.solver == @model.status(name)
+        @check_lots_named(hold)
+      }
     }
+  }
+}
+
+// A hold names just the lots that the laboratory has to see to, and says which need a retest.
+fn Trial.check_lots_named(self, hold: Hold) {
+  weights = @model.weights(hold.recipe)
+  for (bin, name), lot in @model.lots {
+    said = hold.reasons.filter(reason => reason.starts_with("the bin {bin} ")).join(" ")
+    is_used = weights.get(bin) is some(kg) and kg > 0 and lot.kg > 0
+    is_to_blame = is_used and @model.lot_figures(lot) is none
+    expect said.contains(name) == is_to_blame
+    expect said.contains("retest of lot {name}") == (is_to_blame and lot.result is not none)
   }
 }
 

@@ -62,7 +62,7 @@ fn exactly(percent: Map<Text, Percent>) -> Figures {
   )
 }
 
-fn PlainMill.lot_figures(self, lot: PlainLot) -> Figures? {
+pub fn PlainMill.lot_figures(self, lot: PlainLot) -> Figures? {
   lab = try lot.result
   if @is_believable(lab) { exactly(lab.percent) } else { none }
 }
