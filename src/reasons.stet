@@ -1,6 +1,6 @@
 // Holds and refusals, in words for the people at the mill.
 import ./batches { BatchRefusal }
-import ./bin { AnalysisRefusal }
+import ./bin { AnalysisRefusal, Bin }
 import ./blend { Kg, Percent }
 import ./book { Book }
 import ./check { Fault }
@@ -25,9 +25,27 @@ pub fn of_hold(book: Book, recipe: Size) -> List<Text> {
 
 fn why_unavailable(book: Book, ingredient: Ingredient) -> Text {
   :bin(bin) = ingredient.source else return "the mix {ingredient.name} is held"
-  lots = book.bins[bin].untested_lots()
-  if lots.is_empty() { return "the bin {ingredient.name} is empty" }
-  "the bin {ingredient.name} has no analysis for lot {lots.join(", ")}"
+  "the bin {ingredient.name} {why_no_figures(book.bins[bin])}"
+}
+
+fn why_no_figures(bin: Bin) -> Text {
+  lots = bin.untested_lots()
+  if lots.is_empty() { return "is empty" }
+
+  var awaited = List<Text>(), problems = List<Text>()
+  for lot in lots {
+    if bin.lots[lot].analysis?.flaw(bin.setup.plausible) is some(flaw) {
+      problems.push("needs a retest of lot {lot} ({of_analysis(flaw)})")
+    } else {
+      awaited.push(lot)
+    }
+  }
+
+  if not awaited.is_empty() {
+    problems.push("has no analysis for lot {awaited.join(", ")}")
+  }
+
+  problems.join(" and ")
 }
 
 pub fn of_analysis(refusal: AnalysisRefusal) -> Text {
