@@ -82,3 +82,16 @@ test "a mix is due with the first planned batch that needs it" {
   _ = batches.start(book, "b3")
   expect batches.due_times(book) == [hour(8), hour(8), hour(8), none]
 }
+
+test "a mix that weighs nothing is only due with a held feed that may use it" {
+  (max_kg, is_held) = (each(0, 550), each(false, true))
+  edited = plant_file.replace(
+    `"canola": {"kg": 0, "max_kg": 550`,
+    `"concentrate": {"kg": 0, "max_kg": ` + "{max_kg}",
+  )
+  lots = Map.of(stocked_book().bins, bin => (bin.setup.name, bin.lots))
+  var book = Book(plant.parse(edited), lots), batches = Batches()
+  batches.schedule(book, "b1", Plan { recipe: "finisher", at: hour(8) })
+  if is_held { book.accept(corn, "a", analysis(2, 6, 13)) }
+  expect (batches.due_times(book)[concentrate] == hour(8)) == (is_held and max_kg > 0)
+}

@@ -11,6 +11,10 @@ import ./messages { Reply, Verdict }
 
 // Stocks every bin, books the grower as b1 and b2, and starts b1.
 const morning: [u8] = embed "../example/morning.jsonl"
+
+// What the README's two runs leave in the state folder.
+const saved_state: [u8] = embed "../test/state.json"
+
 const arguments = "plant.json --state state --solver solve"
 
 const more_concentrate = `{"type":"solved","kg":{"corn":650,"concentrate":350}}`
@@ -141,6 +145,17 @@ test "two solvers work at once" {
     send(process, corn_retest(2, 6))
     expect Exec.calls.size == 2
     expect verdict(process.stdout(), each("grower", "finisher")).starts_with("solving")
+  })
+}
+
+test "as many solvers run as --solvers says" {
+  solver_count = each(1, 2, 3)
+  at_the_mill(() => {
+    // Poor soy holds three recipes, and now the grower may do without its concentrate.
+    flexible = plant_file.replace(`"max_kg": 800`, `"max_kg": 1000`)
+    write_file("plant.json", flexible.replace(`"min_kg": 200`, `"min_kg": 0`))
+    send(start_worker("--solvers {solver_count}"), corn_retest(2, 30).replace("corn", "soy"))
+    expect Exec.calls.size == solver_count
   })
 }
 
@@ -409,6 +424,18 @@ test "a second worker can't share the state" {
     _ = start_worker()
     expect run_command(arguments)
       == CommandResult { exit_code: 1, stderr: "recheck: another worker is using state\n" }
+  })
+}
+
+test "a state file from an earlier version loads, unless it has lost a weight" {
+  at_the_mill(() => {
+    write_file("state/mill.json", saved_state)
+    ran = run_command(arguments, input: [start_batch("b1"), start_batch("b2")].join("\n"))
+    expect tickets(ran.stdout) == ["b1 700.000", "b2 680.000"]
+
+    write_file("state/mill.json", saved_state.replace(`"corn":680.000,`, ""))
+    damaged = run_command(arguments)
+    expect damaged.exit_code == 1 and damaged.stderr.contains("an ingredient has no weight")
   })
 }
 

@@ -24,6 +24,13 @@ test "a request has an average that needs rounding both ways" {
   expect request(book.formulas[grower]).contains(`"protein":{"low":8.333333,"high":8.333334}`)
 }
 
+test "a request has the current weights, and not the written ones" {
+  var book = stocked_book()
+  expect book.offer(grower, [650, 350]) == []
+  asked = json.decode<Request>(request(book.formulas[grower]))
+  expect asked.ingredients.map(choice => choice.kg) == [650, 350]
+}
+
 test "an empty bin isn't offered" {
   var book = stocked_book()
   book.set_stock(1, "a", 0)

@@ -61,6 +61,14 @@ test "a wrong answer is one more reason for the hold" {
     == ["failed: {too_low} / the solver's answer was rejected: the weights don't add up to 1000 kg"]
 }
 
+test "a hold says which of a solver's weights were outside their ranges" {
+  var worker = solving_grower()
+  worker.answer(:weights([540, 460]))
+  expect worker.news() is [news]
+    and news.contains("corn is 540 kg, below the minimum of 550 kg")
+    and news.contains("concentrate is 460 kg, above the maximum of 450 kg")
+}
+
 test "no solution stands until the figures change" {
   var worker = solving_grower()
   worker.answer(:no_solution)

@@ -77,7 +77,14 @@ prepare 'flock lock sh -c "touch started; sleep 60"'
 "$PROGRAM" "$example/plant.json" --state state --solver ./solver < "$example/delivery.jsonl" > out &
 eventually test -e started
 kill $!
+wait $! || test $? = 143
 eventually flock --nonblock lock true
+
+if recheck < .; then
+  echo "it took a failed read for the end of its input"
+  exit 1
+fi
+expect_text "standard input can't be read"
 
 rm solver
 if recheck < /dev/null; then
