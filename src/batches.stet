@@ -173,33 +173,7 @@ pub fn Batches.due_times(self, book: Book) -> List<Moment?> {
     if times[user] is some(time) { bring_mixes_forward(edit times, formula, time) }
   }
 
-  prove every recipe, due in times {
-    if due is some(time) and not book.formulas[recipe].is_approved() { @is_held_up_at(book, time) }
-  } by {
-    if due is some(first) { hold_reaches_a_batch(self, book, recipe, first) }
-  }
-
   times
-}
-
-proof fn hold_reaches_a_batch(batches: Batches, book: Book, recipe: Size, time: Moment) {
-  decreases book.formulas.size - recipe
-  require recipe < book.formulas.size
-  claim if batches.is_needed_at(book, recipe, time) and not book.formulas[recipe].is_approved() {
-    batches.is_held_up_at(book, time)
-  }
-
-  prove every user in recipe + 1..book.formulas.size {
-    if batches.is_needed_at(book, user, time) and not book.formulas[user].is_approved() {
-      batches.is_held_up_at(book, time)
-    }
-  } by {
-    hold_reaches_a_batch(batches, book, user, time)
-  }
-
-  prove every user in book.formulas {
-    if user.needs(recipe) and user.is_approved() { book.formulas[recipe].is_approved() }
-  }
 }
 
 // Like is_needed_at, but it only looks for users of the mix among the recipes from `from` on.

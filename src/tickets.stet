@@ -106,6 +106,7 @@ pub proof fn ticket_is_complete(book: Book, recipe: Size, ticket: Ticket) {
 
   claim ticket.can_be_made(book)
 
+  // The feed may use any of the ticket's mixes, and each mix only those before it.
   mixes_come_first(book, recipe, ticket.feed, needed, ticket.mixes)
   prove every at, mix in ticket.mixes { has_ingredients(mix, book, ticket.mixes[..at]) } by {
     mixes_come_first(book, needed[at], mix, needed[..at], ticket.mixes[..at])
