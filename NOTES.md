@@ -1,16 +1,33 @@
 # Notes
 
 ## Open questions
-SPEC.md is a brief, so these were decided without the owner.
+SPEC.md is a brief, so these were decided without the owner. The first four can do the most harm.
 
+- **Should one start with the wrong plant file erase a bin?** Assumed so: a bin that isn't in the
+  file loses its lots at once, with no warning. If it's put back, every lot has to be sent again, or
+  feed is approved on the average of just some. The worker could refuse to start while such a bin
+  holds stock, but then a bin would have to be emptied before it's renamed or removed.
+- **Should a mix be reformulated for the sake of a feed?** Assumed not: a mix is solved for its own
+  limits, and keeps a solver's weights when the grain recovers. So a feed can stay held although the
+  nutritionist's own weights would pass. The worker could go back to those whenever they pass.
+- **What if a recipe comes back within its limits while a solver is working on it?** It's approved
+  at once. The solver carries on, and its answer replaces the weights if it's valid. For a mix, that
+  can put an approved feed on hold. The solver could be stopped instead.
+- **May urgent recipes whose solvers keep failing take the whole pool?** Assumed so: a retry keeps
+  its urgency. With one solver, two recipes that time out in turn keep a third queued for good,
+  unless `--retry` is longer than `--timeout`. Retries could go last instead.
+- **May a recipe that's exactly on a limit be held?** Assumed so, where an average needs rounding:
+  600 kg at 8⅓% and 400 kg at 30% count as 16.999999%, and miss a minimum of 17%. That goes for a
+  solver's answer too. Exact fractions would release it.
 - **Is a mix within a mix made fresh for each batch?** Assumed so: its figures come from what's in
   the bins now. A premix that's made ahead and stored should be listed as a bin, and analyzed.
 - **May grain be used before its analysis arrives?** Assumed not: a bin that holds an untested lot
   has no figures, and recipes that draw on it are held.
 - **Does a recipe have one batch weight?** Assumed so. One answer from a solver then serves all of
-  its batches, and no weight is ever scaled or rounded.
-- **What if a recipe comes back within its limits while a solver is working on it?** It's approved
-  at once. The solver carries on, and its answer replaces the weights if it's valid.
+  its batches, and no weight is ever scaled or rounded. So a ticket gives each mix at its own batch
+  weight, however much of it the feed needs.
+- **Should a recipe that's removed from the plant get a last hold?** Assumed not: it's missing from
+  the verdicts at startup, which replace all earlier ones, and its batches can't start.
 
 ## Rules that must always hold
 1. A recipe is released only if it meets every limit under the latest accepted analyses, and so
@@ -22,12 +39,15 @@ SPEC.md is a brief, so these were decided without the owner.
 6. A free solver gets the waiting recipe that's needed soonest, and no more solvers run than the
    pool has.
 7. The mill is never given a hold without a reason.
-8. The mill is never left with an approval that has been overturned.
+8. The mill is never left with an overturned approval of a recipe that's in the plant.
 9. An accepted event changes only the lot or the batch that it names, and a refused one changes
    nothing.
 10. While the worker runs, no limit changes, and only a recipe's own solver moves its weights.
 11. A batch's ticket has every mix that goes into it.
-12. A recipe is only held as `cannot_help` if no weights could meet its limits.
+12. A recipe is only held as `cannot_help` if no weights of its own could meet its limits, with its
+    mixes as they are.
+13. No figures come from an analysis that's implausible under the plant as it is now.
+14. A solver is judged by its own time, however slowly the mill reads.
 
 ## Other rules
 - Events take effect in the order of their lines. A batch starts on the figures from before its
@@ -57,7 +77,6 @@ SPEC.md is a brief, so these were decided without the owner.
   failure is retried after `--retry` while the input is open, or as soon as the figures change.
 - Processes that a solver leaves behind get a second to finish, which counts toward `--timeout`.
 - Solvers keep working while the mill is slow to read, but no event or answer is taken meanwhile.
-- A bin that's removed from the plant loses its lots. A removed recipe's planned batches can't
-  start. A lot counts as untested while its saved analysis is incomplete or implausible under the
-  edited plant.
+- A lot counts as untested while its saved analysis is incomplete or implausible under an edited
+  plant, and the hold asks for a retest.
 - Only one worker can use a state folder, and none starts on a damaged one.

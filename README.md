@@ -41,7 +41,7 @@ Each line of standard input is a JSON object.
 
 Each event gets one reply, with its `line` number: `accepted`, `refused` with `reasons`, or for a start, `mixing`. **Mix from that reply,** which has the weights of the `feed` and of all the `mixes` within it.
 
-The worker also prints `approved` or `held` for each recipe, when it starts and whenever that changes. A hold's `solver` is `queued`, `solving`, `failed` (it will be tried again), `no_solution` or `cannot_help`. The last two wait for new figures.
+The worker also prints `approved` or `held` for each recipe, when it starts and whenever that changes. A hold's `solver` is `queued`, `solving`, `failed` (it will be tried again if the input is still open), `no_solution` or `cannot_help`. The last two wait for new figures.
 
 ## Solvers
 The solver is run once for each request, with no arguments. It reads one line of JSON, with `recipe`, `batch_kg`, `limits` (each a `nutrient`, `min` and `max`) and the `ingredients` that are available. Each of those has a `name`, `kg`, `min_kg`, `max_kg` and `percent`, which gives a `low` and a `high` for each nutrient: its average, rounded down and up. Minimums are checked with `low`, and maximums with `high`. The `kg` is the current weight, which can be outside its range if the plant has been edited.
@@ -67,16 +67,16 @@ These hold for calls that return. It isn't proved that the worker never panics, 
 - No answer, and no event but its `finish`, changes a batch that's mixing.
 
 **Solvers**
-- A solver's weights are used if they're valid under the latest figures. Otherwise no recipe changes. An answer moves no other recipe's weights, and an event moves none.
+- A solver's weights are used if they're valid under the latest figures, as they're rounded. Otherwise no recipe changes. An answer moves no other recipe's weights, and an event moves none. That each answer gets from its process to this check is only tested.
 - A recipe is due with the soonest planned batch that needs it, at any depth. An approved recipe needs the mixes that are in it, and a held one needs any that it may use. So a held recipe is only due when a batch is held up. A free solver gets a queued recipe that's due no later than any other. Taking turns on a tie is only tested.
 - The pool never hands out more solvers than it has, or two for one recipe, and leaves none free while a recipe is queued. That each is one process, which gets the right request and is stopped or retried on time, is only tested.
-- A held recipe is queued unless it has a solver, a solver has already tried the same figures, or no weights at all could mend it.
+- A held recipe is queued unless it has a solver, a solver has already tried the same figures, or no weights of its own could mend it. Other weights for one of its mixes still might.
 
 **What the mill is told**
-- Each round of verdicts has the current one for every recipe whose verdict has changed, and no other, so it withdraws any approval that has been overturned. That the loop prints each of them, and each reply, is only tested.
+- Each round of verdicts has the current one for every recipe whose verdict has changed, and no other, so it withdraws any approval from this run that has been overturned. That the loop prints each of them, and each reply, is only tested.
 - Every hold has a reason. Its wording and its `solver` status are only tested.
 - Replies and verdicts are only printed after a save of the current state has succeeded.
 - Restoring the saved state changes no batch, and no lot of a bin that's still in the plant, however the plant was edited. Writing that state to its file and reading it back are only tested, as is keeping a solver's weights.
 
 ## How the rest is tested
-Two plain models run beside the worker: one of the example plant, and one of random plants whose averages need rounding. The second checks every reply, ticket, verdict and choice from the queue, across restarts and edits to the plant. There are also simulated crashes and power cuts, real solver processes, and a mill of 700 recipes and 10,000 events.
+Two plain models run beside the worker: one of the example plant, and one of random plants whose averages need rounding. The second checks every reply, ticket, verdict and choice from the queue, across restarts and edits to the plant. There are also simulated crashes and power cuts, a mill that's slow to read, real solver processes, and a mill of 700 recipes and 10,000 events.
