@@ -6,8 +6,9 @@ import server/scenarios {
   wait, write_file,
 }
 import tasks
+import ./blend { Kg, Percent }
 import ./fixtures { plant_file }
-import ./messages { Reply, Verdict }
+import ./messages { Event, LabResult, Reply, Stock, Verdict }
 
 // Stocks every bin, books the grower as b1 and b2, and starts b1.
 const morning: [u8] = embed "../example/morning.jsonl"
@@ -445,5 +446,84 @@ test "damaged state is reported, and left as it is" {
     ran = run_command(arguments)
     expect ran.exit_code == 1 and ran.stderr.contains("is damaged") and ran.stdout == ""
     expect read_file("state/mill.json") == "["
+  })
+}
+
+const simple_plant = [
+  `{"nutrients":["protein"],"bins":{"corn":{},"soy":{}},"recipes":{`,
+  `"grower":{"batch_kg":1000,"limits":{"protein":{"min":17}},`,
+  `  "ingredients":{"corn":{"kg":800},"soy":{"kg":200}}}}}`,
+].join("\n")
+
+fn stock_line(bin: Str, lot: Str, kg: Kg) -> Text {
+  json.encode(Event.stock(Stock { bin, lot, kg }))
+}
+
+fn protein_line(bin: Str, lot: Str, protein: Percent, revision: Int = 1) -> Text {
+  percent = Map<Text, Percent>.of_pairs([("protein", protein)])
+  json.encode(Event.analysis(LabResult { bin, lot, revision, percent }))
+}
+
+fn schedule_line(batch: Str, recipe: Str) -> Text {
+  `{"type":"schedule","batch":"B","recipe":"R","at":"2027-01-08T08:00:00Z"}`
+    .replace("B", batch)
+    .replace("R", recipe)
+}
+
+fn accepted_line(line: Int) -> Text { `{"type":"accepted","line":N}`.replace("N", "{line}") }
+
+fn refused_line(line: Int, reason: Str) -> Text {
+  `{"type":"refused","line":N,"reasons":["W"]}`.replace("N", "{line}").replace("W", reason)
+}
+
+// The lines that one whole run prints.
+fn output_for(events: [Text]) -> List<Text> {
+  ran = run_command(arguments, input: events.map(event => "{event}\n").join(""))
+  expect ran.exit_code == 0
+  ran.stdout.lines().map(line => copy line)
+}
+
+test "one start with the wrong plant doesn't erase a bin, which can be renamed once it's empty" {
+  renamed = simple_plant.replace("corn", "maize")
+  poor = hold_line("grower", "protein is 15.2%, below the minimum of 17%")
+  at_the_mill(() => {
+    write_file("plant.json", simple_plant)
+    stocked = output_for([
+      stock_line("corn", "a", 10_000),
+      protein_line("corn", "a", 7),
+      stock_line("soy", "a", 5000),
+      protein_line("soy", "a", 48),
+    ])
+    expect stocked.last() == poor
+
+    saved = read_file("state/mill.json")
+    write_file("plant.json", renamed)
+    mistake = run_command(arguments, input: stock_line("soy", "a", 0))
+    expect read_file("state/mill.json") == saved
+    expect mistake.exit_code == 1 and mistake.stdout == "" and mistake.stderr.contains("corn")
+
+    write_file("plant.json", simple_plant)
+    expect output_for([
+      stock_line("corn", "b", 10_000),
+      protein_line("corn", "b", 10),
+      schedule_line("b1", "grower"),
+      start_batch("b1"),
+      stock_line("corn", "a", 0),
+      stock_line("corn", "b", 0),
+    ])
+      == [
+        poor,
+        accepted_line(1),
+        accepted_line(2),
+        accepted_line(3),
+        refused_line(4, "protein is 16.4%, below the minimum of 17%"),
+        accepted_line(5),
+        accepted_line(6),
+        hold_line("grower", "the bin corn is empty"),
+      ]
+
+    write_file("plant.json", renamed)
+    expect output_for([]) == [hold_line("grower", "the bin maize is empty")]
+    expect read_file("state/mill.json") is some(state) and not state.contains("corn")
   })
 }
