@@ -25,6 +25,14 @@ data SavedWeights { written: Map<Text, Kg>, current: Map<Text, Kg> }
 
 Saved is Json { is_saved = true }
 
+spec fn Saved.is_stock_in(self, book: Book) -> Bool {
+  every name, lots in @bins {
+    every _, lot in lots {
+      lot.kg == 0 or any bin in book.bins { bin.setup.name == name and identical(bin.lots, lots) }
+    }
+  }
+}
+
 pub type Store { file: Path, _lock: io.Lock }
 
 pub fn Store.open(folder: Path) -> Store {
@@ -37,6 +45,11 @@ pub fn Store.open(folder: Path) -> Store {
 }
 
 pub fn Store.load(self, plant: Plant) -> Mill {
+  // Whatever the plant is, none of the stock in the file is lost.
+  claim every io.read(_, _) returned found {
+    if succeeds and json.decode_saved<Saved>(found) returns state { state.is_stock_in(result.book) }
+  }
+
   contents = io.read(@file) catch io.Error { reason: :missing, .. } {
     return Mill { book: Book(plant), batches: Batches() }
   }
@@ -93,6 +106,19 @@ pub proof fn restart_keeps_batches_and_lots(mill: Mill, plant: Plant) {
           now.setup.name != before.setup.name or identical(now.lots, before.lots)
         }
       }
+  }
+}
+
+// Whatever plant the worker starts with, all the stock is still there when it next saves.
+pub proof fn restart_keeps_stock(mill: Mill, plant: Plant) {
+  claim if Saved(mill) returns saved
+      and saved.restore(plant) returns restored
+      and Saved(restored) returns next {
+    every bin in mill.book.bins {
+      every _, lot in bin.lots {
+        lot.kg == 0 or (next.bins.get(bin.setup.name) is some(lots) and identical(lots, bin.lots))
+      }
+    }
   }
 }
 
