@@ -1,12 +1,8 @@
 # Notes
 
 ## Open questions
-SPEC.md is a brief, so these were decided without the owner. The first four can do the most harm.
+SPEC.md is a brief, so these were decided without the owner. The first three can do the most harm.
 
-- **Should one start with the wrong plant file erase a bin?** Assumed so: a bin that isn't in the
-  file loses its lots at once, with no warning. If it's put back, every lot has to be sent again, or
-  feed is approved on the average of just some. The worker could refuse to start while such a bin
-  holds stock, but then a bin would have to be emptied before it's renamed or removed.
 - **Should a mix be reformulated for the sake of a feed?** Assumed not: a mix is solved for its own
   limits, and keeps a solver's weights when the grain recovers. So a feed can stay held although the
   nutritionist's own weights would pass. The worker could go back to those whenever they pass.
@@ -48,6 +44,7 @@ SPEC.md is a brief, so these were decided without the owner. The first four can 
     mixes as they are.
 13. No figures come from an analysis that's implausible under the plant as it is now.
 14. A solver is judged by its own time, however slowly the mill reads.
+15. Starting the worker never loses stock, whatever plant file it's given.
 
 ## Other rules
 - Events take effect in the order of their lines. A batch starts on the figures from before its

@@ -25,7 +25,7 @@ In real use, keep its input open. When the input ends, the worker finishes its q
 - A recipe's `limits` include both ends.
 - An analysis that's outside its bin's `plausible` limits is refused.
 
-To change the plant, edit the file and restart the worker.
+To change the plant, edit the file and restart the worker. Before you rename or remove a bin, empty it by `stock` events. The worker refuses to start while a bin that the plant no longer has holds any stock, tested or not. It names those bins on standard error, and leaves the saved state as it was. A missing bin with no stock is forgotten.
 
 ## Events
 Each line of standard input is a JSON object.
@@ -76,7 +76,10 @@ These hold for calls that return. It isn't proved that the worker never panics, 
 - Each round of verdicts has the current one for every recipe whose verdict has changed, and no other, so it withdraws any approval from this run that has been overturned. That the loop prints each of them, and each reply, is only tested.
 - Every hold has a reason. Its wording and its `solver` status are only tested.
 - Replies and verdicts are only printed after a save of the current state has succeeded.
-- Restoring the saved state changes no batch, and no lot of a bin that's still in the plant, however the plant was edited. Writing that state to its file and reading it back are only tested, as is keeping a solver's weights.
+
+**Restarts**
+- The saved state is restored if, and only if, the plant has every bin that holds stock. Otherwise the refusal lists exactly the stocked bins that are missing, nothing is saved, and the mill is told nothing. The message and the exit code are only tested.
+- Restoring the saved state loses no stock, and changes no batch and no lot of a bin that's still in the plant, however the plant was edited. Writing that state to its file and reading it back are only tested, as is keeping a solver's weights.
 
 ## How the rest is tested
 Two plain models run beside the worker: one of the example plant, and one of random plants whose averages need rounding. The second checks every reply, ticket, verdict and choice from the queue, across restarts and edits to the plant. There are also simulated crashes and power cuts, a mill that's slow to read, real solver processes, and a mill of 700 recipes and 10,000 events.

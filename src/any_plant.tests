@@ -13,7 +13,7 @@ import ./plant_sheet {
 }
 import ./pool { PoolSize }
 import ./solver
-import ./store { Store }
+import ./store { Store, StrandedStock }
 import ./worker { Worker }
 
 with Fs, Disk, FileInfo, FileControl = FakeDisk.new()
@@ -26,6 +26,7 @@ type Milestone =
   | old_answer_used
   | restart_while_mixing
   | answer_restored
+  | restart_refused
 
 type Trial {
   rng: Rng,
@@ -124,6 +125,21 @@ fn Trial.answer(edit self) {
   if is_old and is_used { @reached.add(:old_answer_used) }
 }
 
+// The worker won't start with this plant until the bins that it lacks have been emptied.
+fn Trial.empty_missing_bins(edit self, sheet: PlantSheet) {
+  while @rng.choice(@model.stranded_lots(sheet)) is some((bin, lot)) {
+    var named = List<Text>()
+    _ = start_worker(@store, sheet, @solver_count) catch StrandedStock(refusal) {
+      named = refusal.bins
+    }
+
+    expect Set.of(named) == Set.of(@model.stranded_lots(sheet).map(place => place.0))
+    @reached.add(:restart_refused)
+    @send(:stock(Stock { bin, lot, kg: 0 }))
+    @store.save(@worker.mill)
+  }
+}
+
 fn Trial.restart(edit self) {
   @store.save(@worker.mill)
   var sheet = copy @model.plant
@@ -133,6 +149,7 @@ fn Trial.restart(edit self) {
     else => {}
   }
 
+  @empty_missing_bins(sheet)
   @worker = start_worker(@store, sheet, @solver_count)
   @model = @model.restarted(sheet)
   @told.clear()

@@ -37,6 +37,10 @@ Options is cli.Cli {
 type Delay = Duration where it > 0s
 
 fn run(options: Options) {
+  // A start that's refused saves nothing, and tells the mill nothing.
+  claim before io.save(_, _) { Store.load returned _ }
+  claim before io.write_stdout(_) { Store.load returned _ }
+
   setup = plant.parse(io.read(options.plant.path())) catch plant.InvalidPlant(e) {
     fail error.other("{options.plant}: {system.unquoted_line(e.reason)}")
   }

@@ -527,3 +527,41 @@ test "one start with the wrong plant doesn't erase a bin, which can be renamed o
     expect read_file("state/mill.json") is some(state) and not state.contains("corn")
   })
 }
+
+fn refusal_to_start(bins: [Text]) -> CommandResult {
+  CommandResult {
+    exit_code: 1,
+    stderr: "recheck: the saved state has stock in bins that the plant no longer has: "
+      + "{bins.join(", ")}. Each must first be emptied by `stock` events under the old plant.\n",
+  }
+}
+
+test "a refusal to start names just the missing bins that hold stock, tested or not" {
+  soy_as_a_mix = `{"nutrients":[],"bins":{"corn":{}},"recipes":{`
+    + `"soy":{"batch_kg":1,"ingredients":{"corn":{"kg":1}}}}}`
+  at_the_mill(() => {
+    expect run_command(arguments, input: morning).exit_code == 0
+    _ = output_for([
+      stock_line("canola", "a", 0),
+      stock_line("salt", "a", 0),
+      stock_line("salt", "untested", 0.001),
+    ])
+
+    saved = read_file("state/mill.json")
+    write_file("plant.json", soy_as_a_mix)
+    expect run_command(arguments, input: stock_line("corn", "a", 0))
+      == refusal_to_start(["soy", "limestone", "salt"])
+    expect read_file("state/mill.json") == saved and Exec.calls.is_empty()
+  })
+}
+
+test "a refusal to start names every bin, however many there are" {
+  names = List.filled_by(300, number => "north silo {number}")
+  bins = names.map(name => json.encode(name) + `:{},`).join("")
+  at_the_mill(() => {
+    write_file("plant.json", simple_plant.replace(`"bins":{`, `"bins":{` + bins))
+    _ = output_for(names.map(name => stock_line(name, "a", 1)))
+    write_file("plant.json", simple_plant)
+    expect run_command(arguments) == refusal_to_start(names)
+  })
+}

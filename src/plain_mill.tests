@@ -213,6 +213,11 @@ pub fn PlainMill.retry_failures(edit self) {
   @setbacks.retain((_, setback) => setback.1 is not :failed)
 }
 
+// The bin and the name of each lot that keeps the worker from starting with this plant.
+pub fn PlainMill.stranded_lots(self, plant: PlantSheet) -> List<(Text, Text)> {
+  @lots.filter((place, lot) => lot.kg > 0 and not plant.bins.has(place.0)).keys()
+}
+
 pub fn PlainMill.restarted(self, plant: PlantSheet) -> PlainMill {
   PlainMill {
     plant,

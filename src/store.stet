@@ -3,6 +3,7 @@
 import error
 import io
 import json { Json }
+import system
 import ./batches { Batches, Plan }
 import ./bin { Lot }
 import ./blend { Kg }
@@ -30,6 +31,18 @@ spec fn Saved.is_stock_in(self, book: Book) -> Bool {
     every _, lot in lots {
       lot.kg == 0 or any bin in book.bins { bin.setup.name == name and identical(bin.lots, lots) }
     }
+  }
+}
+
+// The bins that hold stock and aren't in the plant. To start without them would erase their lots.
+pub data StrandedStock { bins: List<Text> }
+
+pub StrandedStock is Shown {
+  fn text(self) -> LogLine {
+    names = system.unquoted_line(@bins.join(", "))  // As plain text, a long list would be cut off.
+    var line: LogLine = "the saved state has stock in bins that the plant no longer has: {names}."
+    line.add(" Each must first be emptied by `stock` events under the old plant.")
+    line
   }
 }
 
@@ -85,7 +98,39 @@ fn Saved.new(mill: Mill) -> Saved {
   Saved { bins, recipes, planned: mill.batches.planned, mixing: mill.batches.mixing }
 }
 
+fn Saved.stranded_bins(self, plant: Plant) -> List<Text> {
+  claim every name: Text {
+    result.has(name)
+      == (@bins.get(name) is some(lots)
+        and (any _, lot in lots { lot.kg > 0 })
+        and every bin in plant.bins { bin.name != name })
+  }
+
+  var stranded = List<Text>()
+  for name, lots in @bins {
+    if plant.bins.any(bin => bin.name == name) { continue }
+    if lots.any((_, lot) => lot.kg > 0) { stranded.push(name) }
+  }
+
+  stranded
+}
+
 fn Saved.restore(self, plant: Plant) -> Mill {
+  claim succeeds == @stranded_bins(plant).is_empty()
+  claim if fails StrandedStock(refusal) { refusal.bins == @stranded_bins(plant) }
+  claim if succeeds {
+    result.book.plant == plant
+      and identical(result.batches.planned, @planned)
+      and identical(result.batches.mixing, @mixing)
+      and @is_stock_in(result.book)
+      and every bin in result.book.bins {
+        if @bins.get(bin.setup.name) is some(lots) { identical(bin.lots, lots) }
+      }
+  }
+
+  stranded = @stranded_bins(plant)
+  if not stranded.is_empty() { fail StrandedStock { bins: stranded } }
+
   var weights = Map<Text, Map<Text, Kg>>()
   for recipe in plant.recipes {
     if @recipes.get(recipe.name) is some(kept) and kept.written == written_weights(recipe) {
