@@ -1,29 +1,7 @@
 # Notes
 
 ## Open questions
-SPEC.md is a brief, so these were decided without the owner. The first three can do the most harm.
-
-- **Should a mix be reformulated for the sake of a feed?** Assumed not: a mix is solved for its own
-  limits, and keeps a solver's weights when the grain recovers. So a feed can stay held although the
-  nutritionist's own weights would pass. The worker could go back to those whenever they pass.
-- **What if a recipe comes back within its limits while a solver is working on it?** It's approved
-  at once. The solver carries on, and its answer replaces the weights if it's valid. For a mix, that
-  can put an approved feed on hold. The solver could be stopped instead.
-- **May urgent recipes whose solvers keep failing take the whole pool?** Assumed so: a retry keeps
-  its urgency. With one solver, two recipes that time out in turn keep a third queued for good,
-  unless `--retry` is longer than `--timeout`. Retries could go last instead.
-- **May a recipe that's exactly on a limit be held?** Assumed so, where an average needs rounding:
-  600 kg at 8⅓% and 400 kg at 30% count as 16.999999%, and miss a minimum of 17%. That goes for a
-  solver's answer too. Exact fractions would release it.
-- **Is a mix within a mix made fresh for each batch?** Assumed so: its figures come from what's in
-  the bins now. A premix that's made ahead and stored should be listed as a bin, and analyzed.
-- **May grain be used before its analysis arrives?** Assumed not: a bin that holds an untested lot
-  has no figures, and recipes that draw on it are held.
-- **Does a recipe have one batch weight?** Assumed so. One answer from a solver then serves all of
-  its batches, and no weight is ever scaled or rounded. So a ticket gives each mix at its own batch
-  weight, however much of it the feed needs.
-- **Should a recipe that's removed from the plant get a last hold?** Assumed not: it's missing from
-  the verdicts at startup, which replace all earlier ones, and its batches can't start.
+None.
 
 ## Rules that must always hold
 1. A recipe is released only if it meets every limit under the latest accepted analyses, and so
@@ -36,15 +14,17 @@ SPEC.md is a brief, so these were decided without the owner. The first three can
    pool has.
 7. The mill is never given a hold without a reason.
 8. The mill is never left with an overturned approval of a recipe that's in the plant.
-9. An accepted event changes only the lot or the batch that it names, and a refused one changes
-   nothing.
-10. While the worker runs, no limit changes, and only a recipe's own solver moves its weights.
+9. An accepted event changes only the lot, the batch or the recipe's weights that it names, and a
+   refused one changes nothing.
+10. While the worker runs, no limit changes, and a recipe's weights move only by its own solver's
+    answer or its own reset.
 11. A batch's ticket has every mix that goes into it.
 12. A recipe is only held as `cannot_help` if no weights of its own could meet its limits, with its
     mixes as they are.
 13. No figures come from an analysis that's implausible under the plant as it is now.
 14. A solver is judged by its own time, however slowly the mill reads.
 15. Starting the worker never loses stock, whatever plant file it's given.
+16. A reset never releases a recipe outside its limits, and never changes a batch that's mixing.
 
 ## Other rules
 - Events take effect in the order of their lines. A batch starts on the figures from before its
@@ -59,16 +39,30 @@ SPEC.md is a brief, so these were decided without the owner. The first three can
   forgotten when it's finished or canceled, so its name can.
 - Only `stock` changes what a bin holds. A batch draws nothing down, and isn't checked against how
   much there is.
+- Grain isn't used before its analysis arrives. A bin that holds an untested lot has no figures, and
+  recipes that draw on it are held.
+- A mix is made fresh for each batch, so its figures come from what's in the bins now. A premix
+  that's made ahead and stored should be listed as a bin, and analyzed.
+- A recipe has one batch weight, and no weight is ever scaled or rounded. So a ticket gives each mix
+  at its own batch weight, however much of it the feed needs.
 - Limits apply to the feed as it's mixed, and not to its dry matter.
-- Rounding can hold a recipe that's within a limit by less than 0.000001 of a percentage point for
-  each level of bins and mixes. It never releases one that's outside.
+- Rounding can hold a recipe, or rule out a solver's answer or a reset, that's exactly on a limit or
+  within it by less than 0.000001 of a percentage point for each level of bins and mixes. It never
+  releases one that's outside.
+- A mix is solved only for its own limits, and never for the sake of a feed that uses it.
 - A recipe that draws on an empty bin, an untested lot or a held mix goes to a solver only if it may
   do without that ingredient. One whose weights are all fixed only goes if it still has a solver's
   weights from before they were fixed.
 - Recipes with no batch come last, equally urgent ones take turns, and a running solver is never
   stopped for a more urgent recipe.
-- A solver's weights stay until another answer replaces them, or the nutritionist changes the
-  recipe's ingredients or their `kg`.
+- A retry keeps its urgency, so urgent recipes whose solvers keep failing may take the whole pool.
+- A recipe that comes back within its limits, or is reset, while a solver is working on it is
+  approved at once. The solver carries on, and its answer replaces the weights if it's valid. For a
+  mix, that can put an approved feed on hold.
+- A solver's weights stay until another answer or a reset replaces them, or the nutritionist changes
+  the recipe's ingredients or their `kg`. The worker never goes back to the written weights by
+  itself when the grain recovers.
+- A reset is judged only by its own recipe's limits, so it can put a recipe that uses it on hold.
 - An answer that fails after its figures have changed sends its recipe straight back to the queue.
   Any other bad answer counts as a failure, as do a crash, a timeout and over 16 MiB of output. A
   failure is retried after `--retry` while the input is open, or as soon as the figures change.
@@ -76,4 +70,6 @@ SPEC.md is a brief, so these were decided without the owner. The first three can
 - Solvers keep working while the mill is slow to read, but no event or answer is taken meanwhile.
 - A lot counts as untested while its saved analysis is incomplete or implausible under an edited
   plant, and the hold asks for a retest.
+- A recipe that's removed from the plant gets no last hold. It's missing from the verdicts at
+  startup, which replace all earlier ones, and its batches can't start.
 - Only one worker can use a state folder, and none starts on a damaged one.
