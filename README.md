@@ -38,8 +38,11 @@ Each line of standard input is a JSON object.
 | `cancel` | `batch` | Drops a planned batch. |
 | `start` | `batch` | Asks to mix a planned batch. Asking again gives the same weights. |
 | `finish` | `batch` | The batch has been mixed. |
+| `reset` | `recipe` | Puts back the `kg` that the plant's file gives this one recipe. |
 
 Each event gets one reply, with its `line` number: `accepted`, `refused` with `reasons`, or for a start, `mixing`. **Mix from that reply,** which has the weights of the `feed` and of all the `mixes` within it.
+
+A solver's weights stay when the grain recovers, until you send a `reset`. That's accepted if the recipe would be approved with its written weights, under the latest figures and with its mixes as they are. Otherwise it's refused, with the reasons for which those weights would be held. Recipes that use it are rechecked, and may be held. A solver that's already working on the recipe carries on, and its answer replaces the written weights if it's valid.
 
 The worker also prints `approved` or `held` for each recipe, when it starts and whenever that changes. A hold's `solver` is `queued`, `solving`, `failed` (it will be tried again if the input is still open), `no_solution` or `cannot_help`. The last two wait for new figures.
 

@@ -63,6 +63,14 @@ pub fn Formula.reweighed(self, weights: [Kg]) -> List<Portion> {
   List.filled_by(weights.size, at => Portion { kg: weights[at], profile: @portions[at].profile })
 }
 
+// The same figures, with the weights that the nutritionist wrote.
+pub spec fn Formula.as_written(self) -> [Portion] {
+  List.filled_by(@portions.size, at => Portion {
+    kg: @recipe.ingredients[at].kg,
+    profile: @portions[at].profile,
+  })
+}
+
 pub fn Formula.weights_by_name(self) -> Map<Text, Kg> {
   var weights = Map<Text, Kg>()
   for at, ingredient in @recipe.ingredients { weights[ingredient.name] = @portions[at].kg }

@@ -6,6 +6,7 @@ import error
 import io
 import system
 import ./book
+import ./mill { Mill }
 import ./plant
 import ./pool { PoolSize }
 import ./runner
@@ -13,8 +14,8 @@ import ./solver_processes { SolverProcesses }
 import ./store { Store }
 import ./worker { Worker }
 
-// Only a solver's answer moves weights.
-claim never uses book.Book.offer except [Worker.take_answer]
+// Only a solver's answer or an event moves weights, and these two each claim whose they move.
+claim never uses book.Book.offer except [Worker.take_answer, Mill.handle_line]
 
 // Rechecks feed recipes as analyses arrive on standard input.
 data Options {

@@ -565,3 +565,91 @@ test "a refusal to start names every bin, however many there are" {
     expect run_command(arguments) == refusal_to_start(names)
   })
 }
+
+const layer_plant = [
+  `{"nutrients":["protein"],"bins":{"corn":{},"soy":{},"canola":{}},"recipes":{`,
+  `"base":{"batch_kg":500,"limits":{"protein":{"min":40}},"ingredients":{`,
+  `  "soy":{"kg":250,"min_kg":200,"max_kg":450},"canola":{"kg":250,"min_kg":50,"max_kg":300}}},`,
+  `"layer":{"batch_kg":1000,"limits":{"protein":{"min":18,"max":19.5}},`,
+  `  "ingredients":{"corn":{"kg":700},"base":{"kg":300}}}}}`,
+].join("\n")
+
+// A solver has enriched the base, for soy with 41% protein.
+const enriched_state = [
+  `{"bins":{"corn":{"a":{"kg":10000,"analysis":{"revision":1,"percent":{"protein":9}}}},`,
+  `  "soy":{"a":{"kg":5000,"analysis":{"revision":1,"percent":{"protein":41}}}},`,
+  `  "canola":{"a":{"kg":5000,"analysis":{"revision":1,"percent":{"protein":36}}}}},`,
+  `"recipes":{"base":{"written":{"soy":250,"canola":250},"current":{"soy":400,"canola":100}},`,
+  `  "layer":{"written":{"corn":700,"base":300},"current":{"corn":700,"base":300}}},`,
+  `"planned":{},"mixing":{}}`,
+].join("\n")
+
+const layer = `{"recipe":"layer","batch_kg":1000.000,"weights":[`
+  + `{"ingredient":"corn","kg":700.000},{"ingredient":"base","kg":300.000}]}`
+
+const written_base = `{"recipe":"base","batch_kg":500.000,"weights":[`
+  + `{"ingredient":"soy","kg":250.000},{"ingredient":"canola","kg":250.000}]}`
+
+const enriched_base = `{"recipe":"base","batch_kg":500.000,"weights":[`
+  + `{"ingredient":"soy","kg":400.000},{"ingredient":"canola","kg":100.000}]}`
+
+fn reset_line(recipe: Str) -> Text { `{"type":"reset","recipe":"R"}`.replace("R", recipe) }
+
+fn approval_line(release: Str) -> Text { `{"type":"approved",` + release[1..] }
+
+fn layer_ticket_line(line: Int, batch: Str, base: Str) -> Text {
+  `{"type":"mixing","line":N,"batch":"B","feed":F,"mixes":[M]}`
+    .replace("N", "{line}")
+    .replace("B", batch)
+    .replace("F", layer)
+    .replace("M", base)
+}
+
+test "resetting a mix frees its feed for the next start, spares a mixing batch, and is saved" {
+  too_rich = "protein is 19.98%, above the maximum of 19.5%"
+  at_the_mill(() => {
+    write_file("plant.json", layer_plant)
+    write_file("state/mill.json", enriched_state)
+    expect output_for([
+      reset_line("base"),
+      reset_line("layer"),
+      reset_line("corn"),
+      schedule_line("b1", "layer"),
+      start_batch("b1"),
+      protein_line("soy", "a", 48, revision: 2),
+      reset_line("layer"),
+    ])
+      == [
+        approval_line(enriched_base),
+        approval_line(layer),
+        refused_line(1, "protein is 38.5%, below the minimum of 40%"),
+        accepted_line(2),
+        refused_line(3, "no recipe is named corn"),
+        accepted_line(4),
+        layer_ticket_line(5, "b1", enriched_base),
+        accepted_line(6),
+        refused_line(7, too_rich),
+        hold_line("layer", too_rich),
+      ]
+
+    expect output_for([
+      schedule_line("b2", "layer"),
+      reset_line("base"),
+      start_batch("b2"),
+      start_batch("b1"),
+    ])
+      == [
+        approval_line(enriched_base),
+        hold_line("layer", too_rich),
+        accepted_line(1),
+        accepted_line(2),
+        layer_ticket_line(3, "b2", written_base),
+        layer_ticket_line(4, "b1", enriched_base),
+        approval_line(written_base),
+        approval_line(layer),
+      ]
+
+    expect output_for([reset_line("base")])
+      == [approval_line(written_base), approval_line(layer), accepted_line(1)]
+  })
+}

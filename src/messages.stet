@@ -10,11 +10,13 @@ pub type Event =
   | cancel(BatchName)
   | start(BatchName)
   | finish(BatchName)
+  | reset(RecipeName)
 
 pub data Stock { bin: Text, lot: Text, kg: Kg }
 pub data LabResult { bin: Text, lot: Text, revision: Int = 1, percent: Map<Text, Percent> }
 pub data Booking { batch: Text, recipe: Text, at: Moment }
 pub data BatchName { batch: Text }
+pub data RecipeName { recipe: Text }
 
 pub Event is Json { tag = :member("type") }
 

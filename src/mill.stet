@@ -2,7 +2,8 @@
 import json
 import ./batches { BatchRefusal, Batches, Plan }
 import ./bin { Analysis, AnalysisRefusal }
-import ./book { Book, keep_weights }
+import ./book { Book, keep_other_weights, keep_weights }
+import ./check { meets_limits }
 import ./messages { Accepted, Event, LabResult, Mixing, Refused, Reply }
 import ./reasons
 import ./tickets { Ticket }
@@ -10,6 +11,7 @@ import ./tickets { Ticket }
 pub data Mill { book: Book, batches: Batches }
 
 data UnknownBin { name: Text }
+data ResetRefusal { reasons: List<Text> }
 
 spec fn Mill.should_accept(self, event: Event) -> Bool {
   match event {
@@ -21,18 +23,21 @@ spec fn Mill.should_accept(self, event: Event) -> Bool {
     :cancel(named) => @batches.planned.has(named.batch) and not @batches.mixing.has(named.batch)
     :start(named) => @batches.should_start(@book, named.batch)
     :finish(named) => @batches.mixing.has(named.batch)
+    :reset(named) => @book.find_recipe(named.recipe) is some(recipe)
+      and meets_limits(@book.formulas[recipe].recipe, @book.formulas[recipe].as_written())
   }
 }
 
-// The event has had its effect on the lot or the batch that it names, and on no other.
+// The event has had its effect on the lot, the batch or the recipe that it names, and on no other.
 spec fn Mill.took_event(self, before: Mill, event: Event, reply: Reply) -> Bool {
-  is_rest_kept = if event is :stock(_) | :analysis(_) {
+  is_rest_kept = if event is :stock(_) | :analysis(_) | :reset(_) {
     identical(@batches, before.batches)
   } else {
     identical(@book, before.book)
   }
 
-  is_rest_kept and match event {
+  are_weights_kept = event is :reset(_) or keep_weights(@book.formulas, before.book.formulas)
+  is_rest_kept and are_weights_kept and match event {
     :stock(stock) => before.book.find_bin(stock.bin) is some(bin)
       and @book.keeps_other_bins(before.book, bin)
       and @book.bins[bin].took_stock(before.book.bins[bin], stock.lot, stock.kg)
@@ -52,6 +57,11 @@ spec fn Mill.took_event(self, before: Mill, event: Event, reply: Reply) -> Bool 
       })
     :finish(named) =>
       not @batches.mixing.has(named.batch) and @batches.differs_only_in(before.batches, named.batch)
+    :reset(named) => before.book.find_recipe(named.recipe) is some(recipe)
+      and identical(@book.bins, before.book.bins)
+      and keep_other_weights(@book.formulas, before.book.formulas, recipe)
+      and @book.formulas[recipe].portions == before.book.formulas[recipe].as_written()
+      and @book.formulas[recipe].is_approved()
   }
 }
 
@@ -66,8 +76,10 @@ pub fn Mill.handle_line(edit self, line: Int, text: [u8]) -> Reply {
     json.decode_strict<Event>(text) returns event and @took_event(old self, event, result)
   }
 
-  // No event moves a weight or a limit.
-  claim @book.plant == old @book.plant and keep_weights(@book.formulas, old @book.formulas)
+  // No event moves a limit, and none but a reset moves a weight.
+  claim @book.plant == old @book.plant
+  claim keep_weights(@book.formulas, old @book.formulas)
+    or json.decode_strict<Event>(text) returns :reset(_)
   claim if json.decode_strict<Event>(text) returns event {
     (result is not :refused(_)) == (old self).should_accept(event)
   }
@@ -78,6 +90,7 @@ pub fn Mill.handle_line(edit self, line: Int, text: [u8]) -> Reply {
       UnknownBin(bin) => ["no bin is named {bin.name}"]
       AnalysisRefusal(refusal) => [reasons.of_analysis(refusal)]
       BatchRefusal(refusal) => reasons.of_batch(@book, refusal)
+      ResetRefusal(refusal) => refusal.reasons
     }
 
     :refused(Refused { line, reasons: why })
@@ -96,6 +109,8 @@ fn Mill.apply(edit self, line: Int, event: Event) -> Reply {
     @book.formulas.get(recipe) is some(formula) and not formula.is_approved()
   }
 
+  claim if fails ResetRefusal(refusal) { refusal.reasons.size > 0 }
+
   // A batch keeps its ticket until the mill says that it's finished.
   claim every batch, ticket in old @batches.mixing {
     @batches.mixing.get(batch) == ticket or (event is :finish(finished) and finished.batch == batch)
@@ -111,6 +126,7 @@ fn Mill.apply(edit self, line: Int, event: Event) -> Reply {
       @batches.schedule(@book, booking.batch, Plan { recipe: booking.recipe, at: booking.at })
     :cancel(named) => @batches.cancel(named.batch)
     :finish(named) => @batches.finish(named.batch)
+    :reset(named) => @reset(named.recipe)
     :start(named) => {
       ticket = @batches.start(@book, named.batch)
       return :mixing(Mixing { line, batch: named.batch, feed: ticket.feed, mixes: ticket.mixes })
@@ -118,6 +134,16 @@ fn Mill.apply(edit self, line: Int, event: Event) -> Reply {
   }
 
   :accepted(Accepted { line })
+}
+
+// The written weights get the same check as a solver's.
+fn Mill.reset(edit self, name: Str) {
+  at = @book.find_recipe(name) else fail BatchRefusal.unknown_recipe(name)
+  recipe = @book.formulas[at].recipe
+  faults = @book.offer(at, recipe.ingredients.map(ingredient => ingredient.kg))
+  if not faults.is_empty() {
+    fail ResetRefusal { reasons: reasons.of_faults(@book, recipe, faults) }
+  }
 }
 
 fn Mill.bin_named(self, name: Str) -> Size { @book.find_bin(name) else fail UnknownBin { name } }

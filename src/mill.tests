@@ -1,7 +1,8 @@
-import ./fixtures { stocked_book }
+import ./fixtures { concentrate, grower, stocked_book }
 
 const booking = `{"type":"schedule","batch":"b1","recipe":"grower","at":"2027-01-08T09:00:00Z"}`
 const start = `{"type":"start","batch":"b1"}`
+const reset = `{"type":"reset","recipe":"grower"}`
 
 // The reasons for which any of these lines is refused, once b1 has been booked.
 fn refusals(lines: [Str]) -> List<Text> {
@@ -59,6 +60,32 @@ test "a batch's steps have to come in order" {
     == ["the batch isn't mixing", "the batch is already mixing", "the batch isn't on the schedule"]
 }
 
+test "a reset is refused with every reason for which the written weights would be held" {
+  var mill = Mill { book: stocked_book(), batches: Batches() }
+  _ = mill.handle_line(1, corn(2, `{"protein":7,"moisture":16}`))
+  expect mill.book.offer(grower, [650, 350]) == []
+  expect mill.handle_line(2, reset) is :refused(refused)
+    and refused.reasons == [
+      "protein is 16.78%, below the minimum of 17%",
+      "moisture is 14.11%, above the maximum of 14%",
+    ]
+  expect mill.book.formulas[grower].portions.map(portion => portion.kg) == [650, 350]
+  expect refusals([
+    `{"type":"stock","bin":"corn","lot":"b","kg":500}`,
+    `{"type":"stock","bin":"salt","lot":"a","kg":0}`,
+    reset,
+  ]) == ["the bin corn has no analysis for lot b", "the mix concentrate is held"]
+}
+
+test "a reset takes a recipe's mixes as they are, and a mix's reset can hold a feed" {
+  var mill = Mill { book: stocked_book(), batches: Batches() }
+  _ = mill.handle_line(1, corn(2, `{"protein":7,"moisture":13}`))
+  expect mill.book.offer(concentrate, [450, 0, 50]) == []
+  expect mill.handle_line(2, reset) is :accepted(_) and mill.book.formulas[grower].is_approved()
+  expect mill.handle_line(3, reset.replace("grower", "concentrate")) is :accepted(_)
+  expect mill.book.formulas[grower].faults == [:below("protein", 16.78, 17)]
+}
+
 test "unknown names are refused" {
   expect refusals([
     booking.replace("grower", "layer"),
@@ -70,6 +97,8 @@ test "a line that can't be read is refused" {
   line: Text = each(
     "protein 9",
     `{"type":"stir"}`,
+    `{"type":"reset"}`,
+    `{"type":"reset","recipe":"grower","batch":"b1"}`,
     `{"type":"stock","bin":"corn","lot":"a","kg":-1}`,
     corn(2, `{"protein":9,"moisture":100.000001}`),
     corn(2, `{"protein":9,"moisture":13}`).replace("revision", "revison"),

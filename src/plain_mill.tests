@@ -110,6 +110,11 @@ pub fn PlainMill.apply(edit self, event: Event) -> Bool {
     }
     :cancel(named) => return @planned.swap_remove(named.batch) is not none
     :finish(named) => return @mixing.swap_remove(named.batch) is not none
+    :reset(named) => {
+      written = written_weights(@plant, named.recipe) else return false
+      if @judge(named.recipe, written) is none { return false }
+      @answers.swap_remove(named.recipe)
+    }
     :start(named) => {
       if @mixing.has(named.batch) { return true }
       feed = @planned.get(named.batch)?.recipe else return false
