@@ -65,7 +65,8 @@ None.
 - A reset is judged only by its own recipe's limits, so it can put a recipe that uses it on hold.
 - An answer that fails after its figures have changed sends its recipe straight back to the queue.
   Any other bad answer counts as a failure, as do a crash, a timeout and over 16 MiB of output. A
-  failure is retried after `--retry` while the input is open, or as soon as the figures change.
+  failure is retried after `--retry` while the input is open, or as soon as the figures change. A
+  reset changes the figures of the recipes that use it, but not its own.
 - Processes that a solver leaves behind get a second to finish, which counts toward `--timeout`.
 - Solvers keep working while the mill is slow to read, but no event or answer is taken meanwhile.
 - A lot counts as untested while its saved analysis is incomplete or implausible under an edited

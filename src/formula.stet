@@ -52,6 +52,12 @@ pub spec fn Formula.is_weighed_like(self, other: Formula) -> Bool {
   @recipe == other.recipe and every at, portion in @portions { portion.kg == other.portions[at].kg }
 }
 
+// The same figures, though perhaps with other weights.
+pub fn Formula.has_figures_of(self, portions: [Portion]) -> Bool {
+  portions.size == @portions.size
+    and every at, portion in portions { portion.profile == @portions[at].profile }
+}
+
 // The same figures, with other weights.
 pub fn Formula.reweighed(self, weights: [Kg]) -> List<Portion> {
   require weights.size == @portions.size

@@ -653,3 +653,22 @@ test "resetting a mix frees its feed for the next start, spares a mixing batch, 
       == [approval_line(written_base), approval_line(layer), accepted_line(1)]
   })
 }
+
+test "a batch starts on a reset while the solver works, and keeps its ticket after the answer" {
+  at_the_mill(() => {
+    process = start_worker()
+    send(process, corn_retest(2, 7))
+    wait(11s)
+    Exec.register("solve", answering(`{"type":"solved","kg":{"corn":720,"concentrate":280}}`))
+    send(process, corn_retest(3, 10))
+    expect verdict(process.stdout()) == "solving: protein is 20.36%, above the maximum of 20%"
+    send(process, reset_line("grower"))
+    expect verdict(process.stdout()) == "approved 700.000"
+    send(process, start_batch("b2"))
+
+    wait(10s)
+    expect verdict(process.stdout()) == "approved 720.000" and Exec.calls.size == 2
+    send(process, start_batch("b2"))
+    expect tickets(process.stdout()) == ["b1 700.000", "b2 700.000", "b2 700.000"]
+  })
+}

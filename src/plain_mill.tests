@@ -9,8 +9,8 @@ pub type Weights = Map<Text, Kg>
 // A low and a high figure for each nutrient, in millionths of a percent.
 type Figures = Map<Text, (Int, Int)>
 
-// Each ingredient's weight and figures, as a solver is given them.
-pub type Problem = Map<Text, (Kg, Figures?)>
+// Each ingredient's figures, as a solver is given them.
+pub type Problem = Map<Text, Figures?>
 
 pub data PlainLot { kg: Kg = 0, result: LabResult? = none }
 pub data PlainTicket { feed: Text, weights: Map<Text, Weights> }
@@ -73,8 +73,8 @@ fn PlainMill.figures(self, name: Str) -> Figures? {
   @average(lots.map(lot => (lot.kg, @lot_figures(lot))))
 }
 
-fn PlainMill.problem(self, weights: Weights) -> Problem {
-  Map.of(weights.entry_list(), weight => (weight.key, (weight.value, @figures(weight.key))))
+fn PlainMill.problem(self, recipe: Str) -> Problem {
+  Map.of(@plant.recipes[recipe].ingredients.keys(), name => (name, @figures(name)))
 }
 
 // The recipe's figures with these weights, or none if it may not be released.
@@ -85,7 +85,7 @@ fn PlainMill.judge(self, recipe: Str, weights: Weights) -> Figures? {
     return none
   }
 
-  figures = try @average(@problem(weights).values())
+  figures = try @average(weights.map((name, kg) => (kg, @figures(name))))
   for nutrient, bounds in sheet.limits {
     (low, high) = figures[nutrient]
     if low < bounds.min.units or high > bounds.max.units { return none }
@@ -155,14 +155,14 @@ fn PlainMill.gather_weights(self, recipe: Str, edit found: Map<Text, Weights>) {
 // Where a held recipe stands with the solvers.
 pub fn PlainMill.status(self, recipe: Str) -> SolverStatus {
   if @solving.has(recipe) { return :solving }
-  problem = @problem(@weights(recipe))
+  (problem, weights) = (@problem(recipe), @weights(recipe))
   if @setbacks.get(recipe) is some((tried, status)) and tried == problem { return status }
 
   sheet = @plant.recipes[recipe]
   is_fixed =
-    sheet.ingredients.all((name, dose) => dose.min_kg == dose.max_kg and problem[name].0 == dose.kg)
-  lacks_one = sheet.ingredients.any((name, dose) => dose.min_kg > 0 and problem[name].1 is none)
-  usable = sheet.ingredients.filter((name, _) => problem[name].1 is not none).values()
+    sheet.ingredients.all((name, dose) => dose.min_kg == dose.max_kg and weights[name] == dose.kg)
+  lacks_one = sheet.ingredients.any((name, dose) => dose.min_kg > 0 and problem[name] is none)
+  usable = sheet.ingredients.filter((name, _) => problem[name] is not none).values()
   is_short = usable.sum(dose => dose.max_kg.units) < sheet.batch_kg.units
   if is_fixed or lacks_one or is_short { :cannot_help } else { :queued }
 }
@@ -189,14 +189,12 @@ pub fn PlainMill.rank(self, recipe: Str) -> (Int, Int) {
 }
 
 pub fn PlainMill.start_solver(edit self, recipe: Str) {
-  @solving[recipe] = @problem(@weights(recipe))
+  @solving[recipe] = @problem(recipe)
   @setbacks.swap_remove(recipe)
   @turns.push(recipe)
 }
 
-pub fn PlainMill.is_answer_old(self, recipe: Str) -> Bool {
-  @solving[recipe] != @problem(@weights(recipe))
-}
+pub fn PlainMill.is_answer_old(self, recipe: Str) -> Bool { @solving[recipe] != @problem(recipe) }
 
 // With no weights, the solver found no solution. Returns whether the answer is used.
 pub fn PlainMill.take_answer(edit self, recipe: Str, answer: Weights?) -> Bool {

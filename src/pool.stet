@@ -6,7 +6,8 @@ import ./formula { Formula }
 // Why a solver's turn didn't mend its recipe. Only a failure is worth retrying on the same figures.
 pub type Setback = no_solution | failed(reason: Text, retry_at: MonotonicTime)
 
-// The portions are the figures that the solver was given.
+// The portions have the figures that the solver was given. A reset may have moved the weights
+// since.
 type Job = idle | solving(List<Portion>) | set_back(List<Portion>, Setback)
 
 pub type Progress = not_needed | cannot_help | queued | solving | set_back(Setback)
@@ -47,7 +48,7 @@ pub spec fn Pool.is_solving(self, recipe: Int) -> Bool { @jobs.get(recipe) is so
 
 // A solver has already tried these very figures.
 pub spec fn Pool.is_set_back(self, recipe: Int, formula: Formula) -> Bool {
-  @jobs.get(recipe) is some(:set_back(portions, _)) and portions == formula.portions
+  @jobs.get(recipe) is some(:set_back(portions, _)) and formula.has_figures_of(portions)
 }
 
 // Whether a solver has anything to work with: some weight isn't where it's fixed, and the
@@ -106,7 +107,10 @@ spec fn is_solution(portions: [Portion], formula: Formula) -> Bool {
 pub fn Pool.progress(self, recipe: Size, formula: Formula) -> Progress {
   claim (result is :solving) == @is_solving(recipe)
   claim (result is :not_needed) == (formula.is_approved() and not @is_solving(recipe))
-  claim if result is :set_back(setback) { @jobs[recipe] == :set_back(formula.portions, setback) }
+  claim if result is :set_back(setback) {
+    @is_set_back(recipe, formula) and @jobs[recipe] is :set_back(_, cause) and cause == setback
+  }
+
   claim (result is :queued) == @is_waiting(recipe, formula)
 
   // A recipe is only given up on if no weights at all could mend it.
@@ -117,7 +121,7 @@ pub fn Pool.progress(self, recipe: Size, formula: Formula) -> Progress {
   job = @jobs[recipe]
   if job is :solving(_) { return :solving }
   if formula.is_approved() { return :not_needed }
-  if job is :set_back(portions, setback) and portions == formula.portions {
+  if job is :set_back(portions, setback) and formula.has_figures_of(portions) {
     return :set_back(setback)
   }
 
@@ -228,7 +232,7 @@ fn Pool.is_ahead(self, recipe: Size, rival: Size, due: [Moment?]) -> Bool {
 
 // Whether the recipe's solver is working from the figures that the formula has now.
 pub fn Pool.has_latest_figures(self, recipe: Size, formula: Formula) -> Bool {
-  @jobs[recipe] is :solving(portions) and portions == formula.portions
+  @jobs[recipe] is :solving(portions) and formula.has_figures_of(portions)
 }
 
 // Frees the recipe's solver. A setback only holds the recipe back on the figures that it was for.

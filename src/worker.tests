@@ -10,6 +10,10 @@ fn Worker.retest_corn(edit self, revision: Int, protein: Percent) {
 
 fn Worker.answer(edit self, answer: Answer) { _ = @take_answer(grower, answer, Clock.monotonic()) }
 
+fn Worker.reset(edit self) {
+  expect @mill.handle_line(1, `{"type":"reset","recipe":"grower"}`) is :accepted(_)
+}
+
 // What the mill is told about the grower.
 fn Worker.news(edit self) -> List<Text> {
   @new_verdicts().filter_map(verdict => match verdict {
@@ -21,8 +25,8 @@ fn Worker.news(edit self) -> List<Text> {
 }
 
 // A solver is working on the grower, for corn with 7% protein.
-fn solving_grower() -> Worker {
-  var worker = Worker(Mill { book: stocked_book(), batches: Batches() }, 1)
+fn solving_grower(solver_count: PoolSize = 1) -> Worker {
+  var worker = Worker(Mill { book: stocked_book(), batches: Batches() }, solver_count)
   expect worker.news() == ["approved with 700.000"] and worker.assign_solvers() == []
   worker.retest_corn(2, 7)
   expect worker.assign_solvers() == [grower] and worker.news() == ["solving: {too_low}"]
@@ -75,4 +79,41 @@ test "no solution stands until the figures change" {
   expect worker.assign_solvers() == [] and worker.news() == ["no_solution: {too_low}"]
   worker.retest_corn(3, 7.1)
   expect worker.assign_solvers() == [grower]
+}
+
+// A solver is working on the grower, whose last answer is too rich for corn with 10.5% protein.
+fn solving_enriched_grower() -> Worker {
+  var worker = solving_grower()
+  worker.answer(:weights([650, 350]))
+  worker.retest_corn(3, 10.5)
+  expect worker.assign_solvers() == [grower]
+  worker
+}
+
+test "a solver carries on through a reset, and its valid answer is used" {
+  var worker = solving_enriched_grower()
+  worker.reset()
+  expect worker.news() == ["approved with 700.000"] and not worker.pool.has_room()
+  worker.answer(:weights([720, 280]))
+  expect worker.news() == ["approved with 720.000"]
+}
+
+test "a wrong answer after a reset is still the solver's fault, and leaves the written weights" {
+  var worker = solving_enriched_grower()
+  worker.reset()
+  expect worker.take_answer(grower, :weights([720, 281]), Clock.monotonic())
+    == "the solver's answer was rejected: the weights don't add up to 1000 kg"
+  expect worker.news() == ["approved with 700.000"]
+}
+
+test "no solution stands for the same figures, though there's been a reset" {
+  var worker = solving_grower(solver_count: 2)
+  worker.answer(:weights([650, 350]))
+  worker.retest_corn(3, 16)
+  expect worker.assign_solvers().has(grower)
+  worker.answer(:no_solution)
+  worker.retest_corn(4, 9)
+  worker.reset()
+  worker.retest_corn(5, 16)
+  expect worker.news() == ["no_solution: protein is 23.08%, above the maximum of 20%"]
 }
