@@ -5,7 +5,7 @@ import random { Rng }
 import system { FakeDisk }
 import ./blend { Kg }
 import ./formula { Release }
-import ./messages { BatchName, Booking, Event, Hold, LabResult, Mixing, Stock, Verdict }
+import ./messages { BatchName, Booking, Event, Hold, LabResult, Mixing, RecipeName, Stock, Verdict }
 import ./plain_mill { PlainMill, Weights }
 import ./plant
 import ./plant_sheet {
@@ -27,6 +27,9 @@ type Milestone =
   | restart_while_mixing
   | answer_restored
   | restart_refused
+  | answer_reset
+  | answer_kept_by_refusal
+  | reset_while_solving
 
 type Trial {
   rng: Rng,
@@ -109,9 +112,21 @@ fn Trial.draw_answer(edit self, recipe: Str) -> Weights? {
   weights
 }
 
+// Like a real solver, this looks for new weights that pass.
+fn Trial.search_for_answer(edit self, recipe: Str) -> Weights? {
+  for _ in 0..20 {
+    weights = @draw_answer(recipe) else continue
+    if weights != @model.weights(recipe) and @model.would_approve(recipe, weights) {
+      return weights
+    }
+  }
+
+  none
+}
+
 fn Trial.answer(edit self) {
   name = @rng.choice(@model.solving.keys()) else return
-  weights = @draw_answer(name)
+  weights = if @rng.chance(0.4) { @search_for_answer(name) } else { @draw_answer(name) }
   output: Text = match weights {
     some(found) => `{"type":"solved","kg":` + json.encode(found.filter((_, kg) => kg > 0)) + "}"
     none => `{"type":"no_solution"}`
@@ -123,6 +138,28 @@ fn Trial.answer(edit self) {
   is_used = @model.take_answer(name, weights)
   expect (@worker.take_answer(recipe, answer, Clock.monotonic()) is none) == is_used
   if is_old and is_used { @reached.add(:old_answer_used) }
+}
+
+// Favors the recipes that have a solver's weights, or a solver at work.
+fn Trial.reset(edit self) {
+  favorites = pick(edit @rng, [@model.answers.keys(), @model.solving.keys(), recipe_names])
+  recipe = @rng.choice(favorites) else pick(edit @rng, recipe_names + bin_names)
+  before = copy @model.answers.get(recipe)
+  @send(:reset(RecipeName { recipe }))
+  if @model.answers.has(recipe) { @reached.add(:answer_kept_by_refusal) }
+  if before is some(answer) and answer != @model.weights(recipe) { @reached.add(:answer_reset) }
+  if @model.solving.has(recipe) and @model.is_approved(recipe) and not @model.answers.has(recipe) {
+    @reached.add(:reset_while_solving)
+  }
+}
+
+// Every lot is retested, with figures that suit any limits. Chance alone seldom lets a recipe
+// return to weights that it needed a solver to leave.
+fn Trial.recover_grain(edit self) {
+  for (bin, lot) in @model.lots.keys() {
+    percent = Map.of(nutrient_names, nutrient => (nutrient, draw_percent(edit @rng, 4, 8)))
+    @send(:analysis(LabResult { bin, lot, revision: Int.max_value(), percent }))
+  }
 }
 
 // The worker won't start with this plant until the bins that it lacks have been emptied.
@@ -213,13 +250,14 @@ fn Trial.check_lots_named(self, hold: Hold) {
 }
 
 fn Trial.take_step(edit self, step: Int) {
-  match @rng.below(30) {
+  match @rng.below(33) {
     0 => @restart()
     1..=3 => {
       @worker.pool.retry_failures(Clock.monotonic())
       @model.retry_failures()
     }
     4..=10 => @answer()
+    11..=13 => @reset()
     else => {
       event = draw_event(edit @rng, step)
       @send(event)
@@ -249,9 +287,16 @@ fn run_trial(seed: u64) -> Set<Milestone> {
     trial.send(:stock(Stock { bin, lot: "lot0", kg: 1 }))
   }
 
-  for step in 0..100 {
+  for step in 0..110 {
     trial.take_step(step)
     if trial.rng.chance(0.3) { continue }  // The next step arrives along with this one.
+    trial.check_queue()
+    trial.check_verdicts()
+  }
+
+  trial.recover_grain()
+  for _ in 0..12 {
+    if trial.rng.chance(0.3) { trial.answer() } else { trial.reset() }
     trial.check_queue()
     trial.check_verdicts()
   }

@@ -96,6 +96,10 @@ fn PlainMill.judge(self, recipe: Str, weights: Weights) -> Figures? {
 
 pub fn PlainMill.is_approved(self, recipe: Str) -> Bool { @figures(recipe) is not none }
 
+pub fn PlainMill.would_approve(self, recipe: Str, weights: Weights) -> Bool {
+  @judge(recipe, weights) is not none
+}
+
 // Returns whether the event is accepted.
 pub fn PlainMill.apply(edit self, event: Event) -> Bool {
   match event {
@@ -112,7 +116,7 @@ pub fn PlainMill.apply(edit self, event: Event) -> Bool {
     :finish(named) => return @mixing.swap_remove(named.batch) is not none
     :reset(named) => {
       written = written_weights(@plant, named.recipe) else return false
-      if @judge(named.recipe, written) is none { return false }
+      if not @would_approve(named.recipe, written) { return false }
       @answers.swap_remove(named.recipe)
     }
     :start(named) => {
@@ -201,7 +205,7 @@ pub fn PlainMill.take_answer(edit self, recipe: Str, answer: Weights?) -> Bool {
   is_old = @is_answer_old(recipe)
   asked = @solving.swap_remove(recipe) else panic("it has no solver")
   match answer {
-    some(weights) if @judge(recipe, weights) is not none => {
+    some(weights) if @would_approve(recipe, weights) => {
       @answers[recipe] = weights
       return true
     }
