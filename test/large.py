@@ -56,3 +56,11 @@ booking = {"type": "schedule", "batch": "b", "recipe": "feed0", "at": "2027-01-0
 [ticket] = [each for each in run([booking, {"type": "start", "batch": "b"}]) if each["type"] == "mixing"]
 assert ticket["feed"]["weights"] == verdicts["feed0"]["weights"]
 assert [mix["recipe"] for mix in ticket["mixes"]] == [f"mix{n}" for n in reversed(range(DEPTH))]
+
+# Just those feeds refuse a reset, until the poor delivery is used up.
+resets = [{"type": "reset", "recipe": name} for name in recipes]
+assert [each["line"] - 1 for each in run(resets) if each["type"] == "refused"] == changed
+messages = run([{"type": "stock", "bin": "bin0", "lot": "poor", "kg": 0}] + resets)
+assert sum(message["type"] == "accepted" for message in messages) == len(resets) + 1
+verdicts = {message["recipe"]: message for message in run([])}
+assert all(as_written in verdicts[f"feed{n}"]["weights"] for n in range(FEEDS))
