@@ -106,10 +106,10 @@ fn Saved.stranded_bins(self, plant: Plant) -> List<Text> {
         and every bin in plant.bins { bin.name != name })
   }
 
+  remaining = Set.of(plant.bins.map(bin => bin.name))
   var stranded = List<Text>()
   for name, lots in @bins {
-    if plant.bins.any(bin => bin.name == name) { continue }
-    if lots.any((_, lot) => lot.kg > 0) { stranded.push(name) }
+    if not remaining.has(name) and lots.any((_, lot) => lot.kg > 0) { stranded.push(name) }
   }
 
   stranded
