@@ -54,6 +54,10 @@ It prints one of these, and exits with 0. An ingredient that's left out weighs n
     {"type":"solved","kg":{"corn":680,"concentrate":320}}
     {"type":"no_solution"}
 
+## Warnings
+- **Rounding can hold a recipe that's exactly on a limit.** 600 kg at 8⅓% and 400 kg at 30% count as 16.999999%, and miss a minimum of 17%. That goes for a solver's answer and a reset too, so leave a little room.
+- **Urgent recipes whose solvers keep timing out can keep others queued,** until their batches are moved later or canceled. A retry keeps its urgency.
+
 ## What's proved
 These hold for calls that return. It isn't proved that the worker never panics, or that it keeps making progress. The proofs begin once JSON has been decoded, and end before it's encoded.
 
@@ -64,13 +68,14 @@ These hold for calls that return. It isn't proved that the worker never panics, 
 - Every bin and recipe has the limits that the plant's file gives it. That none in the file is left out is only tested, and that mixes come before their users, once each, is checked at startup.
 
 **Events**
-- An accepted event changes the lot or the batch that it names as it says, and no other. A refused line changes nothing, and has a reason.
+- An accepted event changes the lot, the batch or the recipe's weights that it names as it says, and no others. A refused line changes nothing, and has a reason.
 - An analysis for a known bin is accepted if, and only if, it's complete and plausible, and is the lot's first, is newer than its latest or repeats it. The other events are also accepted just when they're valid, so a planned batch of an approved recipe always starts.
+- A reset is accepted if, and only if, the recipe's written weights meet every limit under the figures that its bins and mixes have now. The recipe is then approved with those weights. Which reasons a refusal gives is only tested.
 - A batch starts with its recipe's approved weights, and those of exactly the mixes that go into it, each listed before any that uses it.
 - No answer, and no event but its `finish`, changes a batch that's mixing.
 
 **Solvers**
-- A solver's weights are used if they're valid under the latest figures, as they're rounded. Otherwise no recipe changes. An answer moves no other recipe's weights, and an event moves none. That each answer gets from its process to this check is only tested.
+- A solver's weights are used if they're valid under the latest figures, as they're rounded. Otherwise no recipe changes. An answer moves no other recipe's weights, and no event but a `reset` moves any. That each answer gets from its process to this check is only tested.
 - A recipe is due with the soonest planned batch that needs it, at any depth. An approved recipe needs the mixes that are in it, and a held one needs any that it may use. So a held recipe is only due when a batch is held up. A free solver gets a queued recipe that's due no later than any other. Taking turns on a tie is only tested.
 - The pool never hands out more solvers than it has, or two for one recipe, and leaves none free while a recipe is queued. That each is one process, which gets the right request and is stopped or retried on time, is only tested.
 - A held recipe is queued unless it has a solver, a solver has already tried the same figures, or no weights of its own could mend it. Other weights for one of its mixes still might.
@@ -82,7 +87,7 @@ These hold for calls that return. It isn't proved that the worker never panics, 
 
 **Restarts**
 - The saved state is restored if, and only if, the plant has every bin that holds stock. Otherwise the refusal lists exactly the stocked bins that are missing, nothing is saved, and the mill is told nothing. The message and the exit code are only tested.
-- Restoring the saved state loses no stock, and changes no batch and no lot of a bin that's still in the plant, however the plant was edited. Writing that state to its file and reading it back are only tested, as is keeping a solver's weights.
+- Restoring the saved state loses no stock, and changes no batch and no lot of a bin that's still in the plant, however the plant was edited. Writing that state to its file and reading it back are only tested, as is keeping the weights from a solver or a reset.
 
 ## How the rest is tested
-Two plain models run beside the worker: one of the example plant, and one of random plants whose averages need rounding. The second checks every reply, ticket, verdict and choice from the queue, across restarts and edits to the plant. There are also simulated crashes and power cuts, a mill that's slow to read, real solver processes, and a mill of 700 recipes and 10,000 events.
+Two plain models run beside the worker: one of the example plant, and one of random plants whose averages need rounding. The second checks every reply, ticket, verdict and choice from the queue, across resets, restarts and edits to the plant. There are also simulated crashes and power cuts, a mill that's slow to read, real solver processes, and a mill of 700 recipes and 10,000 events.

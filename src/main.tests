@@ -208,6 +208,32 @@ test "a solver that crashes or hangs leaves a hold, and is tried again" {
   })
 }
 
+test "urgent recipes that keep timing out keep another queued, until a batch is moved or canceled" {
+  remedy = each(
+    `{"type":"cancel","batch":"b2"}`,
+    `{"type":"schedule","batch":"b2","recipe":"grower","at":"2027-01-08T13:00:00Z"}`,
+  )
+  more_recipes = [
+    `"recipes": {`,
+    `"late": {"batch_kg": 1, "limits": {"protein": {"min": 8}},`,
+    `  "ingredients": {"corn": {"kg": 1, "min_kg": 0}, "soy": {"kg": 0, "max_kg": 1}}},`,
+  ]
+  at_the_mill(() => {
+    write_file("plant.json", plant_file.replace(`"recipes": {`, more_recipes.join("\n")))
+    Exec.register("solve", answering(more_concentrate, 24h))
+    process = start_worker("--solvers 1")
+    send(process, schedule_line("b3", "finisher"))
+    send(process, `{"type":"schedule","batch":"b4","recipe":"late","at":"2027-01-08T12:00:00Z"}`)
+    send(process, corn_retest(2, 6))
+    wait(1h)
+    expect verdict(process.stdout(), "late").starts_with("queued")
+    expect every call in 0..Exec.calls.size { not Exec.stdin_of(call).contains(`"late"`) }
+    send(process, remedy)
+    wait(5m)
+    expect verdict(process.stdout(), "late").starts_with("solving")
+  })
+}
+
 type SlowReader { delay: Duration }
 
 SlowReader is Stdout {
