@@ -54,6 +54,8 @@ pub spec fn Formula.is_weighed_like(self, other: Formula) -> Bool {
 
 // The same figures, though perhaps with other weights.
 pub fn Formula.has_figures_of(self, portions: [Portion]) -> Bool {
+  claim result == (portions.map(other => other.profile) == @portions.map(own => own.profile))
+
   portions.size == @portions.size
     and every at, portion in portions { portion.profile == @portions[at].profile }
 }
