@@ -14,7 +14,7 @@ import ./solver_processes { SolverProcesses }
 import ./store { Store }
 import ./worker { Worker }
 
-// Only a solver's answer or an event moves weights, and these two each claim whose they move.
+// Only a solver's answer or a reset moves weights. The claims of these two say which recipe's.
 claim never uses book.Book.offer except [Worker.take_answer, Mill.handle_line]
 
 // Rechecks feed recipes as analyses arrive on standard input.

@@ -36,8 +36,7 @@ spec fn Mill.took_event(self, before: Mill, event: Event, reply: Reply) -> Bool 
     identical(@book, before.book)
   }
 
-  are_weights_kept = event is :reset(_) or keep_weights(@book.formulas, before.book.formulas)
-  is_rest_kept and are_weights_kept and match event {
+  is_rest_kept and match event {
     :stock(stock) => before.book.find_bin(stock.bin) is some(bin)
       and @book.keeps_other_bins(before.book, bin)
       and @book.bins[bin].took_stock(before.book.bins[bin], stock.lot, stock.kg)
