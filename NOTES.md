@@ -1,7 +1,10 @@
 # Notes
 
 ## Open questions
-None.
+- Should limits allow for sharing to the gram? The ticket says that they're judged as before, on the
+  approved weights and the bins' averages. What's drawn can be up to a gram from each exact share, so
+  a batch of a recipe that's right on a limit can be outside it by that much. It matters most for a
+  trace ingredient, of which a batch needs only a few grams.
 
 ## Rules that must always hold
 1. A recipe is released only if it meets every limit under the latest accepted analyses, and so
@@ -14,8 +17,9 @@ None.
    pool has.
 7. The mill is never given a hold without a reason.
 8. The mill is never left with an overturned approval of a recipe that's in the plant.
-9. An accepted event changes only the lot, the batch or the recipe's weights that it names, and a
-   refused one changes nothing.
+9. An accepted event changes only the lot, the batch or the recipe's weights that it names, except
+   that a batch's first `start` also takes its draws. An `inventory` or a refused event changes
+   nothing.
 10. While the worker runs, no limit changes, and a recipe's weights move only by its own solver's
     answer or its own reset.
 11. A batch's ticket has every mix that goes into it.
@@ -25,6 +29,10 @@ None.
 14. A solver is judged by its own time, however slowly the mill reads.
 15. Starting the worker never loses stock, whatever plant file it's given.
 16. A reset never releases a recipe outside its limits, and never changes a batch that's mixing.
+17. No gram is lost or taken twice: a batch's draws add up exactly to its batch weight, and each lot
+    falls by exactly its draw, once, even if the worker is killed.
+18. No batch starts without enough in every bin, and no lot ever gives more than it holds.
+19. Each lot's draw is less than a gram from its exact share of the bin's total.
 
 ## Other rules
 - Events take effect in the order of their lines. A batch starts on the figures from before its
@@ -37,14 +45,19 @@ None.
   but the same revision with other figures is refused.
 - Lots are remembered after they're used up, so a bin's lot names can't be reused. A batch is
   forgotten when it's finished or canceled, so its name can.
-- Only `stock` changes what a bin holds. A batch draws nothing down, and isn't checked against how
-  much there is.
+- A planned batch reserves nothing. Stock goes to the batch that starts first, whenever it was due.
+- A batch that's scheduled again after its `finish` is a new one, and draws again.
+- A draw is rounded to the gram, so it can move a bin's average slightly. Solvers take that as new
+  figures.
+- A bin's `kg` and `planned_kg` in an `inventory` are exact, even above the most that one lot can
+  weigh.
 - Grain isn't used before its analysis arrives. A bin that holds an untested lot has no figures, and
   recipes that draw on it are held.
 - A mix is made fresh for each batch, so its figures come from what's in the bins now. A premix
   that's made ahead and stored should be listed as a bin, and analyzed.
-- A recipe has one batch weight, and no weight is ever scaled or rounded. So a ticket gives each mix
-  at its own batch weight, however much of it the feed needs.
+- A recipe has one batch weight, and its approved weights are never scaled or rounded. So `mixes`
+  gives each mix at its own batch weight, and `make` says how much of it the batch needs. A mix whose
+  share rounds down to nothing is still in both, with 0 kg to make.
 - Limits apply to the feed as it's mixed, and not to its dry matter.
 - Rounding can hold a recipe, or rule out a solver's answer or a reset, that's exactly on a limit or
   within it by less than 0.000001 of a percentage point for each level of bins and mixes. It never
