@@ -1,0 +1,32 @@
+import ./fixtures { concentrate, grower, stocked_book }
+import ./plant
+
+// What a batch of "feed" needs of the bins a, b and c, in a plant with these recipes.
+fn bins_needed(recipes: [Str]) -> List<Kg> {
+  file = `{"nutrients":[],"bins":{"a":{},"b":{},"c":{}},"recipes":{` + recipes.join(",") + "}}"
+  book = Book(plant.parse(file))
+  Needs(book, book.find_recipe("feed") else panic("there's a feed")).bins
+}
+
+test "a batch needs its share of each mix's current weights, at every depth" {
+  var book = stocked_book()
+  expect Needs(book, grower) == Needs { bins: [700, 180, 90, 24, 6], recipes: [30, 300, 1000, 0] }
+  expect book.offer(concentrate, [450, 0, 50]) == []
+  expect Needs(book, grower).bins == [700, 270, 0, 24, 6]
+}
+
+test "a mix with two users is shared once, and not once for each" {
+  expect bins_needed([
+    `"feed":{"batch_kg":0.002,"ingredients":{"base":{"kg":0.001},"premix":{"kg":0.001}}}`,
+    `"base":{"batch_kg":1,"ingredients":{"premix":{"kg":1}}}`,
+    `"premix":{"batch_kg":2,"ingredients":{"a":{"kg":1},"b":{"kg":1}}}`,
+  ]) == [0.001, 0.001, 0]
+}
+
+test "a tie goes to the earlier name, whether it's a bin's or a mix's" {
+  expect bins_needed([
+    `"feed":{"batch_kg":0.002,"ingredients":{"base":{"kg":0.002}}}`,
+    `"base":{"batch_kg":3,"ingredients":{"c":{"kg":1},"b":{"kg":1},"Premix":{"kg":1}}}`,
+    `"Premix":{"batch_kg":1,"ingredients":{"a":{"kg":1}}}`,
+  ]) == [0.001, 0.001, 0]
+}
