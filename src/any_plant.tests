@@ -3,9 +3,13 @@
 import json
 import random { Rng }
 import system { FakeDisk }
+import ./bin { LotWeight }
 import ./blend { Kg }
 import ./formula { Release }
-import ./messages { BatchName, Booking, Event, Hold, LabResult, Mixing, RecipeName, Stock, Verdict }
+import ./messages {
+  BatchName, BinName, Booking, Event, Hold, Inventory, LabResult, Mixing, RecipeName, Stock,
+  Verdict,
+}
 import ./plain_mill { PlainMill, Weights }
 import ./plant
 import ./plant_sheet {
@@ -30,6 +34,7 @@ type Milestone =
   | answer_reset
   | answer_kept_by_refusal
   | reset_while_solving
+  | planned_through_mix
 
 type Trial {
   rng: Rng,
@@ -76,11 +81,31 @@ fn Trial.send(edit self, event: Event) {
   is_accepted = @model.apply(event)
   match reply {
     :refused(_) => expect not is_accepted
-    :accepted(_) => expect is_accepted and event is not :start(_)
+    :accepted(_) => expect is_accepted and event is not :start(_) | :inventory(_)
+    :inventory(inventory) => {
+      expect is_accepted and event == :inventory(BinName { bin: inventory.bin })
+      @check_inventory(inventory)
+    }
     :mixing(ticket) => {
       expect is_accepted and event == :start(BatchName { batch: ticket.batch })
       @check_ticket(ticket)
     }
+  }
+}
+
+fn by_name(lots: Weights) -> List<LotWeight> {
+  lots.keys().sorted().map(lot => LotWeight { lot, kg: lots[lot] })
+}
+
+fn Trial.check_inventory(edit self, inventory: Inventory) {
+  (stock, planned_kg) = (@model.stock(inventory.bin), @model.planned_kg(inventory.bin))
+  expect inventory.lots == by_name(stock) and inventory.kg.source == "{stock.values().sum()}"
+  expect inventory.planned_kg.source == "{planned_kg}"
+
+  feeds =
+    @model.plant.recipes.filter((name, _) => @model.planned.any((_, plan) => plan.recipe == name))
+  if planned_kg > 0 and not feeds.any((_, feed) => feed.ingredients.has(inventory.bin)) {
+    @reached.add(:planned_through_mix)
   }
 }
 
@@ -159,6 +184,17 @@ fn Trial.recover_grain(edit self) {
   for (bin, lot) in @model.lots.keys() {
     percent = Map.of(nutrient_names, nutrient => (nutrient, draw_percent(edit @rng, 4, 8)))
     @send(:analysis(LabResult { bin, lot, revision: Int.max_value(), percent }))
+  }
+}
+
+// Chance alone seldom starts a feed whose mixes are nested.
+fn Trial.mix_every_recipe(edit self) {
+  for recipe in @model.plant.recipes.keys() {
+    @send(:schedule(Booking { batch: recipe, recipe, at: Moment.epoch() }))
+    @send(:inventory(BinName { bin: pick(edit @rng, bin_names) }))
+    @send(:start(BatchName { batch: recipe }))
+    @check_queue()
+    @check_verdicts()
   }
 }
 
@@ -262,6 +298,9 @@ fn Trial.take_step(edit self, step: Int) {
       event = draw_event(edit @rng, step)
       @send(event)
       if @rng.chance(0.1) { @send(event) }
+      if @rng.chance(0.3) {
+        @send(:inventory(BinName { bin: pick(edit @rng, bin_names) }))
+      }
     }
   }
 }
@@ -280,7 +319,7 @@ fn run_trial(seed: u64) -> Set<Milestone> {
   }
 
   for bin in bin_names {
-    for lot in 0..3 {
+    for lot in trial.rng.sample([0, 1, 2], 3) {
       trial.send(draw_result(edit trial.rng, bin, "lot{lot}", revision: 1))
     }
 
@@ -301,6 +340,7 @@ fn run_trial(seed: u64) -> Set<Milestone> {
     trial.check_verdicts()
   }
 
+  trial.mix_every_recipe()
   trial.reached
 }
 

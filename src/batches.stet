@@ -1,6 +1,7 @@
 // The production schedule, and the batches that are mixing.
 import ./book { Book }
 import ./formula { Formula }
+import ./needs { Needs }
 import ./tickets {
   Ticket, are_releases_of, is_approved_in, mixes_within, needed_mixes, ticket_is_complete,
 }
@@ -114,6 +115,19 @@ pub fn Batches.finish(edit self, batch: Str) {
   claim every other, ticket in old @mixing { other == batch or @mixing.get(other) == ticket }
 
   if @mixing.swap_remove(batch) is none { fail BatchRefusal.not_mixing }
+}
+
+// What the planned batches would need of the bin, if each of them were the next to start.
+pub fn Batches.planned_grams(self, book: Book, bin: Size) -> i128 {
+  var counts = Map<Text, Int>(), total: i128 = 0
+  for _, plan in @planned { counts.increment(plan.recipe) }
+  for feed, formula in book.formulas {
+    if formula.is_approved() and counts.get(formula.recipe.name) is some(count) {
+      total += i128(count) * Needs(book, feed).bins[bin].units
+    }
+  }
+
+  total
 }
 
 // A batch that's planned for this time is of the recipe, or needs it as a mix at any depth.

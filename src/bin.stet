@@ -10,6 +10,8 @@ pub data Analysis { revision: Int, percent: Map<Text, Percent> }
 // remembered, so that an outdated result is still refused if its weight is later corrected.
 pub data Lot { kg: Kg = 0, analysis: Analysis? = none }
 
+pub data LotWeight { lot: Text, kg: Kg }
+
 pub type Bin {
   pub readonly setup: BinSetup,
   pub readonly lots: Map<Text, Lot>,
@@ -135,6 +137,36 @@ pub fn Analysis.flaw(self, plausible: [Limit]) -> AnalysisRefusal? {
   }
 
   none
+}
+
+// These are the lots that have any stock, tested or not, in order of name.
+pub spec fn Bin.is_listed_as(self, stock: [LotWeight]) -> Bool {
+  stock.strictly_sorted((first, second) => first.lot < second.lot)
+    and (every held in stock { held.kg > 0 and @lots.get(held.lot)?.kg == held.kg })
+    and every name, lot in @lots {
+      lot.kg == 0 or any held in stock { held.lot == name }
+    }
+}
+
+pub fn Bin.stock(self) -> List<LotWeight> {
+  claim @is_listed_as(result)
+  claim result.sum(held => held.kg.units) == grams_in(@lots.values())
+
+  var stock = List<LotWeight>()
+  for name, lot in @lots {
+    if lot.kg > 0 { stock.push(LotWeight { lot: name, kg: lot.kg }) }
+  }
+
+  stock.sort_by(held => held.lot[..])
+  stock
+}
+
+pub fn Bin.grams(self) -> i128 {
+  claim result == grams_in(@lots.values())
+
+  var total: i128 = 0
+  for _, lot in @lots { total += lot.kg.units }
+  total
 }
 
 // The lots that keep this bin from having a profile.

@@ -1,5 +1,6 @@
 // The lines of JSON that come in from the laboratory and the mill, and those that go out.
 import json { Json }
+import ./bin { LotWeight }
 import ./blend { Kg, Percent }
 import ./formula { Release }
 
@@ -11,23 +12,38 @@ pub type Event =
   | start(BatchName)
   | finish(BatchName)
   | reset(RecipeName)
+  | inventory(BinName)
 
 pub data Stock { bin: Text, lot: Text, kg: Kg }
 pub data LabResult { bin: Text, lot: Text, revision: Int = 1, percent: Map<Text, Percent> }
 pub data Booking { batch: Text, recipe: Text, at: Moment }
 pub data BatchName { batch: Text }
 pub data RecipeName { recipe: Text }
+pub data BinName { bin: Text }
 
 pub Event is Json { tag = :member("type") }
 
 // Each event gets one reply, which has the number of its line.
-pub type Reply = accepted(Accepted) | refused(Refused) | mixing(Mixing)
+pub type Reply = accepted(Accepted) | refused(Refused) | mixing(Mixing) | inventory(Inventory)
 
 pub data Accepted { line: Int }
 pub data Refused { line: Int, reasons: List<Text> }
 pub data Mixing { line: Int, batch: Text, feed: Release, mixes: List<Release> }
 
+pub data Inventory {
+  line: Int,
+  bin: Text,
+  kg: json.Number,
+  planned_kg: json.Number,
+  lots: List<LotWeight>,
+}
+
 pub Reply is Json { tag = :member("type") }
+
+// A total of many lots or batches may not fit in a Kg, but it's written like one.
+pub fn total_kg(grams: i128) -> json.Number {
+  json.Number.of("{grams / 1000}.{Int(grams % 1000).zero_pad(3)}") else panic("that's a number")
+}
 
 pub type Verdict = approved(Release) | held(Hold)
 

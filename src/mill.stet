@@ -4,7 +4,7 @@ import ./batches { BatchRefusal, Batches, Plan }
 import ./bin { Analysis, AnalysisRefusal }
 import ./book { Book, keep_other_weights, keep_weights }
 import ./check { meets_limits }
-import ./messages { Accepted, Event, LabResult, Mixing, Refused, Reply }
+import ./messages { Accepted, Event, Inventory, LabResult, Mixing, Refused, Reply, total_kg }
 import ./reasons
 import ./tickets { Ticket }
 
@@ -25,6 +25,7 @@ spec fn Mill.should_accept(self, event: Event) -> Bool {
     :finish(named) => @batches.mixing.has(named.batch)
     :reset(named) => @book.find_recipe(named.recipe) is some(recipe)
       and meets_limits(@book.formulas[recipe].recipe, @book.formulas[recipe].as_written())
+    :inventory(named) => @book.find_bin(named.bin) is not none
   }
 }
 
@@ -61,6 +62,11 @@ spec fn Mill.took_event(self, before: Mill, event: Event, reply: Reply) -> Bool 
       and keep_other_weights(@book.formulas, before.book.formulas, recipe)
       and @book.formulas[recipe].portions == before.book.formulas[recipe].as_written()
       and @book.formulas[recipe].is_approved()
+    :inventory(named) => identical(self, before)
+      and reply is :inventory(told)
+      and told.bin == named.bin
+      and @book.find_bin(named.bin) is some(bin)
+      and @book.bins[bin].is_listed_as(told.lots)
   }
 }
 
@@ -126,6 +132,7 @@ fn Mill.apply(edit self, line: Int, event: Event) -> Reply {
     :cancel(named) => @batches.cancel(named.batch)
     :finish(named) => @batches.finish(named.batch)
     :reset(named) => @reset(named.recipe)
+    :inventory(named) => return :inventory(@inventory(line, named.bin))
     :start(named) => {
       ticket = @batches.start(@book, named.batch)
       return :mixing(Mixing { line, batch: named.batch, feed: ticket.feed, mixes: ticket.mixes })
@@ -142,6 +149,17 @@ fn Mill.reset(edit self, name: Str) {
   faults = @book.offer(at, recipe.ingredients.map(ingredient => ingredient.kg))
   if not faults.is_empty() {
     fail ResetRefusal { reasons: reasons.of_faults(@book, recipe, faults) }
+  }
+}
+
+fn Mill.inventory(self, line: Int, name: Str) -> Inventory {
+  bin = @bin_named(name)
+  Inventory {
+    line,
+    bin: name,
+    kg: total_kg(@book.bins[bin].grams()),
+    planned_kg: total_kg(@batches.planned_grams(@book, bin)),
+    lots: @book.bins[bin].stock(),
   }
 }
 

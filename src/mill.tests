@@ -90,7 +90,44 @@ test "unknown names are refused" {
   expect refusals([
     booking.replace("grower", "layer"),
     `{"type":"stock","bin":"oats","lot":"a","kg":1}`,
-  ]) == ["no recipe is named layer", "no bin is named oats"]
+    `{"type":"inventory","bin":"grower"}`,
+  ]) == ["no recipe is named layer", "no bin is named oats", "no bin is named grower"]
+}
+
+// The inventory of corn, once all of these lines have been accepted.
+fn corn_after(lines: [Text]) -> Text {
+  var mill = Mill { book: stocked_book(), batches: Batches() }
+  for line in lines { expect mill.handle_line(1, line) is :accepted(_) }
+  json.encode(mill.handle_line(7, `{"type":"inventory","bin":"corn"}`))
+}
+
+fn corn_stock(lot: Str, kg: Str) -> Text {
+  `{"type":"stock","bin":"corn","lot":"L","kg":K}`.replace("K", kg).replace("L", lot)
+}
+
+test "an inventory lists the lots with stock, tested or not, in the order of their names' bytes" {
+  expect corn_after(
+    ["🌽", "ｚ", "a9", "a10", "B"].map(lot => corn_stock(lot, "0.01")) + [corn_stock("a", "0")]
+  )
+    == `{"type":"inventory","line":7,"bin":"corn","kg":0.050,"planned_kg":0.000,"lots":[`
+      + `{"lot":"B","kg":0.010},{"lot":"a10","kg":0.010},{"lot":"a9","kg":0.010},`
+      + `{"lot":"ｚ","kg":0.010},{"lot":"🌽","kg":0.010}]}`
+}
+
+test "an inventory adds up the planned batches, short or not, unless their recipe is held" {
+  bookings: List<Text> = [
+    booking,
+    booking.replace("b1", "b2"),
+    booking.replace("b1", "b3").replace("grower", "finisher"),
+  ]
+  expect corn_after(bookings + [corn_stock("a", "1")]).contains(`"kg":1.000,"planned_kg":3000.000,`)
+  expect corn_after(bookings + [corn(2, `{"protein":7,"moisture":13}`)])
+    .contains(`"planned_kg":1600.000,`)
+}
+
+test "an inventory's total may be more than any lot can weigh" {
+  expect corn_after(["a", "b", "c"].map(lot => corn_stock(lot, "9223372036854775.807")))
+    .contains(`"bin":"corn","kg":27670116110564327.421,`)
 }
 
 test "a line that can't be read is refused" {

@@ -119,6 +119,7 @@ pub fn PlainMill.apply(edit self, event: Event) -> Bool {
       if not @would_approve(named.recipe, written) { return false }
       @answers.swap_remove(named.recipe)
     }
+    :inventory(named) => return @plant.bins.has(named.bin)
     :start(named) => {
       if @mixing.has(named.batch) { return true }
       feed = @planned.get(named.batch)?.recipe else return false
@@ -154,6 +155,46 @@ fn PlainMill.gather_weights(self, recipe: Str, edit found: Map<Text, Weights>) {
   for name, kg in @weights(recipe) {
     if kg > 0 and @plant.recipes.has(name) { @gather_weights(name, edit found) }
   }
+}
+
+// Gives out the spare grams one at a time, each to the part that has lost the most by rounding.
+fn share_out(total: Kg, parts: Weights) -> Weights {
+  whole = parts.values().sum(kg => kg.units)
+  var shares = Weights()
+  for name, kg in parts { shares[name] = Kg.units(total.units * kg.units / whole) }
+  while shares.values().sum(kg => kg.units) < total.units {
+    neediest = parts.keys().min_by(name => {
+      (shares[name].units * whole - total.units * parts[name].units, name[..])
+    }) else panic("there's a part")
+
+    shares[neediest] += 0.001
+  }
+
+  shares
+}
+
+// How much of a bin or a mix goes into a batch of the feed, from all of its users.
+pub fn PlainMill.need(self, feed: Str, name: Str) -> Kg {
+  var total = @weights(feed).get(name) else Kg(0)
+  for mix, sheet in @plant.recipes {
+    if mix != feed and sheet.ingredients.has(name) {
+      total += share_out(@need(feed, mix), @weights(mix))[name]
+    }
+  }
+
+  total
+}
+
+pub fn PlainMill.planned_kg(self, bin: Str) -> Kg {
+  feeds = @planned.values().map(booking => booking.recipe)
+  feeds
+    .filter(feed => @plant.recipes.has(feed) and @is_approved(feed))
+    .sum(feed => @need(feed, bin))
+}
+
+pub fn PlainMill.stock(self, bin: Str) -> Weights {
+  held = @lots.filter((place, lot) => place.0 == bin and lot.kg > 0)
+  Map.of_pairs(held.map((place, lot) => (place.1, lot.kg)))
 }
 
 // Where a held recipe stands with the solvers.
