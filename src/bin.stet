@@ -2,6 +2,7 @@
 import ./blend { Kg, Level, Percent, Portion, Profile, blend }
 import ./plant { BinSetup }
 import ./recipe { Limit }
+import ./sharing { is_fair_share, share }
 
 // A retest of a lot has a higher revision.
 pub data Analysis { revision: Int, percent: Map<Text, Percent> }
@@ -11,6 +12,9 @@ pub data Analysis { revision: Int, percent: Map<Text, Percent> }
 pub data Lot { kg: Kg = 0, analysis: Analysis? = none }
 
 pub data LotWeight { lot: Text, kg: Kg }
+
+// What one batch takes from a bin.
+pub data Draw { bin: Text, kg: Kg, lots: List<LotWeight> }
 
 pub type Bin {
   pub readonly setup: BinSetup,
@@ -111,6 +115,46 @@ pub fn Bin.set_stock(edit self, lot: Str, kg: Kg) {
   @profile = average(@lots, @setup.plausible)
 }
 
+// Each lot has fallen by just what the draw lists for it, which is its share to within a gram.
+pub spec fn Bin.gave(self, before: Bin, draw: Draw) -> Bool {
+  whole = grams_in(before.lots.values())
+  @setup == before.setup
+    and draw.bin == @setup.name
+    and grams_in(@lots.values()) == whole - draw.kg.units
+    and draw.lots.sum(given => given.kg.units) == draw.kg.units
+    and are_in_order(draw.lots)
+    and (every given in draw.lots { given.kg > 0 and before.lots.has(given.lot) })
+    and @lots.size == before.lots.size
+    and every name, lot in before.lots {
+      @lots.get(name) is some(now)
+        and identical(now.analysis, lot.analysis)
+        and is_fall_listed(draw.lots, name, lot.kg.units - now.kg.units)
+        and is_fair_share(lot.kg.units - now.kg.units, draw.kg, lot.kg, whole)
+    }
+}
+
+spec fn is_fall_listed(lots: [LotWeight], name: Str, grams: Int) -> Bool {
+  (every given in lots { given.lot != name or given.kg.units == grams })
+    and (grams == 0 or any given in lots { given.lot == name })
+}
+
+// Takes the weight from the lots, in proportion to what they hold.
+pub fn Bin.draw(edit self, kg: Kg) -> Draw {
+  proved require 0 < kg.units <= grams_in(@lots.values())
+  claim result.kg == kg and @gave(old self, result)
+
+  stock = @stock()
+  var lots = List<LotWeight>()
+  for at, given in share(kg, stock.map(held => held.kg)) {
+    if given == 0 { continue }
+    @lots[stock[at].lot].kg -= given
+    lots.push(LotWeight { lot: stock[at].lot, kg: given })
+  }
+
+  @profile = average(@lots, @setup.plausible)
+  Draw { bin: @setup.name, kg, lots }
+}
+
 // A repeat of the lot's latest analysis changes nothing.
 pub fn Bin.accept(edit self, lot: Str, analysis: Analysis) {
   claim succeeds == (old self).should_accept(lot, analysis)
@@ -139,9 +183,13 @@ pub fn Analysis.flaw(self, plausible: [Limit]) -> AnalysisRefusal? {
   none
 }
 
+spec fn are_in_order(lots: [LotWeight]) -> Bool {
+  lots.strictly_sorted((first, second) => first.lot < second.lot)
+}
+
 // These are the lots that have any stock, tested or not, in order of name.
 pub spec fn Bin.is_listed_as(self, stock: [LotWeight]) -> Bool {
-  stock.strictly_sorted((first, second) => first.lot < second.lot)
+  are_in_order(stock)
     and (every held in stock { held.kg > 0 and @lots.get(held.lot)?.kg == held.kg })
     and every name, lot in @lots {
       lot.kg == 0 or any held in stock { held.lot == name }

@@ -58,3 +58,20 @@ test "lots need a retest once the plant has a new nutrient" {
   bin = Bin(setup, corn().lots)
   expect bin.profile is none and bin.untested_lots() == ["a", "b"]
 }
+
+fn listed(lots: [LotWeight]) -> List<Text> { lots.map(weight => "{weight.lot} {weight.kg}") }
+
+test "a draw takes from each lot in proportion, and a used-up lot keeps its analysis" {
+  var bin = corn()
+  expect listed(bin.draw(700).lots) == ["a 525.000", "b 175.000"]
+  expect listed(bin.stock()) == ["a 2475.000", "b 825.000"] and bin.profile == exactly(9)
+  expect listed(bin.draw(3300).lots) == ["a 2475.000", "b 825.000"] and bin.profile is none
+  bin.set_stock("b", 1)
+  expect bin.profile == exactly(12)
+}
+
+test "a draw's tie goes to the earlier name, and a lot that gives nothing is left out" {
+  var bin = corn()
+  for lot in ["b", "a", "B"] { bin.set_stock(lot, 1) }
+  expect listed(bin.draw(0.002).lots) == ["B 0.001", "a 0.001"]
+}

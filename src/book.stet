@@ -1,5 +1,5 @@
 // Every bin and every recipe's current formula, kept in step with each other.
-import ./bin { Analysis, Bin, Lot }
+import ./bin { Analysis, Bin, Draw, Lot, grams_in }
 import ./blend { Kg, Portion, Profile }
 import ./check { Fault, meets_limits }
 import ./formula { Formula }
@@ -139,6 +139,63 @@ pub fn Book.accept(edit self, bin: Size, lot: Str, analysis: Analysis) {
 
   @bins[bin].accept(lot, analysis)
   recheck(edit @formulas, @bins, from: 0)
+}
+
+// Here and below, `needs` has a weight for each bin.
+pub spec fn Book.has_enough(self, needs: [Kg]) -> Bool {
+  needs.size == @bins.size
+    and every at, bin in @bins { needs[at].units <= grams_in(bin.lots.values()) }
+}
+
+pub data Shortage { bin: Text, kg: Kg, needed: Kg }
+
+pub fn Book.shortages(self, needs: [Kg]) -> List<Shortage> {
+  require needs.size == @bins.size
+  claim result.is_empty() == @has_enough(needs)
+
+  var shortages = List<Shortage>()
+  for at, bin in @bins {
+    if needs[at] == 0 { continue }
+    grams = bin.grams()
+    if grams < needs[at].units {
+      shortages.push(Shortage { bin: bin.setup.name, kg: Kg.units(Int(grams)), needed: needs[at] })
+    }
+  }
+
+  shortages.sort_by(shortage => shortage.bin[..])
+  shortages
+}
+
+// Each bin that's needed has given its weight, as its one draw says, and no other bin has changed.
+pub spec fn Book.gave(self, before: Book, needs: [Kg], draws: [Draw]) -> Bool {
+  @bins.size == before.bins.size
+    and needs.size == @bins.size
+    and draws.strictly_sorted((first, second) => first.bin < second.bin)
+    and (every draw in draws {
+      any at, bin in before.bins { needs[at] > 0 and bin.setup.name == draw.bin }
+    })
+    and every at, bin in before.bins {
+      if needs[at] == 0 {
+        identical(@bins[at], bin)
+      } else {
+        any draw in draws { draw.kg == needs[at] and @bins[at].gave(bin, draw) }
+      }
+    }
+}
+
+pub fn Book.draw(edit self, needs: [Kg]) -> List<Draw> {
+  proved require @has_enough(needs)
+  claim @gave(old self, needs, result)
+  claim result.sum(draw => draw.kg.units) == needs.sum(kg => kg.units)
+
+  var draws = List<Draw>()
+  for at, kg in needs {
+    if kg > 0 { draws.push(@bins[at].draw(kg)) }
+  }
+
+  recheck(edit @formulas, @bins, from: 0)
+  draws.sort_by(draw => draw.bin[..])
+  draws
 }
 
 // Gives a recipe these weights if they meet its limits, and otherwise returns their faults.

@@ -53,3 +53,16 @@ test "an empty bin can be worked around" {
   expect book.offer(finisher, [1450, 0, 500, 50]) == []
   expect book.held() == ["concentrate", "grower"]
 }
+
+test "a bin is short if it lacks even a gram, and shortages are in order of name" {
+  expect stocked_book().shortages([10_000.001, 10_000, 20_000, 0, 1]) == [
+    Shortage { bin: "canola", kg: 10_000, needed: 20_000 },
+    Shortage { bin: "corn", kg: 10_000, needed: 10_000.001 },
+  ]
+}
+
+test "draws are in order of name, and one that empties a bin holds the recipes that use it" {
+  var book = stocked_book()
+  expect book.draw([1, 0, 10_000, 0, 0]).map(draw => draw.bin) == ["canola", "corn"]
+  expect book.held() == ["concentrate", "grower"]
+}
