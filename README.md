@@ -10,8 +10,8 @@ The sample solver needs Python 3.
 
 The first run fills the bins and starts a batch. In the second, a load of poor corn arrives, and the output ends:
 
-    {"type":"refused","line":3,"reasons":["protein is 16.92%, below the minimum of 17%"]}
-    {"type":"held","recipe":"grower","reasons":["protein is 16.92%, below the minimum of 17%"],"solver":"solving"}
+    {"type":"refused","line":3,"reasons":["protein is 16.897556%, below the minimum of 17%"]}
+    {"type":"held","recipe":"grower","reasons":["protein is 16.897556%, below the minimum of 17%"],"solver":"solving"}
     {"type":"approved","recipe":"grower","batch_kg":1000.000,"weights":[{"ingredient":"corn","kg":680.000},{"ingredient":"concentrate","kg":320.000}]}
 
 In real use, keep its input open. When the input ends, the worker finishes its queue and exits with 0, even if recipes are held. It exits with 2 for a wrong option, and with 1 if it can't start, read, save or write. It saves to `--state` before it prints, so it's safe to kill.

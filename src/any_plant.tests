@@ -3,7 +3,7 @@
 import json
 import random { Rng }
 import system { FakeDisk }
-import ./bin { LotWeight }
+import ./bin { Draw, LotWeight }
 import ./blend { Kg }
 import ./formula { Release }
 import ./messages {
@@ -18,6 +18,7 @@ import ./plant_sheet {
 import ./pool { PoolSize }
 import ./solver
 import ./store { Store, StrandedStock }
+import ./tickets { MixWeight }
 import ./worker { Worker }
 
 with Fs, Disk, FileInfo, FileControl = FakeDisk.new()
@@ -35,6 +36,9 @@ type Milestone =
   | answer_kept_by_refusal
   | reset_while_solving
   | planned_through_mix
+  | shortage
+  | lots_shared
+  | bin_emptied
 
 type Trial {
   rng: Rng,
@@ -63,7 +67,7 @@ fn draw_result(edit rng: Rng, bin: Str, lot: Str, revision: Int) -> Event {
 fn draw_event(edit rng: Rng, step: Int) -> Event {
   (bin, lot, batch) = (pick(edit rng, bin_names), "lot{rng.below(3)}", "batch{rng.below(4)}")
   match rng.below(12) {
-    0..=1 => :stock(Stock { bin, lot, kg: Kg.units(pick(edit rng, [0, 1, 700, 1300, 2900])) })
+    0..=1 => :stock(Stock { bin, lot, kg: Kg.units(pick(edit rng, [0, 1, 4, 4, 700, 1300, 2900])) })
     2..=4 => draw_result(edit rng, bin, lot, revision: step / 8 + rng.below(4))
     5..=7 => :schedule(Booking {
       batch,
@@ -80,7 +84,10 @@ fn Trial.send(edit self, event: Event) {
   reply = @worker.mill.handle_line(1, json.encode(event))
   is_accepted = @model.apply(event)
   match reply {
-    :refused(_) => expect not is_accepted
+    :refused(refused) => {
+      expect not is_accepted
+      if event is :start(named) { @check_shortages(named.batch, refused.reasons) }
+    }
     :accepted(_) => expect is_accepted and event is not :start(_) | :inventory(_)
     :inventory(inventory) => {
       expect is_accepted and event == :inventory(BinName { bin: inventory.bin })
@@ -89,8 +96,11 @@ fn Trial.send(edit self, event: Event) {
     :mixing(ticket) => {
       expect is_accepted and event == :start(BatchName { batch: ticket.batch })
       @check_ticket(ticket)
+      @check_draws(ticket)
     }
   }
+
+  for bin in @worker.mill.book.bins { expect bin.stock() == by_name(@model.stock(bin.setup.name)) }
 }
 
 fn by_name(lots: Weights) -> List<LotWeight> {
@@ -122,6 +132,28 @@ fn Trial.check_ticket(edit self, ticket: Mixing) {
   expect unmade.is_empty()
   if ticket.mixes.any(mix => not weights_of(ticket.feed).has(mix.recipe)) {
     @reached.add(:nested_ticket)
+  }
+}
+
+fn Trial.check_draws(edit self, ticket: Mixing) {
+  expected = @model.mixing[ticket.batch]
+  expect ticket.make
+    == ticket.mixes.map(mix => MixWeight { recipe: mix.recipe, kg: expected.make[mix.recipe] })
+  expect ticket.draws == expected.draws.keys().sorted().map(bin => {
+    Draw { bin, kg: expected.draws[bin].values().sum(), lots: by_name(expected.draws[bin]) }
+  })
+
+  if expected.draws.any((_, lots) => lots.size > 1) { @reached.add(:lots_shared) }
+  if expected.draws.any((bin, _) => @model.stock(bin).is_empty()) { @reached.add(:bin_emptied) }
+}
+
+// An approved recipe is refused for its shortages, and a held one never is.
+fn Trial.check_shortages(edit self, batch: Str, reasons: [Text]) {
+  if @model.planned.get(batch)?.recipe is some(feed) and @model.is_approved(feed) {
+    expect reasons == @model.shortages(feed)
+    @reached.add(:shortage)
+  } else {
+    expect not reasons.any(reason => reason.contains("the batch needs"))
   }
 }
 

@@ -1,9 +1,10 @@
 // The production schedule, and the batches that are mixing.
-import ./book { Book }
+import ./book { Book, Shortage }
 import ./formula { Formula }
 import ./needs { Needs }
 import ./tickets {
-  Ticket, are_releases_of, is_approved_in, mixes_within, needed_mixes, ticket_is_complete,
+  MixWeight, Ticket, are_releases_of, is_approved_in, mixes_within, needed_mixes,
+  ticket_is_complete,
 }
 
 pub data Plan { recipe: Text, at: Moment }
@@ -20,6 +21,7 @@ pub type BatchRefusal =
   | already_mixing
   | not_mixing
   | held(recipe: Size)
+  | short(List<Shortage>)
 
 pub fn Batches.new(
   take planned: Map<Text, Plan> = Map(),
@@ -66,6 +68,7 @@ pub spec fn Batches.should_start(self, book: Book, batch: Str) -> Bool {
   @planned.get(batch) is some(plan)
     and book.find_recipe(plan.recipe) is some(recipe)
     and book.formulas[recipe].is_approved()
+    and book.has_enough(Needs(book, recipe).bins)
 }
 
 // The batch is mixing with this ticket, which it either had already or has just been issued.
@@ -86,19 +89,46 @@ pub spec fn Batches.started(self, before: Batches, book: Book, batch: Str, ticke
     }
 }
 
+// Starting the batch has taken its ticket's draws from the bins, unless it was already mixing.
+pub spec fn Batches.drew(self, before: Book, book: Book, batch: Str, ticket: Ticket) -> Bool {
+  if @mixing.has(batch) { return identical(book, before) }
+  ticket.draws is some(draws)
+    and draws.sum(draw => draw.kg.units) == ticket.feed.batch_kg.units
+    and before.find_recipe(ticket.feed.recipe) is some(recipe)
+    and book.gave(before, Needs(before, recipe).bins, draws)
+}
+
 // Starting a batch again returns the same ticket, in case the mill missed it.
-pub fn Batches.start(edit self, book: Book, batch: Str) -> Ticket {
-  claim succeeds == (old self).should_start(book, batch)
-  claim if fails { identical(self, old self) } else { @started(old self, book, batch, result) }
+pub fn Batches.start(edit self, edit book: Book, batch: Str) -> Ticket {
+  claim succeeds == (old self).should_start(old book, batch)
+  claim if fails {
+    identical(self, old self) and identical(book, old book)
+  } else {
+    @started(old self, old book, batch, result) and (old self).drew(old book, book, batch, result)
+  }
 
   if @mixing.get(batch) is some(ticket) { return ticket }
   plan = @planned.get(batch) else fail BatchRefusal.not_planned
   recipe = book.find_recipe(plan.recipe) else fail BatchRefusal.unknown_recipe(plan.recipe)
   if not book.formulas[recipe].is_approved() { fail BatchRefusal.held(recipe) }
 
-  ticket = Ticket { feed: book.formulas[recipe].release(), mixes: mixes_within(book, recipe) }
+  needs = Needs(book, recipe)
+  shortages = book.shortages(needs.bins)
+  if not shortages.is_empty() { fail BatchRefusal.short(shortages) }
+
+  // The weights are released before the draw, which may put their recipes on hold.
+  mixes = mixes_within(book, recipe)
+  var ticket = Ticket {
+    feed: book.formulas[recipe].release(),
+    mixes: mixes.map(mix => book.formulas[mix].release()),
+    make: mixes.map(mix => MixWeight {
+      recipe: book.formulas[mix].recipe.name,
+      kg: needs.recipes[mix],
+    }),
+  }
 
   proof ticket_is_complete(book, recipe, ticket)
+  ticket.draws = book.draw(needs.bins)
   @planned.swap_remove(batch)
   @mixing[batch] = ticket
   ticket

@@ -12,9 +12,8 @@ fn one_batch(book: Book) -> Batches {
 }
 
 test "a ticket has the recipe, and every mix within it" {
-  book = stocked_book()
-  var batches = one_batch(book)
-  ticket = batches.start(book, "b1")
+  var book = stocked_book(), batches = one_batch(book)
+  ticket = batches.start(edit book, "b1")
   expect ticket.feed.weights.map(weight => "{weight.ingredient} {weight.kg}")
     == ["corn 700.000", "concentrate 300.000"]
   expect ticket.mixes.map(mix => mix.recipe) == ["minerals", "concentrate"]
@@ -31,22 +30,35 @@ test "a ticket has a shared mix once, and leaves out one that weighs nothing" {
     batches.schedule(book, batch, Plan { recipe: "finisher", at: hour(8) })
   }
 
-  expect batches.start(book, "b1").mixes.map(mix => mix.recipe) == ["minerals"]
+  expect batches.start(edit book, "b1").mixes.map(mix => mix.recipe) == ["minerals"]
   expect book.offer(finisher, [1500, 0, 450, 50]) == []
-  expect batches.start(book, "b2").mixes.map(mix => mix.recipe) == ["minerals", "concentrate"]
+  expect batches.start(edit book, "b2").mixes.map(mix => mix.recipe) == ["minerals", "concentrate"]
 }
 
 test "a batch can't start while its recipe is held, and stays planned" {
   var book = stocked_book(), batches = one_batch(book)
   book.accept(corn, "a", analysis(2, 7, 13))
-  expect batches.start(book, "b1") fails :held(2)
+  expect batches.start(edit book, "b1") fails :held(2)
   expect book.offer(grower, [650, 350]) == []
-  expect batches.start(book, "b1").feed.weights[0].kg == 650
+  expect batches.start(edit book, "b1").feed.weights[0].kg == 650
+}
+
+test "a mix whose share rounds down to nothing stays on the ticket, and draws nothing" {
+  edited = plant_file
+    .replace(`"kg": 700, "min_kg": 550, "max_kg": 800`, `"kg": 999.999`)
+    .replace(`"kg": 300, "min_kg": 200, "max_kg": 450`, `"kg": 0.001`)
+    .replace(`"min": 17, `, "")
+  lots = Map.of(stocked_book().bins, bin => (bin.setup.name, bin.lots))
+  var book = Book(plant.parse(edited), lots), batches = one_batch(book)
+  ticket = batches.start(edit book, "b1")
+  expect ticket.make
+    == [MixWeight { recipe: "minerals", kg: 0 }, MixWeight { recipe: "concentrate", kg: 0.001 }]
+  expect ticket.draws is some(draws) and draws.map(draw => draw.bin) == ["corn", "soy"]
 }
 
 test "nothing changes a batch that's mixing" {
   var book = stocked_book(), batches = one_batch(book)
-  ticket = batches.start(book, "b1")
+  ticket = batches.start(edit book, "b1")
   book.accept(corn, "a", analysis(2, 7, 13))
   expect book.offer(concentrate, [310, 140, 50]) == [] and book.offer(grower, [650, 350]) == []
   expect batches.schedule(book, "b1", Plan {
@@ -55,31 +67,29 @@ test "nothing changes a batch that's mixing" {
   }) fails :already_mixing
 
   expect batches.cancel("b1") fails :already_mixing
-  expect batches.start(book, "b1") == ticket
+  expect batches.start(edit book, "b1") == ticket
 }
 
 test "a batch that's canceled or finished can't be started" {
-  book = stocked_book()
-  var batches = one_batch(book)
+  var book = stocked_book(), batches = one_batch(book)
   expect batches.finish("b1") fails :not_mixing
   if each(true, false) {
     batches.cancel("b1")
   } else {
-    _ = batches.start(book, "b1")
+    _ = batches.start(edit book, "b1")
     batches.finish("b1")
   }
 
-  expect batches.start(book, "b1") fails :not_planned
+  expect batches.start(edit book, "b1") fails :not_planned
   expect batches.cancel("b1") fails :not_planned
 }
 
 test "a mix is due with the first planned batch that needs it" {
-  book = stocked_book()
-  var batches = one_batch(book)
+  var book = stocked_book(), batches = one_batch(book)
   batches.schedule(book, "b2", Plan { recipe: "grower", at: hour(9) })
   batches.schedule(book, "b3", Plan { recipe: "finisher", at: hour(6) })
   expect batches.due_times(book) == [hour(6), hour(8), hour(8), hour(6)]
-  _ = batches.start(book, "b3")
+  _ = batches.start(edit book, "b3")
   expect batches.due_times(book) == [hour(8), hour(8), hour(8), none]
 }
 

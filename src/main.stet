@@ -5,6 +5,7 @@ import cli
 import error
 import io
 import system
+import ./batches
 import ./book
 import ./mill { Mill }
 import ./plant
@@ -16,6 +17,9 @@ import ./worker { Worker }
 
 // Only a solver's answer or a reset moves weights. The claims of these two say which recipe's.
 claim never uses book.Book.offer except [Worker.take_answer, Mill.handle_line]
+
+// Only a start draws from the bins.
+claim never uses book.Book.draw except [batches.Batches.start]
 
 // Rechecks feed recipes as analyses arrive on standard input.
 data Options {

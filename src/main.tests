@@ -13,7 +13,7 @@ import ./messages { Event, LabResult, Reply, Stock, Verdict }
 // Stocks every bin, books the grower as b1 and b2, and starts b1.
 const morning: [u8] = embed "../example/morning.jsonl"
 
-// What the README's two runs leave in the state folder.
+// What the README's two runs left in the state folder, before batches drew from the bins.
 const saved_state: [u8] = embed "../test/state.json"
 
 const arguments = "plant.json --state state --solver solve"
@@ -623,12 +623,33 @@ fn reset_line(recipe: Str) -> Text { `{"type":"reset","recipe":"R"}`.replace("R"
 
 fn approval_line(release: Str) -> Text { `{"type":"approved",` + release[1..] }
 
-fn layer_ticket_line(line: Int, batch: Str, base: Str) -> Text {
-  `{"type":"mixing","line":N,"batch":"B","feed":F,"mixes":[M]}`
-    .replace("N", "{line}")
-    .replace("B", batch)
-    .replace("F", layer)
-    .replace("M", base)
+// An object such as {"lot":"a","kg":1.000}, with any more members after those two.
+fn weighed(label: Str, name: Str, kg: Kg, more: Str = "") -> Text {
+  "\{{json.quote(label)}:{json.quote(name)},\"kg\":{kg}{more}\}"
+}
+
+fn lots_member(lots: [(Str, Kg)]) -> Text {
+  `,"lots":[` + lots.map(((lot, kg)) => weighed("lot", lot, kg)).join(",") + "]"
+}
+
+fn drawn(bin: Str, kg: Kg, lots: [(Str, Kg)]) -> Text { weighed("bin", bin, kg, lots_member(lots)) }
+
+fn drawn_from_a(bin: Str, kg: Kg) -> Text { drawn(bin, kg, [("a", kg)]) }
+
+// Each mix comes with its name, and how much of it to make.
+fn ticket_line(line: Int, batch: Str, feed: Str, mixes: [(Str, Str, Kg)], draws: [Text]) -> Text {
+  `{"type":"mixing","line":$N,"batch":"$B","feed":$F,"mixes":[$M],"make":[$K],"draws":[$D]}`
+    .replace("$N", "{line}")
+    .replace("$B", batch)
+    .replace("$F", feed)
+    .replace("$M", mixes.map(mix => mix.0).join(","))
+    .replace("$K", mixes.map(((_, name, kg)) => weighed("recipe", name, kg)).join(","))
+    .replace("$D", draws.join(","))
+}
+
+fn layer_ticket_line(line: Int, batch: Str, base: Str, canola: Kg, soy: Kg) -> Text {
+  draws = [drawn_from_a("canola", canola), drawn_from_a("corn", 700), drawn_from_a("soy", soy)]
+  ticket_line(line, batch, layer, [(base, "base", 300)], draws)
 }
 
 test "resetting a mix frees its feed for the next start, spares a mixing batch, and is saved" {
@@ -652,7 +673,7 @@ test "resetting a mix frees its feed for the next start, spares a mixing batch, 
         accepted_line(2),
         refused_line(3, "no recipe is named corn"),
         accepted_line(4),
-        layer_ticket_line(5, "b1", enriched_base),
+        layer_ticket_line(5, "b1", enriched_base, canola: 60, soy: 240),
         accepted_line(6),
         refused_line(7, too_rich),
         hold_line("layer", too_rich),
@@ -669,8 +690,8 @@ test "resetting a mix frees its feed for the next start, spares a mixing batch, 
         hold_line("layer", too_rich),
         accepted_line(1),
         accepted_line(2),
-        layer_ticket_line(3, "b2", written_base),
-        layer_ticket_line(4, "b1", enriched_base),
+        layer_ticket_line(3, "b2", written_base, canola: 150, soy: 150),
+        layer_ticket_line(4, "b1", enriched_base, canola: 60, soy: 240),
         approval_line(written_base),
         approval_line(layer),
       ]

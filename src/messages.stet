@@ -1,8 +1,9 @@
 // The lines of JSON that come in from the laboratory and the mill, and those that go out.
 import json { Json }
-import ./bin { LotWeight }
+import ./bin { Draw, LotWeight }
 import ./blend { Kg, Percent }
 import ./formula { Release }
+import ./tickets { MixWeight }
 
 pub type Event =
   | stock(Stock)
@@ -28,7 +29,15 @@ pub type Reply = accepted(Accepted) | refused(Refused) | mixing(Mixing) | invent
 
 pub data Accepted { line: Int }
 pub data Refused { line: Int, reasons: List<Text> }
-pub data Mixing { line: Int, batch: Text, feed: Release, mixes: List<Release> }
+
+pub data Mixing {
+  line: Int,
+  batch: Text,
+  feed: Release,
+  mixes: List<Release>,
+  make: List<MixWeight>?,
+  draws: List<Draw>?,
+}
 
 pub data Inventory {
   line: Int,

@@ -29,12 +29,13 @@ spec fn Mill.should_accept(self, event: Event) -> Bool {
   }
 }
 
-// The event has had its effect on the lot, the batch or the recipe that it names, and on no other.
+// The event has had its effect on the lot, the batch or the recipe that it names, and on no other,
+// apart from the lots that a start draws from.
 spec fn Mill.took_event(self, before: Mill, event: Event, reply: Reply) -> Bool {
   is_rest_kept = if event is :stock(_) | :analysis(_) | :reset(_) {
     identical(@batches, before.batches)
   } else {
-    identical(@book, before.book)
+    event is :start(_) or identical(@book, before.book)
   }
 
   is_rest_kept and match event {
@@ -51,10 +52,8 @@ spec fn Mill.took_event(self, before: Mill, event: Event, reply: Reply) -> Bool 
     :cancel(named) => @batches.took_plan(before.batches, named.batch, none)
     :start(named) => reply is :mixing(told)
       and told.batch == named.batch
-      and @batches.started(before.batches, @book, named.batch, Ticket {
-        feed: told.feed,
-        mixes: told.mixes,
-      })
+      and @batches.started(before.batches, before.book, named.batch, ticket_in(told))
+      and before.batches.drew(before.book, @book, named.batch, ticket_in(told))
     :finish(named) =>
       not @batches.mixing.has(named.batch) and @batches.differs_only_in(before.batches, named.batch)
     :reset(named) => before.book.find_recipe(named.recipe) is some(recipe)
@@ -68,6 +67,10 @@ spec fn Mill.took_event(self, before: Mill, event: Event, reply: Reply) -> Bool 
       and @book.find_bin(named.bin) is some(bin)
       and @book.bins[bin].is_listed_as(told.lots)
   }
+}
+
+spec fn ticket_in(reply: Mixing) -> Ticket {
+  Ticket { feed: reply.feed, mixes: reply.mixes, make: reply.make, draws: reply.draws }
 }
 
 spec fn reported(lab: LabResult) -> Analysis {
@@ -114,6 +117,7 @@ fn Mill.apply(edit self, line: Int, event: Event) -> Reply {
     @book.formulas.get(recipe) is some(formula) and not formula.is_approved()
   }
 
+  claim if fails BatchRefusal.short(shortages) { shortages.size > 0 }
   claim if fails ResetRefusal(refusal) { refusal.reasons.size > 0 }
 
   // A batch keeps its ticket until the mill says that it's finished.
@@ -134,8 +138,8 @@ fn Mill.apply(edit self, line: Int, event: Event) -> Reply {
     :reset(named) => @reset(named.recipe)
     :inventory(named) => return :inventory(@inventory(line, named.bin))
     :start(named) => {
-      ticket = @batches.start(@book, named.batch)
-      return :mixing(Mixing { line, batch: named.batch, feed: ticket.feed, mixes: ticket.mixes })
+      Ticket { feed, mixes, make, draws } = @batches.start(edit @book, named.batch)
+      return :mixing(Mixing { line, batch: named.batch, feed, mixes, make, draws })
     }
   }
 

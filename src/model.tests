@@ -95,6 +95,33 @@ fn whole_kg(release: Release) -> List<Int> {
   release.weights.map(weight => weight.kg.to_int(:down))
 }
 
+// The grams of corn, soy and canola in a batch.
+fn Model.needs(self, recipe: Int) -> List<Int> {
+  kg = @weights[recipe]
+  (corn, concentrate) = match recipe {
+    1 => (0, 500)
+    2 => (kg[0], kg[1])
+    else => return kg[..3].map(part => part * 1000)
+  }
+
+  [corn * 1000, concentrate * @weights[1][0] * 2, concentrate * @weights[1][1] * 2]
+}
+
+// Checks what a batch took, and then puts it back, so that the averages stay whole.
+fn check_and_refill(edit worker: Worker, model: Model, recipe: Int) {
+  for bin, grams in model.needs(recipe) {
+    for at, lot in model.bins[bin] {
+      if lot.tonnes == 0 { continue }
+      (name, kg) = (["a", "b"][at], Kg(lot.tonnes * 1000))
+      drawn = Kg.units(grams * lot.tonnes / model.bins[bin].sum(part => part.tonnes))
+      expect worker.mill.book.bins[bin].lots[name].kg == kg - drawn
+      _ = worker.send(:stock(Stock { bin: bin_names[bin], lot: name, kg }))
+    }
+  }
+
+  for bin in ["limestone", "salt"] { _ = worker.send(:stock(Stock { bin, lot: "a", kg: 10_000 })) }
+}
+
 fn take_step(edit worker: Worker, edit model: Model, edit solving: List<Size>, step: Step) {
   match step {
     :stock(bin, is_first_lot, amount) => {
@@ -138,6 +165,7 @@ fn take_step(edit worker: Worker, edit model: Model, edit solving: List<Size>, s
       reply = worker.send(:start(BatchName { batch: booking.batch }))
       if not model.mixing.has(batch) and model.approved(recipe) is some(weights) {
         model.mixing[batch] = weights
+        check_and_refill(edit worker, model, recipe)
       }
 
       ticket = if reply is :mixing(mixing) { some(whole_kg(mixing.feed)) } else { none }

@@ -13,7 +13,13 @@ type Figures = Map<Text, (Int, Int)>
 pub type Problem = Map<Text, Figures?>
 
 pub data PlainLot { kg: Kg = 0, result: LabResult? = none }
-pub data PlainTicket { feed: Text, weights: Map<Text, Weights> }
+
+pub data PlainTicket {
+  feed: Text,
+  weights: Map<Text, Weights>,
+  make: Weights,
+  draws: Map<Text, Weights>,
+}
 
 pub data PlainMill {
   plant: PlantSheet,
@@ -123,10 +129,12 @@ pub fn PlainMill.apply(edit self, event: Event) -> Bool {
     :start(named) => {
       if @mixing.has(named.batch) { return true }
       feed = @planned.get(named.batch)?.recipe else return false
-      if not @is_approved(feed) { return false }
+      if not @is_approved(feed) or @shortages(feed) != [] { return false }
       var weights = Map<Text, Weights>()
       @gather_weights(feed, edit weights)
-      @mixing[named.batch] = PlainTicket { feed, weights }
+      make = Map.of(weights.keys().filter(mix => mix != feed), mix => (mix, @need(feed, mix)))
+      draws = @draw(feed)
+      @mixing[named.batch] = PlainTicket { feed, weights, make, draws }
       @planned.swap_remove(named.batch)
     }
   }
@@ -195,6 +203,28 @@ pub fn PlainMill.planned_kg(self, bin: Str) -> Kg {
 pub fn PlainMill.stock(self, bin: Str) -> Weights {
   held = @lots.filter((place, lot) => place.0 == bin and lot.kg > 0)
   Map.of_pairs(held.map((place, lot) => (place.1, lot.kg)))
+}
+
+pub fn PlainMill.shortages(self, feed: Str) -> List<Text> {
+  @plant.bins.keys().sorted().filter_map(bin => {
+    (kg, needed) = (@stock(bin).values().sum(), @need(feed, bin))
+    if kg >= needed { return none }
+    some("the bin {bin} has {in_words(kg)}, and the batch needs {in_words(needed)}")
+  })
+}
+
+fn in_words(kg: Kg) -> Text { "{kg.text().without_trailing_zeros()} kg" }
+
+fn PlainMill.draw(edit self, feed: Str) -> Map<Text, Weights> {
+  var draws = Map<Text, Weights>()
+  for bin in @plant.bins.keys() {
+    for lot, kg in share_out(@need(feed, bin), @stock(bin)) {
+      @lots[(bin, lot)].kg -= kg
+      if kg > 0 { draws.get_or_insert(bin, Map())[lot] = kg }
+    }
+  }
+
+  draws
 }
 
 // Where a held recipe stands with the solvers.

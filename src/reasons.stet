@@ -65,6 +65,9 @@ pub fn of_batch(book: Book, refusal: BatchRefusal) -> List<Text> {
     :already_mixing => ["the batch is already mixing"]
     :not_mixing => ["the batch isn't mixing"]
     :held(recipe) => of_hold(book, recipe)
+    :short(shortages) => shortages.map(short => {
+      "the bin {short.bin} has {in_kg(short.kg)}, and the batch needs {in_kg(short.needed)}"
+    })
   }
 }
 

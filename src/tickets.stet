@@ -1,9 +1,19 @@
 // What the mill is given when a batch starts, and which mixes go on it.
+import ./bin { Draw }
+import ./blend { Kg }
 import ./book { Book }
 import ./formula { Formula, Release }
 
 // All that the mill needs to make a batch: its recipe, and each mix within that, innermost first.
-pub data Ticket { feed: Release, mixes: List<Release> }
+// A ticket that was saved before batches drew from the bins has neither `make` nor `draws`.
+pub data Ticket {
+  feed: Release,
+  mixes: List<Release>,
+  make: List<MixWeight>? = none,
+  draws: List<Draw>? = none,
+}
+
+pub data MixWeight { recipe: Text, kg: Kg }
 
 // Working down the ticket, the mill only ever needs a bin or a mix that it has already made.
 pub spec fn Ticket.can_be_made(self, book: Book) -> Bool {
@@ -58,13 +68,16 @@ pub spec fn are_releases_of(releases: [Release], formulas: [Formula], recipes: [
   }
 }
 
-pub fn mixes_within(book: Book, recipe: Size) -> List<Release> {
+pub fn mixes_within(book: Book, recipe: Size) -> List<Size> {
   proved require recipe < book.formulas.size and book.formulas[recipe].is_approved()
-  claim every mix in result { is_approved_in(book, mix) }
-  claim are_releases_of(result, book.formulas, needed_mixes(book.formulas, recipe, 0))
+  claim every mix in result {
+    mix < book.formulas.size and book.formulas[mix].is_approved()
+  }
+
+  claim result == needed_mixes(book.formulas, recipe, 0)
 
   spec formulas = book.formulas
-  var used = Set<Size>.of([recipe]), mixes = List<Release>()
+  var used = Set<Size>.of([recipe]), mixes = List<Size>()
   for at, formula in reverse book.formulas {
     invariant every mix in used {
       mix < book.formulas.size and book.formulas[mix].is_approved()
@@ -77,11 +90,11 @@ pub fn mixes_within(book: Book, recipe: Size) -> List<Release> {
         })
     }
 
-    invariant are_releases_of(mixes.reversed(), formulas, needed_mixes(formulas, recipe, at))
+    invariant mixes.reversed() == needed_mixes(formulas, recipe, at)
 
     prove goes_into(formulas, at, recipe) == (used.has(at) and at != recipe)
     if not used.has(at) { continue }
-    if at != recipe { mixes.push(formula.release()) }
+    if at != recipe { mixes.push(at) }
     add_mixes(edit used, formula)
   }
 

@@ -34,7 +34,7 @@ eventually() {
 prepare "exec '$example/solver.py'"
 expect_text '{"type":"mixing","line":13,"batch":"b1"'
 recheck < "$example/delivery.jsonl"
-expect_text '{"type":"refused","line":3,"reasons":["protein is 16.92%, below the minimum of 17%"]}'
+expect_text '{"type":"refused","line":3,"reasons":["protein is 16.897556%, below the minimum of 17%"]}'
 expect_text "$mended"
 
 # The nutritionist then fixes the grower's weights as they were written, and the poor corn is used up.
