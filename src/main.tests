@@ -719,3 +719,288 @@ test "a batch starts on a reset while the solver works, and keeps its ticket aft
     expect tickets(process.stdout()) == ["b1 700.000", "b2 700.000", "b2 700.000"]
   })
 }
+
+fn delivery(bin: Str, lot: Str, kg: Kg, protein: Percent) -> List<Text> {
+  [stock_line(bin, lot, kg), protein_line(bin, lot, protein)]
+}
+
+fn accepted_lines(first: Int, last: Int) -> List<Text> {
+  List.filled_by(last - first + 1, at => accepted_line(first + at))
+}
+
+fn inventory_line(bin: Str) -> Text { `{"type":"inventory","bin":"B"}`.replace("B", bin) }
+fn finish_line(batch: Str) -> Text { `{"type":"finish","batch":"B"}`.replace("B", batch) }
+
+fn inventory_reply(line: Int, bin: Str, kg: Kg, planned: Kg, lots: [(Str, Kg)]) -> Text {
+  `{"type":"inventory","line":N,`.replace("N", "{line}")
+    + weighed("bin", bin, kg, `,"planned_kg":` + "{planned}" + lots_member(lots))[1..]
+}
+
+fn released(recipe: Str, weights: [(Str, Kg)]) -> Text {
+  `{"recipe":"R","batch_kg":K,"weights":[W]}`
+    .replace("R", recipe)
+    .replace("K", "{weights.sum(weight => weight.1)}")
+    .replace("W", weights.map(((name, kg)) => weighed("ingredient", name, kg)).join(","))
+}
+
+// Several reasons, for one hold or refusal.
+fn listed(reasons: [Str]) -> Text { reasons.join(`","`) }
+
+test "a batch draws once through nested mixes, even after a restart, until its name is reused" {
+  plant_text = [
+    `{"nutrients":["protein"],"bins":{"soy":{},"salt":{},"corn":{}},"recipes":{`,
+    `"premix":{"batch_kg":100,"ingredients":{"soy":{"kg":80},"salt":{"kg":20}}},`,
+    `"base":{"batch_kg":500,"limits":{"protein":{"min":40}},`,
+    `  "ingredients":{"soy":{"kg":450},"premix":{"kg":50}}},`,
+    `"grower":{"batch_kg":1000,"limits":{"protein":{"min":17}},`,
+    `  "ingredients":{"corn":{"kg":690},"base":{"kg":300},"premix":{"kg":10}}}}}`,
+  ].join("\n")
+  premix = released("premix", [("soy", 80), ("salt", 20)])
+  base = released("base", [("soy", 450), ("premix", 50)])
+  grower = released("grower", [("corn", 690), ("base", 300), ("premix", 10)])
+  approvals = [premix, base, grower].map(release => approval_line(release))
+  mixes: List<(Str, Str, Kg)> = [(premix, "premix", 40), (base, "base", 300)]
+  rest: List<Text> = [drawn_from_a("salt", 8), drawn_from_a("soy", 302)]
+  draws = [drawn("corn", 690, [("a", 172.5), ("b", 517.5)])] + rest
+  at_the_mill(() => {
+    write_file("plant.json", plant_text)
+    deliveries = delivery("corn", "b", 30_000, 8)
+      + delivery("corn", "a", 10_000, 9)
+      + delivery("soy", "a", 5000, 48)
+      + delivery("salt", "a", 100, 0)
+    expect output_for(
+      deliveries + [
+        schedule_line("b1", "grower"),
+        schedule_line("b2", "grower"),
+        inventory_line("soy"),
+        start_batch("b1"),
+        start_batch("b1"),
+        inventory_line("corn"),
+      ]
+    )
+      == [
+        hold_line("premix", listed(["the bin soy is empty", "the bin salt is empty"])),
+        hold_line("base", listed(["the bin soy is empty", "the mix premix is held"])),
+        hold_line("grower", listed([
+          "the bin corn is empty",
+          "the mix base is held",
+          "the mix premix is held",
+        ])),
+      ]
+        + accepted_lines(1, 10)
+        + [
+          inventory_reply(11, "soy", 5000, planned: 604, lots: [("a", 5000)]),
+          ticket_line(12, "b1", grower, mixes, draws),
+          ticket_line(13, "b1", grower, mixes, draws),
+          inventory_reply(14, "corn", 39_310, planned: 690, lots: [("a", 9827.5), ("b", 29_482.5)]),
+        ]
+        + approvals
+
+    expect output_for([
+      start_batch("b1"),
+      finish_line("b1"),
+      `{"type":"cancel","batch":"b2"}`,
+      inventory_line("soy"),
+      stock_line("corn", "a", 0),
+      stock_line("corn", "b", 29_000),
+      schedule_line("b1", "grower"),
+      start_batch("b1"),
+      inventory_line("corn"),
+      inventory_line("salt"),
+    ])
+      == approvals + [
+        ticket_line(1, "b1", grower, mixes, draws),
+        accepted_line(2),
+        accepted_line(3),
+        inventory_reply(4, "soy", 4698, planned: 0, lots: [("a", 4698)]),
+        accepted_line(5),
+        accepted_line(6),
+        accepted_line(7),
+        ticket_line(8, "b1", grower, mixes, [drawn("corn", 690, [("b", 690)])] + rest),
+        inventory_reply(9, "corn", 28_310, planned: 0, lots: [("b", 28_310)]),
+        inventory_reply(10, "salt", 84, planned: 0, lots: [("a", 84)]),
+      ]
+  })
+}
+
+test "a start that's short takes nothing and stays planned, and exactly enough is enough" {
+  plant_text = [
+    `{"nutrients":["protein"],"bins":{"soy":{},"corn":{}},"recipes":{`,
+    `"grower":{"batch_kg":1000,"limits":{"protein":{"min":17}},`,
+    `  "ingredients":{"soy":{"kg":300},"corn":{"kg":700}}}}}`,
+  ].join("\n")
+  grower = released("grower", [("soy", 300), ("corn", 700)])
+  short_of_corn = "the bin corn has 699.5 kg, and the batch needs 700 kg"
+  at_the_mill(() => {
+    write_file("plant.json", plant_text)
+    expect output_for(
+      delivery("corn", "a", 699.5, 9) + delivery("soy", "a", 299.999, 48) + [
+        schedule_line("b1", "grower"),
+        start_batch("b1"),
+        stock_line("soy", "a", 400),
+        start_batch("b1"),
+        inventory_line("soy"),
+        inventory_line("corn"),
+      ]
+    )
+      == [hold_line("grower", listed(["the bin soy is empty", "the bin corn is empty"]))]
+        + accepted_lines(1, 5)
+        + [
+          refused_line(6, listed([
+            short_of_corn,
+            "the bin soy has 299.999 kg, and the batch needs 300 kg",
+          ])),
+          accepted_line(7),
+          refused_line(8, short_of_corn),
+          inventory_reply(9, "soy", 400, planned: 300, lots: [("a", 400)]),
+          inventory_reply(10, "corn", 699.5, planned: 700, lots: [("a", 699.5)]),
+          approval_line(grower),
+        ]
+
+    draws = [drawn("corn", 700, [("a", 699.5), ("b", 0.5)]), drawn_from_a("soy", 300)]
+    expect output_for(
+      delivery("corn", "b", 0.5, 8) + [
+        schedule_line("b2", "grower"),
+        start_batch("b1"),
+        start_batch("b2"),
+        inventory_line("corn"),
+        stock_line("soy", "new", 50),
+        inventory_line("soy"),
+        inventory_line("grower"),
+        stock_line("soy", "new", 0),
+        stock_line("corn", "a", 1000),
+        start_batch("b2"),
+      ]
+    )
+      == [approval_line(grower)] + accepted_lines(1, 3) + [
+        ticket_line(4, "b1", grower, [], draws),
+        refused_line(5, "the bin corn is empty"),
+        inventory_reply(6, "corn", 0, planned: 0, lots: []),
+        accepted_line(7),
+        inventory_reply(8, "soy", 150, planned: 0, lots: [("a", 100), ("new", 50)]),
+        refused_line(9, "no bin is named grower"),
+        accepted_line(10),
+        accepted_line(11),
+        refused_line(12, "the bin soy has 100 kg, and the batch needs 300 kg"),
+      ]
+
+    expect Exec.calls.is_empty()
+  })
+}
+
+test "spare grams go by remainder and then by name, among a mix's ingredients and a bin's lots" {
+  plant_text = [
+    `{"nutrients":["protein"],"bins":{"wheat":{},"corn":{},"soy":{},"oats":{}},"recipes":{`,
+    `"base":{"batch_kg":300,"ingredients":{"wheat":{"kg":100},"soy":{"kg":100},"oats":{"kg":100}}},`,
+    `"layer":{"batch_kg":1000,"ingredients":{"corn":{"kg":800},"base":{"kg":200}}}}}`,
+  ].join("\n")
+  base = released("base", [("wheat", 100), ("soy", 100), ("oats", 100)])
+  feed = released("layer", [("corn", 800), ("base", 200)])
+  deliveries = [
+    delivery("corn", "a9", 1000, 9),
+    delivery("corn", "a10", 1000, 9),
+    delivery("corn", "B", 1000, 9),
+    delivery("soy", "a", 2000, 48),
+    delivery("soy", "b", 1000, 48),
+    delivery("soy", "c", 4000, 48),
+    delivery("oats", "a", 0.001, 11),
+    delivery("oats", "b", 500, 11),
+    delivery("wheat", "a", 500, 12),
+  ].flat_map(lines => copy lines)
+  at_the_mill(() => {
+    write_file("plant.json", plant_text)
+    expect output_for(
+      deliveries + [schedule_line("b1", "layer"), start_batch("b1"), inventory_line("oats")]
+    )
+      == [
+        hold_line("base", listed([
+          "the bin wheat is empty",
+          "the bin soy is empty",
+          "the bin oats is empty",
+        ])),
+        hold_line("layer", listed(["the bin corn is empty", "the mix base is held"])),
+      ]
+        + accepted_lines(1, 19)
+        + [
+          ticket_line(
+            20,
+            "b1",
+            feed,
+            [(base, "base", 200)],
+            [
+              drawn("corn", 800, [("B", 266.667), ("a10", 266.667), ("a9", 266.666)]),
+              drawn("oats", 66.667, [("b", 66.667)]),
+              drawn("soy", 66.667, [("a", 19.048), ("b", 9.524), ("c", 38.095)]),
+              drawn_from_a("wheat", 66.666),
+            ],
+          ),
+          inventory_reply(21, "oats", 433.334, planned: 0, lots: [("a", 0.001), ("b", 433.333)]),
+          approval_line(base),
+          approval_line(feed),
+        ]
+  })
+}
+
+const simple_grower = released("grower", [("corn", 800), ("soy", 200)])
+
+fn simple_ticket_line(line: Int, batch: Str) -> Text {
+  ticket_line(line, batch, simple_grower, [], [drawn_from_a("corn", 800), drawn_from_a("soy", 200)])
+}
+
+test "grain that a batch has used no longer counts in the average" {
+  poor = "protein is 16.48%, below the minimum of 17%"
+  at_the_mill(() => {
+    write_file("plant.json", simple_plant)
+    expect output_for(
+      delivery("corn", "a", 1000, 11)
+        + delivery("soy", "a", 5000, 48)
+        + [schedule_line("b1", "grower"), schedule_line("b2", "grower"), start_batch("b1")]
+        + delivery("corn", "b", 800, 8)
+        + [start_batch("b2"), inventory_line("corn")]
+    )
+      == [hold_line("grower", listed(["the bin corn is empty", "the bin soy is empty"]))]
+        + accepted_lines(1, 6)
+        + [
+          simple_ticket_line(7, "b1"),
+          accepted_line(8),
+          accepted_line(9),
+          refused_line(10, poor),
+          inventory_reply(11, "corn", 1000, planned: 0, lots: [("a", 200), ("b", 800)]),
+          hold_line("grower", poor),
+        ]
+  })
+}
+
+test "a batch that was mixing before batches drew from the bins takes nothing" {
+  old_state = [
+    `{"bins":{"corn":{"a":{"kg":1000,"analysis":{"revision":1,"percent":{"protein":11}}}},`,
+    `  "soy":{"a":{"kg":5000,"analysis":{"revision":1,"percent":{"protein":48}}}}},`,
+    `"recipes":{"grower":{"written":{"corn":800,"soy":200},"current":{"corn":800,"soy":200}}},`,
+    `"planned":{"b2":{"recipe":"grower","at":"2027-01-08T10:00:00.000Z"},`,
+    `  "b3":{"recipe":"gone","at":"2027-01-08T11:00:00.000Z"}},`,
+    `"mixing":{"b1":{"feed":F,"mixes":[]}}}`.replace("F", simple_grower),
+  ].join("\n")
+  old_ticket =
+    `{"type":"mixing","line":1,"batch":"b1","feed":F,"mixes":[]}`.replace("F", simple_grower)
+  is_saved_again = each(false, true)
+  at_the_mill(() => {
+    write_file("plant.json", simple_plant)
+    write_file("state/mill.json", old_state)
+    if is_saved_again { _ = output_for([]) }
+    expect output_for([
+      start_batch("b1"),
+      inventory_line("corn"),
+      start_batch("b2"),
+      finish_line("b1"),
+      inventory_line("corn"),
+    ])
+      == [
+        approval_line(simple_grower),
+        old_ticket,
+        inventory_reply(2, "corn", 1000, planned: 800, lots: [("a", 1000)]),
+        simple_ticket_line(3, "b2"),
+        accepted_line(4),
+        inventory_reply(5, "corn", 200, planned: 0, lots: [("a", 200)]),
+      ]
+  })
+}
