@@ -1004,3 +1004,63 @@ test "a batch that was mixing before batches drew from the bins takes nothing" {
       ]
   })
 }
+
+test "whatever fails, a batch's draws are taken once, from all of its bins or from none" {
+  stock = [inventory_line("corn"), inventory_line("salt")]
+  after_b1 = [
+    inventory_reply(1, "corn", 9300, planned: 700, lots: [("a", 9300)]),
+    inventory_reply(2, "salt", 494, planned: 6, lots: [("a", 494)]),
+  ]
+  after_b2 = [
+    inventory_reply(1, "corn", 8600, planned: 0, lots: [("a", 8600)]),
+    inventory_reply(2, "salt", 488, planned: 0, lots: [("a", 488)]),
+  ]
+  at_the_mill(() => {
+    expect run_command(arguments, input: morning).exit_code == 0
+    var seen = List<Text>()
+    simulate(() => {
+      for _ in 0..2 {
+        seen.extend(tickets(run_command(arguments, input: start_batch("b2")).stdout))
+      }
+    })
+
+    found = output_for(stock)
+    expect found.last_items(2) == after_b2 or (seen.is_empty() and found.last_items(2) == after_b1)
+    expect tickets(output_for([start_batch("b2")]).join("\n")) == ["b2 700.000"]
+    expect output_for(stock).last_items(2) == after_b2
+  })
+}
+
+test "a batch keeps its draws after its recipe and a bin that it emptied have left the plant" {
+  at_the_mill(() => {
+    write_file("plant.json", simple_plant)
+    deliveries = delivery("corn", "a", 800, 11) + delivery("soy", "a", 500, 48)
+    started = output_for(deliveries + [schedule_line("b1", "grower"), start_batch("b1")])
+    expect started.has(simple_ticket_line(6, "b1"))
+    write_file("plant.json", `{"nutrients":[],"bins":{"soy":{}},"recipes":{}}`)
+    expect output_for([start_batch("b1"), inventory_line("soy")]) == [
+      simple_ticket_line(1, "b1"),
+      inventory_reply(2, "soy", 300, planned: 0, lots: [("a", 300)]),
+    ]
+  })
+}
+
+test "the largest batches are planned and drawn exactly, from a bin that holds more than a lot can" {
+  most = Kg.units(Int.max_value())
+  at_the_mill(() => {
+    write_file(
+      "plant.json",
+      `{"nutrients":[],"bins":{"corn":{}},"recipes":{`
+        + `"all":{"batch_kg":K,"ingredients":{"corn":{"kg":K}}}}}`.replace("K", "{most}"),
+    )
+    told = output_for(
+      delivery("corn", "a", most, 9)
+        + delivery("corn", "b", most, 9)
+        + ["b1", "b2", "b3"].map(batch => schedule_line(batch, "all"))
+        + [inventory_line("corn"), start_batch("b1"), start_batch("b2"), start_batch("b3")]
+    )
+    halves = drawn("corn", most, [("a", 4611686018427387.904), ("b", 4611686018427387.903)])
+    expect told[8].contains(`"kg":18446744073709551.614,"planned_kg":27670116110564327.421,`)
+    expect told[9].contains(halves) and told[11] == refused_line(11, "the bin corn is empty")
+  })
+}

@@ -1,6 +1,8 @@
 #!/usr/bin/env python3
 """Runs the built program, $PROGRAM, on a large mill: 50 bins, 8 nutrients, 500 feeds, mixes nested
-200 deep, and 5,000 deliveries. The last one puts 10 feeds outside their limits."""
+200 deep, and 5,000 deliveries. The last one puts 10 feeds outside their limits. Then it
+mixes a batch of every feed."""
+import collections
 import json
 import os
 import pathlib
@@ -64,3 +66,34 @@ messages = run([{"type": "stock", "bin": "bin0", "lot": "poor", "kg": 0}] + rese
 assert sum(message["type"] == "accepted" for message in messages) == len(resets) + 1
 verdicts = {message["recipe"]: message for message in run([])}
 assert all(as_written in verdicts[f"feed{n}"]["weights"] for n in range(FEEDS))
+
+
+def grams(kg):
+    return round(kg * 1000)
+
+
+def take_inventory():
+    replies = [each for each in run([{"type": "inventory", "bin": name} for name in bins]) if "line" in each]
+    lots = {(each["bin"], lot["lot"]): grams(lot["kg"]) for each in replies for lot in each["lots"]}
+    return lots, {each["bin"]: grams(each["planned_kg"]) for each in replies}
+
+
+# A batch of every feed takes just what was planned, and each lot falls by just its draws.
+feeds = [f"feed{n}" for n in range(FEEDS)]
+run([{"type": "stock", "bin": "soy", "lot": "a", "kg": 200_000}])
+run([{**booking, "batch": name, "recipe": name} for name in feeds])
+lots, planned = take_inventory()
+steps = [{"type": step, "batch": name} for name in feeds for step in ["start", "finish"]]
+tickets = [each for each in run(steps) if each["type"] == "mixing"]
+assert len(tickets) == FEEDS
+
+drawn = collections.Counter()
+for ticket in tickets:
+    assert sum(grams(draw["kg"]) for draw in ticket["draws"]) == 1_000_000
+    for draw in ticket["draws"]:
+        for lot in draw["lots"]:
+            lots[draw["bin"], lot["lot"]] -= grams(lot["kg"])
+            drawn[draw["bin"]] += grams(lot["kg"])
+
+assert drawn == planned
+assert take_inventory() == (lots, dict.fromkeys(bins, 0))
