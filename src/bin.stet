@@ -145,7 +145,32 @@ pub fn Bin.draw(edit self, kg: Kg) -> Draw {
 
   stock = @stock()
   var lots = List<LotWeight>()
-  for at, given in share(kg, stock.map(held => held.kg)) {
+  shares = share(kg, stock.map(held => held.kg))
+  spec before = old @lots
+  for at, given in shares {
+    invariant @lots.size == before.size and @setup == old @setup
+    invariant lots.sum(part => part.kg.units) == shares[..at].sum(part => part.units)
+    invariant grams_in(@lots.values())
+      == grams_in(before.values()) - lots.sum(part => part.kg.units)
+    invariant are_in_order(lots)
+    invariant every part in lots {
+      part.kg > 0
+        and before.has(part.lot)
+        and every later in at..stock.size { part.lot < stock[later].lot }
+    }
+
+    invariant every place, held in stock {
+      @lots.get(held.lot) is some(now)
+        and now.kg.units == held.kg.units - (if place < at { shares[place].units } else { 0 })
+    }
+
+    invariant every name, lot in before {
+      @lots.get(name) is some(now)
+        and identical(now.analysis, lot.analysis)
+        and now.kg <= lot.kg
+        and is_fall_listed(lots, name, lot.kg.units - now.kg.units)
+    }
+
     if given == 0 { continue }
     @lots[stock[at].lot].kg -= given
     lots.push(LotWeight { lot: stock[at].lot, kg: given })
@@ -202,6 +227,12 @@ pub fn Bin.stock(self) -> List<LotWeight> {
 
   var stock = List<LotWeight>()
   for name, lot in @lots {
+    invariant stock.all_distinct(held => held.lot)
+      and every held in stock { not _rest.has(held.lot) }
+    invariant every seen, known in @lots {
+      _rest.has(seen) or known.kg == 0 or any held in stock { held.lot == seen }
+    }
+
     if lot.kg > 0 { stock.push(LotWeight { lot: name, kg: lot.kg }) }
   }
 

@@ -189,7 +189,25 @@ pub fn Book.draw(edit self, needs: [Kg]) -> List<Draw> {
   claim result.sum(draw => draw.kg.units) == needs.sum(kg => kg.units)
 
   var draws = List<Draw>()
+  spec before = old @bins
   for at, kg in needs {
+    invariant @bins.size == before.size
+      and every later in at..before.size { identical(@bins[later], before[later]) }
+    invariant draws.all_distinct(draw => draw.bin)
+    invariant every draw in draws {
+      any done in 0..at { needs[done] > 0 and before[done].setup.name == draw.bin }
+    }
+
+    invariant every done in 0..at {
+      if needs[done] == 0 {
+        identical(@bins[done], before[done])
+      } else {
+        any draw in draws {
+          draw.kg == needs[done] and @bins[done].gave(before[done], draw)
+        }
+      }
+    }
+
     if kg > 0 { draws.push(@bins[at].draw(kg)) }
   }
 

@@ -7,11 +7,13 @@ import ./sharing { share }
 // A weight for each of the book's bins, and for each of its recipes.
 pub data Needs { bins: List<Kg>, recipes: List<Kg> }
 
+spec fn grams(weights: [Kg]) -> Int { weights.sum(kg => kg.units) }
+
 pub fn Needs.new(book: Book, feed: Size) -> Needs {
   require feed < book.formulas.size
   spec batch_kg = book.formulas[feed].recipe.batch_kg
   claim result.bins.size == book.bins.size and result.recipes.size == book.formulas.size
-  claim result.bins.sum(kg => kg.units) == batch_kg.units
+  claim grams(result.bins) == batch_kg.units
 
   var needs = Needs {
     bins: List.filled(book.bins.size, Kg(0)),
@@ -21,16 +23,35 @@ pub fn Needs.new(book: Book, feed: Size) -> Needs {
   // A mix comes before all of its users, so its total is complete by the time that it's shared.
   needs.recipes[feed] = book.formulas[feed].recipe.batch_kg
   for at, formula in reverse book.formulas {
-    if needs.recipes[at] > 0 { needs.add_ingredients(formula, needs.recipes[at]) }
+    invariant needs.bins.size == book.bins.size and needs.recipes.size == book.formulas.size
+    invariant grams(needs.bins) + grams(needs.recipes[..at]) == batch_kg.units
+
+    if needs.recipes[at] > 0 { needs.add_ingredients(formula, at) }
   }
 
   needs
 }
 
-fn Needs.add_ingredients(edit self, formula: Formula, total: Kg) {
+// Shares the recipe's total among its ingredients.
+fn Needs.add_ingredients(edit self, formula: Formula, recipe: Size) {
+  proved require recipe < @recipes.size
+  proved require every ingredient in formula.recipe.ingredients {
+    if ingredient.source is :mix(mix) { mix < recipe }
+  }
+
+  spec before = old self
+  claim @bins.size == before.bins.size and @recipes.size == before.recipes.size
+  claim grams(@bins) + grams(@recipes[..recipe])
+    == grams(before.bins) + grams(before.recipes[..recipe]) + before.recipes[recipe].units
+
   ingredients = formula.recipe.ingredients
   order = List.filled_by(ingredients.size, at => at).sorted_by(at => ingredients[at].name[..])
-  for place, kg in share(total, order.map(at => formula.portions[at].kg)) {
+  shares = share(@recipes[recipe], order.map(at => formula.portions[at].kg))
+  for place, kg in shares {
+    invariant @bins.size == before.bins.size and @recipes.size == before.recipes.size
+    invariant grams(@bins) + grams(@recipes[..recipe])
+      == grams(before.bins) + grams(before.recipes[..recipe]) + grams(shares[..place])
+
     match ingredients[order[place]].source {
       :bin(bin) => @bins[bin] += kg
       :mix(mix) => @recipes[mix] += kg
