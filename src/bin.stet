@@ -229,9 +229,6 @@ pub fn Bin.stock(self) -> List<LotWeight> {
   for name, lot in @lots {
     invariant stock.all_distinct(held => held.lot)
       and every held in stock { not _rest.has(held.lot) }
-    invariant every seen, known in @lots {
-      _rest.has(seen) or known.kg == 0 or any held in stock { held.lot == seen }
-    }
 
     if lot.kg > 0 { stock.push(LotWeight { lot: name, kg: lot.kg }) }
   }

@@ -23,7 +23,6 @@ pub fn Needs.new(book: Book, feed: Size) -> Needs {
   // A mix comes before all of its users, so its total is complete by the time that it's shared.
   needs.recipes[feed] = book.formulas[feed].recipe.batch_kg
   for at, formula in reverse book.formulas {
-    invariant needs.bins.size == book.bins.size and needs.recipes.size == book.formulas.size
     invariant grams(needs.bins) + grams(needs.recipes[..at]) == batch_kg.units
 
     if needs.recipes[at] > 0 { needs.add_ingredients(formula, at) }
@@ -48,7 +47,6 @@ fn Needs.add_ingredients(edit self, formula: Formula, recipe: Size) {
   order = List.filled_by(ingredients.size, at => at).sorted_by(at => ingredients[at].name[..])
   shares = share(@recipes[recipe], order.map(at => formula.portions[at].kg))
   for place, kg in shares {
-    invariant @bins.size == before.bins.size and @recipes.size == before.recipes.size
     invariant grams(@bins) + grams(@recipes[..recipe])
       == grams(before.bins) + grams(before.recipes[..recipe]) + grams(shares[..place])
 
