@@ -2,9 +2,9 @@
 
 ## Open questions
 - Should limits allow for sharing to the gram? The ticket says that they're judged as before, on the
-  approved weights and the bins' averages. What's drawn can be up to a gram from each exact share, so
-  a batch of a recipe that's right on a limit can be outside it by that much. It matters most for a
-  trace ingredient, of which a batch needs only a few grams.
+  approved weights and the bins' averages. Each share of a mix or a bin is then rounded by up to a
+  gram, so what's drawn for a recipe that's right on a limit can be just outside it. It matters most
+  for a trace ingredient, of which a batch needs only a few grams.
 
 ## Rules that must always hold
 1. A recipe is released only if it meets every limit under the latest accepted analyses, and so
