@@ -1,14 +1,15 @@
 # Notes
 
 ## Open questions
-- Should limits allow for sharing to the gram? The ticket says that they're judged as before, on the
-  approved weights and the bins' averages. Each share of a mix or a bin is then rounded by up to a
-  gram, so what's drawn for a recipe that's right on a limit can be just outside it. It matters most
-  for a trace ingredient, of which a batch needs only a few grams.
+- Should a batch start if sharing its own `kg` to the gram takes its feed outside a nutrient limit?
+  The ticket lifts only `min_kg` and `max_kg`, and accepts rounding only within mixes and bins. So
+  rule 1 stands, and the start is refused. That can happen to a batch of any size if its recipe is
+  right on a limit, as a solver may leave it, and the mill then has to schedule another weight.
 
 ## Rules that must always hold
 1. A recipe is released only if it meets every limit under the latest accepted analyses, and so
-   does every mix within it.
+   does every mix within it. A batch with its own `kg` meets the nutrient limits with the feed
+   weights on its ticket. Sharing a mix's `make` or a bin's draw to the gram isn't judged.
 2. A released recipe's weights add up exactly to the batch weight.
 3. A batch that's already mixing never changes.
 4. A solver's answer that's still valid is used, however old the figures that it was made for.
@@ -33,6 +34,9 @@
     falls by exactly its draw, once, even if the worker is killed.
 18. No batch starts without enough in every bin, and no lot ever gives more than it holds.
 19. Each lot's draw is less than a gram from its exact share of the bin's total.
+20. A batch that starts with its own `kg` has feed weights that add up to exactly that, and so do its
+    draws.
+21. A batch's `kg` never changes its recipe's weights, or another batch's size.
 
 ## Other rules
 - Events take effect in the order of their lines. A batch starts on the figures from before its
@@ -55,9 +59,13 @@
   recipes that draw on it are held.
 - A mix is made fresh for each batch, so its figures come from what's in the bins now. A premix
   that's made ahead and stored should be listed as a bin, and analyzed.
-- A recipe has one batch weight, and its approved weights are never scaled or rounded. So `mixes`
-  gives each mix at its own batch weight, and `make` says how much of it the batch needs. A mix whose
-  share rounds down to nothing is still in both, with 0 kg to make.
+- Only the `feed` of a batch with its own `kg` is scaled. `mixes` gives each mix at its own batch
+  weight, and `make` says how much of it the batch needs. A mix whose share rounds down to nothing,
+  in the feed or in another mix, is still in both, with 0 kg to make.
+- A batch of a held recipe can't start, even if its own `kg` would round to weights within the limits.
+- A batch whose own `kg` rounds to weights outside a limit is refused for that, before any shortage.
+  It holds no recipe, goes to no solver, and still counts in `planned_kg`.
+- A `kg` of `null` is refused in a `schedule`, as it is in a `stock` event.
 - Limits apply to the feed as it's mixed, and not to its dry matter.
 - Rounding can hold a recipe, or rule out a solver's answer or a reset, that's exactly on a limit or
   within it by less than 0.000001 of a percentage point for each level of bins and mixes. It never
