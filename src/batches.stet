@@ -68,7 +68,7 @@ pub spec fn Batches.should_start(self, book: Book, batch: Str) -> Bool {
   @planned.get(batch) is some(plan)
     and book.find_recipe(plan.recipe) is some(recipe)
     and book.formulas[recipe].is_approved()
-    and book.has_enough(Needs(book, recipe).bins)
+    and book.has_enough(Needs(book, recipe, book.formulas[recipe].recipe.batch_kg).bins)
 }
 
 // The batch is mixing with this ticket, which it either had already or has just been issued.
@@ -95,7 +95,7 @@ pub spec fn Batches.drew(self, before: Book, book: Book, batch: Str, ticket: Tic
   ticket.draws is some(draws)
     and draws.sum(draw => draw.kg.units) == ticket.feed.batch_kg.units
     and before.find_recipe(ticket.feed.recipe) is some(recipe)
-    and book.gave(before, Needs(before, recipe).bins, draws)
+    and book.gave(before, Needs(before, recipe, ticket.feed.batch_kg).bins, draws)
 }
 
 // Starting a batch again returns the same ticket, in case the mill missed it.
@@ -112,7 +112,7 @@ pub fn Batches.start(edit self, edit book: Book, batch: Str) -> Ticket {
   recipe = book.find_recipe(plan.recipe) else fail BatchRefusal.unknown_recipe(plan.recipe)
   if not book.formulas[recipe].is_approved() { fail BatchRefusal.held(recipe) }
 
-  needs = Needs(book, recipe)
+  needs = Needs(book, recipe, book.formulas[recipe].recipe.batch_kg)
   shortages = book.shortages(needs.bins)
   if not shortages.is_empty() { fail BatchRefusal.short(shortages) }
 
@@ -153,7 +153,7 @@ pub fn Batches.planned_grams(self, book: Book, bin: Size) -> i128 {
   for _, plan in @planned { counts.increment(plan.recipe) }
   for feed, formula in book.formulas {
     if formula.is_approved() and counts.get(formula.recipe.name) is some(count) {
-      total += i128(count) * Needs(book, feed).bins[bin].units
+      total += i128(count) * Needs(book, feed, formula.recipe.batch_kg).bins[bin].units
     }
   }
 

@@ -3,6 +3,7 @@ import json { Json }
 import ./blend { Kg, Portion, Profile, blend }
 import ./check { Fault, find_faults, meets_limits }
 import ./recipe { Recipe }
+import ./sharing { share }
 
 pub type Formula {
   pub readonly recipe: Frozen<Recipe>,
@@ -77,6 +78,17 @@ pub spec fn Formula.as_written(self) -> [Portion] {
     kg: @recipe.ingredients[at].kg,
     profile: @portions[at].profile,
   })
+}
+
+// Shares the total in proportion to these weights, and keeps the ingredients' order.
+pub fn Formula.shares(self, total: Kg) -> List<Kg> {
+  claim result.size == @portions.size and result.sum(kg => kg.units) == total.units
+
+  ingredients = @recipe.ingredients
+  order = List.filled_by(ingredients.size, at => at).sorted_by(at => ingredients[at].name[..])
+  var weights = List.filled(order.size, Kg(0))
+  for place, kg in share(total, order.map(at => @portions[at].kg)) { weights[order[place]] = kg }
+  weights
 }
 
 pub fn Formula.weights_by_name(self) -> Map<Text, Kg> {

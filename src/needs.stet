@@ -2,16 +2,14 @@
 import ./blend { Kg }
 import ./book { Book }
 import ./formula { Formula }
-import ./sharing { share }
 
 // A weight for each of the book's bins, and for each of its recipes.
 pub data Needs { bins: List<Kg>, recipes: List<Kg> }
 
 spec fn grams(weights: [Kg]) -> Int { weights.sum(kg => kg.units) }
 
-pub fn Needs.new(book: Book, feed: Size) -> Needs {
+pub fn Needs.new(book: Book, feed: Size, batch_kg: Kg) -> Needs {
   require feed < book.formulas.size
-  spec batch_kg = book.formulas[feed].recipe.batch_kg
   claim result.bins.size == book.bins.size and result.recipes.size == book.formulas.size
   claim grams(result.bins) == batch_kg.units
 
@@ -21,7 +19,7 @@ pub fn Needs.new(book: Book, feed: Size) -> Needs {
   }
 
   // A mix comes before all of its users, so its total is complete by the time that it's shared.
-  needs.recipes[feed] = book.formulas[feed].recipe.batch_kg
+  needs.recipes[feed] = batch_kg
   for at, formula in reverse book.formulas {
     invariant grams(needs.bins) + grams(needs.recipes[..at]) == batch_kg.units
 
@@ -43,14 +41,12 @@ fn Needs.add_ingredients(edit self, formula: Formula, recipe: Size) {
   claim grams(@bins) + grams(@recipes[..recipe])
     == grams(before.bins) + grams(before.recipes[..recipe]) + before.recipes[recipe].units
 
-  ingredients = formula.recipe.ingredients
-  order = List.filled_by(ingredients.size, at => at).sorted_by(at => ingredients[at].name[..])
-  shares = share(@recipes[recipe], order.map(at => formula.portions[at].kg))
-  for place, kg in shares {
+  shares = formula.shares(@recipes[recipe])
+  for at, kg in shares {
     invariant grams(@bins) + grams(@recipes[..recipe])
-      == grams(before.bins) + grams(before.recipes[..recipe]) + grams(shares[..place])
+      == grams(before.bins) + grams(before.recipes[..recipe]) + grams(shares[..at])
 
-    match ingredients[order[place]].source {
+    match formula.recipe.ingredients[at].source {
       :bin(bin) => @bins[bin] += kg
       :mix(mix) => @recipes[mix] += kg
     }
