@@ -2,7 +2,7 @@
 import json { Json }
 import ./blend { Kg, Portion, Profile, blend }
 import ./check { Fault, find_faults, meets_limits }
-import ./recipe { Recipe }
+import ./recipe { BatchKg, Recipe }
 import ./sharing { share }
 
 pub type Formula {
@@ -89,6 +89,12 @@ pub fn Formula.shares(self, total: Kg) -> List<Kg> {
   var weights = List.filled(order.size, Kg(0))
   for place, kg in share(total, order.map(at => @portions[at].kg)) { weights[order[place]] = kg }
   weights
+}
+
+// The same proportions at another batch weight. They're rounded to the gram, so they're judged
+// anew.
+pub fn Formula.scaled(self, kg: BatchKg) -> Formula {
+  Formula(Frozen.of(@recipe.resized(kg)), @reweighed(@shares(kg)))
 }
 
 pub fn Formula.weights_by_name(self) -> Map<Text, Kg> {
