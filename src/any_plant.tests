@@ -39,6 +39,8 @@ type Milestone =
   | shortage
   | lots_shared
   | bin_emptied
+  | own_weight
+  | spoiled_by_rounding
 
 type Trial {
   rng: Rng,
@@ -64,6 +66,12 @@ fn draw_result(edit rng: Rng, bin: Str, lot: Str, revision: Int) -> Event {
   :analysis(LabResult { bin, lot, revision, percent })
 }
 
+// A recipe's own batch weighs up to 28 grams.
+fn draw_batch_kg(edit rng: Rng) -> Kg? {
+  if rng.chance(0.5) { return none }
+  Kg.units(pick(edit rng, [rng.below(4), rng.below(30), rng.below(300)]))
+}
+
 fn draw_event(edit rng: Rng, step: Int) -> Event {
   (bin, lot, batch) = (pick(edit rng, bin_names), "lot{rng.below(3)}", "batch{rng.below(4)}")
   match rng.below(12) {
@@ -73,6 +81,7 @@ fn draw_event(edit rng: Rng, step: Int) -> Event {
       batch,
       recipe: pick(edit rng, recipe_names),
       at: Moment.epoch() + 1h * rng.between(-1, 2),
+      kg: draw_batch_kg(edit rng),
     })
     8..=9 => :start(BatchName { batch })
     10 => :finish(BatchName { batch })
@@ -86,7 +95,7 @@ fn Trial.send(edit self, event: Event) {
   match reply {
     :refused(refused) => {
       expect not is_accepted
-      if event is :start(named) { @check_shortages(named.batch, refused.reasons) }
+      if event is :start(named) { @check_refused_start(named.batch, refused.reasons) }
     }
     :accepted(_) => expect is_accepted and event is not :start(_) | :inventory(_)
     :inventory(inventory) => {
@@ -130,6 +139,10 @@ fn Trial.check_ticket(edit self, ticket: Mixing) {
   }
 
   expect unmade.is_empty()
+  if @model.plant.recipes.get(expected.feed)?.batch_kg is some(kg) and kg != ticket.feed.batch_kg {
+    @reached.add(:own_weight)
+  }
+
   if ticket.mixes.any(mix => not weights_of(ticket.feed).has(mix.recipe)) {
     @reached.add(:nested_ticket)
   }
@@ -147,11 +160,16 @@ fn Trial.check_draws(edit self, ticket: Mixing) {
   if expected.draws.any((bin, _) => @model.stock(bin).is_empty()) { @reached.add(:bin_emptied) }
 }
 
-// An approved recipe is refused for its shortages, and a held one never is.
-fn Trial.check_shortages(edit self, batch: Str, reasons: [Text]) {
-  if @model.planned.get(batch)?.recipe is some(feed) and @model.is_approved(feed) {
-    expect reasons == @model.shortages(feed)
-    @reached.add(:shortage)
+// A batch that's within its limits is refused for its shortages, and no other is.
+fn Trial.check_refused_start(edit self, batch: Str, reasons: [Text]) {
+  if @model.planned.get(batch) is some(plan) and @model.is_approved(plan.recipe) {
+    if @model.is_spoiled_by_rounding(plan) {
+      expect reasons.all(reason => nutrient_names.any(name => reason.starts_with("{name} is ")))
+      @reached.add(:spoiled_by_rounding)
+    } else {
+      expect reasons == @model.shortages(plan)
+      @reached.add(:shortage)
+    }
   } else {
     expect not reasons.any(reason => reason.contains("the batch needs"))
   }
@@ -227,6 +245,16 @@ fn Trial.mix_every_recipe(edit self) {
     @send(:start(BatchName { batch: recipe }))
     @check_queue()
     @check_verdicts()
+  }
+}
+
+// Chance alone seldom starts a batch that's small enough for rounding to take it outside a limit.
+fn Trial.mix_samples(edit self) {
+  for recipe in @model.plant.recipes.keys() {
+    kg = Kg.units(@rng.between(1, 2))
+    @send(:schedule(Booking { batch: "sample", recipe, at: Moment.epoch(), kg }))
+    @send(:start(BatchName { batch: "sample" }))
+    @send(:finish(BatchName { batch: "sample" }))
   }
 }
 
@@ -358,6 +386,7 @@ fn run_trial(seed: u64) -> Set<Milestone> {
     trial.send(:stock(Stock { bin, lot: "lot0", kg: 1 }))
   }
 
+  trial.mix_samples()
   for step in 0..110 {
     trial.take_step(step)
     if trial.rng.chance(0.3) { continue }  // The next step arrives along with this one.
@@ -365,6 +394,7 @@ fn run_trial(seed: u64) -> Set<Milestone> {
     trial.check_verdicts()
   }
 
+  trial.mix_samples()
   trial.recover_grain()
   for _ in 0..12 {
     if trial.rng.chance(0.3) { trial.answer() } else { trial.reset() }
@@ -383,6 +413,6 @@ test "the worker agrees with the model on any plant" (seed: u64) {
 
 test "the trials reach the situations that matter" {
   set_time_limit(120s)
-  reached = List.filled_by(40, seed => run_trial(u64(seed)))
-  expect Milestone.all.filter(milestone => reached.count(run => run.has(milestone)) < 3) == []
+  reached = List.filled_by(120, seed => run_trial(u64(seed)))
+  expect Milestone.all.filter(milestone => reached.count(run => run.has(milestone)) < 9) == []
 }

@@ -1,13 +1,17 @@
 // The production schedule, and the batches that are mixing.
+import ./blend { Kg }
 import ./book { Book, Shortage }
+import ./check { Fault }
 import ./formula { Formula }
 import ./needs { Needs }
+import ./recipe { BatchKg }
 import ./tickets {
   MixWeight, Ticket, are_releases_of, is_approved_in, mixes_within, needed_mixes,
   ticket_is_complete,
 }
 
-pub data Plan { recipe: Text, at: Moment }
+// A batch with no `kg` has its recipe's batch weight, as that is when it starts.
+pub data Plan { recipe: Text, at: Moment, kg: BatchKg? = none }
 
 pub type Batches { pub readonly planned: Map<Text, Plan>, pub readonly mixing: Map<Text, Ticket> }
   // A batch that's mixing never changes.
@@ -17,10 +21,12 @@ pub type Batches { pub readonly planned: Map<Text, Plan>, pub readonly mixing: M
 
 pub type BatchRefusal =
   | unknown_recipe(Text)
+  | weighs_nothing
   | not_planned
   | already_mixing
   | not_mixing
   | held(recipe: Size)
+  | rounded_off_limits(recipe: Size, faults: List<Fault>)
   | short(List<Shortage>)
 
 pub fn Batches.new(
@@ -46,13 +52,26 @@ pub spec fn Batches.took_plan(self, before: Batches, batch: Str, plan: Plan?) ->
 }
 
 // Adds a batch to the schedule, or changes its plan.
-pub fn Batches.schedule(edit self, book: Book, batch: Str, plan: Plan) {
-  claim succeeds == (not (old @mixing).has(batch) and book.find_recipe(plan.recipe) is not none)
-  claim if fails { identical(self, old self) } else { @took_plan(old self, batch, plan) }
+pub fn Batches.schedule(
+  edit self,
+  book: Book,
+  batch: Str,
+  recipe: Str,
+  at: Moment,
+  kg: Kg? = none,
+) {
+  claim succeeds
+    == (not (old @mixing).has(batch) and book.find_recipe(recipe) is not none and kg != 0)
+  claim if fails {
+    identical(self, old self)
+  } else {
+    @took_plan(old self, batch, Plan { recipe, at, kg })
+  }
 
   if @mixing.has(batch) { fail BatchRefusal.already_mixing }
-  if book.find_recipe(plan.recipe) is none { fail BatchRefusal.unknown_recipe(plan.recipe) }
-  @planned[batch] = plan
+  if book.find_recipe(recipe) is none { fail BatchRefusal.unknown_recipe(recipe) }
+  if kg == 0 { fail BatchRefusal.weighs_nothing }
+  @planned[batch] = Plan { recipe, at, kg }
 }
 
 pub fn Batches.cancel(edit self, batch: Str) {
@@ -112,14 +131,18 @@ pub fn Batches.start(edit self, edit book: Book, batch: Str) -> Ticket {
   recipe = book.find_recipe(plan.recipe) else fail BatchRefusal.unknown_recipe(plan.recipe)
   if not book.formulas[recipe].is_approved() { fail BatchRefusal.held(recipe) }
 
-  needs = Needs(book, recipe, book.formulas[recipe].recipe.batch_kg)
+  kg = plan.kg else book.formulas[recipe].recipe.batch_kg
+  feed = book.formulas[recipe].scaled(kg)
+  if not feed.is_approved() { fail BatchRefusal.rounded_off_limits(recipe, feed.faults) }
+
+  needs = Needs(book, recipe, kg)
   shortages = book.shortages(needs.bins)
   if not shortages.is_empty() { fail BatchRefusal.short(shortages) }
 
   // The weights are released before the draw, which may put their recipes on hold.
   mixes = mixes_within(book, recipe)
   var ticket = Ticket {
-    feed: book.formulas[recipe].release(),
+    feed: feed.release(),
     mixes: mixes.map(mix => book.formulas[mix].release()),
     make: mixes.map(mix => MixWeight {
       recipe: book.formulas[mix].recipe.name,
@@ -149,11 +172,13 @@ pub fn Batches.finish(edit self, batch: Str) {
 
 // What the planned batches would need of the bin, if each of them were the next to start.
 pub fn Batches.planned_grams(self, book: Book, bin: Size) -> i128 {
-  var counts = Map<Text, Int>(), total: i128 = 0
-  for _, plan in @planned { counts.increment(plan.recipe) }
+  var counts = Map<Text, Map<BatchKg?, Int>>(), total: i128 = 0
+  for _, plan in @planned { counts.get_or_insert(plan.recipe, Map()).increment(plan.kg) }
   for feed, formula in book.formulas {
-    if formula.is_approved() and counts.get(formula.recipe.name) is some(count) {
-      total += i128(count) * Needs(book, feed, formula.recipe.batch_kg).bins[bin].units
+    if formula.is_approved() and counts.get(formula.recipe.name) is some(sizes) {
+      for kg, count in sizes {
+        total += i128(count) * Needs(book, feed, kg else formula.recipe.batch_kg).bins[bin].units
+      }
     }
   }
 

@@ -7,7 +7,7 @@ fn hour(count: Int) -> Moment { Moment.epoch() + 1h * count }
 
 fn one_batch(book: Book) -> Batches {
   var batches = Batches()
-  batches.schedule(book, "b1", Plan { recipe: "grower", at: hour(8) })
+  batches.schedule(book, "b1", "grower", hour(8))
   batches
 }
 
@@ -26,9 +26,7 @@ test "a ticket has a shared mix once, and leaves out one that weighs nothing" {
   )
   lots = Map.of(stocked_book().bins, bin => (bin.setup.name, bin.lots))
   var book = Book(plant.parse(edited), lots), batches = Batches()
-  for batch in ["b1", "b2"] {
-    batches.schedule(book, batch, Plan { recipe: "finisher", at: hour(8) })
-  }
+  for batch in ["b1", "b2"] { batches.schedule(book, batch, "finisher", hour(8)) }
 
   expect batches.start(edit book, "b1").mixes.map(mix => mix.recipe) == ["minerals"]
   expect book.offer(finisher, [1500, 0, 450, 50]) == []
@@ -56,15 +54,37 @@ test "a mix whose share rounds down to nothing stays on the ticket, and draws no
   expect ticket.draws is some(draws) and draws.map(draw => draw.bin) == ["corn", "soy"]
 }
 
+test "a batch's own weight is shared by the weights that are approved when it starts" {
+  var book = stocked_book(), batches = one_batch(book)
+  batches.schedule(book, "b2", "grower", hour(8), kg: 100)
+  expect book.offer(grower, [650, 350]) == []
+  expect batches.start(edit book, "b2").feed.weights.map(weight => weight.kg) == [65, 35]
+  expect batches.start(edit book, "b1").feed.weights.map(weight => weight.kg) == [650, 350]
+}
+
+test "a batch of a held recipe can't start, even if its own weight would round into the limits" {
+  var book = stocked_book(), batches = Batches()
+  batches.schedule(book, "b1", "grower", hour(8), kg: 0.003)
+  book.accept(corn, "a", analysis(2, 7, 13))
+  expect book.formulas[grower].scaled(0.003).is_approved()
+  expect batches.start(edit book, "b1") fails :held(2)
+}
+
+test "a mix that gets none of a small batch stays on its ticket" {
+  var book = stocked_book(), batches = Batches()
+  batches.schedule(book, "b1", "finisher", hour(8), kg: 0.006)
+  ticket = batches.start(edit book, "b1")
+  expect ticket.feed.weights.map(weight => weight.kg) == [0.005, 0.001, 0, 0]
+  expect ticket.mixes.map(mix => mix.recipe) == ["minerals"]
+  expect ticket.make == [MixWeight { recipe: "minerals", kg: 0 }]
+}
+
 test "nothing changes a batch that's mixing" {
   var book = stocked_book(), batches = one_batch(book)
   ticket = batches.start(edit book, "b1")
   book.accept(corn, "a", analysis(2, 7, 13))
   expect book.offer(concentrate, [310, 140, 50]) == [] and book.offer(grower, [650, 350]) == []
-  expect batches.schedule(book, "b1", Plan {
-    recipe: "finisher",
-    at: hour(9),
-  }) fails :already_mixing
+  expect batches.schedule(book, "b1", "finisher", hour(9)) fails :already_mixing
 
   expect batches.cancel("b1") fails :already_mixing
   expect batches.start(edit book, "b1") == ticket
@@ -86,8 +106,8 @@ test "a batch that's canceled or finished can't be started" {
 
 test "a mix is due with the first planned batch that needs it" {
   var book = stocked_book(), batches = one_batch(book)
-  batches.schedule(book, "b2", Plan { recipe: "grower", at: hour(9) })
-  batches.schedule(book, "b3", Plan { recipe: "finisher", at: hour(6) })
+  batches.schedule(book, "b2", "grower", hour(9))
+  batches.schedule(book, "b3", "finisher", hour(6))
   expect batches.due_times(book) == [hour(6), hour(8), hour(8), hour(6)]
   _ = batches.start(edit book, "b3")
   expect batches.due_times(book) == [hour(8), hour(8), hour(8), none]
@@ -101,7 +121,7 @@ test "a mix that weighs nothing is only due with a held feed that may use it" {
   )
   lots = Map.of(stocked_book().bins, bin => (bin.setup.name, bin.lots))
   var book = Book(plant.parse(edited), lots), batches = Batches()
-  batches.schedule(book, "b1", Plan { recipe: "finisher", at: hour(8) })
+  batches.schedule(book, "b1", "finisher", hour(8))
   if is_held { book.accept(corn, "a", analysis(2, 6, 13)) }
   expect (batches.due_times(book)[concentrate] == hour(8)) == (is_held and max_kg > 0)
 }

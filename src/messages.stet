@@ -17,12 +17,13 @@ pub type Event =
 
 pub data Stock { bin: Text, lot: Text, kg: Kg }
 pub data LabResult { bin: Text, lot: Text, revision: Int = 1, percent: Map<Text, Percent> }
-pub data Booking { batch: Text, recipe: Text, at: Moment }
+pub data Booking { batch: Text, recipe: Text, at: Moment, kg: Kg? = none }
 pub data BatchName { batch: Text }
 pub data RecipeName { recipe: Text }
 pub data BinName { bin: Text }
 
 pub Event is Json { tag = :member("type") }
+pub Booking is Json { null_is_none = false }
 
 // Each event gets one reply, which has the number of its line.
 pub type Reply = accepted(Accepted) | refused(Refused) | mixing(Mixing) | inventory(Inventory)

@@ -18,8 +18,9 @@ spec fn Mill.should_accept(self, event: Event) -> Bool {
     :stock(stock) => @book.find_bin(stock.bin) is not none
     :analysis(lab) =>
       @book.find_bin(lab.bin) is some(bin) and @book.bins[bin].should_accept(lab.lot, reported(lab))
-    :schedule(booking) =>
-      not @batches.mixing.has(booking.batch) and @book.find_recipe(booking.recipe) is not none
+    :schedule(booking) => not @batches.mixing.has(booking.batch)
+      and @book.find_recipe(booking.recipe) is not none
+      and booking.kg != 0
     :cancel(named) => @batches.planned.has(named.batch) and not @batches.mixing.has(named.batch)
     :start(named) => @batches.should_start(@book, named.batch)
     :finish(named) => @batches.mixing.has(named.batch)
@@ -48,6 +49,7 @@ spec fn Mill.took_event(self, before: Mill, event: Event, reply: Reply) -> Bool 
     :schedule(booking) => @batches.took_plan(before.batches, booking.batch, Plan {
       recipe: booking.recipe,
       at: booking.at,
+      kg: booking.kg,
     })
     :cancel(named) => @batches.took_plan(before.batches, named.batch, none)
     :start(named) => reply is :mixing(told)
@@ -132,7 +134,7 @@ fn Mill.apply(edit self, line: Int, event: Event) -> Reply {
       @book.accept(@bin_named(lab.bin), lab.lot, analysis)
     }
     :schedule(booking) =>
-      @batches.schedule(@book, booking.batch, Plan { recipe: booking.recipe, at: booking.at })
+      @batches.schedule(@book, booking.batch, booking.recipe, booking.at, booking.kg)
     :cancel(named) => @batches.cancel(named.batch)
     :finish(named) => @batches.finish(named.batch)
     :reset(named) => @reset(named.recipe)

@@ -23,6 +23,19 @@ fn corn(revision: Int, percent: Str) -> Text {
     + "}"
 }
 
+fn booking_of(kg: Str) -> Text { booking.replace("}", `,"kg":` + kg + "}") }
+
+test "a batch's weight is read like a lot's" {
+  kg: Text = each("500", "5e2", `"500"`, "0.001", "-1", "1.0001", "1e30", "null", "true", `""`)
+  expect refusals([booking_of(kg)]) == refusals([corn_stock("a", kg)])
+}
+
+test "a schedule is only refused for weighing nothing if it's otherwise valid" {
+  empty = booking_of("0")
+  expect refusals([empty, empty.replace("grower", "layer"), start, empty])
+    == ["a batch can't weigh 0 kg", "no recipe is named layer", "the batch is already mixing"]
+}
+
 test "a start is refused with every reason for the hold" {
   expect refusals([start]) == []
   expect refusals([corn(2, `{"protein":7,"moisture":16.5}`), start]) == [

@@ -91,8 +91,12 @@ fn PlainMill.judge(self, recipe: Str, weights: Weights) -> Figures? {
     return none
   }
 
+  @judge_nutrients(recipe, weights)
+}
+
+fn PlainMill.judge_nutrients(self, recipe: Str, weights: Weights) -> Figures? {
   figures = try @average(weights.map((name, kg) => (kg, @figures(name))))
-  for nutrient, bounds in sheet.limits {
+  for nutrient, bounds in @plant.recipes[recipe].limits {
     (low, high) = figures[nutrient]
     if low < bounds.min.units or high > bounds.max.units { return none }
   }
@@ -116,6 +120,7 @@ pub fn PlainMill.apply(edit self, event: Event) -> Bool {
     :analysis(lab) => return @take_result(lab)
     :schedule(booking) => {
       if @mixing.has(booking.batch) or not @plant.recipes.has(booking.recipe) { return false }
+      if booking.kg == 0 { return false }
       @planned[booking.batch] = booking
     }
     :cancel(named) => return @planned.swap_remove(named.batch) is not none
@@ -128,12 +133,17 @@ pub fn PlainMill.apply(edit self, event: Event) -> Bool {
     :inventory(named) => return @plant.bins.has(named.bin)
     :start(named) => {
       if @mixing.has(named.batch) { return true }
-      feed = @planned.get(named.batch)?.recipe else return false
-      if not @is_approved(feed) or @shortages(feed) != [] { return false }
+      plan = copy @planned.get(named.batch) else return false
+      feed = plan.recipe
+      if not @is_approved(feed) or @is_spoiled_by_rounding(plan) or @shortages(plan) != [] {
+        return false
+      }
+
       var weights = Map<Text, Weights>()
       @gather_weights(feed, edit weights)
-      make = Map.of(weights.keys().filter(mix => mix != feed), mix => (mix, @need(feed, mix)))
-      draws = @draw(feed)
+      weights[feed] = @feed_weights(plan)
+      make = Map.of(weights.keys().filter(mix => mix != feed), mix => (mix, @need(plan, mix)))
+      draws = @draw(plan)
       @mixing[named.batch] = PlainTicket { feed, weights, make, draws }
       @planned.swap_remove(named.batch)
     }
@@ -181,12 +191,21 @@ fn share_out(total: Kg, parts: Weights) -> Weights {
   shares
 }
 
-// How much of a bin or a mix goes into a batch of the feed, from all of its users.
-pub fn PlainMill.need(self, feed: Str, name: Str) -> Kg {
-  var total = @weights(feed).get(name) else Kg(0)
+fn PlainMill.feed_weights(self, plan: Booking) -> Weights {
+  kg = plan.kg else return @weights(plan.recipe)
+  share_out(kg, @weights(plan.recipe))
+}
+
+pub fn PlainMill.is_spoiled_by_rounding(self, plan: Booking) -> Bool {
+  @judge_nutrients(plan.recipe, @feed_weights(plan)) is none
+}
+
+// How much of a bin or a mix goes into the batch, from all of its users.
+pub fn PlainMill.need(self, plan: Booking, name: Str) -> Kg {
+  var total = @feed_weights(plan).get(name) else Kg(0)
   for mix, sheet in @plant.recipes {
-    if mix != feed and sheet.ingredients.has(name) {
-      total += share_out(@need(feed, mix), @weights(mix))[name]
+    if mix != plan.recipe and sheet.ingredients.has(name) {
+      total += share_out(@need(plan, mix), @weights(mix))[name]
     }
   }
 
@@ -194,10 +213,9 @@ pub fn PlainMill.need(self, feed: Str, name: Str) -> Kg {
 }
 
 pub fn PlainMill.planned_kg(self, bin: Str) -> Kg {
-  feeds = @planned.values().map(booking => booking.recipe)
-  feeds
-    .filter(feed => @plant.recipes.has(feed) and @is_approved(feed))
-    .sum(feed => @need(feed, bin))
+  @planned.values()
+    .filter(plan => @plant.recipes.has(plan.recipe) and @is_approved(plan.recipe))
+    .sum(plan => @need(plan, bin))
 }
 
 pub fn PlainMill.stock(self, bin: Str) -> Weights {
@@ -205,9 +223,9 @@ pub fn PlainMill.stock(self, bin: Str) -> Weights {
   Map.of_pairs(held.map((place, lot) => (place.1, lot.kg)))
 }
 
-pub fn PlainMill.shortages(self, feed: Str) -> List<Text> {
+pub fn PlainMill.shortages(self, plan: Booking) -> List<Text> {
   @plant.bins.keys().sorted().filter_map(bin => {
-    (kg, needed) = (@stock(bin).values().sum(), @need(feed, bin))
+    (kg, needed) = (@stock(bin).values().sum(), @need(plan, bin))
     if kg >= needed { return none }
     some("the bin {bin} has {in_words(kg)}, and the batch needs {in_words(needed)}")
   })
@@ -215,10 +233,10 @@ pub fn PlainMill.shortages(self, feed: Str) -> List<Text> {
 
 fn in_words(kg: Kg) -> Text { "{kg.text().without_trailing_zeros()} kg" }
 
-fn PlainMill.draw(edit self, feed: Str) -> Map<Text, Weights> {
+fn PlainMill.draw(edit self, plan: Booking) -> Map<Text, Weights> {
   var draws = Map<Text, Weights>()
   for bin in @plant.bins.keys() {
-    for lot, kg in share_out(@need(feed, bin), @stock(bin)) {
+    for lot, kg in share_out(@need(plan, bin), @stock(bin)) {
       @lots[(bin, lot)].kg -= kg
       if kg > 0 { draws.get_or_insert(bin, Map())[lot] = kg }
     }

@@ -61,10 +61,12 @@ pub fn of_analysis(refusal: AnalysisRefusal) -> Text {
 pub fn of_batch(book: Book, refusal: BatchRefusal) -> List<Text> {
   match refusal {
     :unknown_recipe(name) => ["no recipe is named {name}"]
+    :weighs_nothing => ["a batch can't weigh 0 kg"]
     :not_planned => ["the batch isn't on the schedule"]
     :already_mixing => ["the batch is already mixing"]
     :not_mixing => ["the batch isn't mixing"]
     :held(recipe) => of_hold(book, recipe)
+    :rounded_off_limits(recipe, faults) => of_faults(book, book.formulas[recipe].recipe, faults)
     :short(shortages) => shortages.map(short => {
       "the bin {short.bin} has {in_kg(short.kg)}, and the batch needs {in_kg(short.needed)}"
     })
