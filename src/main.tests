@@ -1064,3 +1064,227 @@ test "the largest batches are planned and drawn exactly, from a bin that holds m
     expect told[9].contains(halves) and told[11] == refused_line(11, "the bin corn is empty")
   })
 }
+
+const premix_plant = [
+  `{"nutrients":["protein"],"bins":{"soy":{},"salt":{},"corn":{}},"recipes":{`,
+  `"premix":{"batch_kg":100,"ingredients":{"soy":{"kg":80},"salt":{"kg":20}}},`,
+  `"grower":{"batch_kg":1000,"limits":{"protein":{"min":17}},`,
+  `  "ingredients":{"soy":{"kg":250},"corn":{"kg":710},"premix":{"kg":40}}}}}`,
+].join("\n")
+
+const written_premix = released("premix", [("soy", 80), ("salt", 20)])
+
+fn grower_of(soy: Kg, corn: Kg, mix: Kg) -> Text {
+  released("grower", [("soy", soy), ("corn", corn), ("premix", mix)])
+}
+
+const premix_approvals: List<Text> = [
+  approval_line(written_premix),
+  approval_line(grower_of(250, 710, 40)),
+]
+
+fn order_line(batch: Str, kg: Str, recipe: Str = "grower") -> Text {
+  schedule_line(batch, recipe).replace("}", `,"kg":` + kg + "}")
+}
+
+// What the first run on premix_plant prints for these events, after eight lines that fill its bins.
+fn output_once_filled(events: [Text]) -> List<Text> {
+  write_file("plant.json", premix_plant)
+  told = output_for(
+    delivery("corn", "a", 10_000, 9)
+      + delivery("corn", "b", 30_000, 8)
+      + delivery("soy", "a", 5000, 48)
+      + delivery("salt", "a", 100, 0)
+      + events
+  )
+  expect told[..10]
+    == [
+      hold_line("premix", listed(["the bin soy is empty", "the bin salt is empty"])),
+      hold_line("grower", listed([
+        "the bin soy is empty",
+        "the bin corn is empty",
+        "the mix premix is held",
+      ])),
+    ] + accepted_lines(1, 8)
+  copy told[10..]
+}
+
+// `feed` has the soy, corn and premix, and `draws` has corn's two lots, the salt and the soy.
+fn grower_ticket(line: Int, batch: Str, feed: [Kg], draws: [Kg]) -> Text {
+  ticket_line(
+    line,
+    batch,
+    grower_of(feed[0], feed[1], feed[2]),
+    [(written_premix, "premix", feed[2])],
+    [
+      drawn("corn", feed[1], [("a", draws[0]), ("b", draws[1])]),
+      drawn_from_a("salt", draws[2]),
+      drawn_from_a("soy", draws[3]),
+    ],
+  )
+}
+
+fn salt_reply(line: Int, kg: Kg, planned: Kg) -> Text {
+  inventory_reply(line, "salt", kg, planned, [("a", kg)])
+}
+
+fn half_ticket(line: Int) -> Text {
+  grower_ticket(line, "b1", [125, 355, 20], [88.75, 266.25, 4, 141])
+}
+
+test "batches of one recipe each have their own weight, which survives a restart" {
+  at_the_mill(() => {
+    expect output_once_filled([
+      order_line("b1", "500"),
+      schedule_line("b2", "grower"),
+      order_line("b3", "2500"),
+      inventory_line("soy"),
+      start_batch("b1"),
+      start_batch("b1"),
+      inventory_line("corn"),
+    ])
+      == accepted_lines(9, 11)
+        + [
+          inventory_reply(12, "soy", 5000, planned: 1128, lots: [("a", 5000)]),
+          half_ticket(13),
+          half_ticket(14),
+          inventory_reply(15, "corn", 39_645, planned: 2485, lots: [
+            ("a", 9911.25),
+            ("b", 29_733.75),
+          ]),
+        ]
+        + premix_approvals
+
+    expect output_for([
+      start_batch("b3"),
+      start_batch("b2"),
+      order_line("b1", "600"),
+      start_batch("b1"),
+      inventory_line("salt"),
+    ])
+      == premix_approvals + [
+        grower_ticket(1, "b3", [625, 1775, 100], [443.75, 1331.25, 20, 705]),
+        grower_ticket(2, "b2", [250, 710, 40], [177.5, 532.5, 8, 282]),
+        refused_line(3, "the batch is already mixing"),
+        half_ticket(4),
+        salt_reply(5, 68, planned: 0),
+      ]
+  })
+}
+
+test "a batch's spare grams go by remainder and then by name" {
+  at_the_mill(() => {
+    expect output_once_filled([
+      order_line("tie", "100.05"),
+      order_line("odd", "333.333"),
+      start_batch("tie"),
+      start_batch("odd"),
+    ])
+      == accepted_lines(9, 10)
+        + [
+          grower_ticket(11, "tie", [25.012, 71.036, 4.002], [17.759, 53.277, 0.8, 28.214]),
+          grower_ticket(12, "odd", [83.333, 236.667, 13.333], [59.167, 177.5, 2.667, 93.999]),
+        ]
+        + premix_approvals
+  })
+}
+
+test "a shortage follows the batch's own weight, which survives the refusal" {
+  at_the_mill(() => {
+    expect output_once_filled([
+      order_line("b1", "20000"),
+      start_batch("b1"),
+      inventory_line("salt"),
+      stock_line("salt", "a", 2),
+      order_line("b1", "250"),
+      start_batch("b1"),
+    ])
+      == [
+        accepted_line(9),
+        refused_line(10, listed([
+          "the bin salt has 100 kg, and the batch needs 160 kg",
+          "the bin soy has 5000 kg, and the batch needs 5640 kg",
+        ])),
+        salt_reply(11, 100, planned: 160),
+        accepted_line(12),
+        accepted_line(13),
+        grower_ticket(14, "b1", [62.5, 177.5, 10], [44.375, 133.125, 2, 70.5]),
+        hold_line("premix", "the bin salt is empty"),
+        hold_line("grower", "the mix premix is held"),
+      ]
+  })
+}
+
+test "only a valid schedule replaces a batch's weight, and an edit to the plant doesn't" {
+  at_the_mill(() => {
+    expect output_once_filled(
+      ["500", "0", "-1", "1.0001"].map(kg => order_line("b1", kg)) + [
+        order_line("b1", "0", "layer"),
+        inventory_line("salt"),
+        order_line("b2", "250"),
+        schedule_line("b2", "grower"),
+        inventory_line("salt"),
+      ]
+    )
+      == [
+        accepted_line(9),
+        refused_line(10, "a batch can't weigh 0 kg"),
+        refused_line(11, `the line can't be read: \"kg\": must be at least 0`),
+        refused_line(
+          12,
+          `the line can't be read: \"kg\": must have at most 3 digits after the point`,
+        ),
+        refused_line(13, "no recipe is named layer"),
+        salt_reply(14, 100, planned: 4),
+        accepted_line(15),
+        accepted_line(16),
+        salt_reply(17, 100, planned: 12),
+      ] + premix_approvals
+
+    edited = premix_plant
+      .replace("1000", "2000")
+      .replace("250", "600")
+      .replace("710", "1300")
+      .replace("40", "100")
+    write_file("plant.json", edited)
+    expect output_for([inventory_line("salt"), start_batch("b1"), start_batch("b2")]) == [
+      approval_line(written_premix),
+      approval_line(grower_of(600, 1300, 100)),
+      salt_reply(1, 100, planned: 25),
+      grower_ticket(2, "b1", [150, 325, 25], [81.25, 243.75, 5, 170]),
+      grower_ticket(3, "b2", [600, 1300, 100], [325, 975, 20, 680]),
+    ]
+  })
+}
+
+test "a solver's weights are scaled past their ranges, and an old plan has its recipe's weight" {
+  ranged_plant = premix_plant
+    .replace("250", `250,"min_kg":200,"max_kg":350`)
+    .replace("710", `710,"min_kg":600,"max_kg":800`)
+  old_state = [
+    `{"bins":{"corn":{"a":{"kg":10000,"analysis":{"revision":1,"percent":{"protein":9}}},`,
+    `    "b":{"kg":30000,"analysis":{"revision":1,"percent":{"protein":8}}}},`,
+    `  "soy":{"a":{"kg":5000,"analysis":{"revision":1,"percent":{"protein":48}}}},`,
+    `  "salt":{"a":{"kg":100,"analysis":{"revision":1,"percent":{"protein":0}}}}},`,
+    `"recipes":{"grower":{"written":{"soy":250,"corn":710,"premix":40},`,
+    `  "current":{"soy":280,"corn":680,"premix":40}}},`,
+    `"planned":{"old":{"recipe":"grower","at":"2027-01-08T07:00:00Z"}},"mixing":{}}`,
+  ].join("\n")
+  at_the_mill(() => {
+    write_file("plant.json", ranged_plant)
+    write_file("state/mill.json", old_state)
+    expect output_for(
+      [order_line("small", "400"), order_line("large", "3000")]
+        + ["small", "large", "old"].map(batch => start_batch(batch))
+    )
+      == [
+        approval_line(written_premix),
+        approval_line(grower_of(280, 680, 40)),
+        accepted_line(1),
+        accepted_line(2),
+        grower_ticket(3, "small", [112, 272, 16], [68, 204, 3.2, 124.8]),
+        grower_ticket(4, "large", [840, 2040, 120], [510, 1530, 24, 936]),
+        grower_ticket(5, "old", [280, 680, 40], [170, 510, 8, 312]),
+      ]
+  })
+}
