@@ -1288,3 +1288,74 @@ test "a solver's weights are scaled past their ranges, and an old plan has its r
       ]
   })
 }
+
+test "a batch whose weight rounds its feed outside a limit takes nothing, and stays planned" {
+  just_low = "protein is 16.99998%, below the minimum of 17%"
+  at_the_mill(() => {
+    write_file("plant.json", simple_plant)
+    _ = output_for(delivery("corn", "a", 1000, 9) + delivery("soy", "a", 1000, 49))  // Just 17%.
+    expect output_for([
+      order_line("b1", "400.001"),
+      start_batch("b1"),
+      inventory_line("corn"),
+      order_line("b2", "0.001"),
+      start_batch("b2"),
+      order_line("b3", "4000.001"),
+      start_batch("b3"),
+      order_line("b1", "400.003"),
+      start_batch("b1"),
+    ])
+      == [
+        approval_line(simple_grower),
+        accepted_line(1),
+        refused_line(2, just_low),
+        inventory_reply(3, "corn", 1000, planned: 320.001, lots: [("a", 1000)]),
+        accepted_line(4),
+        refused_line(5, "protein is 9%, below the minimum of 17%"),
+        accepted_line(6),
+        refused_line(7, "protein is 16.999998%, below the minimum of 17%"),
+        accepted_line(8),
+        ticket_line(
+          9,
+          "b1",
+          released("grower", [("corn", 320.002), ("soy", 80.001)]),
+          [],
+          [drawn_from_a("corn", 320.002), drawn_from_a("soy", 80.001)],
+        ),
+      ]
+
+    expect Exec.calls.is_empty()
+  })
+}
+
+test "a batch may weigh as much as a lot can, across a restart" {
+  most = Kg.units(Int.max_value())
+  (corn, soy) = (Kg.units(7378697629483820646), Kg.units(1844674407370955161))
+  at_the_mill(() => {
+    write_file("plant.json", simple_plant)
+    _ = output_for(
+      delivery("corn", "a", most, 11)
+        + delivery("soy", "a", most, 48)
+        + ["b1", "b2"].map(batch => order_line(batch, "{most}"))
+    )
+    told = output_for([inventory_line("corn"), start_batch("b1")])
+    expect told[1].contains(`"planned_kg":14757395258967641.292,`)
+    expect told[2] == ticket_line(
+      2,
+      "b1",
+      released("grower", [("corn", corn), ("soy", soy)]),
+      [],
+      [drawn_from_a("corn", corn), drawn_from_a("soy", soy)],
+    )
+  })
+}
+
+test "a saved plan that weighs nothing is damage" {
+  at_the_mill(() => {
+    _ = output_for([order_line("b1", "500")])
+    saved = read_file("state/mill.json") else panic("the plan was saved")
+    write_file("state/mill.json", saved.replace(`"kg":500.000`, `"kg":0`))
+    ran = run_command(arguments)
+    expect ran.exit_code == 1 and ran.stderr.contains("is damaged")
+  })
+}

@@ -1,7 +1,7 @@
 #!/usr/bin/env python3
 """Runs the built program, $PROGRAM, on a large mill: 50 bins, 8 nutrients, 500 feeds, mixes nested
 200 deep, and 5,000 deliveries. The last one puts 10 feeds outside their limits. Then it
-mixes a batch of every feed."""
+mixes a batch of every feed, half of them with a weight of their own."""
 import collections
 import json
 import os
@@ -81,7 +81,8 @@ def take_inventory():
 # A batch of every feed takes just what was planned, and each lot falls by just its draws.
 feeds = [f"feed{n}" for n in range(FEEDS)]
 run([{"type": "stock", "bin": "soy", "lot": "a", "kg": 200_000}])
-run([{**booking, "batch": name, "recipe": name} for name in feeds])
+own_kg = {name: {"kg": (100_000 + 7001 * n) / 1000} for n, name in enumerate(feeds[::2])}
+run([{**booking, "batch": name, "recipe": name, **own_kg.get(name, {})} for name in feeds])
 lots, planned = take_inventory()
 steps = [{"type": step, "batch": name} for name in feeds for step in ["start", "finish"]]
 tickets = [each for each in run(steps) if each["type"] == "mixing"]
@@ -89,7 +90,9 @@ assert len(tickets) == FEEDS
 
 drawn = collections.Counter()
 for ticket in tickets:
-    assert sum(grams(draw["kg"]) for draw in ticket["draws"]) == 1_000_000
+    ordered = grams(own_kg.get(ticket["batch"], {"kg": 1000})["kg"])
+    assert sum(grams(weight["kg"]) for weight in ticket["feed"]["weights"]) == ordered
+    assert sum(grams(draw["kg"]) for draw in ticket["draws"]) == ordered
     for draw in ticket["draws"]:
         for lot in draw["lots"]:
             lots[draw["bin"], lot["lot"]] -= grams(lot["kg"])
