@@ -2,7 +2,7 @@
 import ./blend { Kg }
 import ./book { Book, Shortage }
 import ./check { Fault }
-import ./formula { Formula }
+import ./formula { Formula, Release }
 import ./needs { Needs }
 import ./recipe { BatchKg }
 import ./tickets {
@@ -12,6 +12,8 @@ import ./tickets {
 
 // A batch with no `kg` has its recipe's batch weight, as that is when it starts.
 pub data Plan { recipe: Text, at: Moment, kg: BatchKg? = none }
+
+spec fn Plan.batch_kg(self, formula: Formula) -> BatchKg { @kg else formula.recipe.batch_kg }
 
 pub type Batches { pub readonly planned: Map<Text, Plan>, pub readonly mixing: Map<Text, Ticket> }
   // A batch that's mixing never changes.
@@ -87,7 +89,18 @@ pub spec fn Batches.should_start(self, book: Book, batch: Str) -> Bool {
   @planned.get(batch) is some(plan)
     and book.find_recipe(plan.recipe) is some(recipe)
     and book.formulas[recipe].is_approved()
-    and book.has_enough(Needs(book, recipe, book.formulas[recipe].recipe.batch_kg).bins)
+    and (if plan.kg is some(kg) { book.formulas[recipe].scaled(kg).is_approved() })
+    and book.has_enough(Needs(book, recipe, plan.batch_kg(book.formulas[recipe])).bins)
+}
+
+// The feed has the recipe's approved weights, or else shares of its own `kg` that meet the limits.
+spec fn is_batch_of(formula: Formula, own_kg: BatchKg?, feed: Release) -> Bool {
+  formula.is_approved() and match own_kg {
+    none => formula.is_released_as(feed)
+    some(kg) => any scaled: Formula {
+      formula.is_scaled_as(scaled, kg) and scaled.is_approved() and scaled.is_released_as(feed)
+    }
+  }
 }
 
 // The batch is mixing with this ticket, which it either had already or has just been issued.
@@ -100,9 +113,9 @@ pub spec fn Batches.started(self, before: Batches, book: Book, batch: Str, ticke
         and plan.recipe == ticket.feed.recipe
         and not @planned.has(batch)
         and @differs_only_in(before, batch)
-        and is_approved_in(book, ticket.feed)
         and (every mix in ticket.mixes { is_approved_in(book, mix) })
         and book.find_recipe(plan.recipe) is some(recipe)
+        and is_batch_of(book.formulas[recipe], plan.kg, ticket.feed)
         and are_releases_of(ticket.mixes, book.formulas, needed_mixes(book.formulas, recipe, 0))
         and ticket.can_be_made(book)
     }

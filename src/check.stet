@@ -24,7 +24,7 @@ spec fn meets_ingredient_limits(recipe: Recipe, portions: [Portion]) -> Bool {
   }
 }
 
-spec fn meets_nutrient_limits(recipe: Recipe, portions: [Portion]) -> Bool {
+pub spec fn meets_nutrient_limits(recipe: Recipe, portions: [Portion]) -> Bool {
   every nutrient, limit in recipe.limits {
     least(portions, nutrient) >= limit.min.units * grams(portions)
       and most(portions, nutrient) <= limit.max.units * grams(portions)

@@ -58,6 +58,37 @@ pub proof fn approved_feed_is_within_limits(
   recipes_are_bounded(book, recipe + 1, nutrient, levels)
 }
 
+// The same goes for a batch with its own weight, as its feed's weights are rounded to the gram.
+pub proof fn scaled_feed_is_within_limits(
+  book: Book,
+  recipe: Size,
+  feed: Formula,
+  nutrient: Size,
+  levels: Levels,
+  level: Int,
+) {
+  require recipe < book.formulas.size and book.formulas[recipe].is_approved()
+  require nutrient < book.plant.nutrients.size
+    and levels.are_true(book, book.plant.nutrients[nutrient])
+
+  spec kg = feed.recipe.batch_kg
+  spec limit = book.plant.recipes[recipe].limits[nutrient]
+
+  require book.formulas[recipe].is_scaled_as(feed, kg) and feed.is_approved()
+  require level * kg.units == levels.content(feed, feed.portions.size)
+
+  claim limit.min.units * levels.denominator <= level <= limit.max.units * levels.denominator
+
+  recipes_are_bounded(book, recipe, nutrient, levels)
+  prove every at, bin in book.bins {
+    bounds(bin.profile, nutrient, levels.bins[at], levels.denominator)
+  } by {
+    bin_is_bounded(bin, nutrient, levels.bins[at], levels.denominator)
+  }
+
+  formula_is_bounded(feed, nutrient, levels, level)
+}
+
 // If there are figures, then the true level is between the low one and the high one.
 spec fn bounds(profile: Profile?, nutrient: Int, numerator: Int, denominator: Int) -> Bool {
   figures = profile else return true

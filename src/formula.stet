@@ -1,9 +1,9 @@
 // A recipe with one set of weights, and the verdict on them under one set of figures.
 import json { Json }
-import ./blend { Kg, Portion, Profile, blend }
-import ./check { Fault, find_faults, meets_limits }
+import ./blend { Kg, Portion, Profile, blend, grams }
+import ./check { Fault, find_faults, meets_limits, meets_nutrient_limits }
 import ./recipe { BatchKg, Recipe }
-import ./sharing { share }
+import ./sharing { is_fair_share, share }
 
 pub type Formula {
   pub readonly recipe: Frozen<Recipe>,
@@ -83,18 +83,61 @@ pub spec fn Formula.as_written(self) -> [Portion] {
 // Shares the total in proportion to these weights, and keeps the ingredients' order.
 pub fn Formula.shares(self, total: Kg) -> List<Kg> {
   claim result.size == @portions.size and result.sum(kg => kg.units) == total.units
+  claim every at, kg in result {
+    is_fair_share(kg.units, total, @portions[at].kg, grams(@portions))
+  }
 
   ingredients = @recipe.ingredients
   order = List.filled_by(ingredients.size, at => at).sorted_by(at => ingredients[at].name[..])
   var weights = List.filled(order.size, Kg(0))
-  for place, kg in share(total, order.map(at => @portions[at].kg)) { weights[order[place]] = kg }
+  shares = share(total, order.map(at => @portions[at].kg))
+  proof permutation_sum(
+    order,
+    List.filled_by(ingredients.size, at => at),
+    at => @portions[at].kg.units,
+  )
+  prove order.map(at => @portions[at].kg).sum(kg => kg.units) == grams(@portions)
+  prove order.all_distinct(at => at)
+  prove every at in 0..order.size { order.has(at) }
+  for place, kg in shares {
+    invariant weights.size == order.size
+    invariant weights.sum(part => part.units) == shares[..place].sum(part => part.units)
+    invariant every other, at in order {
+      weights[at] == if other < place { shares[other] } else { 0 }
+    }
+
+    weights[order[place]] = kg
+  }
+
   weights
 }
 
 // The same proportions at another batch weight. They're rounded to the gram, so they're judged
 // anew.
 pub fn Formula.scaled(self, kg: BatchKg) -> Formula {
+  proved require @is_approved()
+  claim @is_scaled_as(result, kg)
+
+  // Only a nutrient's limit can rule out a weight, and nothing rules out the recipe's own.
+  claim result.is_approved() == meets_nutrient_limits(@recipe, result.portions)
+  claim if kg == @recipe.batch_kg { result.portions == @portions and result.is_approved() }
+
   Formula(Frozen.of(@recipe.resized(kg)), @reweighed(@shares(kg)))
+}
+
+// The other has the same ingredients, figures and nutrient limits, and a fair share of `kg` of
+// each.
+pub spec fn Formula.is_scaled_as(self, other: Formula, kg: Kg) -> Bool {
+  other.recipe.name == @recipe.name
+    and other.recipe.limits == @recipe.limits
+    and other.recipe.batch_kg == kg
+    and other.portions.size == @portions.size
+    and every at, portion in other.portions {
+      other.recipe.ingredients[at].name == @recipe.ingredients[at].name
+        and other.recipe.ingredients[at].source == @recipe.ingredients[at].source
+        and portion.profile == @portions[at].profile
+        and is_fair_share(portion.kg.units, kg, @portions[at].kg, @recipe.batch_kg.units)
+    }
 }
 
 pub fn Formula.weights_by_name(self) -> Map<Text, Kg> {

@@ -46,11 +46,12 @@ spec fn Mill.took_event(self, before: Mill, event: Event, reply: Reply) -> Bool 
     :analysis(lab) => before.book.find_bin(lab.bin) is some(bin)
       and @book.keeps_other_bins(before.book, bin)
       and @book.bins[bin].took_analysis(before.book.bins[bin], lab.lot, reported(lab))
-    :schedule(booking) => @batches.took_plan(before.batches, booking.batch, Plan {
-      recipe: booking.recipe,
-      at: booking.at,
-      kg: booking.kg,
-    })
+    :schedule(booking) => booking.kg != 0
+      and @batches.took_plan(before.batches, booking.batch, Plan {
+        recipe: booking.recipe,
+        at: booking.at,
+        kg: booking.kg,
+      })
     :cancel(named) => @batches.took_plan(before.batches, named.batch, none)
     :start(named) => reply is :mixing(told)
       and told.batch == named.batch
@@ -119,6 +120,7 @@ fn Mill.apply(edit self, line: Int, event: Event) -> Reply {
     @book.formulas.get(recipe) is some(formula) and not formula.is_approved()
   }
 
+  claim if fails BatchRefusal.rounded_off_limits(_, faults) { faults.size > 0 }
   claim if fails BatchRefusal.short(shortages) { shortages.size > 0 }
   claim if fails ResetRefusal(refusal) { refusal.reasons.size > 0 }
 

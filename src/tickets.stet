@@ -111,10 +111,18 @@ fn add_mixes(edit used: Set<Size>, formula: Formula) {
   }
 }
 
+// The release lists the formula's ingredients, and has none of one that the formula does without.
+spec fn uses_ingredients_of(release: Release, formula: Formula) -> Bool {
+  release.weights.size == formula.portions.size and every at, weight in release.weights {
+    weight.ingredient == formula.recipe.ingredients[at].name
+      and (weight.kg == 0 or formula.portions[at].kg > 0)
+  }
+}
+
 pub proof fn ticket_is_complete(book: Book, recipe: Size, ticket: Ticket) {
   spec needed = needed_mixes(book.formulas, recipe, 0)
 
-  require recipe < book.formulas.size and book.formulas[recipe].is_released_as(ticket.feed)
+  require recipe < book.formulas.size and uses_ingredients_of(ticket.feed, book.formulas[recipe])
   require are_releases_of(ticket.mixes, book.formulas, needed)
 
   claim ticket.can_be_made(book)
@@ -127,7 +135,7 @@ pub proof fn ticket_is_complete(book: Book, recipe: Size, ticket: Ticket) {
 }
 
 proof fn mixes_come_first(book: Book, user: Int, release: Release, mixes: [Int], made: [Release]) {
-  require 0 <= user < book.formulas.size and book.formulas[user].is_released_as(release)
+  require 0 <= user < book.formulas.size and uses_ingredients_of(release, book.formulas[user])
   require are_releases_of(made, book.formulas, mixes)
   require every mix in 0..user { mixes.has(mix) or not book.formulas[user].draws_on(mix) }
   claim has_ingredients(release, book, made)
