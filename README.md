@@ -34,7 +34,7 @@ Each line of standard input is a JSON object.
 |-|-|-|
 | `stock` | `bin`, `lot`, `kg` | The bin now holds this much of a lot (one delivery). Send it for a delivery or a count. |
 | `analysis` | `bin`, `lot`, `percent`, `revision` (1) | A lot's result, with every nutrient. A retest needs a higher revision. |
-| `schedule` | `batch`, `recipe`, `at` | Plans a batch, or changes its plan. The time is RFC 3339. |
+| `schedule` | `batch`, `recipe`, `at`, `kg` (optional) | Plans a batch, or replaces its whole plan. The time is RFC 3339. |
 | `cancel` | `batch` | Drops a planned batch. |
 | `start` | `batch` | Asks to mix a planned batch, and draws it from the bins. Asking again gives the same weights, and takes nothing more. |
 | `finish` | `batch` | The batch has been mixed. |
@@ -46,6 +46,15 @@ Each event gets one reply, with its `line` number: `accepted`, `refused` with `r
 A solver's weights stay when the grain recovers, until you send a `reset`. That's accepted if the recipe would be approved with its written weights, under the latest figures and with its mixes as they are. Otherwise it's refused, with the reasons for which those weights would be held. Recipes that use it are rechecked, and may be held. A solver that's already working on the recipe carries on, and its answer replaces the written weights if it's valid.
 
 The worker also prints `approved` or `held` for each recipe, when it starts and whenever that changes. A hold's `solver` is `queued`, `solving`, `failed` (it will be tried again if the input is still open), `no_solution` or `cannot_help`. The last two wait for new figures.
+
+## A batch's own weight
+A `schedule` may give a batch any `kg` above 0. One without it has its recipe's batch weight at the time it starts.
+
+    {"type":"schedule","batch":"b1","recipe":"grower","at":"2027-01-08T08:00:00Z","kg":500}
+
+When the batch starts, its `kg` is shared in proportion to the recipe's approved weights, by the rule in the next section. The reply's `feed` has those weights and that `batch_kg`, and `make`, `draws`, shortages and `planned_kg` follow them. An ingredient's `min_kg` and `max_kg` don't apply to them. `mixes`, `approved` lines and solvers' requests still use each recipe's batch weight.
+
+**The shared weights have to meet the recipe's nutrient limits.** If rounding them to the gram breaks one, the start is refused with a reason such as "protein is 16.99998%, below the minimum of 17%". Nothing is taken, the batch stays planned, and the recipe stays approved, so no solver is asked. Schedule it again with another weight. One that shares out exactly, such as the recipe's own, always meets the limits.
 
 ## Drawing from the bins
 A batch's first accepted `start` takes what it needs out of the lots, and recipes are rechecked on what's left. **The mill no longer resends lots as they're used.** `finish` and `cancel` move no stock. Two fields follow `mixes` in the reply:
@@ -64,7 +73,7 @@ An `inventory` lists every lot with stock, tested or not:
 
     {"type":"inventory","line":7,"bin":"corn","kg":9300.000,"planned_kg":1400.000,"lots":[{"lot":"a","kg":9300.000}]}
 
-`planned_kg` adds up what each planned batch would need of the bin if it started now, short or not. It leaves out batches whose recipe is held or gone.
+`planned_kg` adds up what each planned batch would need of the bin if it started now, even if it's short or its own `kg` would be refused. It leaves out batches whose recipe is held or gone.
 
 ## Solvers
 The solver is run once for each request, with no arguments. It reads one line of JSON, with `recipe`, `batch_kg`, `limits` (each a `nutrient`, `min` and `max`) and the `ingredients` that are available. Each of those has a `name`, `kg`, `min_kg`, `max_kg` and `percent`, which gives a `low` and a `high` for each nutrient: its average, rounded down and up. Minimums are checked with `low`, and maximums with `high`. The `kg` is the current weight, which can be outside its range if the plant has been edited.
@@ -76,7 +85,8 @@ It prints one of these, and exits with 0. An ingredient that's left out weighs n
 
 ## Warnings
 - **Rounding can hold a recipe that's exactly on a limit.** 600 kg at 8⅓% and 400 kg at 30% count as 16.999999%, and miss a minimum of 17%. That goes for a solver's answer and a reset too, so leave a little room.
-- **Limits are judged before a batch is shared to the gram.** What's drawn can differ from the approved proportions by that rounding, which matters most for an ingredient of which a batch needs only a few grams.
+- **Limits are judged before mixes and bins are shared to the gram.** What's drawn can differ from the approved proportions by that rounding, which matters most for an ingredient of which a batch needs only a few grams.
+- **A small batch can get none of a trace ingredient,** whatever its `min_kg`. Only a nutrient limit prevents that.
 - **Urgent recipes whose solvers keep timing out can keep others queued,** until their batches are moved later or canceled. A retry keeps its urgency.
 
 ## What's proved
@@ -84,19 +94,21 @@ These hold for calls that return. It isn't proved that the worker never panics, 
 
 **Releases**
 - The true, unrounded level of each nutrient in an approved recipe is within the plant's limits. That level is defined from the lots' weights and accepted analyses, through any depth of mixes (src/exact.stet), and not from a batch's rounded draws.
+- So is the true level in a batch that starts with its own `kg`, with the feed weights on its ticket.
 - A recipe is approved if, and only if, its weights add up to the batch weight and it meets every limit under the figures that its bins and mixes have now.
 - A bin's figures are the weighted average of all its lots, and it has none if it's empty or holds a lot with no complete, plausible analysis, even after the plant is edited. Each average is rounded outward by less than 0.000001 of a percentage point.
 - Every bin and recipe has the limits that the plant's file gives it. That none in the file is left out is only tested, and that mixes come before their users, once each, is checked at startup.
 
 **Events**
 - An accepted event changes the lot, the batch or the recipe's weights that it names as it says, and no others, apart from a start's draws. A refused line changes nothing, and has a reason.
-- An analysis for a known bin is accepted if, and only if, it's complete and plausible, and is the lot's first, is newer than its latest or repeats it. The other events are also accepted just when they're valid, so a planned batch of an approved recipe starts if, and only if, every bin holds what it needs.
+- An analysis for a known bin is accepted if, and only if, it's complete and plausible, and is the lot's first, is newer than its latest or repeats it. The other events are also accepted just when they're valid, so a planned batch of an approved recipe starts if, and only if, every bin holds what it needs and the shares of any `kg` of its own meet the nutrient limits.
 - A reset is accepted if, and only if, the recipe's written weights meet every limit under the figures that its bins and mixes have now. The recipe is then approved with those weights. Which reasons a refusal gives is only tested.
-- A batch starts with its recipe's approved weights, and those of exactly the mixes that go into it, each listed before any that uses it.
+- A batch with no `kg` starts with its recipe's approved weights. One with a `kg` has feed weights that add up to exactly that, each less than a gram from its exact share of the approved ones. Either has the approved weights of exactly the mixes that go into its recipe, each listed before any that uses it.
+- A batch's `kg` changes no recipe's weights and no other batch.
 - No answer, and no event but its `finish`, changes a batch that's mixing.
 
 **Draws**
-- A batch's draws add up exactly to its batch weight, and each bin's draw to those of its lots. Bins and lots are listed once each, in order of name, and only if they give something.
+- A batch's draws add up exactly to its batch weight, which is its own `kg` if it has one, and each bin's draw to those of its lots. Bins and lots are listed once each, in order of name, and only if they give something.
 - A batch's first accepted `start` lowers each lot by exactly its draw, and changes no other lot and no analysis. Starting it again gives the same `make` and `draws`, and takes nothing. That this survives a kill is only tested.
 - No bin or lot gives more than it holds, and each lot's draw is less than a gram from its exact share of the bin's total.
 - How a batch's weight is divided among its mixes and bins is only tested, as are `make`, who gets the spare grams, and a shortage's reasons.
@@ -118,4 +130,4 @@ These hold for calls that return. It isn't proved that the worker never panics, 
 - Restoring the saved state loses no stock, and changes no batch and no lot of a bin that's still in the plant, however the plant was edited. Writing that state to its file and reading it back are only tested, as is keeping the weights from a solver or a reset.
 
 ## How the rest is tested
-Two plain models run beside the worker: one of the example plant, and one of random plants whose averages need rounding. The second checks every reply, ticket, draw, verdict and choice from the queue, across resets, restarts and edits to the plant. There are also simulated crashes and power cuts, a mill that's slow to read, real solver processes, and a mill of 700 recipes and 10,000 events, which then mixes 500 batches.
+Two plain models run beside the worker: one of the example plant, and one of random plants whose averages need rounding. The second checks every reply, ticket, draw, verdict and choice from the queue, across resets, restarts and edits to the plant. There are also simulated crashes and power cuts, a mill that's slow to read, real solver processes, and a mill of 700 recipes and 10,000 events, which then mixes 500 batches, half of them with their own weights.
