@@ -86,24 +86,27 @@ It prints one of these, and exits with 0. An ingredient that's left out weighs n
 ## Warnings
 - **Rounding can hold a recipe that's exactly on a limit.** 600 kg at 8⅓% and 400 kg at 30% count as 16.999999%, and miss a minimum of 17%. That goes for a solver's answer and a reset too, so leave a little room.
 - **Limits are judged before mixes and bins are shared to the gram.** What's drawn can differ from the approved proportions by that rounding, which matters most for an ingredient of which a batch needs only a few grams.
-- **A small batch can get none of a trace ingredient,** whatever its `min_kg`. Only a nutrient limit prevents that.
+- **A small batch can get none of a trace ingredient,** whatever its `min_kg`. A nutrient limit can prevent that for an ingredient that goes straight into the feed, but not for one within a mix.
 - **Urgent recipes whose solvers keep timing out can keep others queued,** until their batches are moved later or canceled. A retry keeps its urgency.
 
 ## What's proved
 These hold for calls that return. It isn't proved that the worker never panics, or that it keeps making progress. The proofs begin once JSON has been decoded, and end before it's encoded.
 
+How much a batch needs of each mix and each bin is only tested. So it isn't proved that `make`, the draws and shortages follow the weights on the batch's ticket, which is its `mixing` reply.
+
 **Releases**
-- The true, unrounded level of each nutrient in an approved recipe is within the plant's limits. That level is defined from the lots' weights and accepted analyses, through any depth of mixes (src/exact.stet), and not from a batch's rounded draws.
-- So is the true level in a batch that starts with its own `kg`, with the feed weights on its ticket.
+- The true, unrounded level of each nutrient in an approved recipe is within the plant's limits. That level comes from the lots' weights and accepted analyses, through any depth of mixes (src/exact.stet).
+- The same goes for the feed weights of a batch with its own `kg`, if each mix and bin is used in its exact proportions. What any batch draws is rounded to the gram, and can be outside a limit (see Warnings).
 - A recipe is approved if, and only if, its weights add up to the batch weight and it meets every limit under the figures that its bins and mixes have now.
 - A bin's figures are the weighted average of all its lots, and it has none if it's empty or holds a lot with no complete, plausible analysis, even after the plant is edited. Each average is rounded outward by less than 0.000001 of a percentage point.
-- Every bin and recipe has the limits that the plant's file gives it. That none in the file is left out is only tested, and that mixes come before their users, once each, is checked at startup.
+- Every bin and recipe has the limits that the plant's file gives it. It's only tested that no bin or recipe in the file is left out. The order of mixes within mixes is checked at startup.
 
 **Events**
-- An accepted event changes the lot, the batch or the recipe's weights that it names as it says, and no others, apart from a start's draws. A refused line changes nothing, and has a reason.
-- An analysis for a known bin is accepted if, and only if, it's complete and plausible, and is the lot's first, is newer than its latest or repeats it. The other events are also accepted just when they're valid, so a planned batch of an approved recipe starts if, and only if, every bin holds what it needs and the shares of any `kg` of its own meet the nutrient limits.
+- An accepted event does what it says to the lot, batch or recipe that it names. It changes no other lot, batch or recipe's weights, apart from a start's draws. A refused line changes nothing, and has a reason.
+- An analysis for a known bin is accepted if, and only if, it's complete and plausible, and is the lot's first, is newer than its latest or repeats it. The other events are also accepted just when they're valid.
+- A planned batch starts if, and only if, its recipe is approved, its feed weights meet the nutrient limits, and every bin holds what it needs.
 - A reset is accepted if, and only if, the recipe's written weights meet every limit under the figures that its bins and mixes have now. The recipe is then approved with those weights. Which reasons a refusal gives is only tested.
-- A batch with no `kg` starts with its recipe's approved weights. One with a `kg` has feed weights that add up to exactly that, each less than a gram from its exact share of the approved ones. Either has the approved weights of exactly the mixes that go into its recipe, each listed before any that uses it.
+- A batch with no `kg` starts with its recipe's approved weights. One with a `kg` has feed weights that add up to exactly that, each less than a gram from its exact share of the approved ones. Either way, its ticket lists exactly the mixes that go into its recipe, with their approved weights, and each comes before any mix that uses it.
 - A batch's `kg` changes no recipe's weights and no other batch.
 - No answer, and no event but its `finish`, changes a batch that's mixing.
 
@@ -111,22 +114,22 @@ These hold for calls that return. It isn't proved that the worker never panics, 
 - A batch's draws add up exactly to its batch weight, which is its own `kg` if it has one, and each bin's draw to those of its lots. Bins and lots are listed once each, in order of name, and only if they give something.
 - A batch's first accepted `start` lowers each lot by exactly its draw, and changes no other lot and no analysis. Starting it again gives the same `make` and `draws`, and takes nothing. That this survives a kill is only tested.
 - No bin or lot gives more than it holds, and each lot's draw is less than a gram from its exact share of the bin's total.
-- How a batch's weight is divided among its mixes and bins is only tested, as are `make`, who gets the spare grams, and a shortage's reasons.
+- Who gets the spare grams is only tested, as are a shortage's reasons.
 - An `inventory` changes nothing, and lists exactly the bin's lots with stock, in order of name. Its `kg` and `planned_kg` are only tested.
 
 **Solvers**
-- A solver's weights are used if they're valid under the latest figures, as they're rounded. Otherwise no recipe changes. An answer moves no other recipe's weights, and no event but a `reset` moves any. That each answer gets from its process to this check is only tested.
-- A recipe is due with the soonest planned batch that needs it, at any depth. An approved recipe needs the mixes that are in it, and a held one needs any that it may use. So a held recipe is only due when a batch is held up. A free solver gets a queued recipe that's due no later than any other. Taking turns on a tie is only tested.
-- The pool never hands out more solvers than it has, or two for one recipe, and leaves none free while a recipe is queued. That each is one process, which gets the right request and is stopped or retried on time, is only tested.
+- A solver's weights are used if they're valid under the latest rounded averages, however old the request was. Otherwise no recipe changes. An answer moves no other recipe's weights, and no event but a `reset` moves any. That each answer gets from its process to this check is only tested.
+- A recipe is due with the soonest planned batch that needs it, at any depth. An approved recipe needs the mixes that are in it, and a held one needs any that it may use. So a held recipe is never hurried unless a batch that's planned for that time is held up. A free solver gets a queued recipe that's due no later than any other. Taking turns on a tie is only tested.
+- The pool never hands out more solvers than it has, or two for one recipe, and whenever it hands them out, it leaves none free while a recipe is queued. It's only tested that this happens promptly, and that each solver is one process, gets the right request, and is stopped or retried on time.
 - A held recipe is queued unless it has a solver, a solver has already tried the same figures, or no weights of its own could mend it. Other weights for one of its mixes still might.
 
 **What the mill is told**
-- Each round of verdicts has the current one for every recipe whose verdict has changed, and no other, so it withdraws any approval from this run that has been overturned. That the loop prints each of them, and each reply, is only tested.
+- A recipe gets a new `approved` or `held` line just when its verdict differs from the last one in this run, so an approval that's been overturned is withdrawn. Printing each of those lines, and each reply, is only tested.
 - Every hold has a reason. Its wording and its `solver` status are only tested.
-- Replies and verdicts are only printed after a save of the current state has succeeded.
+- Replies and verdicts are only printed after a save has succeeded. That the file then holds the current state is only tested.
 
 **Restarts**
-- The saved state is restored if, and only if, the plant has every bin that holds stock. Otherwise the refusal lists exactly the stocked bins that are missing, nothing is saved, and the mill is told nothing. The message and the exit code are only tested.
+- A saved state that can be read is restored if, and only if, the plant has every bin that holds stock. Otherwise the refusal lists exactly the stocked bins that are missing, nothing is saved, and the mill is told nothing. The message and the exit code are only tested.
 - Restoring the saved state loses no stock, and changes no batch and no lot of a bin that's still in the plant, however the plant was edited. Writing that state to its file and reading it back are only tested, as is keeping the weights from a solver or a reset.
 
 ## How the rest is tested
