@@ -1359,3 +1359,58 @@ test "a saved plan that weighs nothing is damage" {
     expect ran.exit_code == 1 and ran.stderr.contains("is damaged")
   })
 }
+
+// A saved state in which each of these bins has one lot, with this weight and this figure.
+fn state_with(nutrient: Str, bins: [(Str, Kg, Percent)]) -> Text {
+  lots = bins.map(((bin, kg, percent)) => {
+    `"$B":{"a":{"kg":$K,"analysis":{"revision":1,"percent":{"$N":$P}}}}`
+      .replace("$B", bin)
+      .replace("$K", "{kg}")
+      .replace("$N", nutrient)
+      .replace("$P", "{percent}")
+  })
+
+  `{"bins":{$L},"recipes":{},"planned":{},"mixing":{}}`.replace("$L", lots.join(","))
+}
+
+test "a retest counts, whatever it says of a nutrient that the plant doesn't list" {
+  extra = each("0.0000005", "3200", "null", `"<0.01"`)
+  retest = corn_retest(2, 6).replace("13", `13,"aflatoxin":` + extra)
+  at_the_mill(() => {
+    expect run_command(arguments, input: morning).exit_code == 0
+    expect output_for([retest, start_batch("b2")])[4..6]
+      == [accepted_line(1), refused_line(2, "protein is 16.08%, below the minimum of 17%")]
+  })
+}
+
+test "an unusable extra figure is left out, and a valid one is kept" {
+  plant_text = simple_plant.replace("800", "750").replace("200", "250")
+  state = state_with("protein", [("corn", 10_000, 9), ("soy", 5000, 48)])
+  plain = corn_retest(2, 6).replace(`"moisture":13`, `"fat":4`)
+  full = plain.replace("4", `4,"aflatoxin":0.0000005,"energy":3200,"lead":"<0.01","ash":null`)
+  poor = "protein is 16.5%, below the minimum of 17%"
+  at_the_mill(() => {
+    write_file("plant.json", plant_text)
+    write_file("state/mill.json", state.replace("48.000000", `48,"fat":2,"aflatoxin":0`))
+    expect output_for([
+      schedule_line("b1", "grower"),
+      full,
+      full,
+      plain,
+      plain.replace("4", "5"),
+      start_batch("b1"),
+    ])
+      == [approval_line(released("grower", [("corn", 750), ("soy", 250)]))]
+        + accepted_lines(1, 4)
+        + [
+          refused_line(5, "revision 2 was accepted with other figures"),
+          refused_line(6, poor),
+          hold_line("grower", poor),
+        ]
+
+    write_file("plant.json", plant_text.replace(`["protein"]`, `["protein","fat","aflatoxin"]`))
+    expect output_for([]) == [
+      hold_line("grower", "the bin corn needs a retest of lot a (there's no figure for aflatoxin)"),
+    ]
+  })
+}
