@@ -1,4 +1,7 @@
+import random { Rng }
+import ./blend { Percent }
 import ./fixtures { concentrate, grower, stocked_book }
+import ./plant_sheet { pick }
 
 const booking = `{"type":"schedule","batch":"b1","recipe":"grower","at":"2027-01-08T09:00:00Z"}`
 const start = `{"type":"start","batch":"b1"}`
@@ -65,6 +68,56 @@ test "a refused analysis says why, and doesn't stop a batch" {
       "there's no figure for moisture",
       "protein is outside the plausible 4% to 16%",
     ]
+}
+
+const other_values: List<Text> = [
+  "null",
+  "true",
+  `""`,
+  `"<0.01"`,
+  `"NaN"`,
+  "1e999",
+  "1e-999",
+  "[]",
+  "[9]",
+  `{"value":9}`,
+]
+
+// What a laboratory might send for a nutrient, and the percentage that it is, if it's one.
+fn draw_figure(edit rng: Rng) -> (Text, Percent?) {
+  percent = Percent.units(rng.between(4_000_000, 16_000_000))  // That's plausible for corn.
+  match rng.below(10) {
+    0 => ("-{percent}", none)
+    1 => ("{rng.between(1, Int.max_value())}00{percent}", none)
+    2 => ("{percent}{rng.between(1, Int.max_value())}", none)
+    3 => (pick(edit rng, other_values), none)
+    else =>
+      (pick(edit rng, ["{percent}", "{percent}00", "{percent.units}e-6", "\"{percent}\""]), percent)
+  }
+}
+
+test "an analysis needs just the plant's nutrients, and keeps just its valid figures" (seed: u64) {
+  var rng = random.new(seed), mill = Mill { book: stocked_book(), batches: Batches() }
+  needed: List<Text> = ["protein", "moisture"]
+  var nutrients = needed + List.filled_by(rng.below(5), at => "extra{at}")
+  rng.shuffle(edit nutrients)
+
+  var members = List<Text>(), valid = Map<Text, Percent>()
+  for nutrient in nutrients {
+    (sent, figure) = draw_figure(edit rng)
+    members.push("{json.quote(nutrient)}:{sent}")
+    if figure is some(percent) { valid[nutrient] = percent }
+  }
+
+  reply = mill.handle_line(1, corn(2, "\{{members.join(",")}\}"))
+  spoiled = needed.filter(nutrient => not valid.has(nutrient))
+  if spoiled.is_empty() {
+    expect reply is :accepted(_)
+    expect mill.book.bins[0].lots["a"].analysis == Analysis { revision: 2, percent: valid }
+  } else {
+    expect reply is :refused(refused)
+      and spoiled.any(nutrient => refused.reasons[0].contains(nutrient))
+  }
 }
 
 test "a batch's steps have to come in order" {
