@@ -37,6 +37,7 @@
 20. A batch that starts with its own `kg` has feed weights that add up to exactly that, and so do its
     draws.
 21. A batch's `kg` never changes its recipe's weights, or another batch's size.
+22. An analysis is never refused for an unusable figure that the plant doesn't need.
 
 ## Other rules
 - Events take effect in the order of their lines. A batch starts on the figures from before its
@@ -44,9 +45,12 @@
 - Lines that are read together get their replies first, and then only the verdicts that stand after
   the last of them.
 - A blank line is counted, and gets no reply. An event with an unknown field is refused. Extra
-  nutrients in an analysis, and extra fields in a solver's answer, are allowed.
+  fields in a solver's answer are allowed.
+- A line that isn't JSON, as with a bare `NaN`, or that repeats a name within an object, is refused
+  whole, even if that's among an analysis's extra nutrients.
 - A lot's stock and analysis may come in either order. Repeating its latest analysis is accepted,
-  but the same revision with other figures is refused.
+  but the same revision with other figures is refused. Valid extra figures count in that comparison,
+  and unusable ones are as if left out.
 - Lots are remembered after they're used up, so a bin's lot names can't be reused. A batch is
   forgotten when it's finished or canceled, so its name can.
 - A planned batch reserves nothing. Stock goes to the batch that starts first, whenever it was due.

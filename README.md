@@ -43,6 +43,8 @@ Each line of standard input is a JSON object.
 
 Each event gets one reply, with its `line` number: `accepted`, `refused` with `reasons`, `inventory`, or for a start, `mixing`. **Mix from that reply,** which has the weights of the `feed` and of all the `mixes` within it.
 
+An analysis may have nutrients that the plant doesn't list. Their valid percentages are kept, in case the plant adds them, and any other JSON value is treated as left out. A bad figure for a listed nutrient is refused, with a reason that names the nutrient.
+
 A solver's weights stay when the grain recovers, until you send a `reset`. That's accepted if the recipe would be approved with its written weights, under the latest figures and with its mixes as they are. Otherwise it's refused, with the reasons for which those weights would be held. Recipes that use it are rechecked, and may be held. A solver that's already working on the recipe carries on, and its answer replaces the written weights if it's valid.
 
 The worker also prints `approved` or `held` for each recipe, when it starts and whenever that changes. A hold's `solver` is `queued`, `solving`, `failed` (it will be tried again if the input is still open), `no_solution` or `cannot_help`. The last two wait for new figures.

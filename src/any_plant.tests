@@ -5,6 +5,7 @@ import random { Rng }
 import system { FakeDisk }
 import ./bin { Draw, LotWeight }
 import ./blend { Kg }
+import ./fixtures { as_sent }
 import ./formula { Release }
 import ./messages {
   BatchName, BinName, Booking, Event, Hold, Inventory, LabResult, Mixing, RecipeName, Stock,
@@ -63,7 +64,7 @@ fn weights_of(release: Release) -> Weights {
 fn draw_result(edit rng: Rng, bin: Str, lot: Str, revision: Int) -> Event {
   nutrients = rng.sample(nutrient_names, if rng.chance(0.1) { 2 } else { 3 })
   percent = Map.of(nutrients, nutrient => (nutrient, draw_percent(edit rng, 0, 12)))
-  :analysis(LabResult { bin, lot, revision, percent })
+  :analysis(LabResult { bin, lot, revision, percent: as_sent(percent) })
 }
 
 // A recipe's own batch weighs up to 28 grams.
@@ -233,7 +234,7 @@ fn Trial.reset(edit self) {
 fn Trial.recover_grain(edit self) {
   for (bin, lot) in @model.lots.keys() {
     percent = Map.of(nutrient_names, nutrient => (nutrient, draw_percent(edit @rng, 4, 8)))
-    @send(:analysis(LabResult { bin, lot, revision: Int.max_value(), percent }))
+    @send(:analysis(LabResult { bin, lot, revision: Int.max_value(), percent: as_sent(percent) }))
   }
 }
 

@@ -1,4 +1,5 @@
 // The example plant, for the other tests to share.
+import json
 import ./bin { Analysis }
 import ./blend { Percent }
 import ./book { Book }
@@ -25,6 +26,10 @@ pub fn example_plant() -> Plant { plant.parse(plant_file) }
 
 pub fn analysis(revision: Int, protein: Percent, moisture: Percent) -> Analysis {
   Analysis { revision, percent: Map.of_pairs([("protein", protein), ("moisture", moisture)]) }
+}
+
+pub fn as_sent(percent: Map<Text, Percent>) -> Map<Text, json.RawJson> {
+  Map.of(percent.entry_list(), figure => (figure.key, json.encode_raw(figure.value)))
 }
 
 // Each bin has ten tonnes of lot "a".

@@ -7,7 +7,7 @@ import server/scenarios {
 }
 import tasks
 import ./blend { Kg, Percent }
-import ./fixtures { plant_file }
+import ./fixtures { as_sent, plant_file }
 import ./messages { Event, LabResult, Reply, Stock, Verdict }
 
 // Stocks every bin, books the grower as b1 and b2, and starts b1.
@@ -486,7 +486,7 @@ fn stock_line(bin: Str, lot: Str, kg: Kg) -> Text {
 }
 
 fn protein_line(bin: Str, lot: Str, protein: Percent, revision: Int = 1) -> Text {
-  percent = Map<Text, Percent>.of_pairs([("protein", protein)])
+  percent = as_sent(Map.of_pairs([("protein", protein)]))
   json.encode(Event.analysis(LabResult { bin, lot, revision, percent }))
 }
 

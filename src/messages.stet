@@ -1,6 +1,6 @@
 // The lines of JSON that come in from the laboratory and the mill, and those that go out.
 import json { Json }
-import ./bin { Draw, LotWeight }
+import ./bin { Analysis, Draw, LotWeight }
 import ./blend { Kg, Percent }
 import ./formula { Release }
 import ./tickets { MixWeight }
@@ -16,7 +16,7 @@ pub type Event =
   | inventory(BinName)
 
 pub data Stock { bin: Text, lot: Text, kg: Kg }
-pub data LabResult { bin: Text, lot: Text, revision: Int = 1, percent: Map<Text, Percent> }
+pub data LabResult { bin: Text, lot: Text, revision: Int = 1, percent: Map<Text, json.RawJson> }
 pub data Booking { batch: Text, recipe: Text, at: Moment, kg: Kg? = none }
 pub data BatchName { batch: Text }
 pub data RecipeName { recipe: Text }
@@ -24,6 +24,36 @@ pub data BinName { bin: Text }
 
 pub Event is Json { tag = :member("type") }
 pub Booking is Json { null_is_none = false }
+
+// A laboratory may report more than the plant needs, in any form. Only valid percentages are kept.
+pub fn LabResult.analysis(self) -> Analysis {
+  claim result.revision == @revision
+  claim every nutrient, _ in result.percent { @percent.has(nutrient) }
+  claim every nutrient, sent in @percent {
+    if json.decode_strict<Percent>(sent.text()) returns figure {
+      result.percent.get(nutrient) == figure
+    } else {
+      not result.percent.has(nutrient)
+    }
+  }
+
+  var percent = Map<Text, Percent>()
+  for nutrient, sent in @percent {
+    percent[nutrient] = json.decode_strict<Percent>(sent.text()) catch _ { continue }
+  }
+
+  Analysis { revision: @revision, percent }
+}
+
+pub data BadFigure { nutrient: Text, problem: Text }
+
+// Fails if the nutrient has a value that isn't a valid percentage.
+pub fn LabResult.check_figure(self, nutrient: Str) {
+  sent = @percent.get(nutrient) else return
+  _ = json.decode_strict<Percent>(sent.text()) catch e {
+    fail BadFigure { nutrient, problem: "{e.reason}" }
+  }
+}
 
 // Each event gets one reply, which has the number of its line.
 pub type Reply = accepted(Accepted) | refused(Refused) | mixing(Mixing) | inventory(Inventory)

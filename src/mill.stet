@@ -1,10 +1,12 @@
 // All that's known about the mill, and how each event changes it.
 import json
 import ./batches { BatchRefusal, Batches, Plan }
-import ./bin { Analysis, AnalysisRefusal }
+import ./bin { AnalysisRefusal }
 import ./book { Book, keep_other_weights, keep_weights }
 import ./check { meets_limits }
-import ./messages { Accepted, Event, Inventory, LabResult, Mixing, Refused, Reply, total_kg }
+import ./messages {
+  Accepted, BadFigure, Event, Inventory, LabResult, Mixing, Refused, Reply, total_kg,
+}
 import ./reasons
 import ./tickets { Ticket }
 
@@ -16,8 +18,8 @@ data ResetRefusal { reasons: List<Text> }
 spec fn Mill.should_accept(self, event: Event) -> Bool {
   match event {
     :stock(stock) => @book.find_bin(stock.bin) is not none
-    :analysis(lab) =>
-      @book.find_bin(lab.bin) is some(bin) and @book.bins[bin].should_accept(lab.lot, reported(lab))
+    :analysis(lab) => @book.find_bin(lab.bin) is some(bin)
+      and @book.bins[bin].should_accept(lab.lot, lab.analysis())
     :schedule(booking) => not @batches.mixing.has(booking.batch)
       and @book.find_recipe(booking.recipe) is not none
       and booking.kg != 0
@@ -45,7 +47,7 @@ spec fn Mill.took_event(self, before: Mill, event: Event, reply: Reply) -> Bool 
       and @book.bins[bin].took_stock(before.book.bins[bin], stock.lot, stock.kg)
     :analysis(lab) => before.book.find_bin(lab.bin) is some(bin)
       and @book.keeps_other_bins(before.book, bin)
-      and @book.bins[bin].took_analysis(before.book.bins[bin], lab.lot, reported(lab))
+      and @book.bins[bin].took_analysis(before.book.bins[bin], lab.lot, lab.analysis())
     :schedule(booking) => booking.kg != 0
       and @batches.took_plan(before.batches, booking.batch, Plan {
         recipe: booking.recipe,
@@ -76,10 +78,6 @@ spec fn ticket_in(reply: Mixing) -> Ticket {
   Ticket { feed: reply.feed, mixes: reply.mixes, make: reply.make, draws: reply.draws }
 }
 
-spec fn reported(lab: LabResult) -> Analysis {
-  Analysis { revision: lab.revision, percent: lab.percent }
-}
-
 pub fn Mill.handle_line(edit self, line: Int, text: [u8]) -> Reply {
   claim if result is :refused(refused) {
     identical(self, old self) and refused.reasons.size > 0
@@ -98,6 +96,7 @@ pub fn Mill.handle_line(edit self, line: Int, text: [u8]) -> Reply {
   @apply(line, json.decode_strict<Event>(text)) catch failure {
     why: List<Text> = match failure {
       json.Error(e) => ["the line can't be read: {e}"]
+      BadFigure(bad) => ["the line can't be read: \"percent.{bad.nutrient}\": {bad.problem}"]
       UnknownBin(bin) => ["no bin is named {bin.name}"]
       AnalysisRefusal(refusal) => [reasons.of_analysis(refusal)]
       BatchRefusal(refusal) => reasons.of_batch(@book, refusal)
@@ -131,10 +130,7 @@ fn Mill.apply(edit self, line: Int, event: Event) -> Reply {
 
   match event {
     :stock(stock) => @book.set_stock(@bin_named(stock.bin), stock.lot, stock.kg)
-    :analysis(lab) => {
-      analysis = Analysis { revision: lab.revision, percent: lab.percent }
-      @book.accept(@bin_named(lab.bin), lab.lot, analysis)
-    }
+    :analysis(lab) => @take_result(lab)
     :schedule(booking) =>
       @batches.schedule(@book, booking.batch, booking.recipe, booking.at, booking.kg)
     :cancel(named) => @batches.cancel(named.batch)
@@ -148,6 +144,16 @@ fn Mill.apply(edit self, line: Int, event: Event) -> Reply {
   }
 
   :accepted(Accepted { line })
+}
+
+fn Mill.take_result(edit self, lab: LabResult) {
+  bin = @bin_named(lab.bin)
+  analysis = lab.analysis()
+  for limit in @book.bins[bin].setup.plausible {
+    if not analysis.percent.has(limit.nutrient) { lab.check_figure(limit.nutrient) }
+  }
+
+  @book.accept(bin, lab.lot, analysis)
 }
 
 // The written weights get the same check as a solver's.

@@ -1,4 +1,5 @@
 import random { Rng }
+import ./bin { Analysis }
 import ./blend { Percent }
 import ./fixtures { concentrate, grower, stocked_book }
 import ./plant_sheet { pick }
@@ -68,6 +69,11 @@ test "a refused analysis says why, and doesn't stop a batch" {
       "there's no figure for moisture",
       "protein is outside the plausible 4% to 16%",
     ]
+}
+
+test "a bad figure's reason names its nutrient, whatever else is wrong with the analysis" {
+  expect refusals([corn(each(0, 1, 2), `{"ash":null,"moisture":3200}`)])
+    == [`the line can't be read: "percent.moisture": must be 0 to 100`]
 }
 
 const other_values: List<Text> = [

@@ -3,7 +3,7 @@
 import json
 import ./batches { Batches }
 import ./blend { Kg, Percent }
-import ./fixtures { analysis, stocked_book }
+import ./fixtures { analysis, as_sent, stocked_book }
 import ./formula { Release }
 import ./messages { BatchName, Booking, Event, LabResult, Reply, Stock }
 import ./mill { Mill }
@@ -138,7 +138,7 @@ fn take_step(edit worker: Worker, edit model: Model, edit solving: List<Size>, s
     :analysis(bin, is_first_lot, revision, protein_choice, moisture_choice) => {
       lot = if is_first_lot { 0 } else { 1 }
       (protein, moisture) = (proteins[bin][protein_choice], [11, 13, 16][moisture_choice])
-      percent = analysis(revision, Percent(protein), Percent(moisture)).percent
+      percent = as_sent(analysis(revision, Percent(protein), Percent(moisture)).percent)
       _ = worker.send(:analysis(LabResult {
         bin: bin_names[bin],
         lot: ["a", "b"][lot],

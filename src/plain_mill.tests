@@ -1,5 +1,6 @@
 // A slow model of any plant, written from NOTES.md. It looks everything up by name, and works
 // everything out from the lots each time.
+import json
 import ./blend { Kg, Percent }
 import ./messages { Booking, Event, LabResult, SolverStatus }
 import ./plant_sheet { PlantSheet }
@@ -61,6 +62,12 @@ fn PlainMill.average(self, parts: [(Kg, Figures?)]) -> Figures? {
   figures
 }
 
+fn percentages(lab: LabResult) -> Map<Text, Percent> {
+  Map.of_pairs(lab.percent.filter_map((nutrient, sent) => {
+    json.try_decode<Percent>(sent.text()).map(percent => (nutrient, percent))
+  }))
+}
+
 fn exactly(percent: Map<Text, Percent>) -> Figures {
   Map.of(
     percent.entry_list(),
@@ -70,7 +77,7 @@ fn exactly(percent: Map<Text, Percent>) -> Figures {
 
 pub fn PlainMill.lot_figures(self, lot: PlainLot) -> Figures? {
   lab = try lot.result
-  if @is_believable(lab) { exactly(lab.percent) } else { none }
+  if @is_believable(lab) { exactly(percentages(lab)) } else { none }
 }
 
 fn PlainMill.figures(self, name: Str) -> Figures? {
@@ -154,14 +161,15 @@ pub fn PlainMill.apply(edit self, event: Event) -> Bool {
 
 fn PlainMill.is_believable(self, lab: LabResult) -> Bool {
   bin = @plant.bins.get(lab.bin) else return false
-  @plant.nutrients.all(nutrient => lab.percent.has(nutrient))
-    and bin.plausible.all((nutrient, bounds) => bounds.min <= lab.percent[nutrient] <= bounds.max)
+  percent = percentages(lab)
+  @plant.nutrients.all(nutrient => percent.has(nutrient))
+    and bin.plausible.all((nutrient, bounds) => bounds.min <= percent[nutrient] <= bounds.max)
 }
 
 fn PlainMill.take_result(edit self, lab: LabResult) -> Bool {
   if not @is_believable(lab) { return false }
   if @lots.get((lab.bin, lab.lot))?.result is some(latest) and latest.revision >= lab.revision {
-    return latest == lab
+    return latest.revision == lab.revision and percentages(latest) == percentages(lab)
   }
 
   @lots.get_or_insert((lab.bin, lab.lot), PlainLot {}).result = lab
