@@ -1414,3 +1414,94 @@ test "an unusable extra figure is left out, and a valid one is kept" {
     ]
   })
 }
+
+fn rounding_refusal(line: Int, reason: Str) -> Text {
+  refused_line(line, listed([reason, "this comes from rounding to the gram"]))
+}
+
+test "a batch that would draw no selenium, or too much, stays planned" {
+  plant_text = [
+    `{"nutrients":["selenium"],"bins":{"corn":{},"carrier":{},"selenite":{}},"recipes":{`,
+    `"premix":{"batch_kg":100,"limits":{"selenium":{"min":0.005}},`,
+    `  "ingredients":{"carrier":{"kg":99.988},"selenite":{"kg":0.012}}},`,
+    `"feed":{"batch_kg":1000,"limits":{"selenium":{"min":0.00002,"max":0.00003}},`,
+    `  "ingredients":{"corn":{"kg":995},"premix":{"kg":5}}}}}`,
+  ].join("\n")
+  state = state_with("selenium", [("corn", 10_000, 0), ("carrier", 100, 0), ("selenite", 1, 45)])
+  premix = released("premix", [("carrier", 99.988), ("selenite", 0.012)])
+  at_the_mill(() => {
+    write_file("plant.json", plant_text)
+    write_file("state/mill.json", state)
+    expect output_for([
+      order_line("b1", "500", "feed"),
+      start_batch("b1"),
+      order_line("b2", "900", "feed"),
+      start_batch("b2"),
+      schedule_line("b3", "feed"),
+      start_batch("b3"),
+      inventory_line("selenite"),
+      order_line("b4", "2000", "feed"),
+      start_batch("b4"),
+    ])
+      == [
+        approval_line(premix),
+        approval_line(released("feed", [("corn", 995), ("premix", 5)])),
+        accepted_line(1),
+        rounding_refusal(2, "selenium is 0%, below the minimum of 0.00002%"),
+        accepted_line(3),
+        rounding_refusal(4, "selenium is 0.00005%, above the maximum of 0.00003%"),
+        accepted_line(5),
+        rounding_refusal(6, "selenium is 0.000045%, above the maximum of 0.00003%"),
+        inventory_reply(7, "selenite", 1, planned: 0.002, lots: [("a", 1)]),
+        accepted_line(8),
+        ticket_line(
+          9,
+          "b4",
+          released("feed", [("corn", 1990), ("premix", 10)]),
+          [(premix, "premix", 10)],
+          [
+            drawn_from_a("carrier", 9.999),
+            drawn_from_a("corn", 1990),
+            drawn_from_a("selenite", 0.001),
+          ],
+        ),
+      ]
+  })
+}
+
+test "draws may miss a limit by a hundredth of it and no more, and are judged before shortages" {
+  plant_text = [
+    `{"nutrients":["protein"],"bins":{"bran":{},"peas":{}},"recipes":{`,
+    `"base":{"batch_kg":100,"limits":{},"ingredients":{"peas":{"kg":50},"bran":{"kg":50}}},`,
+    `"feed":{"batch_kg":100,"limits":{"protein":{"min":20}},"ingredients":{"base":{"kg":100}}}}}`,
+  ].join("\n")
+  base = released("base", [("peas", 50), ("bran", 50)])
+  at_the_mill(() => {
+    write_file("plant.json", plant_text)
+    write_file("state/mill.json", state_with("protein", [("bran", 0.02, 15), ("peas", 10, 25)]))
+    expect output_for([
+      order_line("b1", "0.025", "feed"),
+      start_batch("b1"),
+      order_line("b2", "0.023", "feed"),
+      start_batch("b2"),
+      order_line("b2", "0.027", "feed"),
+      start_batch("b2"),
+    ])
+      == [
+        approval_line(base),
+        approval_line(released("feed", [("base", 100)])),
+        accepted_line(1),
+        ticket_line(
+          2,
+          "b1",
+          released("feed", [("base", 0.025)]),
+          [(base, "base", 0.025)],
+          [drawn_from_a("bran", 0.013), drawn_from_a("peas", 0.012)],
+        ),
+        accepted_line(3),
+        rounding_refusal(4, "protein is 19.782608%, below the minimum of 20%"),
+        accepted_line(5),
+        refused_line(6, "the bin bran has 0.007 kg, and the batch needs 0.014 kg"),
+      ]
+  })
+}
