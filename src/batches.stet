@@ -1,7 +1,7 @@
 // The production schedule, and the batches that are mixing.
 import ./blend { Kg }
 import ./book { Book, Shortage }
-import ./check { Fault }
+import ./check { Fault, nearly_meets_nutrient_limits }
 import ./formula { Formula, Release }
 import ./needs { Needs }
 import ./recipe { BatchKg }
@@ -122,12 +122,15 @@ pub spec fn Batches.started(self, before: Batches, book: Book, batch: Str, ticke
 }
 
 // Starting the batch has taken its ticket's draws from the bins, unless it was already mixing.
+// What left the bins is fit to be that feed.
 pub spec fn Batches.drew(self, before: Book, book: Book, batch: Str, ticket: Ticket) -> Bool {
   if @mixing.has(batch) { return identical(book, before) }
+  recipe = before.find_recipe(ticket.feed.recipe) else return false
+  needs = Needs(before, recipe, ticket.feed.batch_kg).bins
   ticket.draws is some(draws)
     and draws.sum(draw => draw.kg.units) == ticket.feed.batch_kg.units
-    and before.find_recipe(ticket.feed.recipe) is some(recipe)
-    and book.gave(before, Needs(before, recipe, ticket.feed.batch_kg).bins, draws)
+    and book.gave(before, needs, draws)
+    and nearly_meets_nutrient_limits(before.formulas[recipe].recipe, before.portions(needs))
 }
 
 // Starting a batch again returns the same ticket, in case the mill missed it.

@@ -147,6 +147,17 @@ pub spec fn Book.has_enough(self, needs: [Kg]) -> Bool {
     and every at, bin in @bins { needs[at].units <= grams_in(bin.lots.values()) }
 }
 
+// Each bin's weight, with its figures.
+pub fn Book.portions(self, needs: [Kg]) -> List<Portion> {
+  require needs.size == @bins.size
+  claim result.size == needs.size
+  claim every at, portion in result {
+    portion.kg == needs[at] and portion.profile == @bins[at].profile
+  }
+
+  List.filled_by(needs.size, at => Portion { kg: needs[at], profile: @bins[at].profile })
+}
+
 pub data Shortage { bin: Text, kg: Kg, needed: Kg }
 
 pub fn Book.shortages(self, needs: [Kg]) -> List<Shortage> {

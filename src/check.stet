@@ -31,6 +31,14 @@ pub spec fn meets_nutrient_limits(recipe: Recipe, portions: [Portion]) -> Bool {
   }
 }
 
+// Every portion has figures, and no level misses a limit by more than a hundredth of that limit.
+pub spec fn nearly_meets_nutrient_limits(recipe: Recipe, portions: [Portion]) -> Bool {
+  not portions.any(portion => portion.is_unknown()) and every nutrient, limit in recipe.limits {
+    least(portions, nutrient) >= (limit.min.units - limit.min.units / 100) * grams(portions)
+      and most(portions, nutrient) <= (limit.max.units + limit.max.units / 100) * grams(portions)
+  }
+}
+
 pub fn find_faults(recipe: Recipe, portions: [Portion]) -> List<Fault> {
   require portions.size == recipe.ingredients.size
   claim result.is_empty() == meets_limits(recipe, portions)
