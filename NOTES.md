@@ -9,7 +9,8 @@
 ## Rules that must always hold
 1. A recipe is released only if it meets every limit under the latest accepted analyses, and so
    does every mix within it. A batch with its own `kg` meets the nutrient limits with the feed
-   weights on its ticket. Sharing a mix's `make` or a bin's draw to the gram isn't judged.
+   weights on its ticket, with no tolerance. No batch starts with bin totals that miss one of its
+   feed's nutrient limits by more than a hundredth of that limit.
 2. A released recipe's weights add up exactly to the batch weight.
 3. A batch that's already mixing never changes.
 4. A solver's answer that's still valid is used, however old the figures that it was made for.
@@ -67,8 +68,6 @@
   weight, and `make` says how much of it the batch needs. A mix whose share rounds down to nothing,
   in the feed or in another mix, is still in both, with 0 kg to make.
 - A batch of a held recipe can't start, even if its own `kg` would round to weights within the limits.
-- A batch whose own `kg` rounds to weights outside a limit is refused for that, before any shortage.
-  It holds no recipe, goes to no solver, and still counts in `planned_kg`.
 - A `kg` of `null` is refused in a `schedule`, as it is in a `stock` event.
 - Limits apply to the feed as it's mixed, and not to its dry matter.
 - Rounding can hold a recipe, or rule out a solver's answer or a reset, that's exactly on a limit or

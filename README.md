@@ -69,13 +69,15 @@ A batch's first accepted `start` takes what it needs out of the lots, and recipe
 
 All that a batch needs of a mix is added up, and shared once among the mix's ingredients. Each bin's total is then shared among its lots, in proportion to what they hold. Shares are rounded down to the gram, and the spare grams go to the largest remainders, or on a tie to the earlier name.
 
+**Every new batch's draws are judged too,** after its feed weights and before any shortage. The bins' totals and figures are averaged, and rounded as usual. If that misses one of the feed's own nutrient limits by more than a hundredth of the limit, the start is refused, with a reason for each such miss and then "this comes from rounding to the gram". The batch stays planned, and the recipe stays approved.
+
 If any bin holds too little, the start is refused with a reason for each short bin, nothing is taken, and the batch stays planned. A shortage holds no recipe, and solvers aren't told of it. **Setting a bin's last remnant to 0 lets a solver do without it,** where the recipe allows.
 
 An `inventory` lists every lot with stock, tested or not:
 
     {"type":"inventory","line":7,"bin":"corn","kg":9300.000,"planned_kg":1400.000,"lots":[{"lot":"a","kg":9300.000}]}
 
-`planned_kg` adds up what each planned batch would need of the bin if it started now, even if it's short or its own `kg` would be refused. It leaves out batches whose recipe is held or gone.
+`planned_kg` adds up what each planned batch would need of the bin if it started now, even if it's short or would be refused for rounding. It leaves out batches whose recipe is held or gone.
 
 ## Solvers
 The solver is run once for each request, with no arguments. It reads one line of JSON, with `recipe`, `batch_kg`, `limits` (each a `nutrient`, `min` and `max`) and the `ingredients` that are available. Each of those has a `name`, `kg`, `min_kg`, `max_kg` and `percent`, which gives a `low` and a `high` for each nutrient: its average, rounded down and up. Minimums are checked with `low`, and maximums with `high`. The `kg` is the current weight, which can be outside its range if the plant has been edited.
@@ -87,8 +89,9 @@ It prints one of these, and exits with 0. An ingredient that's left out weighs n
 
 ## Warnings
 - **Rounding can hold a recipe that's exactly on a limit.** 600 kg at 8⅓% and 400 kg at 30% count as 16.999999%, and miss a minimum of 17%. That goes for a solver's answer and a reset too, so leave a little room.
-- **Limits are judged before mixes and bins are shared to the gram.** What's drawn can differ from the approved proportions by that rounding, which matters most for an ingredient of which a batch needs only a few grams.
-- **A small batch can get none of a trace ingredient,** whatever its `min_kg`. A nutrient limit can prevent that for an ingredient that goes straight into the feed, but not for one within a mix.
+- **A batch that needs only a few grams of an ingredient can be refused for rounding,** even at its recipe's own weight. Order a larger one, or use a more dilute ingredient.
+- **A small batch can get none of a trace ingredient,** whatever its `min_kg` or its mix's limits. Give the feed itself a limit for that nutrient.
+- **Sharing a bin's total among its lots isn't judged.** A draw of a few grams counts at the bin's average, though it may all come from one lot. Keep unlike lots of a trace ingredient in separate bins.
 - **Urgent recipes whose solvers keep timing out can keep others queued,** until their batches are moved later or canceled. A retry keeps its urgency.
 
 ## What's proved

@@ -4,7 +4,7 @@ import json
 import random { Rng }
 import system { FakeDisk }
 import ./bin { Draw, LotWeight }
-import ./blend { Kg }
+import ./blend { Kg, Percent }
 import ./fixtures { as_sent }
 import ./formula { Release }
 import ./messages {
@@ -14,7 +14,7 @@ import ./messages {
 import ./plain_mill { PlainMill, Weights }
 import ./plant
 import ./plant_sheet {
-  PlantSheet, bin_names, draw_percent, draw_plant, nutrient_names, pick, recipe_names,
+  Bounds, PlantSheet, bin_names, draw_percent, draw_plant, nutrient_names, pick, recipe_names,
 }
 import ./pool { PoolSize }
 import ./solver
@@ -42,6 +42,8 @@ type Milestone =
   | bin_emptied
   | own_weight
   | spoiled_by_rounding
+  | draws_refused
+  | draws_tolerated
 
 type Trial {
   rng: Rng,
@@ -164,8 +166,9 @@ fn Trial.check_draws(edit self, ticket: Mixing) {
 // A batch that's within its limits is refused for its shortages, and no other is.
 fn Trial.check_refused_start(edit self, batch: Str, reasons: [Text]) {
   if @model.planned.get(batch) is some(plan) and @model.is_approved(plan.recipe) {
-    if @model.is_spoiled_by_rounding(plan) {
-      expect reasons.all(reason => nutrient_names.any(name => reason.starts_with("{name} is ")))
+    misses = @model.rounding_misses(plan)
+    if misses != [] {
+      expect reasons == misses + ["this comes from rounding to the gram"]
       @reached.add(:spoiled_by_rounding)
     } else {
       expect reasons == @model.shortages(plan)
@@ -275,7 +278,6 @@ fn Trial.empty_missing_bins(edit self, sheet: PlantSheet) {
 }
 
 fn Trial.restart(edit self) {
-  @store.save(@worker.mill)
   var sheet = copy @model.plant
   match @rng.below(4) {
     0 => sheet = draw_plant(edit @rng)
@@ -283,6 +285,11 @@ fn Trial.restart(edit self) {
     else => {}
   }
 
+  @restart_with(sheet)
+}
+
+fn Trial.restart_with(edit self, sheet: PlantSheet) {
+  @store.save(@worker.mill)
   @empty_missing_bins(sheet)
   @worker = start_worker(@store, sheet, @solver_count)
   @model = @model.restarted(sheet)
@@ -366,19 +373,16 @@ fn Trial.take_step(edit self, step: Int) {
   }
 }
 
-fn run_trial(seed: u64) -> Set<Milestone> {
+fn Trial.new(seed: u64) -> Trial {
   var rng = random.new(seed)
   (sheet, solver_count) = (draw_plant(edit rng), rng.between(1, 3))
   store = Store.open("state/{seed}")
   worker = start_worker(store, sheet, solver_count)
-  var trial = Trial {
-    rng,
-    store: take store,
-    solver_count,
-    worker,
-    model: PlainMill { plant: sheet },
-  }
+  Trial { rng, store: take store, solver_count, worker, model: PlainMill { plant: sheet } }
+}
 
+fn run_trial(seed: u64) -> Set<Milestone> {
+  var trial = Trial(seed)
   for bin in bin_names {
     for lot in trial.rng.sample([0, 1, 2], 3) {
       trial.send(draw_result(edit trial.rng, bin, "lot{lot}", revision: 1))
@@ -407,13 +411,78 @@ fn run_trial(seed: u64) -> Set<Milestone> {
   trial.reached
 }
 
+// Fills the bins with figures that are far apart, for trace nutrients or for bulk ones.
+fn Trial.fill_unevenly(edit self) {
+  var sheet = copy @model.plant
+  for _, edit bin in sheet.bins { bin.plausible.clear() }
+  for _, edit recipe in sheet.recipes { recipe.limits.clear() }
+  @restart_with(sheet)
+
+  most = pick(edit @rng, [300, 50_000_000])
+  for bin in sheet.bins.keys() {
+    percent = Map.of(nutrient_names, nutrient => (nutrient, Percent.units(@rng.between(0, most))))
+    @send(:analysis(LabResult { bin, lot: "lot0", percent: as_sent(percent) }))
+    @send(:stock(Stock { bin, lot: "lot0", kg: 20 }))
+  }
+}
+
+// Leaves each recipe on or near its limits, as a solver might.
+fn Trial.tighten_limits(edit self) {
+  var sheet = copy @model.plant
+  for name, edit recipe in sheet.recipes {
+    figures = @model.figures(name) else panic("it has no limits yet")
+    for nutrient, (low, high) in figures {
+      recipe.limits[nutrient] = Bounds {
+        min: Percent.units(low * pick(edit @rng, [0, 0, 99, 100]) / 100),
+        max: Percent.units(high * pick(edit @rng, [100, 101, 200, 200]) / 100),
+      }
+    }
+  }
+
+  @restart_with(sheet)
+}
+
+// Orders batches of many sizes, where a gram often decides whether one can start.
+fn run_rounding_trial(seed: u64) -> Set<Milestone> {
+  var trial = Trial(seed)
+  trial.fill_unevenly()
+  trial.tighten_limits()
+  for _ in 0..60 {
+    recipe = pick(edit trial.rng, trial.model.plant.recipes.keys())
+    plan = Booking { batch: "order", recipe, at: Moment.epoch(), kg: draw_batch_kg(edit trial.rng) }
+    trial.note_rounding(plan)
+    trial.send(:schedule(plan))
+    trial.send(:inventory(BinName { bin: pick(edit trial.rng, bin_names) }))
+    trial.send(:start(BatchName { batch: "order" }))
+    trial.send(:finish(BatchName { batch: "order" }))
+  }
+
+  trial.check_verdicts()
+  trial.reached
+}
+
+fn Trial.note_rounding(edit self, plan: Booking) {
+  if plan.kg == 0 or @model.misses(plan.recipe, @model.feed_weights(plan)) != [] { return }
+  if @model.misses(plan.recipe, @model.bin_totals(plan)) != [] {
+    @reached.add(if @model.rounding_misses(plan) == [] { :draws_tolerated } else { :draws_refused })
+  }
+}
+
 test "the worker agrees with the model on any plant" (seed: u64) {
   set_time_limit(120s)
   _ = run_trial(seed)
 }
 
+test "the worker agrees with the model on any order for a recipe that's near its limits" (
+  seed: u64,
+) {
+  set_time_limit(120s)
+  _ = run_rounding_trial(seed)
+}
+
 test "the trials reach the situations that matter" {
   set_time_limit(120s)
   reached = List.filled_by(120, seed => run_trial(u64(seed)))
+    + List.filled_by(120, seed => run_rounding_trial(u64(120 + seed)))
   expect Milestone.all.filter(milestone => reached.count(run => run.has(milestone)) < 9) == []
 }

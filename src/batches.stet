@@ -1,7 +1,7 @@
 // The production schedule, and the batches that are mixing.
 import ./blend { Kg }
 import ./book { Book, Shortage }
-import ./check { Fault, nearly_meets_nutrient_limits }
+import ./check { Fault, draw_faults, nearly_meets_nutrient_limits }
 import ./formula { Formula, Release }
 import ./needs { Needs }
 import ./recipe { BatchKg }
@@ -86,11 +86,13 @@ pub fn Batches.cancel(edit self, batch: Str) {
 
 pub spec fn Batches.should_start(self, book: Book, batch: Str) -> Bool {
   if @mixing.has(batch) { return true }
-  @planned.get(batch) is some(plan)
-    and book.find_recipe(plan.recipe) is some(recipe)
-    and book.formulas[recipe].is_approved()
-    and (if plan.kg is some(kg) { book.formulas[recipe].scaled(kg).is_approved() })
-    and book.has_enough(Needs(book, recipe, plan.batch_kg(book.formulas[recipe])).bins)
+  plan = @planned.get(batch) else return false
+  recipe = book.find_recipe(plan.recipe) else return false
+  formula = book.formulas[recipe]
+  if not formula.is_approved() { return false }
+  if plan.kg is some(kg) and not formula.scaled(kg).is_approved() { return false }
+  needs = Needs(book, recipe, plan.batch_kg(formula)).bins
+  nearly_meets_nutrient_limits(formula.recipe, book.portions(needs)) and book.has_enough(needs)
 }
 
 // The feed has the recipe's approved weights, or else shares of its own `kg` that meet the limits.
@@ -152,6 +154,9 @@ pub fn Batches.start(edit self, edit book: Book, batch: Str) -> Ticket {
   if not feed.is_approved() { fail BatchRefusal.rounded_off_limits(recipe, feed.faults) }
 
   needs = Needs(book, recipe, kg)
+  faults = draw_faults(book.formulas[recipe].recipe, book.portions(needs.bins))
+  if not faults.is_empty() { fail BatchRefusal.rounded_off_limits(recipe, faults) }
+
   shortages = book.shortages(needs.bins)
   if not shortages.is_empty() { fail BatchRefusal.short(shortages) }
 

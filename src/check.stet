@@ -1,5 +1,5 @@
 // The one test that stands between a set of weights and the mill.
-import ./blend { Kg, Percent, Portion, blend, grams, least, most, total_grams }
+import ./blend { Kg, Level, Percent, Portion, blend, grams, least, most, total_grams }
 import ./recipe { Recipe }
 
 pub type Fault =
@@ -76,6 +76,27 @@ fn nutrient_faults(recipe: Recipe, portions: [Portion]) -> List<Fault> {
     level = profile[nutrient]
     if level.low < limit.min { faults.push(:below(limit.nutrient, level.low, limit.min)) }
     if level.high > limit.max { faults.push(:above(limit.nutrient, level.high, limit.max)) }
+  }
+
+  faults
+}
+
+// Judges what a batch takes from each bin. Its mixes have been shared to the gram, so it may miss a
+// limit by up to a hundredth of that limit.
+pub fn draw_faults(recipe: Recipe, drawn: [Portion]) -> List<Fault> {
+  claim result.is_empty() == nearly_meets_nutrient_limits(recipe, drawn)
+
+  profile = blend(drawn, recipe.limits.size) else panic("a batch only needs bins that have figures")
+  var faults = List<Fault>()
+  for nutrient, limit in recipe.limits {
+    Level { low, high } = profile[nutrient]
+    if low.units * 100 < limit.min.units * 99 {
+      faults.push(:below(limit.nutrient, low, limit.min))
+    }
+
+    if high.units * 100 > limit.max.units * 101 {
+      faults.push(:above(limit.nutrient, high, limit.max))
+    }
   }
 
   faults

@@ -45,6 +45,14 @@ test "an ingredient with no figures can only be left out" {
   expect find_faults(grower, [portion(1000, 19), Portion { kg: 0, profile: none }]) == []
 }
 
+test "draws may miss either limit by exactly a hundredth of it, as they're rounded" {
+  expect draw_faults(grower, [portion(1, each(17.82, 20.2))]) == []
+  expect draw_faults(grower, [portion(1, 17.82), portion(0.001, 17.819999)])
+    == [:below("protein", 17.819999, 18)]
+  expect draw_faults(grower, [portion(1, 20.2), portion(0.001, 20.200001)])
+    == [:above("protein", 20.200001, 20)]
+}
+
 test "a shortfall that's too small to print isn't rounded away" {
   expect find_faults(grower, [portion(999.999, 18), portion(0.001, 17.999999)])
     == [:below("protein", 17.999999, 18)]

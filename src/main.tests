@@ -1308,12 +1308,12 @@ test "a batch whose weight rounds its feed outside a limit takes nothing, and st
       == [
         approval_line(simple_grower),
         accepted_line(1),
-        refused_line(2, just_low),
+        rounding_refusal(2, just_low),
         inventory_reply(3, "corn", 1000, planned: 320.001, lots: [("a", 1000)]),
         accepted_line(4),
-        refused_line(5, "protein is 9%, below the minimum of 17%"),
+        rounding_refusal(5, "protein is 9%, below the minimum of 17%"),
         accepted_line(6),
-        refused_line(7, "protein is 16.999998%, below the minimum of 17%"),
+        rounding_refusal(7, "protein is 16.999998%, below the minimum of 17%"),
         accepted_line(8),
         ticket_line(
           9,

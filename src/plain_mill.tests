@@ -8,7 +8,7 @@ import ./plant_sheet { PlantSheet }
 pub type Weights = Map<Text, Kg>
 
 // A low and a high figure for each nutrient, in millionths of a percent.
-type Figures = Map<Text, (Int, Int)>
+pub type Figures = Map<Text, (Int, Int)>
 
 // Each ingredient's figures, as a solver is given them.
 pub type Problem = Map<Text, Figures?>
@@ -80,7 +80,7 @@ pub fn PlainMill.lot_figures(self, lot: PlainLot) -> Figures? {
   if @is_believable(lab) { exactly(percentages(lab)) } else { none }
 }
 
-fn PlainMill.figures(self, name: Str) -> Figures? {
+pub fn PlainMill.figures(self, name: Str) -> Figures? {
   if @plant.recipes.has(name) { return @judge(name, @weights(name)) }
   lots = @lots.filter((place, _) => place.0 == name).values()
   @average(lots.map(lot => (lot.kg, @lot_figures(lot))))
@@ -142,7 +142,7 @@ pub fn PlainMill.apply(edit self, event: Event) -> Bool {
       if @mixing.has(named.batch) { return true }
       plan = copy @planned.get(named.batch) else return false
       feed = plan.recipe
-      if not @is_approved(feed) or @is_spoiled_by_rounding(plan) or @shortages(plan) != [] {
+      if not @is_approved(feed) or @rounding_misses(plan) != [] or @shortages(plan) != [] {
         return false
       }
 
@@ -199,13 +199,42 @@ fn share_out(total: Kg, parts: Weights) -> Weights {
   shares
 }
 
-fn PlainMill.feed_weights(self, plan: Booking) -> Weights {
+pub fn PlainMill.feed_weights(self, plan: Booking) -> Weights {
   kg = plan.kg else return @weights(plan.recipe)
   share_out(kg, @weights(plan.recipe))
 }
 
-pub fn PlainMill.is_spoiled_by_rounding(self, plan: Booking) -> Bool {
-  @judge_nutrients(plan.recipe, @feed_weights(plan)) is none
+// A reason for each of the recipe's limits that these weights miss by more than so many hundredths.
+pub fn PlainMill.misses(self, recipe: Str, weights: Weights, hundredths: Int = 0) -> List<Text> {
+  figures = @average(weights.map((name, kg) => (kg, @figures(name)))) else panic("it's approved")
+  var reasons = List<Text>()
+  for nutrient in @plant.nutrients {
+    bounds = @plant.recipes[recipe].limits.get(nutrient) else continue
+    (low, high) = figures[nutrient]
+    (least, most) = (bounds.min.units, bounds.max.units)
+    if (least - low) * 100 > least * hundredths {
+      reasons.push("{nutrient} is {in_percent(low)}, below the minimum of {in_percent(least)}")
+    }
+
+    if (high - most) * 100 > most * hundredths {
+      reasons.push("{nutrient} is {in_percent(high)}, above the maximum of {in_percent(most)}")
+    }
+  }
+
+  reasons
+}
+
+fn in_percent(millionths: Int) -> Text {
+  "{Percent.units(millionths).text().without_trailing_zeros()}%"
+}
+
+pub fn PlainMill.bin_totals(self, plan: Booking) -> Weights {
+  Map.of(@plant.bins.keys(), bin => (bin, @need(plan, bin)))
+}
+
+pub fn PlainMill.rounding_misses(self, plan: Booking) -> List<Text> {
+  of_feed = @misses(plan.recipe, @feed_weights(plan))
+  if of_feed != [] { of_feed } else { @misses(plan.recipe, @bin_totals(plan), hundredths: 1) }
 }
 
 // How much of a bin or a mix goes into the batch, from all of its users.

@@ -67,6 +67,7 @@ pub fn of_batch(book: Book, refusal: BatchRefusal) -> List<Text> {
     :not_mixing => ["the batch isn't mixing"]
     :held(recipe) => of_hold(book, recipe)
     :rounded_off_limits(recipe, faults) => of_faults(book, book.formulas[recipe].recipe, faults)
+      + ["this comes from rounding to the gram"]
     :short(shortages) => shortages.map(short => {
       "the bin {short.bin} has {in_kg(short.kg)}, and the batch needs {in_kg(short.needed)}"
     })
