@@ -1505,3 +1505,101 @@ test "draws may miss a limit by a hundredth of it and no more, and are judged be
       ]
   })
 }
+
+// With lean_state's figures, the grower has only just enough protein.
+const lean_plant = simple_plant.replace("800", "777.253").replace("200", "222.747")
+const lean_state = state_with("protein", [("corn", 10_000, 8.97), ("soy", 5000, 45.02)])
+const lean_approval = approval_line(released("grower", [("corn", 777.253), ("soy", 222.747)]))
+
+fn lean_ticket(line: Int, batch: Str, corn: Kg, soy: Kg) -> Text {
+  draws = [drawn_from_a("corn", corn), drawn_from_a("soy", soy)]
+  ticket_line(line, batch, released("grower", [("corn", corn), ("soy", soy)]), [], draws)
+}
+
+test "an order that rounds to just outside a limit starts, with one gram moved" {
+  at_the_mill(() => {
+    write_file("plant.json", lean_plant)
+    write_file("state/mill.json", lean_state)
+    expect output_for([
+      order_line("b1", "500"),
+      inventory_line("soy"),
+      start_batch("b1"),
+      start_batch("b1"),
+      order_line("b2", "250"),
+      start_batch("b2"),
+      inventory_line("soy"),
+    ])
+      == [
+        lean_approval,
+        accepted_line(1),
+        inventory_reply(2, "soy", 5000, planned: 111.374, lots: [("a", 5000)]),
+        lean_ticket(3, "b1", 388.626, 111.374),
+        lean_ticket(4, "b1", 388.626, 111.374),
+        accepted_line(5),
+        lean_ticket(6, "b2", 194.313, 55.687),
+        inventory_reply(7, "soy", 4832.939, planned: 0, lots: [("a", 4832.939)]),
+      ]
+  })
+}
+
+test "the first move that works is used, by the giver's name and then the taker's" {
+  plant_text = [
+    `{"nutrients":["protein"],"bins":{"wheat":{},"soy":{},"fish":{},"corn":{},"barley":{}},`,
+    `"recipes":{"feed":{"batch_kg":1000,"limits":{"protein":{"min":20.800002}},"ingredients":{`,
+    `  "wheat":{"kg":299.999},"soy":{"kg":200.001},"fish":{"kg":100},"corn":{"kg":200.001},`,
+    `  "barley":{"kg":199.999}}}}}`,
+  ].join("\n")
+  state = state_with("protein", [
+    ("wheat", 5000, 10),
+    ("soy", 5000, 40),
+    ("fish", 5000, 60),
+    ("corn", 5000, 8),
+    ("barley", 5000, 11),
+  ])
+  written: List<(Str, Kg)> = [
+    ("wheat", 299.999),
+    ("soy", 200.001),
+    ("fish", 100),
+    ("corn", 200.001),
+    ("barley", 199.999),
+  ]
+  moved: List<(Str, Kg)> = [
+    ("wheat", 75),
+    ("soy", 50.001),
+    ("fish", 25),
+    ("corn", 50),
+    ("barley", 49.999),
+  ]
+  draws = moved.sorted().map(((bin, kg)) => drawn_from_a(bin, kg))
+  at_the_mill(() => {
+    write_file("plant.json", plant_text)
+    write_file("state/mill.json", state)
+    expect output_for([order_line("b1", "250", "feed"), start_batch("b1")]) == [
+      approval_line(released("feed", written)),
+      accepted_line(1),
+      ticket_line(2, "b1", released("feed", moved), [], draws),
+    ]
+  })
+}
+
+test "an order that no move mends is refused, and planned, with its usual weights" {
+  at_the_mill(() => {
+    write_file("plant.json", lean_plant.replace(`"min":17`, `"min":17,"max":17.00004`))
+    write_file("state/mill.json", lean_state)
+    expect output_for([
+      order_line("b1", "500"),
+      start_batch("b1"),
+      inventory_line("soy"),
+      schedule_line("b1", "grower"),
+      start_batch("b1"),
+    ])
+      == [
+        lean_approval,
+        accepted_line(1),
+        rounding_refusal(2, "protein is 16.999993%, below the minimum of 17%"),
+        inventory_reply(3, "soy", 5000, planned: 111.373, lots: [("a", 5000)]),
+        accepted_line(4),
+        lean_ticket(5, "b1", 777.253, 222.747),
+      ]
+  })
+}
