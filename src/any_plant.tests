@@ -11,7 +11,7 @@ import ./messages {
   BatchName, BinName, Booking, Event, Hold, Inventory, LabResult, Mixing, RecipeName, Stock,
   Verdict,
 }
-import ./plain_mill { PlainMill, Weights }
+import ./plain_mill { PlainMill, Weights, share_out }
 import ./plant
 import ./plant_sheet {
   Bounds, PlantSheet, bin_names, draw_percent, draw_plant, nutrient_names, pick, recipe_names,
@@ -42,6 +42,8 @@ type Milestone =
   | bin_emptied
   | own_weight
   | spoiled_by_rounding
+  | gram_moved
+  | no_move_works
   | draws_refused
   | draws_tolerated
 
@@ -462,7 +464,17 @@ fn run_rounding_trial(seed: u64) -> Set<Milestone> {
 }
 
 fn Trial.note_rounding(edit self, plan: Booking) {
-  if plan.kg == 0 or @model.misses(plan.recipe, @model.feed_weights(plan)) != [] { return }
+  if plan.kg == 0 { return }
+  feed = @model.feed_weights(plan)
+  if @model.misses(plan.recipe, feed) != [] {
+    @reached.add(:no_move_works)
+    return
+  }
+
+  if feed != share_out(feed.values().sum(), @model.weights(plan.recipe)) {
+    @reached.add(:gram_moved)
+  }
+
   if @model.misses(plan.recipe, @model.bin_totals(plan)) != [] {
     @reached.add(if @model.rounding_misses(plan) == [] { :draws_tolerated } else { :draws_refused })
   }

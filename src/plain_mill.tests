@@ -184,7 +184,7 @@ fn PlainMill.gather_weights(self, recipe: Str, edit found: Map<Text, Weights>) {
 }
 
 // Gives out the spare grams one at a time, each to the part that has lost the most by rounding.
-fn share_out(total: Kg, parts: Weights) -> Weights {
+pub fn share_out(total: Kg, parts: Weights) -> Weights {
   whole = parts.values().sum(kg => kg.units)
   var shares = Weights()
   for name, kg in parts { shares[name] = Kg.units(total.units * kg.units / whole) }
@@ -201,7 +201,22 @@ fn share_out(total: Kg, parts: Weights) -> Weights {
 
 pub fn PlainMill.feed_weights(self, plan: Booking) -> Weights {
   kg = plan.kg else return @weights(plan.recipe)
-  share_out(kg, @weights(plan.recipe))
+  approved = @weights(plan.recipe)
+  usual = share_out(kg, approved)
+  if @misses(plan.recipe, usual) == [] { return usual }
+
+  whole = approved.values().sum(part => part.units)
+  names = approved.keys().sorted()
+  for giver in names.filter(name => usual[name].units * whole > kg.units * approved[name].units) {
+    for taker in names.filter(name => usual[name].units * whole < kg.units * approved[name].units) {
+      var moved = copy usual
+      moved[giver] -= 0.001
+      moved[taker] += 0.001
+      if @misses(plan.recipe, moved) == [] { return moved }
+    }
+  }
+
+  usual
 }
 
 // A reason for each of the recipe's limits that these weights miss by more than so many hundredths.
