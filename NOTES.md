@@ -1,10 +1,7 @@
 # Notes
 
 ## Open questions
-- Should a batch start if sharing its own `kg` to the gram takes its feed outside a nutrient limit?
-  The ticket lifts only `min_kg` and `max_kg`, and accepts rounding only within mixes and bins. So
-  rule 1 stands, and the start is refused. That can happen to a batch of any size if its recipe is
-  right on a limit, as a solver may leave it, and the mill then has to schedule another weight.
+None.
 
 ## Rules that must always hold
 1. A recipe is released only if it meets every limit under the latest accepted analyses, and so
@@ -68,6 +65,9 @@
   weight, and `make` says how much of it the batch needs. A mix whose share rounds down to nothing,
   in the feed or in another mix, is still in both, with 0 kg to make.
 - A batch of a held recipe can't start, even if its own `kg` would round to weights within the limits.
+- A gram is moved for the feed weights alone. If the batch's draws then miss a limit, or a bin is
+  short, no other move is tried. A batch that no move mends counts in `planned_kg` with its usual
+  weights.
 - A `kg` of `null` is refused in a `schedule`, as it is in a `stock` event.
 - Limits apply to the feed as it's mixed, and not to its dry matter.
 - Rounding can hold a recipe, or rule out a solver's answer or a reset, that's exactly on a limit or

@@ -56,7 +56,9 @@ A `schedule` may give a batch any `kg` above 0. One without it has its recipe's 
 
 When the batch starts, its `kg` is shared in proportion to the recipe's approved weights, by the rule in the next section. The reply's `feed` has those weights and that `batch_kg`, and `make`, `draws`, shortages and `planned_kg` follow them. An ingredient's `min_kg` and `max_kg` don't apply to them. `mixes`, `approved` lines and solvers' requests still use each recipe's batch weight.
 
-**The shared weights have to meet the recipe's nutrient limits.** If rounding them to the gram breaks one, the start is refused with a reason such as "protein is 16.99998%, below the minimum of 17%". Nothing is taken, the batch stays planned, and the recipe stays approved, so no solver is asked. Schedule it again with another weight. One that shares out exactly, such as the recipe's own, always meets the limits.
+**The shared weights have to meet the recipe's nutrient limits.** If rounding them to the gram breaks one, a gram moves from an ingredient whose share was rounded up to one whose share was rounded down. The first single move that meets every limit is used, in order of the giver's name and then the taker's.
+
+If no move works, the start is refused with a reason such as "protein is 16.99998%, below the minimum of 17%", and then "this comes from rounding to the gram". Nothing is taken, the batch stays planned, and the recipe stays approved, so no solver is asked. Schedule it again with another weight. One that shares out exactly, such as the recipe's own, always passes this check, though its draws are still judged.
 
 ## Drawing from the bins
 A batch's first accepted `start` takes what it needs out of the lots, and recipes are rechecked on what's left. **The mill no longer resends lots as they're used.** `finish` and `cancel` move no stock. Two fields follow `mixes` in the reply:

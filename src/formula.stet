@@ -1,7 +1,8 @@
 // A recipe with one set of weights, and the verdict on them under one set of figures.
 import json { Json }
-import ./blend { Kg, Portion, Profile, blend, grams }
+import ./blend { Kg, Portion, Profile, blend, grams, total_grams }
 import ./check { Fault, find_faults, meets_limits, meets_nutrient_limits }
+import ./margins { Margins }
 import ./recipe { BatchKg, Recipe }
 import ./sharing { is_fair_share, share }
 
@@ -112,6 +113,67 @@ pub fn Formula.shares(self, total: Kg) -> List<Kg> {
   weights
 }
 
+// A batch's weights are its shares, unless those miss a nutrient limit and moving a gram mends
+// that.
+pub fn Formula.feed_weights(self, total: Kg) -> List<Kg> {
+  claim result.size == @portions.size and result.sum(kg => kg.units) == total.units
+  claim every at, kg in result {
+    is_fair_share(kg.units, total, @portions[at].kg, grams(@portions))
+  }
+
+  var weights = @shares(total)
+  if @find_move(total, weights) is some((giver, taker)) {
+    weights[giver] -= 0.001
+    weights[taker] += 0.001
+  }
+
+  weights
+}
+
+// How far a share was rounded up, in grams times the formula's own grams.
+spec fn Formula.excess(self, total: Kg, shares: [Kg], at: Int) -> Int {
+  kg = shares.get(at) else return 0
+  portion = @portions.get(at) else return 0
+  kg.units * grams(@portions) - total.units * portion.kg.units
+}
+
+// The first giver and taker, in order of name, between which a gram brings the shares within every
+// nutrient limit. Returns none if there's no need, or no such pair.
+fn Formula.find_move(self, total: Kg, shares: [Kg]) -> (Size, Size)? {
+  proved require shares.size == @portions.size
+  claim if result is some((giver, taker)) {
+    @excess(total, shares, giver) > 0 and @excess(total, shares, taker) < 0
+  }
+
+  margins = Margins(@recipe.limits, @portions, shares)
+  if margins.meet_limits() { return none }
+
+  whole = total_grams(@portions)
+  var rounded_up = List<Size>(), rounded_down = List<Size>()
+  for at, kg in shares {
+    invariant every up in rounded_up { @excess(total, shares, up) > 0 }
+    invariant every down in rounded_down { @excess(total, shares, down) < 0 }
+
+    excess = kg.units * whole - i128(total.units) * @portions[at].kg.units
+    if excess > 0 { rounded_up.push(at) }
+    if excess < 0 { rounded_down.push(at) }
+  }
+
+  rounded_up.sort_by(at => @recipe.ingredients[at].name[..])
+  rounded_down.sort_by(at => @recipe.ingredients[at].name[..])
+  for giver in rounded_up {
+    for taker in rounded_down {
+      if margins.allow_move(@figures_of(giver), @figures_of(taker)) { return (giver, taker) }
+    }
+  }
+
+  none
+}
+
+fn Formula.figures_of(self, at: Size) -> read Profile {
+  @portions[at].profile else panic("all that goes into an approved recipe has figures")
+}
+
 // The same proportions at another batch weight. They're rounded to the gram, so they're judged
 // anew.
 pub fn Formula.scaled(self, kg: BatchKg) -> Formula {
@@ -122,7 +184,7 @@ pub fn Formula.scaled(self, kg: BatchKg) -> Formula {
   claim result.is_approved() == meets_nutrient_limits(@recipe, result.portions)
   claim if kg == @recipe.batch_kg { result.portions == @portions and result.is_approved() }
 
-  Formula(Frozen.of(@recipe.resized(kg)), @reweighed(@shares(kg)))
+  Formula(Frozen.of(@recipe.resized(kg)), @reweighed(@feed_weights(kg)))
 }
 
 // The other has the same ingredients, figures and nutrient limits, and a fair share of `kg` of

@@ -22,8 +22,10 @@ test "rounding to the gram can take a scaled formula outside a nutrient limit" {
   expect book.formulas[grower].scaled(0.001).faults == [:below("protein", 9, 17)]
   expect book.formulas[grower].scaled(0.002).faults == [:above("protein", 24.3, 20)]
 
-  // Now the grower has exactly its most moisture.
+  // Now the grower has exactly its most moisture, so a spare gram has to move from the corn.
   book.accept(corn, "a", analysis(2, 9, 15.842857))
   expect book.formulas[grower].scaled(500).is_approved()
-  expect book.formulas[grower].scaled(500.001).faults == [:above("moisture", 14.000004, 14)]
+  expect book.formulas[grower].shares(500.001) == [350.001, 150]
+  moved = book.formulas[grower].scaled(500.001)
+  expect weights(moved) == [350, 150.001] and moved.is_approved()
 }

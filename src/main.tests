@@ -1292,7 +1292,7 @@ test "a solver's weights are scaled past their ranges, and an old plan has its r
 test "a batch whose weight rounds its feed outside a limit takes nothing, and stays planned" {
   just_low = "protein is 16.99998%, below the minimum of 17%"
   at_the_mill(() => {
-    write_file("plant.json", simple_plant)
+    write_file("plant.json", simple_plant.replace(`"min":17`, `"min":17,"max":17`))
     _ = output_for(delivery("corn", "a", 1000, 9) + delivery("soy", "a", 1000, 49))  // Just 17%.
     expect output_for([
       order_line("b1", "400.001"),
@@ -1302,7 +1302,7 @@ test "a batch whose weight rounds its feed outside a limit takes nothing, and st
       start_batch("b2"),
       order_line("b3", "4000.001"),
       start_batch("b3"),
-      order_line("b1", "400.003"),
+      order_line("b1", "400.005"),
       start_batch("b1"),
     ])
       == [
@@ -1318,9 +1318,9 @@ test "a batch whose weight rounds its feed outside a limit takes nothing, and st
         ticket_line(
           9,
           "b1",
-          released("grower", [("corn", 320.002), ("soy", 80.001)]),
+          released("grower", [("corn", 320.004), ("soy", 80.001)]),
           [],
-          [drawn_from_a("corn", 320.002), drawn_from_a("soy", 80.001)],
+          [drawn_from_a("corn", 320.004), drawn_from_a("soy", 80.001)],
         ),
       ]
 

@@ -23,14 +23,17 @@ pub fn Needs.new(book: Book, feed: Size, batch_kg: Kg) -> Needs {
   for at, formula in reverse book.formulas {
     invariant grams(needs.bins) + grams(needs.recipes[..at]) == batch_kg.units
 
-    if needs.recipes[at] > 0 { needs.add_ingredients(formula, at) }
+    total = needs.recipes[at]
+    if total == 0 { continue }
+    shares = if at == feed { formula.feed_weights(total) } else { formula.shares(total) }
+    needs.add_ingredients(formula, at, shares)
   }
 
   needs
 }
 
-// Shares the recipe's total among its ingredients.
-fn Needs.add_ingredients(edit self, formula: Formula, recipe: Size) {
+// Adds each ingredient's share of the recipe's total.
+fn Needs.add_ingredients(edit self, formula: Formula, recipe: Size, shares: [Kg]) {
   proved require recipe < @recipes.size
   proved require every ingredient in formula.recipe.ingredients {
     if ingredient.source is :mix(mix) { mix < recipe }
@@ -39,9 +42,8 @@ fn Needs.add_ingredients(edit self, formula: Formula, recipe: Size) {
   spec before = old self
   claim @bins.size == before.bins.size and @recipes.size == before.recipes.size
   claim grams(@bins) + grams(@recipes[..recipe])
-    == grams(before.bins) + grams(before.recipes[..recipe]) + before.recipes[recipe].units
+    == grams(before.bins) + grams(before.recipes[..recipe]) + grams(shares)
 
-  shares = formula.shares(@recipes[recipe])
   for at, kg in shares {
     invariant grams(@bins) + grams(@recipes[..recipe])
       == grams(before.bins) + grams(before.recipes[..recipe]) + grams(shares[..at])

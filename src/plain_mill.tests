@@ -287,8 +287,8 @@ fn in_words(kg: Kg) -> Text { "{kg.text().without_trailing_zeros()} kg" }
 
 fn PlainMill.draw(edit self, plan: Booking) -> Map<Text, Weights> {
   var draws = Map<Text, Weights>()
-  for bin in @plant.bins.keys() {
-    for lot, kg in share_out(@need(plan, bin), @stock(bin)) {
+  for bin, total in @bin_totals(plan) {
+    for lot, kg in share_out(total, @stock(bin)) {
       @lots[(bin, lot)].kg -= kg
       if kg > 0 { draws.get_or_insert(bin, Map())[lot] = kg }
     }
