@@ -1,10 +1,11 @@
 // The release rule from end to end, with no stored figures and no rounding: the feed that's really
 // made from an approved recipe is within the plant's limits. Nothing here runs.
 import ./bin { Bin, content_of, grams_in }
-import ./blend { Level, Portion, Profile, grams, least, most }
+import ./blend { Kg, Level, Portion, Profile, grams, least, most }
 import ./book { Book }
+import ./check { nearly_meets_nutrient_limits }
 import ./formula { Formula }
-import ./recipe { Source }
+import ./recipe { Limit, Source }
 
 // The true level of one nutrient in each bin and each recipe, in Percent's units. They're
 // fractions, so these are their numerators over one common denominator.
@@ -89,6 +90,40 @@ pub proof fn scaled_feed_is_within_limits(
   formula_is_bounded(feed, nutrient, levels, level)
 }
 
+// How much of the nutrient a batch takes from the first `count` bins, if each bin is evenly mixed.
+spec fn Levels.drawn(self, needs: [Kg], count: Int) -> Int {
+  if not 0 < count <= needs.size { return 0 }
+  last = count - 1
+  @drawn(needs, last) + needs[last].units * (@bins.get(last) else 0)
+}
+
+// The true level in bin totals that may be drawn misses no limit by more than a hundredth of it.
+pub proof fn drawn_feed_is_near_limits(
+  book: Book,
+  recipe: Size,
+  needs: List<Kg>,
+  nutrient: Size,
+  levels: Levels,
+  level: Int,
+) {
+  require recipe < book.formulas.size and needs.size == book.bins.size
+  require nutrient < book.plant.nutrients.size
+    and levels.are_true(book, book.plant.nutrients[nutrient])
+
+  spec drawn = book.portions(needs)
+  spec limit = book.plant.recipes[recipe].limits[nutrient]
+
+  require nearly_meets_nutrient_limits(book.formulas[recipe].recipe, drawn) and grams(drawn) > 0
+  require level * grams(drawn) == levels.drawn(needs, needs.size)
+
+  claim 99 * limit.min.units * levels.denominator
+    <= 100 * level
+    <= 101 * limit.max.units * levels.denominator
+
+  drawn_is_bounded(book, needs, drawn, needs.size, nutrient, levels)
+  level_is_near(limit, drawn, nutrient, level, levels.denominator)
+}
+
 // If there are figures, then the true level is between the low one and the high one.
 spec fn bounds(profile: Profile?, nutrient: Int, numerator: Int, denominator: Int) -> Bool {
   figures = profile else return true
@@ -154,4 +189,42 @@ proof fn content_is_bounded(formula: Formula, count: Int, nutrient: Size, levels
     <= most(formula.portions[..count], nutrient) * levels.denominator
 
   if count > 0 { content_is_bounded(formula, count - 1, nutrient, levels) }
+}
+
+proof fn drawn_is_bounded(
+  book: Book,
+  needs: [Kg],
+  drawn: [Portion],
+  count: Int,
+  nutrient: Size,
+  levels: Levels,
+) {
+  require 0 <= count <= needs.size and needs.size == book.bins.size
+  require nutrient < book.plant.nutrients.size
+    and levels.are_true(book, book.plant.nutrients[nutrient])
+  require drawn == book.portions(needs) and not drawn.any(portion => portion.is_unknown())
+  claim least(drawn[..count], nutrient) * levels.denominator <= levels.drawn(needs, count)
+  claim levels.drawn(needs, count) <= most(drawn[..count], nutrient) * levels.denominator
+
+  if count > 0 {
+    drawn_is_bounded(book, needs, drawn, count - 1, nutrient, levels)
+    bin_is_bounded(book.bins[count - 1], nutrient, levels.bins[count - 1], levels.denominator)
+  }
+}
+
+proof fn level_is_near(
+  limit: Limit,
+  drawn: [Portion],
+  nutrient: Size,
+  level: Int,
+  denominator: Int,
+) {
+  spec whole = grams(drawn)
+  spec low = least(drawn, nutrient)
+  spec high = most(drawn, nutrient)
+
+  require whole > 0 and denominator > 0 and low * denominator <= level * whole <= high * denominator
+  require 100 * low >= 99 * limit.min.units * whole and 100 * high <= 101 * limit.max.units * whole
+
+  claim 99 * limit.min.units * denominator <= 100 * level <= 101 * limit.max.units * denominator
 }
