@@ -80,6 +80,31 @@ kill $!
 wait $! || test $? = 143
 eventually flock --nonblock lock true
 
+# The state is replaced by a copy under one worker, and a second worker starts b2 there.
+corn='{"type":"inventory","bin":"corn"}'
+for replace in 'mv real old; mv copy real' 'rm -r real; cp -r copy real' 'ln -sfn copy state'; do
+  prepare true
+  rm -rf real old copy first input
+  mv state real
+  ln -s real state
+  mkfifo input
+  "$PROGRAM" "$example/plant.json" --state state --solver ./solver > first 2> complaint < input &
+  exec 8> input
+  eventually test -s first
+  cp -r real copy
+  eval "$replace"
+  echo '{"type":"start","batch":"b2"}' | recheck
+  echo "$corn" >&8
+  exec 8>&-
+  wait $! && code=0 || code=$?
+
+  printf '%s\n' '{"type":"finish","batch":"b2"}' "$corn" | recheck
+  expect_text '{"type":"accepted","line":1}'
+  expect_text '"bin":"corn","kg":8600.000,'
+  echo "code $code, $(grep -c inventory first) replies, $(cat complaint)" > out
+  expect_text 'code 1, 0 replies, recheck: state was replaced while this worker was running'
+done
+
 if recheck < .; then
   echo "it took a failed read for the end of its input"
   exit 1
