@@ -1,10 +1,13 @@
 // These tests run the real main on a simulated machine, with scripted solvers.
 import exec { Script }
+import file_details
+import io
 import json
 import server/scenarios {
   CommandResult, HostProcess, power_loss, read_file, run_command, set_disk_fault, start_command,
   wait, write_file,
 }
+import sim
 import tasks
 import ./blend { Kg, Percent }
 import ./fixtures { as_sent, plant_file }
@@ -451,6 +454,73 @@ test "a second worker can't share the state" {
     _ = start_worker()
     expect run_command(arguments)
       == CommandResult { exit_code: 1, stderr: "recheck: another worker is using state\n" }
+  })
+}
+
+type Replacement = rename | refill | relink
+
+// Puts a copy in place of the folder "real", which "state" is a link to.
+fn replace_state(how: Replacement) {
+  saved = io.read("real/mill.json")
+  match how {
+    :rename => io.rename("real", "old")
+    :refill => io.remove_tree("real")
+    :relink => {
+      io.remove("state")
+      file_details.make_symlink("copy", "state")
+    }
+  }
+
+  io.make_folders(if how is :relink { "copy" } else { "real" })
+  io.save("state/mill.json", saved)
+}
+
+test "every ticket stands, whenever in a worker's run its folder is replaced for another" {
+  set_time_limit(120s)
+  (how, operation) = (each(Replacement.all), each(1..=100))
+  at_the_mill(() => {
+    io.make_folders("real")
+    file_details.make_symlink("real", "state")
+    _ = run_command(arguments, input: concat([morning, schedule_line("b3", "grower")]))
+    (first, second) = sim.pause_at_file_operation(
+      operation,
+      1m,
+      () => run_command(arguments, input: start_batch("b3")).stdout,
+      _ => {
+        replace_state(how) catch e { panic("{e}") }
+        run_command(arguments, input: start_batch("b2")).stdout
+      },
+    )
+
+    if operation == 100 { expect second is none }  // So no operation was left out.
+    issued = tickets(first + (second else "")).map(ticket => finish_line(ticket.cut(' ').0))
+    expect issued.size > 0 and output_for(issued)[4..] == accepted_lines(1, issued.size)
+  })
+}
+
+test "a worker doesn't save over a state file that was brought from another" {
+  at_the_mill(() => {
+    first = start_worker()
+    before = first.stdout()
+    write_file("copy/mill.json", read_file("state/mill.json") else panic("it was saved"))
+    _ = run_command(arguments.replace(" state", " copy"), input: start_batch("b2"))
+    brought = read_file("copy/mill.json") else panic("it was saved")
+    write_file("state/mill.json", brought)
+
+    send(first, inventory_line("corn"))
+    expect read_file("state/mill.json") == brought
+    expect first.exit_code() == 1 and first.stdout() == before
+    expect first.stderr() == "recheck: state/mill.json was replaced while this worker was running\n"
+  })
+}
+
+test "a worker whose state file has been removed saves it again" {
+  at_the_mill(() => {
+    process = start_worker()
+    saved = read_file("state/mill.json")
+    scenarios.remove_file("state/mill.json")
+    send(process, inventory_line("corn"))
+    expect process.exit_code() is none and read_file("state/mill.json") == saved
   })
 }
 
