@@ -36,6 +36,7 @@ None.
     draws.
 21. A batch's `kg` never changes its recipe's weights, or another batch's size.
 22. An analysis is never refused for an unusable figure that the plant doesn't need.
+23. No worker's save undoes a batch that another has started.
 
 ## Other rules
 - Events take effect in the order of their lines. A batch starts on the figures from before its
@@ -97,4 +98,5 @@ None.
   plant, and the hold asks for a retest.
 - A recipe that's removed from the plant gets no last hold. It's missing from the verdicts at
   startup, which replace all earlier ones, and its batches can't start.
-- Only one worker can use a state folder, and none starts on a damaged one.
+- Only one worker can use a state folder, and none starts on a damaged one. If just mill.json is
+  removed while a worker runs, its next save writes it again.

@@ -16,6 +16,8 @@ The first run fills the bins and starts a batch. In the second, a load of poor c
 
 In real use, keep its input open. When the input ends, the worker finishes its queue and exits with 0, even if recipes are held. It exits with 2 for a wrong option, and with 1 if it can't start, read, save or write. It saves to `--state` before it prints, so it's safe to kill.
 
+**Stop the worker before you restore or move its state.** If the folder is replaced, a link to it is repointed, or mill.json is changed under a running worker, it finds out when it next has something to tell the mill. It then says why on standard error and exits with 1, without saving there or replying. That has two limits: a copy lacks whatever was saved after it was made, and a file that's copied over mill.json in the last instant of a save is lost.
+
 `--solvers` sets the size of the pool (2), `--timeout` how long a solver may take (5m), and `--retry` the wait after one fails (30s).
 
 ## The plant

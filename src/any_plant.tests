@@ -57,7 +57,7 @@ type Trial {
   reached: Set<Milestone> = Set(),
 }
 
-fn start_worker(store: Store, sheet: PlantSheet, solver_count: PoolSize) -> Worker {
+fn start_worker(edit store: Store, sheet: PlantSheet, solver_count: PoolSize) -> Worker {
   Worker(store.load(plant.parse(json.encode(sheet))), solver_count)
 }
 
@@ -268,7 +268,7 @@ fn Trial.mix_samples(edit self) {
 fn Trial.empty_missing_bins(edit self, sheet: PlantSheet) {
   while @rng.choice(@model.stranded_lots(sheet)) is some((bin, lot)) {
     var named = List<Text>()
-    _ = start_worker(@store, sheet, @solver_count) catch StrandedStock(refusal) {
+    _ = start_worker(edit @store, sheet, @solver_count) catch StrandedStock(refusal) {
       named = refusal.bins
     }
 
@@ -293,7 +293,7 @@ fn Trial.restart(edit self) {
 fn Trial.restart_with(edit self, sheet: PlantSheet) {
   @store.save(@worker.mill)
   @empty_missing_bins(sheet)
-  @worker = start_worker(@store, sheet, @solver_count)
+  @worker = start_worker(edit @store, sheet, @solver_count)
   @model = @model.restarted(sheet)
   @told.clear()
   if not @model.mixing.is_empty() { @reached.add(:restart_while_mixing) }
@@ -378,8 +378,8 @@ fn Trial.take_step(edit self, step: Int) {
 fn Trial.new(seed: u64) -> Trial {
   var rng = random.new(seed)
   (sheet, solver_count) = (draw_plant(edit rng), rng.between(1, 3))
-  store = Store.open("state/{seed}")
-  worker = start_worker(store, sheet, solver_count)
+  var store = Store.open("state/{seed}")
+  worker = start_worker(edit store, sheet, solver_count)
   Trial { rng, store: take store, solver_count, worker, model: PlainMill { plant: sheet } }
 }
 

@@ -21,6 +21,9 @@ claim never uses book.Book.offer except [Worker.take_answer, Mill.handle_line]
 // Only a start draws from the bins.
 claim never uses book.Book.draw except [batches.Batches.start]
 
+// The worker itself only writes by a save, which checks that the state is still its own.
+claim never uses files except [files.read, Store.open, Store.save, SolverProcesses.start]
+
 // Rechecks feed recipes as analyses arrive on standard input.
 data Options {
   plant: cli.File,        // the file of bins and recipes
@@ -43,7 +46,7 @@ type Delay = Duration where it > 0s
 
 fn run(options: Options) {
   // A start that's refused saves nothing, and tells the mill nothing.
-  claim before io.save(_, _) { Store.load returned _ }
+  claim before io.update(_, _, _, _) { Store.load returned _ }
   claim before io.write_stdout(_) { Store.load returned _ }
 
   setup = plant.parse(io.read(options.plant.path())) catch plant.InvalidPlant(e) {
@@ -51,7 +54,7 @@ fn run(options: Options) {
   }
 
   solvers = SolverProcesses(options.solver, options.timeout)
-  store = Store.open(options.state.path())
+  var store = Store.open(options.state.path())
   mill = store.load(setup)
   runner.run(Worker(mill, options.solvers), take solvers, take store, options.retry)
 }

@@ -510,7 +510,8 @@ test "a worker doesn't save over a state file that was brought from another" {
     send(first, inventory_line("corn"))
     expect read_file("state/mill.json") == brought
     expect first.exit_code() == 1 and first.stdout() == before
-    expect first.stderr() == "recheck: state/mill.json was replaced while this worker was running\n"
+    expect first.stderr()
+      == "recheck: \"state/mill.json\" was replaced while this worker was running\n"
   })
 }
 

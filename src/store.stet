@@ -46,18 +46,25 @@ pub StrandedStock is Shown {
   }
 }
 
-pub type Store { file: Path, _lock: io.Lock }
+pub type Store {
+  folder: Path,
+  file: Path,
+  locked: io.Folder,
+  _lock: io.Lock,
+  contents: List<u8>? = none,  // What this worker last read from the file, or wrote to it.
+}
 
 pub fn Store.open(folder: Path) -> Store {
   io.make_folders(folder)
-  lock = io.lock("{folder}/", 0s) catch io.Error { reason: :busy, .. } {
+  locked = io.Folder.open_to_edit(folder)
+  lock = locked.lock(0s) catch io.Error { reason: :busy, .. } {
     fail error.other("another worker is using {folder.display()}")
   }
 
-  Store { file: "{folder}/mill.json", _lock: take lock }
+  Store { folder, file: "{folder}/mill.json", locked: take locked, _lock: take lock }
 }
 
-pub fn Store.load(self, plant: Plant) -> Mill {
+pub fn Store.load(edit self, plant: Plant) -> Mill {
   // Whatever the plant is, none of the stock in the file is lost.
   claim every io.read(_, _) returned found {
     if succeeds and json.decode_saved<Saved>(found) returns state { state.is_stock_in(result.book) }
@@ -71,13 +78,36 @@ pub fn Store.load(self, plant: Plant) -> Mill {
     fail error.other("{@file.display()} is damaged: {e}")
   }
 
+  @contents = contents
   saved.restore(plant)
 }
 
-pub fn Store.save(self, mill: Mill) {
-  claim if succeeds { io.save returned _ }
+// Fails if the folder or the file has been replaced, since another worker may have saved there.
+pub fn Store.save(edit self, mill: Mill) {
+  claim if succeeds { io.update returned _ }
 
-  io.save(@file, json.encode(Saved(mill)))
+  contents = json.encode(Saved(mill)).into_bytes()
+  @check_folder()
+  io.update(@file, found => {
+    if found is some(bytes) and bytes != @contents { fail replaced(@file) }
+    contents
+  })
+
+  @contents = contents
+
+  // If the folder was replaced meanwhile, this may have gone to the old one, which nobody will
+  // read.
+  @check_folder()
+}
+
+// A lock stays with its folder, so it keeps nobody out of a new one at the same path.
+fn Store.check_folder(self) {
+  is_locked = io.stat(@folder) is some(found) and @locked.stat()?.is_same_file(found) == true
+  if not is_locked { fail replaced(@folder) }
+}
+
+fn replaced(path: Path) -> error.Error {
+  error.other("{path.display()} was replaced while this worker was running")
 }
 
 fn Saved.new(mill: Mill) -> Saved {

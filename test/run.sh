@@ -102,7 +102,7 @@ for replace in 'mv real old; mv copy real' 'rm -r real; cp -r copy real' 'ln -sf
   expect_text '{"type":"accepted","line":1}'
   expect_text '"bin":"corn","kg":8600.000,'
   echo "code $code, $(grep -c inventory first) replies, $(cat complaint)" > out
-  expect_text 'code 1, 0 replies, recheck: state was replaced while this worker was running'
+  expect_text 'code 1, 0 replies, recheck: "state" was replaced while this worker was running'
 done
 
 if recheck < .; then
