@@ -72,6 +72,13 @@ prepare "cat > request; sleep 0.2; echo '$answer'"
   | { sleep 3; tail -n 1; } > out
 expect_text "$mended"
 
+# The same, with a solver that logs a line to that pipe.
+prepare "cat > request; sleep 0.2; echo solving >&2; echo '$answer'"
+"$PROGRAM" "$example/plant.json" --state state --solver ./solver --timeout 2s < events 2>&1 \
+  | { sleep 3; grep -v refused; } > out
+expect_text "$mended"
+grep -qx solving out
+
 # A process that a solver started ends with the worker. It holds a lock for as long as it lives.
 prepare 'flock lock sh -c "touch started; sleep 60"'
 "$PROGRAM" "$example/plant.json" --state state --solver ./solver < "$example/delivery.jsonl" > out &
