@@ -25,7 +25,7 @@ None.
 12. A recipe is only held as `cannot_help` if no weights of its own could meet its limits, with its
     mixes as they are.
 13. No figures come from an analysis that's implausible under the plant as it is now.
-14. A solver is judged by its own time, however slowly the mill reads.
+14. A solver is judged by its own time, however slowly the mill reads its replies or its log.
 15. Starting the worker never loses stock, whatever plant file it's given.
 16. A reset never releases a recipe outside its limits, and never changes a batch that's mixing.
 17. No gram is lost or taken twice: a batch's draws add up exactly to its batch weight, and each lot
@@ -93,7 +93,8 @@ None.
   failure is retried after `--retry` while the input is open, or as soon as the figures change. A
   reset changes the figures of the recipes that use it, but not its own.
 - Processes that a solver leaves behind get a second to finish, which counts toward `--timeout`.
-- Solvers keep working while the mill is slow to read, but no event or answer is taken meanwhile.
+- Solvers keep working while the mill is slow to read, but no event or answer is taken meanwhile,
+  and their logs wait. An unread log on a stream of its own holds up nothing but the worker's exit.
 - A lot counts as untested while its saved analysis is incomplete or implausible under an edited
   plant, and the hold asks for a retest.
 - A recipe that's removed from the plant gets no last hold. It's missing from the verdicts at

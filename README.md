@@ -91,6 +91,8 @@ It prints one of these, and exits with 0. An ingredient that's left out weighs n
     {"type":"solved","kg":{"corn":680,"concentrate":320}}
     {"type":"no_solution"}
 
+What a solver writes to standard error is passed on to the worker's, along with the worker's own notes on failed solvers. A log may be of any size, but **at most 16 MiB of it is kept waiting** while either of the worker's outputs is unread. Past that, the log is dropped until the reader catches up, and then a line says how many bytes were lost. The worker waits for its log to be read before it exits with 0, and loses what's waiting if it's killed or fails. If the system won't let it reopen standard error, it writes there directly, and an unread log can then block it.
+
 ## Warnings
 - **Rounding can hold a recipe that's exactly on a limit.** 600 kg at 8⅓% and 400 kg at 30% count as 16.999999%, and miss a minimum of 17%. That goes for a solver's answer and a reset too, so leave a little room.
 - **A batch that needs only a few grams of an ingredient can be refused for rounding,** even at its recipe's own weight. Order a larger one, or use a more dilute ingredient.

@@ -280,6 +280,23 @@ test "a solver is judged by its own time, however slowly the mill reads" (
   )
 }
 
+// The simulated machine only has plain writes to standard error. test/logs.py tries the queue.
+test "a solver's log reaches standard error as it works, and the worker's comment follows it" {
+  at_the_mill(() => {
+    Exec.register("solve", Script {
+      code: 3,
+      steps: [:read_to_end, :stderr("solving\n"), :sleep(10s), :stderr("stuck\n")],
+    })
+
+    process = start_worker()
+    send(process, corn_retest(2, 7))
+    expect process.stderr() == "solving\n"
+    wait(10s)
+    expect process.stderr()
+      == "solving\nstuck\nrecheck: grower: the solver failed: it exited with code 3\n"
+  })
+}
+
 test "a solver that never works doesn't keep the worker from ending" {
   at_the_mill(() => {
     Exec.register("solve", answering("oops"))

@@ -5,6 +5,7 @@ import json
 import streams { LineReader }
 import system
 import tasks
+import ./log_queue { LogQueue }
 import ./solver_processes { SolverProcesses }
 import ./store { Store }
 import ./worker { Worker }
@@ -15,6 +16,7 @@ type Runner {
   store: Store,
   retry_delay: Duration,
   lines: LineReader,
+  log: LogQueue,
   is_input_open: Bool = true,
   output: Text = "",
 }
@@ -28,6 +30,9 @@ pub fn run(
 ) {
   claim never uses Stdout except [Runner.report]
 
+  // A plain log line blocks the worker while standard error is full, and the solvers' time runs.
+  claim never uses Log except [Store.save, LogQueue.add]
+
   // In each round, input is taken before any answer is judged.
   claim before Runner.take_answers(_) {
     Runner.take_input.calls.size > Runner.take_answers.calls.size
@@ -39,12 +44,13 @@ pub fn run(
     store,
     retry_delay,
     lines: LineReader.new(system.no_limit),
+    log: LogQueue(),
   }
 
   loop {
     runner.start_solvers()
     runner.report()
-    if not runner.is_input_open and runner.solvers.is_idle() { return }
+    if not runner.is_input_open and runner.solvers.is_idle() { return runner.log.send_all() }
 
     // Input goes first, so that an answer is judged by an analysis that arrived along with it.
     runner.take_input(runner.wait())
@@ -79,7 +85,7 @@ fn Runner.report(edit self) {
 
   // The mill may be slow to read, and the solvers' time is running.
   _ = tasks.all(
-    () => @solvers.keep_running(),
+    () => @solvers.keep_running(edit @log),
     () => {
       io.write_stdout(@output)
       tasks.cancel_siblings()
@@ -91,7 +97,7 @@ fn Runner.report(edit self) {
 
 fn Runner.wait(edit self) -> Stdin.read {
   if not @is_input_open {
-    @solvers.wait()
+    @solvers.wait(edit @log)
     return :closed
   }
 
@@ -101,8 +107,11 @@ fn Runner.wait(edit self) -> Stdin.read {
     forever
   }
 
-  (_, input, _) =
-    tasks.race(() => @solvers.wait(), () => Stdin.read(1 << 16), () => tasks.sleep(until_retry))
+  (_, input, _) = tasks.race(
+    () => @solvers.wait(edit @log),
+    () => Stdin.read(1 << 16),
+    () => tasks.sleep(until_retry),
+  )
   input
 }
 
@@ -127,7 +136,7 @@ fn Runner.take_input(edit self, take input: Stdin.read) {
 fn Runner.take_answers(edit self) {
   while @solvers.next_answer(@worker.mill.book.formulas) is some((recipe, answer)) {
     if @worker.take_answer(recipe, answer, Clock.monotonic() + @retry_delay) is some(problem) {
-      Log.line(
+      @log.send_line(
         "recheck: {@worker.mill.book.formulas[recipe].recipe.name}: {system.unquoted_line(problem)}"
       )
     }

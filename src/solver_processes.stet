@@ -5,6 +5,7 @@ import error
 import exec
 import tasks
 import ./formula { Formula }
+import ./log_queue { LogQueue }
 import ./solver { Answer }
 
 // No real answer comes near this. It keeps a runaway solver from using up the worker's memory.
@@ -13,6 +14,8 @@ const max_output_bytes = 16 << 20
 pub type SolverProcesses {
   program: cli.Setting,
   time_limit: Duration,
+  // It's only while this waits that requests are written, output is read and time limits are
+  // enforced.
   running: Children<Size>,
   outputs: Map<Size, List<u8>> = Map(),
   ended: Deque<(Size, exec.ExitStatus)> = Deque(),  // Their answers haven't been taken yet.
@@ -33,7 +36,7 @@ pub fn SolverProcesses.start(edit self, recipe: Size, formula: Formula) {
   options = exec.Start {
     input: :pipe,
     output: :pipe,
-    error: :inherit,
+    error: :pipe,
     // A solver may be a script, and whatever it starts has to end with it. But a filter such as tee
     // needs a moment to pass the answer on.
     group: :tree(1s),
@@ -49,19 +52,26 @@ pub fn SolverProcesses.start(edit self, recipe: Size, formula: Formula) {
   @running.close(recipe)
 }
 
-// Canceling this loses nothing.
-pub fn SolverProcesses.wait(edit self) {
-  if @ended.is_empty() { @exchange() }
+// Waits for an answer, and sends the log on meanwhile. Canceling this loses nothing.
+pub fn SolverProcesses.wait(edit self, edit log: LogQueue) {
+  while @ended.is_empty() {
+    tasks.cancel_when(() => @running.wait(), () => log.wait_for_room())
+    @take_events(edit log)
+    log.send_some()
+    if tasks.is_canceled() { return }
+  }
 }
 
-// Keeps the solvers going until it's canceled, for a caller that can't take their answers yet.
-pub fn SolverProcesses.keep_running(edit self) {
-  while not tasks.is_canceled() { @exchange() }
+// Keeps the solvers going until it's canceled, for a caller that can't take their answers yet. The
+// log is only queued, or it could land in the middle of a line that the caller is writing.
+pub fn SolverProcesses.keep_running(edit self, edit log: LogQueue) {
+  while not tasks.is_canceled() {
+    @running.wait()
+    @take_events(edit log)
+  }
 }
 
-// It's only in here that requests are written, output is read and time limits are enforced.
-fn SolverProcesses.exchange(edit self) {
-  @running.wait()
+fn SolverProcesses.take_events(edit self, edit log: LogQueue) {
   while @running.next() is some(event) {
     match event {
       :output(recipe, bytes) => {
@@ -70,7 +80,8 @@ fn SolverProcesses.exchange(edit self) {
         if output.size > max_output_bytes { @running.stop(recipe) }
       }
       :exited(recipe, ending) => @ended.push_back((recipe, ending.status))
-      :error(_, _) | :writable(_) => {}
+      :error(_, bytes) => log.add(bytes)
+      :writable(_) => {}
     }
   }
 }

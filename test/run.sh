@@ -79,6 +79,16 @@ prepare "cat > request; sleep 0.2; echo solving >&2; echo '$answer'"
 expect_text "$mended"
 grep -qx solving out
 
+# A log is passed on while its solver works. This one only answers once that has happened.
+prepare "echo working >&2; until grep -qx working out; do sleep 0.1; done; echo '$answer'"
+recheck --timeout 30s < "$example/delivery.jsonl"
+expect_text "$mended"
+
+# A log that can't be written costs nothing else.
+prepare "echo working >&2; echo '$answer'"
+"$PROGRAM" "$example/plant.json" --state state --solver ./solver < "$example/delivery.jsonl" > out 2> /dev/full
+expect_text "$mended"
+
 # A process that a solver started ends with the worker. It holds a lock for as long as it lives.
 prepare 'flock lock sh -c "touch started; sleep 60"'
 "$PROGRAM" "$example/plant.json" --state state --solver ./solver < "$example/delivery.jsonl" > out &
