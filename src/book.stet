@@ -147,15 +147,18 @@ pub spec fn Book.has_enough(self, needs: [Kg]) -> Bool {
     and every at, bin in @bins { needs[at].units <= grams_in(bin.lots.values()) }
 }
 
-// Each bin's weight, with its figures.
+// Each bin's weight, with its figures if any of it is needed.
 pub fn Book.portions(self, needs: [Kg]) -> List<Portion> {
   require needs.size == @bins.size
   claim result.size == needs.size
   claim every at, portion in result {
-    portion.kg == needs[at] and portion.profile == @bins[at].profile
+    portion.kg == needs[at] and (portion.kg == 0 or portion.profile == @bins[at].profile)
   }
 
-  List.filled_by(needs.size, at => Portion { kg: needs[at], profile: @bins[at].profile })
+  List.filled_by(needs.size, at => Portion {
+    kg: needs[at],
+    profile: if needs[at] > 0 { @bins[at].profile } else { none },
+  })
 }
 
 pub data Shortage { bin: Text, kg: Kg, needed: Kg }
