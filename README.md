@@ -98,7 +98,14 @@ What a solver writes to standard error is passed on to the worker's, along with 
 - **A batch that needs only a few grams of an ingredient can be refused for rounding,** even at its recipe's own weight. Order a larger one, or use a more dilute ingredient.
 - **A small batch can get none of a trace ingredient,** whatever its `min_kg` or its mix's limits. Give the feed itself a limit for that nutrient.
 - **Sharing a bin's total among its lots isn't judged.** A draw of a few grams counts at the bin's average, though it may all come from one lot. Keep unlike lots of a trace ingredient in separate bins.
-- **Urgent recipes whose solvers keep timing out can keep others queued,** until their batches are moved later or canceled. A retry keeps its urgency.
+- **Urgent recipes can keep others queued** if their solvers keep timing out, or if they have no solution and new figures keep arriving. Move their batches later, or cancel them.
+- **Resending an old `stock` event undoes the draws since then,** and a repeated `start` doesn't take them again. After a kill, ask for an `inventory` before you resend unanswered lines.
+- **A few grams of an old lot still need a retest** if the plant gains a nutrient, and lots in a bin that's topped up are very slow to run out. Set old remnants to 0.
+- **A refused retest leaves the old result in force,** and batches start on it. Correct and resend the result before you start any.
+- **A delivery under a used-up lot's name gets that lot's analysis,** and its own is refused unless it has a higher revision. Give every delivery a new name.
+- **A delivery that's weighed before it's tested can get its ingredient solved out of a recipe,** and those weights stay. Send the `analysis` before the `stock`, or `reset` the recipe afterward.
+- **A solver can move a recipe onto a bin that's nearly empty,** and its starts are then refused for the shortage. Set that remnant to 0, refill the bin or `reset` the recipe.
+- **A feed can be `cannot_help` though other weights for its mix would mend it.** Change the mix's weights or limits in the plant, or give the feed's ingredients a range.
 
 ## What's proved
 These hold for calls that return. It isn't proved that the worker never panics, or that it keeps making progress. The proofs begin once JSON has been decoded, and end before it's encoded.
@@ -107,7 +114,8 @@ How much a batch needs of each mix and each bin is only tested. So it isn't prov
 
 **Releases**
 - The true, unrounded level of each nutrient in an approved recipe is within the plant's limits. That level comes from the lots' weights and accepted analyses, through any depth of mixes (src/exact.stet).
-- The same goes for the feed weights of a batch with its own `kg`, if each mix and bin is used in its exact proportions. What any batch draws is rounded to the gram, and can be outside a limit (see Warnings).
+- The same goes for the feed weights of a batch with its own `kg`, if each mix and bin is used in its exact proportions.
+- The totals that a new batch takes from the bins miss none of its feed's nutrient limits by more than a hundredth of that limit, with each bin at its true average. Sharing them among lots isn't judged (see Warnings).
 - A recipe is approved if, and only if, its weights add up to the batch weight and it meets every limit under the figures that its bins and mixes have now.
 - A bin's figures are the weighted average of all its lots, and it has none if it's empty or holds a lot with no complete, plausible analysis, even after the plant is edited. Each average is rounded outward by less than 0.000001 of a percentage point.
 - Every bin and recipe has the limits that the plant's file gives it. It's only tested that no bin or recipe in the file is left out. The order of mixes within mixes is checked at startup.
@@ -115,7 +123,8 @@ How much a batch needs of each mix and each bin is only tested. So it isn't prov
 **Events**
 - An accepted event does what it says to the lot, batch or recipe that it names. It changes no other lot, batch or recipe's weights, apart from a start's draws. A refused line changes nothing, and has a reason.
 - An analysis for a known bin is accepted if, and only if, it's complete and plausible, and is the lot's first, is newer than its latest or repeats it. The other events are also accepted just when they're valid.
-- A planned batch starts if, and only if, its recipe is approved, its feed weights meet the nutrient limits, and every bin holds what it needs.
+- An analysis keeps exactly its valid percentages, and any other value is as if left out, so it only matters for a nutrient that the plant lists. That the refusal names that nutrient is only tested.
+- A planned batch starts if, and only if, its recipe is approved, its feed weights meet the nutrient limits, its bin totals' rounded levels miss none by more than a hundredth, and every bin holds what it needs. It's only tested that a gram is moved just when that's needed and would help, and which one.
 - A reset is accepted if, and only if, the recipe's written weights meet every limit under the figures that its bins and mixes have now. The recipe is then approved with those weights. Which reasons a refusal gives is only tested.
 - A batch with no `kg` starts with its recipe's approved weights. One with a `kg` has feed weights that add up to exactly that, each less than a gram from its exact share of the approved ones. Either way, its ticket lists exactly the mixes that go into its recipe, with their approved weights, and each comes before any mix that uses it.
 - A batch's `kg` changes no recipe's weights and no other batch.
@@ -137,11 +146,11 @@ How much a batch needs of each mix and each bin is only tested. So it isn't prov
 **What the mill is told**
 - A recipe gets a new `approved` or `held` line just when its verdict differs from the last one in this run, so an approval that's been overturned is withdrawn. Printing each of those lines, and each reply, is only tested.
 - Every hold has a reason. Its wording and its `solver` status are only tested.
-- Replies and verdicts are only printed after a save has succeeded. That the file then holds the current state is only tested.
+- Replies and verdicts are only printed after a save has succeeded. It's only tested that the file then holds the current state, and that no save undoes another worker's.
 
 **Restarts**
 - A saved state that can be read is restored if, and only if, the plant has every bin that holds stock. Otherwise the refusal lists exactly the stocked bins that are missing, nothing is saved, and the mill is told nothing. The message and the exit code are only tested.
 - Restoring the saved state loses no stock, and changes no batch and no lot of a bin that's still in the plant, however the plant was edited. Writing that state to its file and reading it back are only tested, as is keeping the weights from a solver or a reset.
 
 ## How the rest is tested
-Two plain models run beside the worker: one of the example plant, and one of random plants whose averages need rounding. The second checks every reply, ticket, draw, verdict and choice from the queue, across resets, restarts and edits to the plant. There are also simulated crashes and power cuts, a mill that's slow to read, real solver processes, and a mill of 700 recipes and 10,000 events, which then mixes 500 batches, half of them with their own weights.
+Two plain models run beside the worker: one of the example plant, and one of random plants whose averages need rounding. The second checks every reply, ticket, draw, verdict and choice from the queue, across resets, restarts and edits to the plant. It also orders batches of many sizes from recipes that are on their limits. There are also analyses with every kind of figure, simulated crashes and power cuts, a state folder that's replaced at each of a worker's file operations, a mill that's slow to read its replies or its log, real solver processes, and a mill of 700 recipes and 10,000 events, which then mixes 500 batches, half of them with their own weights.
