@@ -10,8 +10,9 @@ import server/scenarios {
 import sim
 import tasks
 import ./blend { Kg, Percent }
-import ./fixtures { as_sent, plant_file }
-import ./messages { Event, LabResult, Reply, Stock, Verdict }
+import ./fixtures { plant_file }
+import ./messages { Reply, Verdict }
+import ./testing/events
 
 // Stocks every bin, books the grower as b1 and b2, and starts b1.
 const morning: [u8] = embed "../example/morning.jsonl"
@@ -52,14 +53,6 @@ fn send(process: HostProcess, line: Str) {
   wait(1s)
 }
 
-fn corn_retest(revision: Int, protein: Int) -> Text {
-  `{"type":"analysis","bin":"corn","lot":"a","revision":R,"percent":{"protein":P,"moisture":13}}`
-    .replace("R", "{revision}")
-    .replace("P", "{protein}")
-}
-
-fn start_batch(batch: Str) -> Text { `{"type":"start","batch":"B"}`.replace("B", batch) }
-
 fn hold_line(recipe: Str, reason: Str) -> Text {
   `{"type":"held","recipe":"R","reasons":["W"],"solver":"cannot_help"}`
     .replace("R", recipe)
@@ -92,16 +85,16 @@ fn tickets(output: Str) -> List<Text> {
 test "analyses and starts are handled while a solver works, and its old answer is used" {
   at_the_mill(() => {
     process = start_worker()
-    send(process, corn_retest(2, 7))
+    send(process, events.retest("corn", 2, 7))
     expect verdict(process.stdout()) == "solving: {too_low}"
-    send(process, corn_retest(3, 8))
+    send(process, events.retest("corn", 3, 8))
     expect verdict(process.stdout()) == "approved 700.000"
-    send(process, corn_retest(4, 7).replace("13", "14"))
-    send(process, start_batch("b2"))
+    send(process, events.retest("corn", 4, 7, moisture: 14))
+    send(process, events.start("b2"))
     expect process.stdout().contains(`{"type":"refused","line":17,"reasons":["` + too_low)
 
     wait(10s)
-    for batch in ["b1", "b2"] { send(process, start_batch(batch)) }
+    for batch in ["b1", "b2"] { send(process, events.start(batch)) }
     expect tickets(process.stdout()) == ["b1 700.000", "b1 700.000", "b2 650.000"]
     expect Exec.calls.size == 1 and Exec.stdin_of(0).contains(`"protein":{"low":7.000000`)
   })
@@ -111,11 +104,8 @@ test "a lone solver takes the soonest production first, and the queue is finishe
   at_the_mill(() => {
     Exec.register_once("solve", answering(more_soy))
     process = start_worker("--solvers 1")
-    send(
-      process,
-      `{"type":"schedule","batch":"b3","recipe":"finisher","at":"2027-01-08T11:00:00+02:00"}`,
-    )
-    send(process, corn_retest(2, 6))
+    send(process, events.schedule("b3", "finisher", "2027-01-08T11:00:00+02:00"))
+    send(process, events.retest("corn", 2, 6))
     expect Exec.calls.size == 1 and verdict(process.stdout()).starts_with("queued")
     process.close_input()
     expect process.wait_for_exit(1m) == 0
@@ -136,8 +126,8 @@ test "a mix that no batch is waiting for doesn't go ahead of a recipe that one i
     ]
     write_file("plant.json", plant_file.replace(`"recipes": {`, more_recipes.join("\n")))
     process = start_worker("--solvers 1")
-    send(process, `{"type":"schedule","batch":"b3","recipe":"early","at":"2027-01-08T09:00:00Z"}`)
-    send(process, corn_retest(2, 7))
+    send(process, events.schedule("b3", "early", "2027-01-08T09:00:00Z"))
+    send(process, events.retest("corn", 2, 7))
     expect verdict(process.stdout()) == "solving: {too_low}"
     expect verdict(process.stdout(), "spare").starts_with("queued")
   })
@@ -146,7 +136,7 @@ test "a mix that no batch is waiting for doesn't go ahead of a recipe that one i
 test "two solvers work at once" {
   at_the_mill(() => {
     process = start_worker()
-    send(process, corn_retest(2, 6))
+    send(process, events.retest("corn", 2, 6))
     expect Exec.calls.size == 2
     expect verdict(process.stdout(), each("grower", "finisher")).starts_with("solving")
   })
@@ -158,7 +148,7 @@ test "as many solvers run as --solvers says" {
     // Poor soy holds three recipes, and now the grower may do without its concentrate.
     flexible = plant_file.replace(`"max_kg": 800`, `"max_kg": 1000`)
     write_file("plant.json", flexible.replace(`"min_kg": 200`, `"min_kg": 0`))
-    send(start_worker("--solvers {solver_count}"), corn_retest(2, 30).replace("corn", "soy"))
+    send(start_worker("--solvers {solver_count}"), events.retest("soy", 2, 30))
     expect Exec.calls.size == solver_count
   })
 }
@@ -172,7 +162,7 @@ test "each solver is asked about its own recipe, and answers that overlap in pie
       })
     }
 
-    ran = run_command(arguments, input: concat([morning, corn_retest(2, 6)]))
+    ran = run_command(arguments, input: concat([morning, events.retest("corn", 2, 6)]))
     expect Exec.stdin_of(0).starts_with(`{"recipe":"grower"`)
     expect Exec.stdin_of(1).starts_with(`{"recipe":"finisher"`)
     expect verdict(ran.stdout) == "approved 650.000"
@@ -184,7 +174,7 @@ test "every approval that an event overturns is withdrawn at once" {
   at_the_mill(() => {
     process = start_worker()
     before = process.stdout()
-    send(process, `{"type":"stock","bin":"salt","lot":"b","kg":0.001}`)
+    send(process, events.stock("salt", "b", 0.001))
     expect process.stdout().trim_prefix(before).lines() == [
       `{"type":"accepted","line":14}`,
       hold_line("minerals", "the bin salt has no analysis for lot b"),
@@ -203,7 +193,7 @@ test "a solver that crashes or hangs leaves a hold, and is tried again" {
   at_the_mill(() => {
     Exec.register_once("solve", script)
     process = start_worker("--timeout 20s --retry 1m")
-    send(process, corn_retest(2, 7))
+    send(process, events.retest("corn", 2, 7))
     wait(30s)
     expect verdict(process.stdout()) == "failed: {too_low} / the solver failed: {reason}"
     wait(90s)
@@ -212,10 +202,7 @@ test "a solver that crashes or hangs leaves a hold, and is tried again" {
 }
 
 test "urgent recipes that keep timing out keep another queued, until a batch is moved or canceled" {
-  remedy = each(
-    `{"type":"cancel","batch":"b2"}`,
-    `{"type":"schedule","batch":"b2","recipe":"grower","at":"2027-01-08T13:00:00Z"}`,
-  )
+  remedy = each(events.cancel("b2"), events.schedule("b2", "grower", "2027-01-08T13:00:00Z"))
   more_recipes = [
     `"recipes": {`,
     `"late": {"batch_kg": 1, "limits": {"protein": {"min": 8}},`,
@@ -225,9 +212,9 @@ test "urgent recipes that keep timing out keep another queued, until a batch is 
     write_file("plant.json", plant_file.replace(`"recipes": {`, more_recipes.join("\n")))
     Exec.register("solve", answering(more_concentrate, 24h))
     process = start_worker("--solvers 1")
-    send(process, schedule_line("b3", "finisher"))
-    send(process, `{"type":"schedule","batch":"b4","recipe":"late","at":"2027-01-08T12:00:00Z"}`)
-    send(process, corn_retest(2, 6))
+    send(process, events.schedule("b3", "finisher"))
+    send(process, events.schedule("b4", "late", "2027-01-08T12:00:00Z"))
+    send(process, events.retest("corn", 2, 6))
     wait(1h)
     expect verdict(process.stdout(), "late").starts_with("queued")
     expect every call in 0..Exec.calls.size { not Exec.stdin_of(call).contains(`"late"`) }
@@ -265,7 +252,7 @@ test "a solver is judged by its own time, however slowly the mill reads" (
       Exec.register_once("solve", answering(more_concentrate, 1s * grower_seconds))
       Exec.register_once("solve", answering(more_soy, 1s * finisher_seconds))
       process = start_command("{arguments} --timeout 100500ms --solvers {solver_count}")
-      process.type_bytes(concat([morning, corn_retest(2, 6)]))
+      process.type_bytes(concat([morning, events.retest("corn", 2, 6)]))
       process.close_input()
       expect process.wait_for_exit(2h) == 0
       for (recipe, seconds) in [("grower", grower_seconds), ("finisher", finisher_seconds)] {
@@ -289,7 +276,7 @@ test "a solver's log reaches standard error as it works, and the worker's commen
     })
 
     process = start_worker()
-    send(process, corn_retest(2, 7))
+    send(process, events.retest("corn", 2, 7))
     expect process.stderr() == "solving\n"
     wait(10s)
     expect process.stderr()
@@ -302,7 +289,7 @@ test "a solver that never works doesn't keep the worker from ending" {
     Exec.register("solve", answering("oops"))
     ran = run_command("{arguments} --solvers 1 --retry 1s", input: concat([
       morning,
-      corn_retest(2, 6),
+      events.retest("corn", 2, 6),
     ]))
     expect ran.exit_code == 0 and verdict(ran.stdout).starts_with("failed") and Exec.calls.size == 2
   })
@@ -332,12 +319,12 @@ test "a bad plant or option stops it from starting" {
 
 test "a power loss keeps analyses, a solver's weights, the schedule and a mixing batch" {
   at_the_mill(() => {
-    send(start_worker(), corn_retest(3, 7))
+    send(start_worker(), events.retest("corn", 3, 7))
     wait(11s)
     power_loss()
     ran = run_command(
       arguments,
-      input: [corn_retest(2, 9), start_batch("b1"), start_batch("b2")].join("\n"),
+      input: [events.retest("corn", 2, 9), events.start("b1"), events.start("b2")].join("\n"),
     )
     expect ran.stdout.contains("revision 3 has already been accepted")
     expect tickets(ran.stdout) == ["b1 700.000", "b2 650.000"] and Exec.calls.size == 1
@@ -347,7 +334,7 @@ test "a power loss keeps analyses, a solver's weights, the schedule and a mixing
 test "a recipe whose solver was interrupted is solved by the next run" {
   at_the_mill(() => {
     process = start_worker()
-    send(process, corn_retest(2, 7))
+    send(process, events.retest("corn", 2, 7))
     process.signal(:term)
     expect process.wait_for_exit(1s) == 143
     expect verdict(run_command(arguments).stdout) == "approved 650.000"
@@ -361,7 +348,10 @@ test "whatever fails, a ticket that the mill has seen never changes" {
       seen = tickets(run_command(arguments, input: morning).stdout)
     })
 
-    ran = run_command(arguments, input: [corn_retest(2, 7), start_batch("b1")].join("\n"))
+    ran = run_command(
+      arguments,
+      input: [events.retest("corn", 2, 7), events.start("b1")].join("\n"),
+    )
     expect ran.exit_code == 0
     if not seen.is_empty() { expect tickets(ran.stdout) == seen }
   })
@@ -373,10 +363,11 @@ test "whatever fails, an analysis that was answered as accepted still holds its 
     expect run_command(arguments, input: morning).exit_code == 0
     var was_accepted = false
     simulate(() => {
-      was_accepted = run_command(arguments, input: corn_retest(2, 7)).stdout.contains("accepted")
+      was_accepted =
+        run_command(arguments, input: events.retest("corn", 2, 7)).stdout.contains("accepted")
     })
 
-    ran = run_command(arguments, input: start_batch("b2"))
+    ran = run_command(arguments, input: events.start("b2"))
     expect ran.exit_code == 0
     if was_accepted {
       expect tickets(ran.stdout) == [] and verdict(ran.stdout) == "no_solution: {too_low}"
@@ -387,14 +378,14 @@ test "whatever fails, an analysis that was answered as accepted still holds its 
 test "the largest figures and the furthest dates survive a restart" {
   at = each("9999-12-31T23:59:59-10:00", "0000-01-01T00:00:00+10:00")
   extremes = [
-    `{"type":"schedule","batch":"","recipe":"grower","at":"T"}`.replace("T", at),
-    `{"type":"stock","bin":"corn","lot":"a","kg":9223372036854775.807}`,
-    corn_retest(Int.max_value(), 8),
+    events.schedule("", "grower", at),
+    events.stock("corn", "a", 9223372036854775.807),
+    events.retest("corn", Int.max_value(), 8),
   ]
   at_the_mill(() => {
     first = run_command(arguments, input: concat([morning, extremes.join("\n")]))
     expect first.exit_code == 0 and not first.stdout.contains("refused")
-    ran = run_command(arguments, input: [corn_retest(2, 7), start_batch("")].join("\n"))
+    ran = run_command(arguments, input: [events.retest("corn", 2, 7), events.start("")].join("\n"))
     expect ran.stdout.contains("revision {Int.max_value()} has already been accepted")
     expect tickets(ran.stdout) == [" 700.000"]
   })
@@ -407,41 +398,45 @@ test "an edited plant applies to saved weights, but not to a mixing batch" {
     (`"grower"`, `"starter"`, "none"),
   )
   at_the_mill(() => {
-    expect verdict(run_command(arguments, input: concat([morning, corn_retest(2, 7)])).stdout)
-      == "approved 650.000"
+    expect verdict(
+      run_command(arguments, input: concat([morning, events.retest("corn", 2, 7)])).stdout
+    ) == "approved 650.000"
     write_file("plant.json", plant_file.replace(piece, replacement))
-    ran = run_command(arguments, input: start_batch("b1"))
+    ran = run_command(arguments, input: events.start("b1"))
     expect verdict(ran.stdout).starts_with(expected) and tickets(ran.stdout) == ["b1 700.000"]
   })
 }
 
 test "a recipe isn't held for good when its weights are fixed after a solver has moved them" {
   at_the_mill(() => {
-    expect verdict(run_command(arguments, input: concat([morning, corn_retest(2, 7)])).stdout)
-      == "approved 650.000"
+    expect verdict(
+      run_command(arguments, input: concat([morning, events.retest("corn", 2, 7)])).stdout
+    ) == "approved 650.000"
     fixed = plant_file
       .replace(`, "min_kg": 550, "max_kg": 800`, "")
       .replace(`, "min_kg": 200, "max_kg": 450`, "")
     write_file("plant.json", fixed)
     Exec.register("solve", answering(`{"type":"solved","kg":{"corn":700,"concentrate":300}}`))
-    expect verdict(run_command(arguments, input: corn_retest(3, 9)).stdout) == "approved 700.000"
+    expect verdict(run_command(arguments, input: events.retest("corn", 3, 9)).stdout)
+      == "approved 700.000"
   })
 }
 
 test "a saved figure for a nutrient that's added later has to be plausible" {
   no_moisture = plant_file.replace(`, "moisture": {"max": 14}`, "").replace(`, "moisture"`, "")
   with_moisture = plant_file.replace(`"plausible": {`, `"plausible": {"moisture": {"min": 8}, `)
-  mistyped = corn_retest(2, 9).replace("13", "1.8")
+  mistyped = events.retest("corn", 2, 9, moisture: 1.8)
   at_the_mill(() => {
     write_file("plant.json", no_moisture)
     expect not run_command(arguments, input: concat([morning, mistyped])).stdout.contains("refused")
     write_file("plant.json", with_moisture)
-    ran = run_command(arguments, input: [mistyped, start_batch("b2")].join("\n"))
+    ran = run_command(arguments, input: [mistyped, events.start("b2")].join("\n"))
     expect tickets(ran.stdout) == []
     expect ran.stdout.contains(
       `"line":1,"reasons":["moisture is outside the plausible 8% to 100%"]`
     )
-    retested = run_command(arguments, input: [corn_retest(3, 9), start_batch("b2")].join("\n"))
+    retested =
+      run_command(arguments, input: [events.retest("corn", 3, 9), events.start("b2")].join("\n"))
     expect tickets(retested.stdout) == ["b2 700.000"]
   })
 }
@@ -461,7 +456,7 @@ test "an event that can't be saved gets no reply" {
     process = start_worker()
     before = process.stdout()
     set_disk_fault(:full)
-    send(process, start_batch("b2"))
+    send(process, events.start("b2"))
     expect process.exit_code() == 1 and process.stdout() == before
   })
 }
@@ -498,19 +493,19 @@ test "every ticket stands, whenever in a worker's run its folder is replaced for
   at_the_mill(() => {
     io.make_folders("real")
     file_details.make_symlink("real", "state")
-    _ = run_command(arguments, input: concat([morning, schedule_line("b3", "grower")]))
+    _ = run_command(arguments, input: concat([morning, events.schedule("b3", "grower")]))
     (first, second) = sim.pause_at_file_operation(
       operation,
       1m,
-      () => run_command(arguments, input: start_batch("b3")).stdout,
+      () => run_command(arguments, input: events.start("b3")).stdout,
       _ => {
         replace_state(how) catch e { panic("{e}") }
-        run_command(arguments, input: start_batch("b2")).stdout
+        run_command(arguments, input: events.start("b2")).stdout
       },
     )
 
     if operation == 100 { expect second is none }  // So no operation was left out.
-    issued = tickets(first + (second else "")).map(ticket => finish_line(ticket.cut(' ').0))
+    issued = tickets(first + (second else "")).map(ticket => events.finish(ticket.cut(' ').0))
     expect issued.size > 0 and output_for(issued)[4..] == accepted_lines(1, issued.size)
   })
 }
@@ -520,11 +515,11 @@ test "a worker doesn't save over a state file that was brought from another" {
     first = start_worker()
     before = first.stdout()
     write_file("copy/mill.json", read_file("state/mill.json") else panic("it was saved"))
-    _ = run_command(arguments.replace(" state", " copy"), input: start_batch("b2"))
+    _ = run_command(arguments.replace(" state", " copy"), input: events.start("b2"))
     brought = read_file("copy/mill.json") else panic("it was saved")
     write_file("state/mill.json", brought)
 
-    send(first, inventory_line("corn"))
+    send(first, events.inventory("corn"))
     expect read_file("state/mill.json") == brought
     expect first.exit_code() == 1 and first.stdout() == before
     expect first.stderr()
@@ -537,7 +532,7 @@ test "a worker whose state file has been removed saves it again" {
     process = start_worker()
     saved = read_file("state/mill.json")
     scenarios.remove_file("state/mill.json")
-    send(process, inventory_line("corn"))
+    send(process, events.inventory("corn"))
     expect process.exit_code() is none and read_file("state/mill.json") == saved
   })
 }
@@ -545,7 +540,7 @@ test "a worker whose state file has been removed saves it again" {
 test "a state file from an earlier version loads, unless it has lost a weight" {
   at_the_mill(() => {
     write_file("state/mill.json", saved_state)
-    ran = run_command(arguments, input: [start_batch("b1"), start_batch("b2")].join("\n"))
+    ran = run_command(arguments, input: [events.start("b1"), events.start("b2")].join("\n"))
     expect tickets(ran.stdout) == ["b1 700.000", "b2 680.000"]
 
     write_file("state/mill.json", saved_state.replace(`"corn":680.000,`, ""))
@@ -569,21 +564,6 @@ const simple_plant = [
   `  "ingredients":{"corn":{"kg":800},"soy":{"kg":200}}}}}`,
 ].join("\n")
 
-fn stock_line(bin: Str, lot: Str, kg: Kg) -> Text {
-  json.encode(Event.stock(Stock { bin, lot, kg }))
-}
-
-fn protein_line(bin: Str, lot: Str, protein: Percent, revision: Int = 1) -> Text {
-  percent = as_sent(Map.of_pairs([("protein", protein)]))
-  json.encode(Event.analysis(LabResult { bin, lot, revision, percent }))
-}
-
-fn schedule_line(batch: Str, recipe: Str) -> Text {
-  `{"type":"schedule","batch":"B","recipe":"R","at":"2027-01-08T08:00:00Z"}`
-    .replace("B", batch)
-    .replace("R", recipe)
-}
-
 fn accepted_line(line: Int) -> Text { `{"type":"accepted","line":N}`.replace("N", "{line}") }
 
 fn refused_line(line: Int, reason: Str) -> Text {
@@ -591,8 +571,8 @@ fn refused_line(line: Int, reason: Str) -> Text {
 }
 
 // The lines that one whole run prints.
-fn output_for(events: [Text]) -> List<Text> {
-  ran = run_command(arguments, input: events.map(event => "{event}\n").join(""))
+fn output_for(lines: [Text]) -> List<Text> {
+  ran = run_command(arguments, input: lines.map(line => "{line}\n").join(""))
   expect ran.exit_code == 0
   ran.stdout.lines().map(line => copy line)
 }
@@ -603,27 +583,27 @@ test "one start with the wrong plant doesn't erase a bin, which can be renamed o
   at_the_mill(() => {
     write_file("plant.json", simple_plant)
     stocked = output_for([
-      stock_line("corn", "a", 10_000),
-      protein_line("corn", "a", 7),
-      stock_line("soy", "a", 5000),
-      protein_line("soy", "a", 48),
+      events.stock("corn", "a", 10_000),
+      events.protein("corn", "a", 7),
+      events.stock("soy", "a", 5000),
+      events.protein("soy", "a", 48),
     ])
     expect stocked.last() == poor
 
     saved = read_file("state/mill.json")
     write_file("plant.json", renamed)
-    mistake = run_command(arguments, input: stock_line("soy", "a", 0))
+    mistake = run_command(arguments, input: events.stock("soy", "a", 0))
     expect read_file("state/mill.json") == saved
     expect mistake.exit_code == 1 and mistake.stdout == "" and mistake.stderr.contains("corn")
 
     write_file("plant.json", simple_plant)
     expect output_for([
-      stock_line("corn", "b", 10_000),
-      protein_line("corn", "b", 10),
-      schedule_line("b1", "grower"),
-      start_batch("b1"),
-      stock_line("corn", "a", 0),
-      stock_line("corn", "b", 0),
+      events.stock("corn", "b", 10_000),
+      events.protein("corn", "b", 10),
+      events.schedule("b1", "grower"),
+      events.start("b1"),
+      events.stock("corn", "a", 0),
+      events.stock("corn", "b", 0),
     ])
       == [
         poor,
@@ -656,14 +636,14 @@ test "a refusal to start names just the missing bins that hold stock, tested or 
   at_the_mill(() => {
     expect run_command(arguments, input: morning).exit_code == 0
     _ = output_for([
-      stock_line("canola", "a", 0),
-      stock_line("salt", "a", 0),
-      stock_line("salt", "untested", 0.001),
+      events.stock("canola", "a", 0),
+      events.stock("salt", "a", 0),
+      events.stock("salt", "untested", 0.001),
     ])
 
     saved = read_file("state/mill.json")
     write_file("plant.json", soy_as_a_mix)
-    expect run_command(arguments, input: stock_line("corn", "a", 0))
+    expect run_command(arguments, input: events.stock("corn", "a", 0))
       == refusal_to_start(["soy", "limestone", "salt"])
     expect read_file("state/mill.json") == saved and Exec.calls.is_empty()
   })
@@ -674,7 +654,7 @@ test "a refusal to start names every bin, however many there are" {
   bins = names.map(name => json.encode(name) + `:{},`).join("")
   at_the_mill(() => {
     write_file("plant.json", simple_plant.replace(`"bins":{`, `"bins":{` + bins))
-    _ = output_for(names.map(name => stock_line(name, "a", 1)))
+    _ = output_for(names.map(name => events.stock(name, "a", 1)))
     write_file("plant.json", simple_plant)
     expect run_command(arguments) == refusal_to_start(names)
   })
@@ -706,8 +686,6 @@ const written_base = `{"recipe":"base","batch_kg":500.000,"weights":[`
 
 const enriched_base = `{"recipe":"base","batch_kg":500.000,"weights":[`
   + `{"ingredient":"soy","kg":400.000},{"ingredient":"canola","kg":100.000}]}`
-
-fn reset_line(recipe: Str) -> Text { `{"type":"reset","recipe":"R"}`.replace("R", recipe) }
 
 fn approval_line(release: Str) -> Text { `{"type":"approved",` + release[1..] }
 
@@ -746,13 +724,13 @@ test "resetting a mix frees its feed for the next start, spares a mixing batch, 
     write_file("plant.json", layer_plant)
     write_file("state/mill.json", enriched_state)
     expect output_for([
-      reset_line("base"),
-      reset_line("layer"),
-      reset_line("corn"),
-      schedule_line("b1", "layer"),
-      start_batch("b1"),
-      protein_line("soy", "a", 48, revision: 2),
-      reset_line("layer"),
+      events.reset("base"),
+      events.reset("layer"),
+      events.reset("corn"),
+      events.schedule("b1", "layer"),
+      events.start("b1"),
+      events.protein("soy", "a", 48, revision: 2),
+      events.reset("layer"),
     ])
       == [
         approval_line(enriched_base),
@@ -768,10 +746,10 @@ test "resetting a mix frees its feed for the next start, spares a mixing batch, 
       ]
 
     expect output_for([
-      schedule_line("b2", "layer"),
-      reset_line("base"),
-      start_batch("b2"),
-      start_batch("b1"),
+      events.schedule("b2", "layer"),
+      events.reset("base"),
+      events.start("b2"),
+      events.start("b1"),
     ])
       == [
         approval_line(enriched_base),
@@ -784,7 +762,7 @@ test "resetting a mix frees its feed for the next start, spares a mixing batch, 
         approval_line(layer),
       ]
 
-    expect output_for([reset_line("base")])
+    expect output_for([events.reset("base")])
       == [approval_line(written_base), approval_line(layer), accepted_line(1)]
   })
 }
@@ -792,32 +770,25 @@ test "resetting a mix frees its feed for the next start, spares a mixing batch, 
 test "a batch starts on a reset while the solver works, and keeps its ticket after the answer" {
   at_the_mill(() => {
     process = start_worker()
-    send(process, corn_retest(2, 7))
+    send(process, events.retest("corn", 2, 7))
     wait(11s)
     Exec.register("solve", answering(`{"type":"solved","kg":{"corn":720,"concentrate":280}}`))
-    send(process, corn_retest(3, 10))
+    send(process, events.retest("corn", 3, 10))
     expect verdict(process.stdout()) == "solving: protein is 20.36%, above the maximum of 20%"
-    send(process, reset_line("grower"))
+    send(process, events.reset("grower"))
     expect verdict(process.stdout()) == "approved 700.000"
-    send(process, start_batch("b2"))
+    send(process, events.start("b2"))
 
     wait(10s)
     expect verdict(process.stdout()) == "approved 720.000" and Exec.calls.size == 2
-    send(process, start_batch("b2"))
+    send(process, events.start("b2"))
     expect tickets(process.stdout()) == ["b1 700.000", "b2 700.000", "b2 700.000"]
   })
-}
-
-fn delivery(bin: Str, lot: Str, kg: Kg, protein: Percent) -> List<Text> {
-  [stock_line(bin, lot, kg), protein_line(bin, lot, protein)]
 }
 
 fn accepted_lines(first: Int, last: Int) -> List<Text> {
   List.filled_by(last - first + 1, at => accepted_line(first + at))
 }
-
-fn inventory_line(bin: Str) -> Text { `{"type":"inventory","bin":"B"}`.replace("B", bin) }
-fn finish_line(batch: Str) -> Text { `{"type":"finish","batch":"B"}`.replace("B", batch) }
 
 fn inventory_reply(line: Int, bin: Str, kg: Kg, planned: Kg, lots: [(Str, Kg)]) -> Text {
   `{"type":"inventory","line":N,`.replace("N", "{line}")
@@ -852,18 +823,18 @@ test "a batch draws once through nested mixes, even after a restart, until its n
   draws = [drawn("corn", 690, [("a", 172.5), ("b", 517.5)])] + rest
   at_the_mill(() => {
     write_file("plant.json", plant_text)
-    deliveries = delivery("corn", "b", 30_000, 8)
-      + delivery("corn", "a", 10_000, 9)
-      + delivery("soy", "a", 5000, 48)
-      + delivery("salt", "a", 100, 0)
+    deliveries = events.delivery("corn", "b", 30_000, 8)
+      + events.delivery("corn", "a", 10_000, 9)
+      + events.delivery("soy", "a", 5000, 48)
+      + events.delivery("salt", "a", 100, 0)
     expect output_for(
       deliveries + [
-        schedule_line("b1", "grower"),
-        schedule_line("b2", "grower"),
-        inventory_line("soy"),
-        start_batch("b1"),
-        start_batch("b1"),
-        inventory_line("corn"),
+        events.schedule("b1", "grower"),
+        events.schedule("b2", "grower"),
+        events.inventory("soy"),
+        events.start("b1"),
+        events.start("b1"),
+        events.inventory("corn"),
       ]
     )
       == [
@@ -885,16 +856,16 @@ test "a batch draws once through nested mixes, even after a restart, until its n
         + approvals
 
     expect output_for([
-      start_batch("b1"),
-      finish_line("b1"),
-      `{"type":"cancel","batch":"b2"}`,
-      inventory_line("soy"),
-      stock_line("corn", "a", 0),
-      stock_line("corn", "b", 29_000),
-      schedule_line("b1", "grower"),
-      start_batch("b1"),
-      inventory_line("corn"),
-      inventory_line("salt"),
+      events.start("b1"),
+      events.finish("b1"),
+      events.cancel("b2"),
+      events.inventory("soy"),
+      events.stock("corn", "a", 0),
+      events.stock("corn", "b", 29_000),
+      events.schedule("b1", "grower"),
+      events.start("b1"),
+      events.inventory("corn"),
+      events.inventory("salt"),
     ])
       == approvals + [
         ticket_line(1, "b1", grower, mixes, draws),
@@ -922,13 +893,13 @@ test "a start that's short takes nothing and stays planned, and exactly enough i
   at_the_mill(() => {
     write_file("plant.json", plant_text)
     expect output_for(
-      delivery("corn", "a", 699.5, 9) + delivery("soy", "a", 299.999, 48) + [
-        schedule_line("b1", "grower"),
-        start_batch("b1"),
-        stock_line("soy", "a", 400),
-        start_batch("b1"),
-        inventory_line("soy"),
-        inventory_line("corn"),
+      events.delivery("corn", "a", 699.5, 9) + events.delivery("soy", "a", 299.999, 48) + [
+        events.schedule("b1", "grower"),
+        events.start("b1"),
+        events.stock("soy", "a", 400),
+        events.start("b1"),
+        events.inventory("soy"),
+        events.inventory("corn"),
       ]
     )
       == [hold_line("grower", listed(["the bin soy is empty", "the bin corn is empty"]))]
@@ -947,17 +918,17 @@ test "a start that's short takes nothing and stays planned, and exactly enough i
 
     draws = [drawn("corn", 700, [("a", 699.5), ("b", 0.5)]), drawn_from_a("soy", 300)]
     expect output_for(
-      delivery("corn", "b", 0.5, 8) + [
-        schedule_line("b2", "grower"),
-        start_batch("b1"),
-        start_batch("b2"),
-        inventory_line("corn"),
-        stock_line("soy", "new", 50),
-        inventory_line("soy"),
-        inventory_line("grower"),
-        stock_line("soy", "new", 0),
-        stock_line("corn", "a", 1000),
-        start_batch("b2"),
+      events.delivery("corn", "b", 0.5, 8) + [
+        events.schedule("b2", "grower"),
+        events.start("b1"),
+        events.start("b2"),
+        events.inventory("corn"),
+        events.stock("soy", "new", 50),
+        events.inventory("soy"),
+        events.inventory("grower"),
+        events.stock("soy", "new", 0),
+        events.stock("corn", "a", 1000),
+        events.start("b2"),
       ]
     )
       == [approval_line(grower)] + accepted_lines(1, 3) + [
@@ -985,20 +956,20 @@ test "spare grams go by remainder and then by name, among a mix's ingredients an
   base = released("base", [("wheat", 100), ("soy", 100), ("oats", 100)])
   feed = released("layer", [("corn", 800), ("base", 200)])
   deliveries = [
-    delivery("corn", "a9", 1000, 9),
-    delivery("corn", "a10", 1000, 9),
-    delivery("corn", "B", 1000, 9),
-    delivery("soy", "a", 2000, 48),
-    delivery("soy", "b", 1000, 48),
-    delivery("soy", "c", 4000, 48),
-    delivery("oats", "a", 0.001, 11),
-    delivery("oats", "b", 500, 11),
-    delivery("wheat", "a", 500, 12),
+    events.delivery("corn", "a9", 1000, 9),
+    events.delivery("corn", "a10", 1000, 9),
+    events.delivery("corn", "B", 1000, 9),
+    events.delivery("soy", "a", 2000, 48),
+    events.delivery("soy", "b", 1000, 48),
+    events.delivery("soy", "c", 4000, 48),
+    events.delivery("oats", "a", 0.001, 11),
+    events.delivery("oats", "b", 500, 11),
+    events.delivery("wheat", "a", 500, 12),
   ].flat_map(lines => copy lines)
   at_the_mill(() => {
     write_file("plant.json", plant_text)
     expect output_for(
-      deliveries + [schedule_line("b1", "layer"), start_batch("b1"), inventory_line("oats")]
+      deliveries + [events.schedule("b1", "layer"), events.start("b1"), events.inventory("oats")]
     )
       == [
         hold_line("base", listed([
@@ -1040,11 +1011,11 @@ test "grain that a batch has used no longer counts in the average" {
   at_the_mill(() => {
     write_file("plant.json", simple_plant)
     expect output_for(
-      delivery("corn", "a", 1000, 11)
-        + delivery("soy", "a", 5000, 48)
-        + [schedule_line("b1", "grower"), schedule_line("b2", "grower"), start_batch("b1")]
-        + delivery("corn", "b", 800, 8)
-        + [start_batch("b2"), inventory_line("corn")]
+      events.delivery("corn", "a", 1000, 11)
+        + events.delivery("soy", "a", 5000, 48)
+        + [events.schedule("b1", "grower"), events.schedule("b2", "grower"), events.start("b1")]
+        + events.delivery("corn", "b", 800, 8)
+        + [events.start("b2"), events.inventory("corn")]
     )
       == [hold_line("grower", listed(["the bin corn is empty", "the bin soy is empty"]))]
         + accepted_lines(1, 6)
@@ -1076,11 +1047,11 @@ test "a batch that was mixing before batches drew from the bins takes nothing" {
     write_file("state/mill.json", old_state)
     if is_saved_again { _ = output_for([]) }
     expect output_for([
-      start_batch("b1"),
-      inventory_line("corn"),
-      start_batch("b2"),
-      finish_line("b1"),
-      inventory_line("corn"),
+      events.start("b1"),
+      events.inventory("corn"),
+      events.start("b2"),
+      events.finish("b1"),
+      events.inventory("corn"),
     ])
       == [
         approval_line(simple_grower),
@@ -1094,7 +1065,7 @@ test "a batch that was mixing before batches drew from the bins takes nothing" {
 }
 
 test "whatever fails, a batch's draws are taken once, from all of its bins or from none" {
-  stock = [inventory_line("corn"), inventory_line("salt")]
+  stock = [events.inventory("corn"), events.inventory("salt")]
   after_b1 = [
     inventory_reply(1, "corn", 9300, planned: 700, lots: [("a", 9300)]),
     inventory_reply(2, "salt", 494, planned: 6, lots: [("a", 494)]),
@@ -1108,13 +1079,13 @@ test "whatever fails, a batch's draws are taken once, from all of its bins or fr
     var seen = List<Text>()
     simulate(() => {
       for _ in 0..2 {
-        seen.extend(tickets(run_command(arguments, input: start_batch("b2")).stdout))
+        seen.extend(tickets(run_command(arguments, input: events.start("b2")).stdout))
       }
     })
 
     found = output_for(stock)
     expect found.last_items(2) == after_b2 or (seen.is_empty() and found.last_items(2) == after_b1)
-    expect tickets(output_for([start_batch("b2")]).join("\n")) == ["b2 700.000"]
+    expect tickets(output_for([events.start("b2")]).join("\n")) == ["b2 700.000"]
     expect output_for(stock).last_items(2) == after_b2
   })
 }
@@ -1122,11 +1093,11 @@ test "whatever fails, a batch's draws are taken once, from all of its bins or fr
 test "a batch keeps its draws after its recipe and a bin that it emptied have left the plant" {
   at_the_mill(() => {
     write_file("plant.json", simple_plant)
-    deliveries = delivery("corn", "a", 800, 11) + delivery("soy", "a", 500, 48)
-    started = output_for(deliveries + [schedule_line("b1", "grower"), start_batch("b1")])
+    deliveries = events.delivery("corn", "a", 800, 11) + events.delivery("soy", "a", 500, 48)
+    started = output_for(deliveries + [events.schedule("b1", "grower"), events.start("b1")])
     expect started.has(simple_ticket_line(6, "b1"))
     write_file("plant.json", `{"nutrients":[],"bins":{"soy":{}},"recipes":{}}`)
-    expect output_for([start_batch("b1"), inventory_line("soy")]) == [
+    expect output_for([events.start("b1"), events.inventory("soy")]) == [
       simple_ticket_line(1, "b1"),
       inventory_reply(2, "soy", 300, planned: 0, lots: [("a", 300)]),
     ]
@@ -1142,10 +1113,10 @@ test "the largest batches are planned and drawn exactly, from a bin that holds m
         + `"all":{"batch_kg":K,"ingredients":{"corn":{"kg":K}}}}}`.replace("K", "{most}"),
     )
     told = output_for(
-      delivery("corn", "a", most, 9)
-        + delivery("corn", "b", most, 9)
-        + ["b1", "b2", "b3"].map(batch => schedule_line(batch, "all"))
-        + [inventory_line("corn"), start_batch("b1"), start_batch("b2"), start_batch("b3")]
+      events.delivery("corn", "a", most, 9)
+        + events.delivery("corn", "b", most, 9)
+        + ["b1", "b2", "b3"].map(batch => events.schedule(batch, "all"))
+        + [events.inventory("corn"), events.start("b1"), events.start("b2"), events.start("b3")]
     )
     halves = drawn("corn", most, [("a", 4611686018427387.904), ("b", 4611686018427387.903)])
     expect told[8].contains(`"kg":18446744073709551.614,"planned_kg":27670116110564327.421,`)
@@ -1171,19 +1142,15 @@ const premix_approvals: List<Text> = [
   approval_line(grower_of(250, 710, 40)),
 ]
 
-fn order_line(batch: Str, kg: Str, recipe: Str = "grower") -> Text {
-  schedule_line(batch, recipe).replace("}", `,"kg":` + kg + "}")
-}
-
 // What the first run on premix_plant prints for these events, after eight lines that fill its bins.
-fn output_once_filled(events: [Text]) -> List<Text> {
+fn output_once_filled(lines: [Text]) -> List<Text> {
   write_file("plant.json", premix_plant)
   told = output_for(
-    delivery("corn", "a", 10_000, 9)
-      + delivery("corn", "b", 30_000, 8)
-      + delivery("soy", "a", 5000, 48)
-      + delivery("salt", "a", 100, 0)
-      + events
+    events.delivery("corn", "a", 10_000, 9)
+      + events.delivery("corn", "b", 30_000, 8)
+      + events.delivery("soy", "a", 5000, 48)
+      + events.delivery("salt", "a", 100, 0)
+      + lines
   )
   expect told[..10]
     == [
@@ -1223,13 +1190,13 @@ fn half_ticket(line: Int) -> Text {
 test "batches of one recipe each have their own weight, which survives a restart" {
   at_the_mill(() => {
     expect output_once_filled([
-      order_line("b1", "500"),
-      schedule_line("b2", "grower"),
-      order_line("b3", "2500"),
-      inventory_line("soy"),
-      start_batch("b1"),
-      start_batch("b1"),
-      inventory_line("corn"),
+      events.order("b1", "grower", 500),
+      events.schedule("b2", "grower"),
+      events.order("b3", "grower", 2500),
+      events.inventory("soy"),
+      events.start("b1"),
+      events.start("b1"),
+      events.inventory("corn"),
     ])
       == accepted_lines(9, 11)
         + [
@@ -1244,11 +1211,11 @@ test "batches of one recipe each have their own weight, which survives a restart
         + premix_approvals
 
     expect output_for([
-      start_batch("b3"),
-      start_batch("b2"),
-      order_line("b1", "600"),
-      start_batch("b1"),
-      inventory_line("salt"),
+      events.start("b3"),
+      events.start("b2"),
+      events.order("b1", "grower", 600),
+      events.start("b1"),
+      events.inventory("salt"),
     ])
       == premix_approvals + [
         grower_ticket(1, "b3", [625, 1775, 100], [443.75, 1331.25, 20, 705]),
@@ -1263,10 +1230,10 @@ test "batches of one recipe each have their own weight, which survives a restart
 test "a batch's spare grams go by remainder and then by name" {
   at_the_mill(() => {
     expect output_once_filled([
-      order_line("tie", "100.05"),
-      order_line("odd", "333.333"),
-      start_batch("tie"),
-      start_batch("odd"),
+      events.order("tie", "grower", 100.05),
+      events.order("odd", "grower", 333.333),
+      events.start("tie"),
+      events.start("odd"),
     ])
       == accepted_lines(9, 10)
         + [
@@ -1280,12 +1247,12 @@ test "a batch's spare grams go by remainder and then by name" {
 test "a shortage follows the batch's own weight, which survives the refusal" {
   at_the_mill(() => {
     expect output_once_filled([
-      order_line("b1", "20000"),
-      start_batch("b1"),
-      inventory_line("salt"),
-      stock_line("salt", "a", 2),
-      order_line("b1", "250"),
-      start_batch("b1"),
+      events.order("b1", "grower", 20_000),
+      events.start("b1"),
+      events.inventory("salt"),
+      events.stock("salt", "a", 2),
+      events.order("b1", "grower", 250),
+      events.start("b1"),
     ])
       == [
         accepted_line(9),
@@ -1306,12 +1273,12 @@ test "a shortage follows the batch's own weight, which survives the refusal" {
 test "only a valid schedule replaces a batch's weight, and an edit to the plant doesn't" {
   at_the_mill(() => {
     expect output_once_filled(
-      ["500", "0", "-1", "1.0001"].map(kg => order_line("b1", kg)) + [
-        order_line("b1", "0", "layer"),
-        inventory_line("salt"),
-        order_line("b2", "250"),
-        schedule_line("b2", "grower"),
-        inventory_line("salt"),
+      ["500", "0", "-1", "1.0001"].map(kg => events.raw_order("b1", "grower", kg)) + [
+        events.order("b1", "layer", 0),
+        events.inventory("salt"),
+        events.order("b2", "grower", 250),
+        events.schedule("b2", "grower"),
+        events.inventory("salt"),
       ]
     )
       == [
@@ -1335,7 +1302,7 @@ test "only a valid schedule replaces a batch's weight, and an edit to the plant 
       .replace("710", "1300")
       .replace("40", "100")
     write_file("plant.json", edited)
-    expect output_for([inventory_line("salt"), start_batch("b1"), start_batch("b2")]) == [
+    expect output_for([events.inventory("salt"), events.start("b1"), events.start("b2")]) == [
       approval_line(written_premix),
       approval_line(grower_of(600, 1300, 100)),
       salt_reply(1, 100, planned: 25),
@@ -1362,8 +1329,8 @@ test "a solver's weights are scaled past their ranges, and an old plan has its r
     write_file("plant.json", ranged_plant)
     write_file("state/mill.json", old_state)
     expect output_for(
-      [order_line("small", "400"), order_line("large", "3000")]
-        + ["small", "large", "old"].map(batch => start_batch(batch))
+      [events.order("small", "grower", 400), events.order("large", "grower", 3000)]
+        + ["small", "large", "old"].map(batch => events.start(batch))
     )
       == [
         approval_line(written_premix),
@@ -1381,17 +1348,19 @@ test "a batch whose weight rounds its feed outside a limit takes nothing, and st
   just_low = "protein is 16.99998%, below the minimum of 17%"
   at_the_mill(() => {
     write_file("plant.json", simple_plant.replace(`"min":17`, `"min":17,"max":17`))
-    _ = output_for(delivery("corn", "a", 1000, 9) + delivery("soy", "a", 1000, 49))  // Just 17%.
+
+    // Just 17%.
+    _ = output_for(events.delivery("corn", "a", 1000, 9) + events.delivery("soy", "a", 1000, 49))
     expect output_for([
-      order_line("b1", "400.001"),
-      start_batch("b1"),
-      inventory_line("corn"),
-      order_line("b2", "0.001"),
-      start_batch("b2"),
-      order_line("b3", "4000.001"),
-      start_batch("b3"),
-      order_line("b1", "400.005"),
-      start_batch("b1"),
+      events.order("b1", "grower", 400.001),
+      events.start("b1"),
+      events.inventory("corn"),
+      events.order("b2", "grower", 0.001),
+      events.start("b2"),
+      events.order("b3", "grower", 4000.001),
+      events.start("b3"),
+      events.order("b1", "grower", 400.005),
+      events.start("b1"),
     ])
       == [
         approval_line(simple_grower),
@@ -1422,11 +1391,11 @@ test "a batch may weigh as much as a lot can, across a restart" {
   at_the_mill(() => {
     write_file("plant.json", simple_plant)
     _ = output_for(
-      delivery("corn", "a", most, 11)
-        + delivery("soy", "a", most, 48)
-        + ["b1", "b2"].map(batch => order_line(batch, "{most}"))
+      events.delivery("corn", "a", most, 11)
+        + events.delivery("soy", "a", most, 48)
+        + ["b1", "b2"].map(batch => events.order(batch, "grower", most))
     )
-    told = output_for([inventory_line("corn"), start_batch("b1")])
+    told = output_for([events.inventory("corn"), events.start("b1")])
     expect told[1].contains(`"planned_kg":14757395258967641.292,`)
     expect told[2] == ticket_line(
       2,
@@ -1440,7 +1409,7 @@ test "a batch may weigh as much as a lot can, across a restart" {
 
 test "a saved plan that weighs nothing is damage" {
   at_the_mill(() => {
-    _ = output_for([order_line("b1", "500")])
+    _ = output_for([events.order("b1", "grower", 500)])
     saved = read_file("state/mill.json") else panic("the plan was saved")
     write_file("state/mill.json", saved.replace(`"kg":500.000`, `"kg":0`))
     ran = run_command(arguments)
@@ -1463,10 +1432,10 @@ fn state_with(nutrient: Str, bins: [(Str, Kg, Percent)]) -> Text {
 
 test "a retest counts, whatever it says of a nutrient that the plant doesn't list" {
   extra = each("0.0000005", "3200", "null", `"<0.01"`)
-  retest = corn_retest(2, 6).replace("13", `13,"aflatoxin":` + extra)
+  retest = events.analysis("corn", "a", `{"protein":6,"moisture":13,"aflatoxin":` + extra + "}", 2)
   at_the_mill(() => {
     expect run_command(arguments, input: morning).exit_code == 0
-    expect output_for([retest, start_batch("b2")])[4..6]
+    expect output_for([retest, events.start("b2")])[4..6]
       == [accepted_line(1), refused_line(2, "protein is 16.08%, below the minimum of 17%")]
   })
 }
@@ -1474,19 +1443,20 @@ test "a retest counts, whatever it says of a nutrient that the plant doesn't lis
 test "an unusable extra figure is left out, and a valid one is kept" {
   plant_text = simple_plant.replace("800", "750").replace("200", "250")
   state = state_with("protein", [("corn", 10_000, 9), ("soy", 5000, 48)])
-  plain = corn_retest(2, 6).replace(`"moisture":13`, `"fat":4`)
-  full = plain.replace("4", `4,"aflatoxin":0.0000005,"energy":3200,"lead":"<0.01","ash":null`)
+  plain = events.analysis("corn", "a", `{"protein":6,"fat":4}`, revision: 2)
+  figures = `{"protein":6,"fat":4,"aflatoxin":0.0000005,"energy":3200,"lead":"<0.01","ash":null}`
+  full = events.analysis("corn", "a", figures, revision: 2)
   poor = "protein is 16.5%, below the minimum of 17%"
   at_the_mill(() => {
     write_file("plant.json", plant_text)
     write_file("state/mill.json", state.replace("48.000000", `48,"fat":2,"aflatoxin":0`))
     expect output_for([
-      schedule_line("b1", "grower"),
+      events.schedule("b1", "grower"),
       full,
       full,
       plain,
-      plain.replace("4", "5"),
-      start_batch("b1"),
+      events.analysis("corn", "a", `{"protein":6,"fat":5}`, revision: 2),
+      events.start("b1"),
     ])
       == [approval_line(released("grower", [("corn", 750), ("soy", 250)]))]
         + accepted_lines(1, 4)
@@ -1521,15 +1491,15 @@ test "a batch that would draw no selenium, or too much, stays planned" {
     write_file("plant.json", plant_text)
     write_file("state/mill.json", state)
     expect output_for([
-      order_line("b1", "500", "feed"),
-      start_batch("b1"),
-      order_line("b2", "900", "feed"),
-      start_batch("b2"),
-      schedule_line("b3", "feed"),
-      start_batch("b3"),
-      inventory_line("selenite"),
-      order_line("b4", "2000", "feed"),
-      start_batch("b4"),
+      events.order("b1", "feed", 500),
+      events.start("b1"),
+      events.order("b2", "feed", 900),
+      events.start("b2"),
+      events.schedule("b3", "feed"),
+      events.start("b3"),
+      events.inventory("selenite"),
+      events.order("b4", "feed", 2000),
+      events.start("b4"),
     ])
       == [
         approval_line(premix),
@@ -1568,12 +1538,12 @@ test "draws may miss a limit by a hundredth of it and no more, and are judged be
     write_file("plant.json", plant_text)
     write_file("state/mill.json", state_with("protein", [("bran", 0.02, 15), ("peas", 10, 25)]))
     expect output_for([
-      order_line("b1", "0.025", "feed"),
-      start_batch("b1"),
-      order_line("b2", "0.023", "feed"),
-      start_batch("b2"),
-      order_line("b2", "0.027", "feed"),
-      start_batch("b2"),
+      events.order("b1", "feed", 0.025),
+      events.start("b1"),
+      events.order("b2", "feed", 0.023),
+      events.start("b2"),
+      events.order("b2", "feed", 0.027),
+      events.start("b2"),
     ])
       == [
         approval_line(base),
@@ -1609,13 +1579,13 @@ test "an order that rounds to just outside a limit starts, with one gram moved" 
     write_file("plant.json", lean_plant)
     write_file("state/mill.json", lean_state)
     expect output_for([
-      order_line("b1", "500"),
-      inventory_line("soy"),
-      start_batch("b1"),
-      start_batch("b1"),
-      order_line("b2", "250"),
-      start_batch("b2"),
-      inventory_line("soy"),
+      events.order("b1", "grower", 500),
+      events.inventory("soy"),
+      events.start("b1"),
+      events.start("b1"),
+      events.order("b2", "grower", 250),
+      events.start("b2"),
+      events.inventory("soy"),
     ])
       == [
         lean_approval,
@@ -1662,7 +1632,7 @@ test "the first move that works is used, by the giver's name and then the taker'
   at_the_mill(() => {
     write_file("plant.json", plant_text)
     write_file("state/mill.json", state)
-    expect output_for([order_line("b1", "250", "feed"), start_batch("b1")]) == [
+    expect output_for([events.order("b1", "feed", 250), events.start("b1")]) == [
       approval_line(released("feed", written)),
       accepted_line(1),
       ticket_line(2, "b1", released("feed", moved), [], draws),
@@ -1675,11 +1645,11 @@ test "an order that no move mends is refused, and planned, with its usual weight
     write_file("plant.json", lean_plant.replace(`"min":17`, `"min":17,"max":17.00004`))
     write_file("state/mill.json", lean_state)
     expect output_for([
-      order_line("b1", "500"),
-      start_batch("b1"),
-      inventory_line("soy"),
-      schedule_line("b1", "grower"),
-      start_batch("b1"),
+      events.order("b1", "grower", 500),
+      events.start("b1"),
+      events.inventory("soy"),
+      events.schedule("b1", "grower"),
+      events.start("b1"),
     ])
       == [
         lean_approval,
