@@ -13,6 +13,7 @@ import ./blend { Kg, Percent }
 import ./fixtures { plant_file }
 import ./messages { Reply, Verdict }
 import ./testing/events
+import ./testing/printed { Release }
 
 // Stocks every bin, books the grower as b1 and b2, and starts b1.
 const morning: [u8] = embed "../example/morning.jsonl"
@@ -51,12 +52,6 @@ fn start_worker(options: Str = "") -> HostProcess {
 fn send(process: HostProcess, line: Str) {
   process.type_text("{line}\n")
   wait(1s)
-}
-
-fn hold_line(recipe: Str, reason: Str) -> Text {
-  `{"type":"held","recipe":"R","reasons":["W"],"solver":"cannot_help"}`
-    .replace("R", recipe)
-    .replace("W", reason)
 }
 
 // The last verdict on a recipe. An approval is known by its weight of corn.
@@ -176,11 +171,11 @@ test "every approval that an event overturns is withdrawn at once" {
     before = process.stdout()
     send(process, events.stock("salt", "b", 0.001))
     expect process.stdout().trim_prefix(before).lines() == [
-      `{"type":"accepted","line":14}`,
-      hold_line("minerals", "the bin salt has no analysis for lot b"),
-      hold_line("concentrate", "the mix minerals is held"),
-      hold_line("grower", "the mix concentrate is held"),
-      hold_line("finisher", "the mix minerals is held"),
+      printed.accepted(14),
+      printed.held("minerals", ["the bin salt has no analysis for lot b"]),
+      printed.held("concentrate", ["the mix minerals is held"]),
+      printed.held("grower", ["the mix concentrate is held"]),
+      printed.held("finisher", ["the mix minerals is held"]),
     ]
   })
 }
@@ -302,7 +297,7 @@ test "a line may arrive in pieces, and a blank one gets no reply" {
     process.type_text("\r\n" + `{"type":"cancel",`)
     wait(1s)
     send(process, `"batch":"b2"}`)
-    expect process.stdout() == before + `{"type":"accepted","line":15}` + "\n"
+    expect process.stdout() == before + printed.accepted(15) + "\n"
   })
 }
 
@@ -506,7 +501,7 @@ test "every ticket stands, whenever in a worker's run its folder is replaced for
 
     if operation == 100 { expect second is none }  // So no operation was left out.
     issued = tickets(first + (second else "")).map(ticket => events.finish(ticket.cut(' ').0))
-    expect issued.size > 0 and output_for(issued)[4..] == accepted_lines(1, issued.size)
+    expect issued.size > 0 and output_for(issued)[4..] == printed.all_accepted(1, issued.size)
   })
 }
 
@@ -564,12 +559,6 @@ const simple_plant = [
   `  "ingredients":{"corn":{"kg":800},"soy":{"kg":200}}}}}`,
 ].join("\n")
 
-fn accepted_line(line: Int) -> Text { `{"type":"accepted","line":N}`.replace("N", "{line}") }
-
-fn refused_line(line: Int, reason: Str) -> Text {
-  `{"type":"refused","line":N,"reasons":["W"]}`.replace("N", "{line}").replace("W", reason)
-}
-
 // The lines that one whole run prints.
 fn output_for(lines: [Text]) -> List<Text> {
   ran = run_command(arguments, input: lines.map(line => "{line}\n").join(""))
@@ -579,7 +568,7 @@ fn output_for(lines: [Text]) -> List<Text> {
 
 test "one start with the wrong plant doesn't erase a bin, which can be renamed once it's empty" {
   renamed = simple_plant.replace("corn", "maize")
-  poor = hold_line("grower", "protein is 15.2%, below the minimum of 17%")
+  poor = printed.held("grower", ["protein is 15.2%, below the minimum of 17%"])
   at_the_mill(() => {
     write_file("plant.json", simple_plant)
     stocked = output_for([
@@ -607,17 +596,17 @@ test "one start with the wrong plant doesn't erase a bin, which can be renamed o
     ])
       == [
         poor,
-        accepted_line(1),
-        accepted_line(2),
-        accepted_line(3),
-        refused_line(4, "protein is 16.4%, below the minimum of 17%"),
-        accepted_line(5),
-        accepted_line(6),
-        hold_line("grower", "the bin corn is empty"),
+        printed.accepted(1),
+        printed.accepted(2),
+        printed.accepted(3),
+        printed.refused(4, ["protein is 16.4%, below the minimum of 17%"]),
+        printed.accepted(5),
+        printed.accepted(6),
+        printed.held("grower", ["the bin corn is empty"]),
       ]
 
     write_file("plant.json", renamed)
-    expect output_for([]) == [hold_line("grower", "the bin maize is empty")]
+    expect output_for([]) == [printed.held("grower", ["the bin maize is empty"])]
     expect read_file("state/mill.json") is some(state) and not state.contains("corn")
   })
 }
@@ -678,44 +667,13 @@ const enriched_state = [
   `"planned":{},"mixing":{}}`,
 ].join("\n")
 
-const layer = `{"recipe":"layer","batch_kg":1000.000,"weights":[`
-  + `{"ingredient":"corn","kg":700.000},{"ingredient":"base","kg":300.000}]}`
+const layer = printed.release("layer", [("corn", 700), ("base", 300)])
+const written_base = printed.release("base", [("soy", 250), ("canola", 250)])
+const enriched_base = printed.release("base", [("soy", 400), ("canola", 100)])
 
-const written_base = `{"recipe":"base","batch_kg":500.000,"weights":[`
-  + `{"ingredient":"soy","kg":250.000},{"ingredient":"canola","kg":250.000}]}`
-
-const enriched_base = `{"recipe":"base","batch_kg":500.000,"weights":[`
-  + `{"ingredient":"soy","kg":400.000},{"ingredient":"canola","kg":100.000}]}`
-
-fn approval_line(release: Str) -> Text { `{"type":"approved",` + release[1..] }
-
-// An object such as {"lot":"a","kg":1.000}, with any more members after those two.
-fn weighed(label: Str, name: Str, kg: Kg, more: Str = "") -> Text {
-  "\{{json.quote(label)}:{json.quote(name)},\"kg\":{kg}{more}\}"
-}
-
-fn lots_member(lots: [(Str, Kg)]) -> Text {
-  `,"lots":[` + lots.map(((lot, kg)) => weighed("lot", lot, kg)).join(",") + "]"
-}
-
-fn drawn(bin: Str, kg: Kg, lots: [(Str, Kg)]) -> Text { weighed("bin", bin, kg, lots_member(lots)) }
-
-fn drawn_from_a(bin: Str, kg: Kg) -> Text { drawn(bin, kg, [("a", kg)]) }
-
-// Each mix comes with its name, and how much of it to make.
-fn ticket_line(line: Int, batch: Str, feed: Str, mixes: [(Str, Str, Kg)], draws: [Text]) -> Text {
-  `{"type":"mixing","line":$N,"batch":"$B","feed":$F,"mixes":[$M],"make":[$K],"draws":[$D]}`
-    .replace("$N", "{line}")
-    .replace("$B", batch)
-    .replace("$F", feed)
-    .replace("$M", mixes.map(mix => mix.0).join(","))
-    .replace("$K", mixes.map(((_, name, kg)) => weighed("recipe", name, kg)).join(","))
-    .replace("$D", draws.join(","))
-}
-
-fn layer_ticket_line(line: Int, batch: Str, base: Str, canola: Kg, soy: Kg) -> Text {
-  draws = [drawn_from_a("canola", canola), drawn_from_a("corn", 700), drawn_from_a("soy", soy)]
-  ticket_line(line, batch, layer, [(base, "base", 300)], draws)
+fn layer_ticket_line(line: Int, batch: Str, base: Release, canola: Kg, soy: Kg) -> Text {
+  draws = [printed.draw("canola", canola), printed.draw("corn", 700), printed.draw("soy", soy)]
+  printed.ticket(line, batch, layer, [(base, 300)], draws)
 }
 
 test "resetting a mix frees its feed for the next start, spares a mixing batch, and is saved" {
@@ -733,16 +691,16 @@ test "resetting a mix frees its feed for the next start, spares a mixing batch, 
       events.reset("layer"),
     ])
       == [
-        approval_line(enriched_base),
-        approval_line(layer),
-        refused_line(1, "protein is 38.5%, below the minimum of 40%"),
-        accepted_line(2),
-        refused_line(3, "no recipe is named corn"),
-        accepted_line(4),
+        printed.approved(enriched_base),
+        printed.approved(layer),
+        printed.refused(1, ["protein is 38.5%, below the minimum of 40%"]),
+        printed.accepted(2),
+        printed.refused(3, ["no recipe is named corn"]),
+        printed.accepted(4),
         layer_ticket_line(5, "b1", enriched_base, canola: 60, soy: 240),
-        accepted_line(6),
-        refused_line(7, too_rich),
-        hold_line("layer", too_rich),
+        printed.accepted(6),
+        printed.refused(7, [too_rich]),
+        printed.held("layer", [too_rich]),
       ]
 
     expect output_for([
@@ -752,18 +710,18 @@ test "resetting a mix frees its feed for the next start, spares a mixing batch, 
       events.start("b1"),
     ])
       == [
-        approval_line(enriched_base),
-        hold_line("layer", too_rich),
-        accepted_line(1),
-        accepted_line(2),
+        printed.approved(enriched_base),
+        printed.held("layer", [too_rich]),
+        printed.accepted(1),
+        printed.accepted(2),
         layer_ticket_line(3, "b2", written_base, canola: 150, soy: 150),
         layer_ticket_line(4, "b1", enriched_base, canola: 60, soy: 240),
-        approval_line(written_base),
-        approval_line(layer),
+        printed.approved(written_base),
+        printed.approved(layer),
       ]
 
     expect output_for([events.reset("base")])
-      == [approval_line(written_base), approval_line(layer), accepted_line(1)]
+      == [printed.approved(written_base), printed.approved(layer), printed.accepted(1)]
   })
 }
 
@@ -786,25 +744,6 @@ test "a batch starts on a reset while the solver works, and keeps its ticket aft
   })
 }
 
-fn accepted_lines(first: Int, last: Int) -> List<Text> {
-  List.filled_by(last - first + 1, at => accepted_line(first + at))
-}
-
-fn inventory_reply(line: Int, bin: Str, kg: Kg, planned: Kg, lots: [(Str, Kg)]) -> Text {
-  `{"type":"inventory","line":N,`.replace("N", "{line}")
-    + weighed("bin", bin, kg, `,"planned_kg":` + "{planned}" + lots_member(lots))[1..]
-}
-
-fn released(recipe: Str, weights: [(Str, Kg)]) -> Text {
-  `{"recipe":"R","batch_kg":K,"weights":[W]}`
-    .replace("R", recipe)
-    .replace("K", "{weights.sum(weight => weight.1)}")
-    .replace("W", weights.map(((name, kg)) => weighed("ingredient", name, kg)).join(","))
-}
-
-// Several reasons, for one hold or refusal.
-fn listed(reasons: [Str]) -> Text { reasons.join(`","`) }
-
 test "a batch draws once through nested mixes, even after a restart, until its name is reused" {
   plant_text = [
     `{"nutrients":["protein"],"bins":{"soy":{},"salt":{},"corn":{}},"recipes":{`,
@@ -814,13 +753,13 @@ test "a batch draws once through nested mixes, even after a restart, until its n
     `"grower":{"batch_kg":1000,"limits":{"protein":{"min":17}},`,
     `  "ingredients":{"corn":{"kg":690},"base":{"kg":300},"premix":{"kg":10}}}}}`,
   ].join("\n")
-  premix = released("premix", [("soy", 80), ("salt", 20)])
-  base = released("base", [("soy", 450), ("premix", 50)])
-  grower = released("grower", [("corn", 690), ("base", 300), ("premix", 10)])
-  approvals = [premix, base, grower].map(release => approval_line(release))
-  mixes: List<(Str, Str, Kg)> = [(premix, "premix", 40), (base, "base", 300)]
-  rest: List<Text> = [drawn_from_a("salt", 8), drawn_from_a("soy", 302)]
-  draws = [drawn("corn", 690, [("a", 172.5), ("b", 517.5)])] + rest
+  premix = printed.release("premix", [("soy", 80), ("salt", 20)])
+  base = printed.release("base", [("soy", 450), ("premix", 50)])
+  grower = printed.release("grower", [("corn", 690), ("base", 300), ("premix", 10)])
+  approvals = [premix, base, grower].map(release => printed.approved(release))
+  mixes: List<(Release, Kg)> = [(premix, 40), (base, 300)]
+  rest: List<Text> = [printed.draw("salt", 8), printed.draw("soy", 302)]
+  draws = [printed.shared_draw("corn", 690, [("a", 172.5), ("b", 517.5)])] + rest
   at_the_mill(() => {
     write_file("plant.json", plant_text)
     deliveries = events.delivery("corn", "b", 30_000, 8)
@@ -838,20 +777,23 @@ test "a batch draws once through nested mixes, even after a restart, until its n
       ]
     )
       == [
-        hold_line("premix", listed(["the bin soy is empty", "the bin salt is empty"])),
-        hold_line("base", listed(["the bin soy is empty", "the mix premix is held"])),
-        hold_line("grower", listed([
+        printed.held("premix", ["the bin soy is empty", "the bin salt is empty"]),
+        printed.held("base", ["the bin soy is empty", "the mix premix is held"]),
+        printed.held("grower", [
           "the bin corn is empty",
           "the mix base is held",
           "the mix premix is held",
-        ])),
+        ]),
       ]
-        + accepted_lines(1, 10)
+        + printed.all_accepted(1, 10)
         + [
-          inventory_reply(11, "soy", 5000, planned: 604, lots: [("a", 5000)]),
-          ticket_line(12, "b1", grower, mixes, draws),
-          ticket_line(13, "b1", grower, mixes, draws),
-          inventory_reply(14, "corn", 39_310, planned: 690, lots: [("a", 9827.5), ("b", 29_482.5)]),
+          printed.inventory(11, "soy", 5000, planned: 604, lots: [("a", 5000)]),
+          printed.ticket(12, "b1", grower, mixes, draws),
+          printed.ticket(13, "b1", grower, mixes, draws),
+          printed.inventory(14, "corn", 39_310, planned: 690, lots: [
+            ("a", 9827.5),
+            ("b", 29_482.5),
+          ]),
         ]
         + approvals
 
@@ -868,16 +810,22 @@ test "a batch draws once through nested mixes, even after a restart, until its n
       events.inventory("salt"),
     ])
       == approvals + [
-        ticket_line(1, "b1", grower, mixes, draws),
-        accepted_line(2),
-        accepted_line(3),
-        inventory_reply(4, "soy", 4698, planned: 0, lots: [("a", 4698)]),
-        accepted_line(5),
-        accepted_line(6),
-        accepted_line(7),
-        ticket_line(8, "b1", grower, mixes, [drawn("corn", 690, [("b", 690)])] + rest),
-        inventory_reply(9, "corn", 28_310, planned: 0, lots: [("b", 28_310)]),
-        inventory_reply(10, "salt", 84, planned: 0, lots: [("a", 84)]),
+        printed.ticket(1, "b1", grower, mixes, draws),
+        printed.accepted(2),
+        printed.accepted(3),
+        printed.inventory(4, "soy", 4698, planned: 0, lots: [("a", 4698)]),
+        printed.accepted(5),
+        printed.accepted(6),
+        printed.accepted(7),
+        printed.ticket(
+          8,
+          "b1",
+          grower,
+          mixes,
+          [printed.shared_draw("corn", 690, [("b", 690)])] + rest,
+        ),
+        printed.inventory(9, "corn", 28_310, planned: 0, lots: [("b", 28_310)]),
+        printed.inventory(10, "salt", 84, planned: 0, lots: [("a", 84)]),
       ]
   })
 }
@@ -888,7 +836,7 @@ test "a start that's short takes nothing and stays planned, and exactly enough i
     `"grower":{"batch_kg":1000,"limits":{"protein":{"min":17}},`,
     `  "ingredients":{"soy":{"kg":300},"corn":{"kg":700}}}}}`,
   ].join("\n")
-  grower = released("grower", [("soy", 300), ("corn", 700)])
+  grower = printed.release("grower", [("soy", 300), ("corn", 700)])
   short_of_corn = "the bin corn has 699.5 kg, and the batch needs 700 kg"
   at_the_mill(() => {
     write_file("plant.json", plant_text)
@@ -902,21 +850,21 @@ test "a start that's short takes nothing and stays planned, and exactly enough i
         events.inventory("corn"),
       ]
     )
-      == [hold_line("grower", listed(["the bin soy is empty", "the bin corn is empty"]))]
-        + accepted_lines(1, 5)
+      == [printed.held("grower", ["the bin soy is empty", "the bin corn is empty"])]
+        + printed.all_accepted(1, 5)
         + [
-          refused_line(6, listed([
+          printed.refused(6, [
             short_of_corn,
             "the bin soy has 299.999 kg, and the batch needs 300 kg",
-          ])),
-          accepted_line(7),
-          refused_line(8, short_of_corn),
-          inventory_reply(9, "soy", 400, planned: 300, lots: [("a", 400)]),
-          inventory_reply(10, "corn", 699.5, planned: 700, lots: [("a", 699.5)]),
-          approval_line(grower),
+          ]),
+          printed.accepted(7),
+          printed.refused(8, [short_of_corn]),
+          printed.inventory(9, "soy", 400, planned: 300, lots: [("a", 400)]),
+          printed.inventory(10, "corn", 699.5, planned: 700, lots: [("a", 699.5)]),
+          printed.approved(grower),
         ]
 
-    draws = [drawn("corn", 700, [("a", 699.5), ("b", 0.5)]), drawn_from_a("soy", 300)]
+    draws = [printed.shared_draw("corn", 700, [("a", 699.5), ("b", 0.5)]), printed.draw("soy", 300)]
     expect output_for(
       events.delivery("corn", "b", 0.5, 8) + [
         events.schedule("b2", "grower"),
@@ -931,16 +879,16 @@ test "a start that's short takes nothing and stays planned, and exactly enough i
         events.start("b2"),
       ]
     )
-      == [approval_line(grower)] + accepted_lines(1, 3) + [
-        ticket_line(4, "b1", grower, [], draws),
-        refused_line(5, "the bin corn is empty"),
-        inventory_reply(6, "corn", 0, planned: 0, lots: []),
-        accepted_line(7),
-        inventory_reply(8, "soy", 150, planned: 0, lots: [("a", 100), ("new", 50)]),
-        refused_line(9, "no bin is named grower"),
-        accepted_line(10),
-        accepted_line(11),
-        refused_line(12, "the bin soy has 100 kg, and the batch needs 300 kg"),
+      == [printed.approved(grower)] + printed.all_accepted(1, 3) + [
+        printed.ticket(4, "b1", grower, [], draws),
+        printed.refused(5, ["the bin corn is empty"]),
+        printed.inventory(6, "corn", 0, planned: 0, lots: []),
+        printed.accepted(7),
+        printed.inventory(8, "soy", 150, planned: 0, lots: [("a", 100), ("new", 50)]),
+        printed.refused(9, ["no bin is named grower"]),
+        printed.accepted(10),
+        printed.accepted(11),
+        printed.refused(12, ["the bin soy has 100 kg, and the batch needs 300 kg"]),
       ]
 
     expect Exec.calls.is_empty()
@@ -953,8 +901,8 @@ test "spare grams go by remainder and then by name, among a mix's ingredients an
     `"base":{"batch_kg":300,"ingredients":{"wheat":{"kg":100},"soy":{"kg":100},"oats":{"kg":100}}},`,
     `"layer":{"batch_kg":1000,"ingredients":{"corn":{"kg":800},"base":{"kg":200}}}}}`,
   ].join("\n")
-  base = released("base", [("wheat", 100), ("soy", 100), ("oats", 100)])
-  feed = released("layer", [("corn", 800), ("base", 200)])
+  base = printed.release("base", [("wheat", 100), ("soy", 100), ("oats", 100)])
+  feed = printed.release("layer", [("corn", 800), ("base", 200)])
   deliveries = [
     events.delivery("corn", "a9", 1000, 9),
     events.delivery("corn", "a10", 1000, 9),
@@ -972,38 +920,44 @@ test "spare grams go by remainder and then by name, among a mix's ingredients an
       deliveries + [events.schedule("b1", "layer"), events.start("b1"), events.inventory("oats")]
     )
       == [
-        hold_line("base", listed([
+        printed.held("base", [
           "the bin wheat is empty",
           "the bin soy is empty",
           "the bin oats is empty",
-        ])),
-        hold_line("layer", listed(["the bin corn is empty", "the mix base is held"])),
+        ]),
+        printed.held("layer", ["the bin corn is empty", "the mix base is held"]),
       ]
-        + accepted_lines(1, 19)
+        + printed.all_accepted(1, 19)
         + [
-          ticket_line(
+          printed.ticket(
             20,
             "b1",
             feed,
-            [(base, "base", 200)],
+            [(base, 200)],
             [
-              drawn("corn", 800, [("B", 266.667), ("a10", 266.667), ("a9", 266.666)]),
-              drawn("oats", 66.667, [("b", 66.667)]),
-              drawn("soy", 66.667, [("a", 19.048), ("b", 9.524), ("c", 38.095)]),
-              drawn_from_a("wheat", 66.666),
+              printed.shared_draw("corn", 800, [("B", 266.667), ("a10", 266.667), ("a9", 266.666)]),
+              printed.shared_draw("oats", 66.667, [("b", 66.667)]),
+              printed.shared_draw("soy", 66.667, [("a", 19.048), ("b", 9.524), ("c", 38.095)]),
+              printed.draw("wheat", 66.666),
             ],
           ),
-          inventory_reply(21, "oats", 433.334, planned: 0, lots: [("a", 0.001), ("b", 433.333)]),
-          approval_line(base),
-          approval_line(feed),
+          printed.inventory(21, "oats", 433.334, planned: 0, lots: [("a", 0.001), ("b", 433.333)]),
+          printed.approved(base),
+          printed.approved(feed),
         ]
   })
 }
 
-const simple_grower = released("grower", [("corn", 800), ("soy", 200)])
+const simple_grower = printed.release("grower", [("corn", 800), ("soy", 200)])
 
 fn simple_ticket_line(line: Int, batch: Str) -> Text {
-  ticket_line(line, batch, simple_grower, [], [drawn_from_a("corn", 800), drawn_from_a("soy", 200)])
+  printed.ticket(
+    line,
+    batch,
+    simple_grower,
+    [],
+    [printed.draw("corn", 800), printed.draw("soy", 200)],
+  )
 }
 
 test "grain that a batch has used no longer counts in the average" {
@@ -1017,15 +971,15 @@ test "grain that a batch has used no longer counts in the average" {
         + events.delivery("corn", "b", 800, 8)
         + [events.start("b2"), events.inventory("corn")]
     )
-      == [hold_line("grower", listed(["the bin corn is empty", "the bin soy is empty"]))]
-        + accepted_lines(1, 6)
+      == [printed.held("grower", ["the bin corn is empty", "the bin soy is empty"])]
+        + printed.all_accepted(1, 6)
         + [
           simple_ticket_line(7, "b1"),
-          accepted_line(8),
-          accepted_line(9),
-          refused_line(10, poor),
-          inventory_reply(11, "corn", 1000, planned: 0, lots: [("a", 200), ("b", 800)]),
-          hold_line("grower", poor),
+          printed.accepted(8),
+          printed.accepted(9),
+          printed.refused(10, [poor]),
+          printed.inventory(11, "corn", 1000, planned: 0, lots: [("a", 200), ("b", 800)]),
+          printed.held("grower", [poor]),
         ]
   })
 }
@@ -1037,10 +991,10 @@ test "a batch that was mixing before batches drew from the bins takes nothing" {
     `"recipes":{"grower":{"written":{"corn":800,"soy":200},"current":{"corn":800,"soy":200}}},`,
     `"planned":{"b2":{"recipe":"grower","at":"2027-01-08T10:00:00.000Z"},`,
     `  "b3":{"recipe":"gone","at":"2027-01-08T11:00:00.000Z"}},`,
-    `"mixing":{"b1":{"feed":F,"mixes":[]}}}`.replace("F", simple_grower),
+    `"mixing":{"b1":{"feed":` + simple_grower.as_json() + `,"mixes":[]}}}`,
   ].join("\n")
   old_ticket =
-    `{"type":"mixing","line":1,"batch":"b1","feed":F,"mixes":[]}`.replace("F", simple_grower)
+    `{"type":"mixing","line":1,"batch":"b1","feed":` + simple_grower.as_json() + `,"mixes":[]}`
   is_saved_again = each(false, true)
   at_the_mill(() => {
     write_file("plant.json", simple_plant)
@@ -1054,12 +1008,12 @@ test "a batch that was mixing before batches drew from the bins takes nothing" {
       events.inventory("corn"),
     ])
       == [
-        approval_line(simple_grower),
+        printed.approved(simple_grower),
         old_ticket,
-        inventory_reply(2, "corn", 1000, planned: 800, lots: [("a", 1000)]),
+        printed.inventory(2, "corn", 1000, planned: 800, lots: [("a", 1000)]),
         simple_ticket_line(3, "b2"),
-        accepted_line(4),
-        inventory_reply(5, "corn", 200, planned: 0, lots: [("a", 200)]),
+        printed.accepted(4),
+        printed.inventory(5, "corn", 200, planned: 0, lots: [("a", 200)]),
       ]
   })
 }
@@ -1067,12 +1021,12 @@ test "a batch that was mixing before batches drew from the bins takes nothing" {
 test "whatever fails, a batch's draws are taken once, from all of its bins or from none" {
   stock = [events.inventory("corn"), events.inventory("salt")]
   after_b1 = [
-    inventory_reply(1, "corn", 9300, planned: 700, lots: [("a", 9300)]),
-    inventory_reply(2, "salt", 494, planned: 6, lots: [("a", 494)]),
+    printed.inventory(1, "corn", 9300, planned: 700, lots: [("a", 9300)]),
+    printed.inventory(2, "salt", 494, planned: 6, lots: [("a", 494)]),
   ]
   after_b2 = [
-    inventory_reply(1, "corn", 8600, planned: 0, lots: [("a", 8600)]),
-    inventory_reply(2, "salt", 488, planned: 0, lots: [("a", 488)]),
+    printed.inventory(1, "corn", 8600, planned: 0, lots: [("a", 8600)]),
+    printed.inventory(2, "salt", 488, planned: 0, lots: [("a", 488)]),
   ]
   at_the_mill(() => {
     expect run_command(arguments, input: morning).exit_code == 0
@@ -1099,7 +1053,7 @@ test "a batch keeps its draws after its recipe and a bin that it emptied have le
     write_file("plant.json", `{"nutrients":[],"bins":{"soy":{}},"recipes":{}}`)
     expect output_for([events.start("b1"), events.inventory("soy")]) == [
       simple_ticket_line(1, "b1"),
-      inventory_reply(2, "soy", 300, planned: 0, lots: [("a", 300)]),
+      printed.inventory(2, "soy", 300, planned: 0, lots: [("a", 300)]),
     ]
   })
 }
@@ -1118,9 +1072,10 @@ test "the largest batches are planned and drawn exactly, from a bin that holds m
         + ["b1", "b2", "b3"].map(batch => events.schedule(batch, "all"))
         + [events.inventory("corn"), events.start("b1"), events.start("b2"), events.start("b3")]
     )
-    halves = drawn("corn", most, [("a", 4611686018427387.904), ("b", 4611686018427387.903)])
+    halves =
+      printed.shared_draw("corn", most, [("a", 4611686018427387.904), ("b", 4611686018427387.903)])
     expect told[8].contains(`"kg":18446744073709551.614,"planned_kg":27670116110564327.421,`)
-    expect told[9].contains(halves) and told[11] == refused_line(11, "the bin corn is empty")
+    expect told[9].contains(halves) and told[11] == printed.refused(11, ["the bin corn is empty"])
   })
 }
 
@@ -1131,15 +1086,15 @@ const premix_plant = [
   `  "ingredients":{"soy":{"kg":250},"corn":{"kg":710},"premix":{"kg":40}}}}}`,
 ].join("\n")
 
-const written_premix = released("premix", [("soy", 80), ("salt", 20)])
+const written_premix = printed.release("premix", [("soy", 80), ("salt", 20)])
 
-fn grower_of(soy: Kg, corn: Kg, mix: Kg) -> Text {
-  released("grower", [("soy", soy), ("corn", corn), ("premix", mix)])
+fn grower_of(soy: Kg, corn: Kg, mix: Kg) -> Release {
+  printed.release("grower", [("soy", soy), ("corn", corn), ("premix", mix)])
 }
 
 const premix_approvals: List<Text> = [
-  approval_line(written_premix),
-  approval_line(grower_of(250, 710, 40)),
+  printed.approved(written_premix),
+  printed.approved(grower_of(250, 710, 40)),
 ]
 
 // What the first run on premix_plant prints for these events, after eight lines that fill its bins.
@@ -1154,33 +1109,33 @@ fn output_once_filled(lines: [Text]) -> List<Text> {
   )
   expect told[..10]
     == [
-      hold_line("premix", listed(["the bin soy is empty", "the bin salt is empty"])),
-      hold_line("grower", listed([
+      printed.held("premix", ["the bin soy is empty", "the bin salt is empty"]),
+      printed.held("grower", [
         "the bin soy is empty",
         "the bin corn is empty",
         "the mix premix is held",
-      ])),
-    ] + accepted_lines(1, 8)
+      ]),
+    ] + printed.all_accepted(1, 8)
   copy told[10..]
 }
 
 // `feed` has the soy, corn and premix, and `draws` has corn's two lots, the salt and the soy.
 fn grower_ticket(line: Int, batch: Str, feed: [Kg], draws: [Kg]) -> Text {
-  ticket_line(
+  printed.ticket(
     line,
     batch,
     grower_of(feed[0], feed[1], feed[2]),
-    [(written_premix, "premix", feed[2])],
+    [(written_premix, feed[2])],
     [
-      drawn("corn", feed[1], [("a", draws[0]), ("b", draws[1])]),
-      drawn_from_a("salt", draws[2]),
-      drawn_from_a("soy", draws[3]),
+      printed.shared_draw("corn", feed[1], [("a", draws[0]), ("b", draws[1])]),
+      printed.draw("salt", draws[2]),
+      printed.draw("soy", draws[3]),
     ],
   )
 }
 
 fn salt_reply(line: Int, kg: Kg, planned: Kg) -> Text {
-  inventory_reply(line, "salt", kg, planned, [("a", kg)])
+  printed.inventory(line, "salt", kg, planned, [("a", kg)])
 }
 
 fn half_ticket(line: Int) -> Text {
@@ -1198,12 +1153,12 @@ test "batches of one recipe each have their own weight, which survives a restart
       events.start("b1"),
       events.inventory("corn"),
     ])
-      == accepted_lines(9, 11)
+      == printed.all_accepted(9, 11)
         + [
-          inventory_reply(12, "soy", 5000, planned: 1128, lots: [("a", 5000)]),
+          printed.inventory(12, "soy", 5000, planned: 1128, lots: [("a", 5000)]),
           half_ticket(13),
           half_ticket(14),
-          inventory_reply(15, "corn", 39_645, planned: 2485, lots: [
+          printed.inventory(15, "corn", 39_645, planned: 2485, lots: [
             ("a", 9911.25),
             ("b", 29_733.75),
           ]),
@@ -1220,7 +1175,7 @@ test "batches of one recipe each have their own weight, which survives a restart
       == premix_approvals + [
         grower_ticket(1, "b3", [625, 1775, 100], [443.75, 1331.25, 20, 705]),
         grower_ticket(2, "b2", [250, 710, 40], [177.5, 532.5, 8, 282]),
-        refused_line(3, "the batch is already mixing"),
+        printed.refused(3, ["the batch is already mixing"]),
         half_ticket(4),
         salt_reply(5, 68, planned: 0),
       ]
@@ -1235,7 +1190,7 @@ test "a batch's spare grams go by remainder and then by name" {
       events.start("tie"),
       events.start("odd"),
     ])
-      == accepted_lines(9, 10)
+      == printed.all_accepted(9, 10)
         + [
           grower_ticket(11, "tie", [25.012, 71.036, 4.002], [17.759, 53.277, 0.8, 28.214]),
           grower_ticket(12, "odd", [83.333, 236.667, 13.333], [59.167, 177.5, 2.667, 93.999]),
@@ -1255,17 +1210,17 @@ test "a shortage follows the batch's own weight, which survives the refusal" {
       events.start("b1"),
     ])
       == [
-        accepted_line(9),
-        refused_line(10, listed([
+        printed.accepted(9),
+        printed.refused(10, [
           "the bin salt has 100 kg, and the batch needs 160 kg",
           "the bin soy has 5000 kg, and the batch needs 5640 kg",
-        ])),
+        ]),
         salt_reply(11, 100, planned: 160),
-        accepted_line(12),
-        accepted_line(13),
+        printed.accepted(12),
+        printed.accepted(13),
         grower_ticket(14, "b1", [62.5, 177.5, 10], [44.375, 133.125, 2, 70.5]),
-        hold_line("premix", "the bin salt is empty"),
-        hold_line("grower", "the mix premix is held"),
+        printed.held("premix", ["the bin salt is empty"]),
+        printed.held("grower", ["the mix premix is held"]),
       ]
   })
 }
@@ -1282,17 +1237,16 @@ test "only a valid schedule replaces a batch's weight, and an edit to the plant 
       ]
     )
       == [
-        accepted_line(9),
-        refused_line(10, "a batch can't weigh 0 kg"),
-        refused_line(11, `the line can't be read: \"kg\": must be at least 0`),
-        refused_line(
-          12,
-          `the line can't be read: \"kg\": must have at most 3 digits after the point`,
-        ),
-        refused_line(13, "no recipe is named layer"),
+        printed.accepted(9),
+        printed.refused(10, ["a batch can't weigh 0 kg"]),
+        printed.refused(11, [`the line can't be read: "kg": must be at least 0`]),
+        printed.refused(12, [
+          `the line can't be read: "kg": must have at most 3 digits after the point`,
+        ]),
+        printed.refused(13, ["no recipe is named layer"]),
         salt_reply(14, 100, planned: 4),
-        accepted_line(15),
-        accepted_line(16),
+        printed.accepted(15),
+        printed.accepted(16),
         salt_reply(17, 100, planned: 12),
       ] + premix_approvals
 
@@ -1303,8 +1257,8 @@ test "only a valid schedule replaces a batch's weight, and an edit to the plant 
       .replace("40", "100")
     write_file("plant.json", edited)
     expect output_for([events.inventory("salt"), events.start("b1"), events.start("b2")]) == [
-      approval_line(written_premix),
-      approval_line(grower_of(600, 1300, 100)),
+      printed.approved(written_premix),
+      printed.approved(grower_of(600, 1300, 100)),
       salt_reply(1, 100, planned: 25),
       grower_ticket(2, "b1", [150, 325, 25], [81.25, 243.75, 5, 170]),
       grower_ticket(3, "b2", [600, 1300, 100], [325, 975, 20, 680]),
@@ -1333,10 +1287,10 @@ test "a solver's weights are scaled past their ranges, and an old plan has its r
         + ["small", "large", "old"].map(batch => events.start(batch))
     )
       == [
-        approval_line(written_premix),
-        approval_line(grower_of(280, 680, 40)),
-        accepted_line(1),
-        accepted_line(2),
+        printed.approved(written_premix),
+        printed.approved(grower_of(280, 680, 40)),
+        printed.accepted(1),
+        printed.accepted(2),
         grower_ticket(3, "small", [112, 272, 16], [68, 204, 3.2, 124.8]),
         grower_ticket(4, "large", [840, 2040, 120], [510, 1530, 24, 936]),
         grower_ticket(5, "old", [280, 680, 40], [170, 510, 8, 312]),
@@ -1363,21 +1317,21 @@ test "a batch whose weight rounds its feed outside a limit takes nothing, and st
       events.start("b1"),
     ])
       == [
-        approval_line(simple_grower),
-        accepted_line(1),
+        printed.approved(simple_grower),
+        printed.accepted(1),
         rounding_refusal(2, just_low),
-        inventory_reply(3, "corn", 1000, planned: 320.001, lots: [("a", 1000)]),
-        accepted_line(4),
+        printed.inventory(3, "corn", 1000, planned: 320.001, lots: [("a", 1000)]),
+        printed.accepted(4),
         rounding_refusal(5, "protein is 9%, below the minimum of 17%"),
-        accepted_line(6),
+        printed.accepted(6),
         rounding_refusal(7, "protein is 16.999998%, below the minimum of 17%"),
-        accepted_line(8),
-        ticket_line(
+        printed.accepted(8),
+        printed.ticket(
           9,
           "b1",
-          released("grower", [("corn", 320.004), ("soy", 80.001)]),
+          printed.release("grower", [("corn", 320.004), ("soy", 80.001)]),
           [],
-          [drawn_from_a("corn", 320.004), drawn_from_a("soy", 80.001)],
+          [printed.draw("corn", 320.004), printed.draw("soy", 80.001)],
         ),
       ]
 
@@ -1397,12 +1351,12 @@ test "a batch may weigh as much as a lot can, across a restart" {
     )
     told = output_for([events.inventory("corn"), events.start("b1")])
     expect told[1].contains(`"planned_kg":14757395258967641.292,`)
-    expect told[2] == ticket_line(
+    expect told[2] == printed.ticket(
       2,
       "b1",
-      released("grower", [("corn", corn), ("soy", soy)]),
+      printed.release("grower", [("corn", corn), ("soy", soy)]),
       [],
-      [drawn_from_a("corn", corn), drawn_from_a("soy", soy)],
+      [printed.draw("corn", corn), printed.draw("soy", soy)],
     )
   })
 }
@@ -1436,7 +1390,7 @@ test "a retest counts, whatever it says of a nutrient that the plant doesn't lis
   at_the_mill(() => {
     expect run_command(arguments, input: morning).exit_code == 0
     expect output_for([retest, events.start("b2")])[4..6]
-      == [accepted_line(1), refused_line(2, "protein is 16.08%, below the minimum of 17%")]
+      == [printed.accepted(1), printed.refused(2, ["protein is 16.08%, below the minimum of 17%"])]
   })
 }
 
@@ -1458,23 +1412,25 @@ test "an unusable extra figure is left out, and a valid one is kept" {
       events.analysis("corn", "a", `{"protein":6,"fat":5}`, revision: 2),
       events.start("b1"),
     ])
-      == [approval_line(released("grower", [("corn", 750), ("soy", 250)]))]
-        + accepted_lines(1, 4)
+      == [printed.approved(printed.release("grower", [("corn", 750), ("soy", 250)]))]
+        + printed.all_accepted(1, 4)
         + [
-          refused_line(5, "revision 2 was accepted with other figures"),
-          refused_line(6, poor),
-          hold_line("grower", poor),
+          printed.refused(5, ["revision 2 was accepted with other figures"]),
+          printed.refused(6, [poor]),
+          printed.held("grower", [poor]),
         ]
 
     write_file("plant.json", plant_text.replace(`["protein"]`, `["protein","fat","aflatoxin"]`))
     expect output_for([]) == [
-      hold_line("grower", "the bin corn needs a retest of lot a (there's no figure for aflatoxin)"),
+      printed.held("grower", [
+        "the bin corn needs a retest of lot a (there's no figure for aflatoxin)",
+      ]),
     ]
   })
 }
 
 fn rounding_refusal(line: Int, reason: Str) -> Text {
-  refused_line(line, listed([reason, "this comes from rounding to the gram"]))
+  printed.refused(line, [reason, "this comes from rounding to the gram"])
 }
 
 test "a batch that would draw no selenium, or too much, stays planned" {
@@ -1486,7 +1442,7 @@ test "a batch that would draw no selenium, or too much, stays planned" {
     `  "ingredients":{"corn":{"kg":995},"premix":{"kg":5}}}}}`,
   ].join("\n")
   state = state_with("selenium", [("corn", 10_000, 0), ("carrier", 100, 0), ("selenite", 1, 45)])
-  premix = released("premix", [("carrier", 99.988), ("selenite", 0.012)])
+  premix = printed.release("premix", [("carrier", 99.988), ("selenite", 0.012)])
   at_the_mill(() => {
     write_file("plant.json", plant_text)
     write_file("state/mill.json", state)
@@ -1502,25 +1458,25 @@ test "a batch that would draw no selenium, or too much, stays planned" {
       events.start("b4"),
     ])
       == [
-        approval_line(premix),
-        approval_line(released("feed", [("corn", 995), ("premix", 5)])),
-        accepted_line(1),
+        printed.approved(premix),
+        printed.approved(printed.release("feed", [("corn", 995), ("premix", 5)])),
+        printed.accepted(1),
         rounding_refusal(2, "selenium is 0%, below the minimum of 0.00002%"),
-        accepted_line(3),
+        printed.accepted(3),
         rounding_refusal(4, "selenium is 0.00005%, above the maximum of 0.00003%"),
-        accepted_line(5),
+        printed.accepted(5),
         rounding_refusal(6, "selenium is 0.000045%, above the maximum of 0.00003%"),
-        inventory_reply(7, "selenite", 1, planned: 0.002, lots: [("a", 1)]),
-        accepted_line(8),
-        ticket_line(
+        printed.inventory(7, "selenite", 1, planned: 0.002, lots: [("a", 1)]),
+        printed.accepted(8),
+        printed.ticket(
           9,
           "b4",
-          released("feed", [("corn", 1990), ("premix", 10)]),
-          [(premix, "premix", 10)],
+          printed.release("feed", [("corn", 1990), ("premix", 10)]),
+          [(premix, 10)],
           [
-            drawn_from_a("carrier", 9.999),
-            drawn_from_a("corn", 1990),
-            drawn_from_a("selenite", 0.001),
+            printed.draw("carrier", 9.999),
+            printed.draw("corn", 1990),
+            printed.draw("selenite", 0.001),
           ],
         ),
       ]
@@ -1533,7 +1489,7 @@ test "draws may miss a limit by a hundredth of it and no more, and are judged be
     `"base":{"batch_kg":100,"limits":{},"ingredients":{"peas":{"kg":50},"bran":{"kg":50}}},`,
     `"feed":{"batch_kg":100,"limits":{"protein":{"min":20}},"ingredients":{"base":{"kg":100}}}}}`,
   ].join("\n")
-  base = released("base", [("peas", 50), ("bran", 50)])
+  base = printed.release("base", [("peas", 50), ("bran", 50)])
   at_the_mill(() => {
     write_file("plant.json", plant_text)
     write_file("state/mill.json", state_with("protein", [("bran", 0.02, 15), ("peas", 10, 25)]))
@@ -1546,20 +1502,20 @@ test "draws may miss a limit by a hundredth of it and no more, and are judged be
       events.start("b2"),
     ])
       == [
-        approval_line(base),
-        approval_line(released("feed", [("base", 100)])),
-        accepted_line(1),
-        ticket_line(
+        printed.approved(base),
+        printed.approved(printed.release("feed", [("base", 100)])),
+        printed.accepted(1),
+        printed.ticket(
           2,
           "b1",
-          released("feed", [("base", 0.025)]),
-          [(base, "base", 0.025)],
-          [drawn_from_a("bran", 0.013), drawn_from_a("peas", 0.012)],
+          printed.release("feed", [("base", 0.025)]),
+          [(base, 0.025)],
+          [printed.draw("bran", 0.013), printed.draw("peas", 0.012)],
         ),
-        accepted_line(3),
+        printed.accepted(3),
         rounding_refusal(4, "protein is 19.782608%, below the minimum of 20%"),
-        accepted_line(5),
-        refused_line(6, "the bin bran has 0.007 kg, and the batch needs 0.014 kg"),
+        printed.accepted(5),
+        printed.refused(6, ["the bin bran has 0.007 kg, and the batch needs 0.014 kg"]),
       ]
   })
 }
@@ -1567,11 +1523,13 @@ test "draws may miss a limit by a hundredth of it and no more, and are judged be
 // With lean_state's figures, the grower has only just enough protein.
 const lean_plant = simple_plant.replace("800", "777.253").replace("200", "222.747")
 const lean_state = state_with("protein", [("corn", 10_000, 8.97), ("soy", 5000, 45.02)])
-const lean_approval = approval_line(released("grower", [("corn", 777.253), ("soy", 222.747)]))
+
+const lean_approval =
+  printed.approved(printed.release("grower", [("corn", 777.253), ("soy", 222.747)]))
 
 fn lean_ticket(line: Int, batch: Str, corn: Kg, soy: Kg) -> Text {
-  draws = [drawn_from_a("corn", corn), drawn_from_a("soy", soy)]
-  ticket_line(line, batch, released("grower", [("corn", corn), ("soy", soy)]), [], draws)
+  draws = [printed.draw("corn", corn), printed.draw("soy", soy)]
+  printed.ticket(line, batch, printed.release("grower", [("corn", corn), ("soy", soy)]), [], draws)
 }
 
 test "an order that rounds to just outside a limit starts, with one gram moved" {
@@ -1589,13 +1547,13 @@ test "an order that rounds to just outside a limit starts, with one gram moved" 
     ])
       == [
         lean_approval,
-        accepted_line(1),
-        inventory_reply(2, "soy", 5000, planned: 111.374, lots: [("a", 5000)]),
+        printed.accepted(1),
+        printed.inventory(2, "soy", 5000, planned: 111.374, lots: [("a", 5000)]),
         lean_ticket(3, "b1", 388.626, 111.374),
         lean_ticket(4, "b1", 388.626, 111.374),
-        accepted_line(5),
+        printed.accepted(5),
         lean_ticket(6, "b2", 194.313, 55.687),
-        inventory_reply(7, "soy", 4832.939, planned: 0, lots: [("a", 4832.939)]),
+        printed.inventory(7, "soy", 4832.939, planned: 0, lots: [("a", 4832.939)]),
       ]
   })
 }
@@ -1628,14 +1586,14 @@ test "the first move that works is used, by the giver's name and then the taker'
     ("corn", 50),
     ("barley", 49.999),
   ]
-  draws = moved.sorted().map(((bin, kg)) => drawn_from_a(bin, kg))
+  draws = moved.sorted().map(((bin, kg)) => printed.draw(bin, kg))
   at_the_mill(() => {
     write_file("plant.json", plant_text)
     write_file("state/mill.json", state)
     expect output_for([events.order("b1", "feed", 250), events.start("b1")]) == [
-      approval_line(released("feed", written)),
-      accepted_line(1),
-      ticket_line(2, "b1", released("feed", moved), [], draws),
+      printed.approved(printed.release("feed", written)),
+      printed.accepted(1),
+      printed.ticket(2, "b1", printed.release("feed", moved), [], draws),
     ]
   })
 }
@@ -1653,10 +1611,10 @@ test "an order that no move mends is refused, and planned, with its usual weight
     ])
       == [
         lean_approval,
-        accepted_line(1),
+        printed.accepted(1),
         rounding_refusal(2, "protein is 16.999993%, below the minimum of 17%"),
-        inventory_reply(3, "soy", 5000, planned: 111.373, lots: [("a", 5000)]),
-        accepted_line(4),
+        printed.inventory(3, "soy", 5000, planned: 111.373, lots: [("a", 5000)]),
+        printed.accepted(4),
         lean_ticket(5, "b1", 777.253, 222.747),
       ]
   })
