@@ -13,6 +13,7 @@ import ./blend { Kg, Percent }
 import ./fixtures { plant_file }
 import ./messages { Reply, Verdict }
 import ./testing/events
+import ./testing/plants { simple_grower, simple_plant, simple_ticket, state_with }
 import ./testing/printed { Release }
 
 // Stocks every bin, books the grower as b1 and b2, and starts b1.
@@ -553,12 +554,6 @@ test "damaged state is reported, and left as it is" {
   })
 }
 
-const simple_plant = [
-  `{"nutrients":["protein"],"bins":{"corn":{},"soy":{}},"recipes":{`,
-  `"grower":{"batch_kg":1000,"limits":{"protein":{"min":17}},`,
-  `  "ingredients":{"corn":{"kg":800},"soy":{"kg":200}}}}}`,
-].join("\n")
-
 // The lines that one whole run prints.
 fn output_for(lines: [Text]) -> List<Text> {
   ran = run_command(arguments, input: lines.map(line => "{line}\n").join(""))
@@ -567,10 +562,10 @@ fn output_for(lines: [Text]) -> List<Text> {
 }
 
 test "one start with the wrong plant doesn't erase a bin, which can be renamed once it's empty" {
-  renamed = simple_plant.replace("corn", "maize")
+  renamed = simple_plant().replace("corn", "maize")
   poor = printed.held("grower", ["protein is 15.2%, below the minimum of 17%"])
   at_the_mill(() => {
-    write_file("plant.json", simple_plant)
+    write_file("plant.json", simple_plant())
     stocked = output_for([
       events.stock("corn", "a", 10_000),
       events.protein("corn", "a", 7),
@@ -585,7 +580,7 @@ test "one start with the wrong plant doesn't erase a bin, which can be renamed o
     expect read_file("state/mill.json") == saved
     expect mistake.exit_code == 1 and mistake.stdout == "" and mistake.stderr.contains("corn")
 
-    write_file("plant.json", simple_plant)
+    write_file("plant.json", simple_plant())
     expect output_for([
       events.stock("corn", "b", 10_000),
       events.protein("corn", "b", 10),
@@ -642,9 +637,9 @@ test "a refusal to start names every bin, however many there are" {
   names = List.filled_by(300, number => "north silo {number}")
   bins = names.map(name => json.encode(name) + `:{},`).join("")
   at_the_mill(() => {
-    write_file("plant.json", simple_plant.replace(`"bins":{`, `"bins":{` + bins))
+    write_file("plant.json", simple_plant().replace(`"bins":{`, `"bins":{` + bins))
     _ = output_for(names.map(name => events.stock(name, "a", 1)))
-    write_file("plant.json", simple_plant)
+    write_file("plant.json", simple_plant())
     expect run_command(arguments) == refusal_to_start(names)
   })
 }
@@ -658,14 +653,15 @@ const layer_plant = [
 ].join("\n")
 
 // A solver has enriched the base, for soy with 41% protein.
-const enriched_state = [
-  `{"bins":{"corn":{"a":{"kg":10000,"analysis":{"revision":1,"percent":{"protein":9}}}},`,
-  `  "soy":{"a":{"kg":5000,"analysis":{"revision":1,"percent":{"protein":41}}}},`,
-  `  "canola":{"a":{"kg":5000,"analysis":{"revision":1,"percent":{"protein":36}}}}},`,
-  `"recipes":{"base":{"written":{"soy":250,"canola":250},"current":{"soy":400,"canola":100}},`,
-  `  "layer":{"written":{"corn":700,"base":300},"current":{"corn":700,"base":300}}},`,
-  `"planned":{},"mixing":{}}`,
-].join("\n")
+const enriched_state = state_with(
+  [
+    ("corn", 10_000, `{"protein":9}`),
+    ("soy", 5000, `{"protein":41}`),
+    ("canola", 5000, `{"protein":36}`),
+  ],
+  recipes: `{"base":{"written":{"soy":250,"canola":250},"current":{"soy":400,"canola":100}},`
+    + `"layer":{"written":{"corn":700,"base":300},"current":{"corn":700,"base":300}}}`,
+)
 
 const layer = printed.release("layer", [("corn", 700), ("base", 300)])
 const written_base = printed.release("base", [("soy", 250), ("canola", 250)])
@@ -948,22 +944,10 @@ test "spare grams go by remainder and then by name, among a mix's ingredients an
   })
 }
 
-const simple_grower = printed.release("grower", [("corn", 800), ("soy", 200)])
-
-fn simple_ticket_line(line: Int, batch: Str) -> Text {
-  printed.ticket(
-    line,
-    batch,
-    simple_grower,
-    [],
-    [printed.draw("corn", 800), printed.draw("soy", 200)],
-  )
-}
-
 test "grain that a batch has used no longer counts in the average" {
   poor = "protein is 16.48%, below the minimum of 17%"
   at_the_mill(() => {
-    write_file("plant.json", simple_plant)
+    write_file("plant.json", simple_plant())
     expect output_for(
       events.delivery("corn", "a", 1000, 11)
         + events.delivery("soy", "a", 5000, 48)
@@ -974,7 +958,7 @@ test "grain that a batch has used no longer counts in the average" {
       == [printed.held("grower", ["the bin corn is empty", "the bin soy is empty"])]
         + printed.all_accepted(1, 6)
         + [
-          simple_ticket_line(7, "b1"),
+          simple_ticket(7, "b1"),
           printed.accepted(8),
           printed.accepted(9),
           printed.refused(10, [poor]),
@@ -991,13 +975,13 @@ test "a batch that was mixing before batches drew from the bins takes nothing" {
     `"recipes":{"grower":{"written":{"corn":800,"soy":200},"current":{"corn":800,"soy":200}}},`,
     `"planned":{"b2":{"recipe":"grower","at":"2027-01-08T10:00:00.000Z"},`,
     `  "b3":{"recipe":"gone","at":"2027-01-08T11:00:00.000Z"}},`,
-    `"mixing":{"b1":{"feed":` + simple_grower.as_json() + `,"mixes":[]}}}`,
+    `"mixing":{"b1":{"feed":` + simple_grower().as_json() + `,"mixes":[]}}}`,
   ].join("\n")
   old_ticket =
-    `{"type":"mixing","line":1,"batch":"b1","feed":` + simple_grower.as_json() + `,"mixes":[]}`
+    `{"type":"mixing","line":1,"batch":"b1","feed":` + simple_grower().as_json() + `,"mixes":[]}`
   is_saved_again = each(false, true)
   at_the_mill(() => {
-    write_file("plant.json", simple_plant)
+    write_file("plant.json", simple_plant())
     write_file("state/mill.json", old_state)
     if is_saved_again { _ = output_for([]) }
     expect output_for([
@@ -1008,10 +992,10 @@ test "a batch that was mixing before batches drew from the bins takes nothing" {
       events.inventory("corn"),
     ])
       == [
-        printed.approved(simple_grower),
+        printed.approved(simple_grower()),
         old_ticket,
         printed.inventory(2, "corn", 1000, planned: 800, lots: [("a", 1000)]),
-        simple_ticket_line(3, "b2"),
+        simple_ticket(3, "b2"),
         printed.accepted(4),
         printed.inventory(5, "corn", 200, planned: 0, lots: [("a", 200)]),
       ]
@@ -1046,26 +1030,22 @@ test "whatever fails, a batch's draws are taken once, from all of its bins or fr
 
 test "a batch keeps its draws after its recipe and a bin that it emptied have left the plant" {
   at_the_mill(() => {
-    write_file("plant.json", simple_plant)
+    write_file("plant.json", simple_plant())
     deliveries = events.delivery("corn", "a", 800, 11) + events.delivery("soy", "a", 500, 48)
     started = output_for(deliveries + [events.schedule("b1", "grower"), events.start("b1")])
-    expect started.has(simple_ticket_line(6, "b1"))
+    expect started.has(simple_ticket(6, "b1"))
     write_file("plant.json", `{"nutrients":[],"bins":{"soy":{}},"recipes":{}}`)
-    expect output_for([events.start("b1"), events.inventory("soy")]) == [
-      simple_ticket_line(1, "b1"),
-      printed.inventory(2, "soy", 300, planned: 0, lots: [("a", 300)]),
-    ]
+    expect output_for([events.start("b1"), events.inventory("soy")])
+      == [simple_ticket(1, "b1"), printed.inventory(2, "soy", 300, planned: 0, lots: [("a", 300)])]
   })
 }
 
 test "the largest batches are planned and drawn exactly, from a bin that holds more than a lot can" {
   most = Kg.units(Int.max_value())
+  plant_text = `{"nutrients":[],"bins":{"corn":{}},"recipes":{"all":{`
+    + `"batch_kg":9223372036854775.807,"ingredients":{"corn":{"kg":9223372036854775.807}}}}}`
   at_the_mill(() => {
-    write_file(
-      "plant.json",
-      `{"nutrients":[],"bins":{"corn":{}},"recipes":{`
-        + `"all":{"batch_kg":K,"ingredients":{"corn":{"kg":K}}}}}`.replace("K", "{most}"),
-    )
+    write_file("plant.json", plant_text)
     told = output_for(
       events.delivery("corn", "a", most, 9)
         + events.delivery("corn", "b", most, 9)
@@ -1251,10 +1231,10 @@ test "only a valid schedule replaces a batch's weight, and an edit to the plant 
       ] + premix_approvals
 
     edited = premix_plant
-      .replace("1000", "2000")
-      .replace("250", "600")
-      .replace("710", "1300")
-      .replace("40", "100")
+      .replace(`"batch_kg":1000`, `"batch_kg":2000`)
+      .replace(`"kg":250`, `"kg":600`)
+      .replace(`"kg":710`, `"kg":1300`)
+      .replace(`"kg":40`, `"kg":100`)
     write_file("plant.json", edited)
     expect output_for([events.inventory("salt"), events.start("b1"), events.start("b2")]) == [
       printed.approved(written_premix),
@@ -1301,7 +1281,7 @@ test "a solver's weights are scaled past their ranges, and an old plan has its r
 test "a batch whose weight rounds its feed outside a limit takes nothing, and stays planned" {
   just_low = "protein is 16.99998%, below the minimum of 17%"
   at_the_mill(() => {
-    write_file("plant.json", simple_plant.replace(`"min":17`, `"min":17,"max":17`))
+    write_file("plant.json", simple_plant(protein: `{"min":17,"max":17}`))
 
     // Just 17%.
     _ = output_for(events.delivery("corn", "a", 1000, 9) + events.delivery("soy", "a", 1000, 49))
@@ -1317,7 +1297,7 @@ test "a batch whose weight rounds its feed outside a limit takes nothing, and st
       events.start("b1"),
     ])
       == [
-        printed.approved(simple_grower),
+        printed.approved(simple_grower()),
         printed.accepted(1),
         rounding_refusal(2, just_low),
         printed.inventory(3, "corn", 1000, planned: 320.001, lots: [("a", 1000)]),
@@ -1326,13 +1306,7 @@ test "a batch whose weight rounds its feed outside a limit takes nothing, and st
         printed.accepted(6),
         rounding_refusal(7, "protein is 16.999998%, below the minimum of 17%"),
         printed.accepted(8),
-        printed.ticket(
-          9,
-          "b1",
-          printed.release("grower", [("corn", 320.004), ("soy", 80.001)]),
-          [],
-          [printed.draw("corn", 320.004), printed.draw("soy", 80.001)],
-        ),
+        simple_ticket(9, "b1", 320.004, 80.001),
       ]
 
     expect Exec.calls.is_empty()
@@ -1343,7 +1317,7 @@ test "a batch may weigh as much as a lot can, across a restart" {
   most = Kg.units(Int.max_value())
   (corn, soy) = (Kg.units(7378697629483820646), Kg.units(1844674407370955161))
   at_the_mill(() => {
-    write_file("plant.json", simple_plant)
+    write_file("plant.json", simple_plant())
     _ = output_for(
       events.delivery("corn", "a", most, 11)
         + events.delivery("soy", "a", most, 48)
@@ -1351,13 +1325,7 @@ test "a batch may weigh as much as a lot can, across a restart" {
     )
     told = output_for([events.inventory("corn"), events.start("b1")])
     expect told[1].contains(`"planned_kg":14757395258967641.292,`)
-    expect told[2] == printed.ticket(
-      2,
-      "b1",
-      printed.release("grower", [("corn", corn), ("soy", soy)]),
-      [],
-      [printed.draw("corn", corn), printed.draw("soy", soy)],
-    )
+    expect told[2] == simple_ticket(2, "b1", corn, soy)
   })
 }
 
@@ -1371,19 +1339,6 @@ test "a saved plan that weighs nothing is damage" {
   })
 }
 
-// A saved state in which each of these bins has one lot, with this weight and this figure.
-fn state_with(nutrient: Str, bins: [(Str, Kg, Percent)]) -> Text {
-  lots = bins.map(((bin, kg, percent)) => {
-    `"$B":{"a":{"kg":$K,"analysis":{"revision":1,"percent":{"$N":$P}}}}`
-      .replace("$B", bin)
-      .replace("$K", "{kg}")
-      .replace("$N", nutrient)
-      .replace("$P", "{percent}")
-  })
-
-  `{"bins":{$L},"recipes":{},"planned":{},"mixing":{}}`.replace("$L", lots.join(","))
-}
-
 test "a retest counts, whatever it says of a nutrient that the plant doesn't list" {
   extra = each("0.0000005", "3200", "null", `"<0.01"`)
   retest = events.analysis("corn", "a", `{"protein":6,"moisture":13,"aflatoxin":` + extra + "}", 2)
@@ -1395,15 +1350,18 @@ test "a retest counts, whatever it says of a nutrient that the plant doesn't lis
 }
 
 test "an unusable extra figure is left out, and a valid one is kept" {
-  plant_text = simple_plant.replace("800", "750").replace("200", "250")
-  state = state_with("protein", [("corn", 10_000, 9), ("soy", 5000, 48)])
+  plant_text = simple_plant(750, 250)
+  state = state_with([
+    ("corn", 10_000, `{"protein":9}`),
+    ("soy", 5000, `{"protein":48,"fat":2,"aflatoxin":0}`),
+  ])
   plain = events.analysis("corn", "a", `{"protein":6,"fat":4}`, revision: 2)
   figures = `{"protein":6,"fat":4,"aflatoxin":0.0000005,"energy":3200,"lead":"<0.01","ash":null}`
   full = events.analysis("corn", "a", figures, revision: 2)
   poor = "protein is 16.5%, below the minimum of 17%"
   at_the_mill(() => {
     write_file("plant.json", plant_text)
-    write_file("state/mill.json", state.replace("48.000000", `48,"fat":2,"aflatoxin":0`))
+    write_file("state/mill.json", state)
     expect output_for([
       events.schedule("b1", "grower"),
       full,
@@ -1412,13 +1370,11 @@ test "an unusable extra figure is left out, and a valid one is kept" {
       events.analysis("corn", "a", `{"protein":6,"fat":5}`, revision: 2),
       events.start("b1"),
     ])
-      == [printed.approved(printed.release("grower", [("corn", 750), ("soy", 250)]))]
-        + printed.all_accepted(1, 4)
-        + [
-          printed.refused(5, ["revision 2 was accepted with other figures"]),
-          printed.refused(6, [poor]),
-          printed.held("grower", [poor]),
-        ]
+      == [printed.approved(simple_grower(750, 250))] + printed.all_accepted(1, 4) + [
+        printed.refused(5, ["revision 2 was accepted with other figures"]),
+        printed.refused(6, [poor]),
+        printed.held("grower", [poor]),
+      ]
 
     write_file("plant.json", plant_text.replace(`["protein"]`, `["protein","fat","aflatoxin"]`))
     expect output_for([]) == [
@@ -1441,7 +1397,11 @@ test "a batch that would draw no selenium, or too much, stays planned" {
     `"feed":{"batch_kg":1000,"limits":{"selenium":{"min":0.00002,"max":0.00003}},`,
     `  "ingredients":{"corn":{"kg":995},"premix":{"kg":5}}}}}`,
   ].join("\n")
-  state = state_with("selenium", [("corn", 10_000, 0), ("carrier", 100, 0), ("selenite", 1, 45)])
+  state = state_with([
+    ("corn", 10_000, `{"selenium":0}`),
+    ("carrier", 100, `{"selenium":0}`),
+    ("selenite", 1, `{"selenium":45}`),
+  ])
   premix = printed.release("premix", [("carrier", 99.988), ("selenite", 0.012)])
   at_the_mill(() => {
     write_file("plant.json", plant_text)
@@ -1492,7 +1452,10 @@ test "draws may miss a limit by a hundredth of it and no more, and are judged be
   base = printed.release("base", [("peas", 50), ("bran", 50)])
   at_the_mill(() => {
     write_file("plant.json", plant_text)
-    write_file("state/mill.json", state_with("protein", [("bran", 0.02, 15), ("peas", 10, 25)]))
+    write_file("state/mill.json", state_with([
+      ("bran", 0.02, `{"protein":15}`),
+      ("peas", 10, `{"protein":25}`),
+    ]))
     expect output_for([
       events.order("b1", "feed", 0.025),
       events.start("b1"),
@@ -1520,21 +1483,13 @@ test "draws may miss a limit by a hundredth of it and no more, and are judged be
   })
 }
 
-// With lean_state's figures, the grower has only just enough protein.
-const lean_plant = simple_plant.replace("800", "777.253").replace("200", "222.747")
-const lean_state = state_with("protein", [("corn", 10_000, 8.97), ("soy", 5000, 45.02)])
-
-const lean_approval =
-  printed.approved(printed.release("grower", [("corn", 777.253), ("soy", 222.747)]))
-
-fn lean_ticket(line: Int, batch: Str, corn: Kg, soy: Kg) -> Text {
-  draws = [printed.draw("corn", corn), printed.draw("soy", soy)]
-  printed.ticket(line, batch, printed.release("grower", [("corn", corn), ("soy", soy)]), [], draws)
-}
+// With these figures, 777.253 kg of corn and 222.747 kg of soy have only just 17% protein.
+const lean_state =
+  state_with([("corn", 10_000, `{"protein":8.97}`), ("soy", 5000, `{"protein":45.02}`)])
 
 test "an order that rounds to just outside a limit starts, with one gram moved" {
   at_the_mill(() => {
-    write_file("plant.json", lean_plant)
+    write_file("plant.json", simple_plant(777.253, 222.747))
     write_file("state/mill.json", lean_state)
     expect output_for([
       events.order("b1", "grower", 500),
@@ -1546,13 +1501,13 @@ test "an order that rounds to just outside a limit starts, with one gram moved" 
       events.inventory("soy"),
     ])
       == [
-        lean_approval,
+        printed.approved(simple_grower(777.253, 222.747)),
         printed.accepted(1),
         printed.inventory(2, "soy", 5000, planned: 111.374, lots: [("a", 5000)]),
-        lean_ticket(3, "b1", 388.626, 111.374),
-        lean_ticket(4, "b1", 388.626, 111.374),
+        simple_ticket(3, "b1", 388.626, 111.374),
+        simple_ticket(4, "b1", 388.626, 111.374),
         printed.accepted(5),
-        lean_ticket(6, "b2", 194.313, 55.687),
+        simple_ticket(6, "b2", 194.313, 55.687),
         printed.inventory(7, "soy", 4832.939, planned: 0, lots: [("a", 4832.939)]),
       ]
   })
@@ -1565,12 +1520,12 @@ test "the first move that works is used, by the giver's name and then the taker'
     `  "wheat":{"kg":299.999},"soy":{"kg":200.001},"fish":{"kg":100},"corn":{"kg":200.001},`,
     `  "barley":{"kg":199.999}}}}}`,
   ].join("\n")
-  state = state_with("protein", [
-    ("wheat", 5000, 10),
-    ("soy", 5000, 40),
-    ("fish", 5000, 60),
-    ("corn", 5000, 8),
-    ("barley", 5000, 11),
+  state = state_with([
+    ("wheat", 5000, `{"protein":10}`),
+    ("soy", 5000, `{"protein":40}`),
+    ("fish", 5000, `{"protein":60}`),
+    ("corn", 5000, `{"protein":8}`),
+    ("barley", 5000, `{"protein":11}`),
   ])
   written: List<(Str, Kg)> = [
     ("wheat", 299.999),
@@ -1600,7 +1555,7 @@ test "the first move that works is used, by the giver's name and then the taker'
 
 test "an order that no move mends is refused, and planned, with its usual weights" {
   at_the_mill(() => {
-    write_file("plant.json", lean_plant.replace(`"min":17`, `"min":17,"max":17.00004`))
+    write_file("plant.json", simple_plant(777.253, 222.747, protein: `{"min":17,"max":17.00004}`))
     write_file("state/mill.json", lean_state)
     expect output_for([
       events.order("b1", "grower", 500),
@@ -1610,12 +1565,12 @@ test "an order that no move mends is refused, and planned, with its usual weight
       events.start("b1"),
     ])
       == [
-        lean_approval,
+        printed.approved(simple_grower(777.253, 222.747)),
         printed.accepted(1),
         rounding_refusal(2, "protein is 16.999993%, below the minimum of 17%"),
         printed.inventory(3, "soy", 5000, planned: 111.373, lots: [("a", 5000)]),
         printed.accepted(4),
-        lean_ticket(5, "b1", 777.253, 222.747),
+        simple_ticket(5, "b1", 777.253, 222.747),
       ]
   })
 }
