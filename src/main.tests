@@ -1,4 +1,4 @@
-// These tests run the real main on a simulated machine, with scripted solvers.
+// Runs the real main on a simulated machine, with scripted solvers, for the tests in scenes/.
 import exec { Script }
 import file_details
 import io
@@ -17,208 +17,24 @@ import ./testing/plants { simple_grower, simple_plant, simple_ticket, state_with
 import ./testing/printed { Release }
 
 // Stocks every bin, books the grower as b1 and b2, and starts b1.
-const morning: [u8] = embed "../example/morning.jsonl"
+pub const morning: [u8] = embed "../example/morning.jsonl"
 
 // What the README's two runs left in the state folder, before batches drew from the bins.
 const saved_state: [u8] = embed "../test/state.json"
 
-const arguments = "plant.json --state state --solver solve"
+pub const arguments = "plant.json --state state --solver solve"
 
-const more_concentrate = `{"type":"solved","kg":{"corn":650,"concentrate":350}}`
-const more_soy = `{"type":"solved","kg":{"corn":1500,"soy":450,"minerals":50}}`
-const too_low = "protein is 16.78%, below the minimum of 17%"
+pub const more_concentrate = `{"type":"solved","kg":{"corn":650,"concentrate":350}}`
+pub const too_low = "protein is 16.78%, below the minimum of 17%"
 
 with scenarios
 
-fn answering(answer: Str, delay: Duration = 10s) -> Script {
+pub fn answering(answer: Str, delay: Duration = 10s) -> Script {
   Script { steps: [:read_to_end, :sleep(delay), :stdout(answer)] }
 }
 
-fn at_the_mill(scene: fn()) { with_program(main, scene) }
-
-fn with_program(program: concurrent fn() -> u8, scene: fn()) {
-  scenarios.run(program, autostart: false, files: [("plant.json", plant_file)], () => {
-    Exec.register("solve", answering(more_concentrate))
-    scene()
-  })
-}
-
-fn start_worker(options: Str = "") -> HostProcess {
-  process = start_command("{arguments} {options}")
-  process.type_bytes(morning)
-  wait(1s)
-  process
-}
-
-fn send(process: HostProcess, line: Str) {
-  process.type_text("{line}\n")
-  wait(1s)
-}
-
-// The last verdict on a recipe. An approval is known by its weight of corn.
-fn verdict(output: Str, recipe: Str = "grower") -> Text {
-  var latest = "none"
-  for line in output.lines() {
-    match json.try_decode<Verdict>(line) {
-      some(:approved(release)) if release.recipe == recipe =>
-        latest = "approved {release.weights[0].kg}"
-      some(:held(hold)) if hold.recipe == recipe =>
-        latest = "{hold.solver.name}: {hold.reasons.join(" / ")}"
-      else => {}
-    }
-  }
-
-  latest
-}
-
-fn tickets(output: Str) -> List<Text> {
-  output.lines().filter_map(line => {
-    some(:mixing(ticket)) = json.try_decode<Reply>(line) else return none
-    some("{ticket.batch} {ticket.feed.weights[0].kg}")
-  })
-}
-
-test "analyses and starts are handled while a solver works, and its old answer is used" {
-  at_the_mill(() => {
-    process = start_worker()
-    send(process, events.retest("corn", 2, 7))
-    expect verdict(process.stdout()) == "solving: {too_low}"
-    send(process, events.retest("corn", 3, 8))
-    expect verdict(process.stdout()) == "approved 700.000"
-    send(process, events.retest("corn", 4, 7, moisture: 14))
-    send(process, events.start("b2"))
-    expect process.stdout().contains(`{"type":"refused","line":17,"reasons":["` + too_low)
-
-    wait(10s)
-    for batch in ["b1", "b2"] { send(process, events.start(batch)) }
-    expect tickets(process.stdout()) == ["b1 700.000", "b1 700.000", "b2 650.000"]
-    expect Exec.calls.size == 1 and Exec.stdin_of(0).contains(`"protein":{"low":7.000000`)
-  })
-}
-
-test "a lone solver takes the soonest production first, and the queue is finished before exit" {
-  at_the_mill(() => {
-    Exec.register_once("solve", answering(more_soy))
-    process = start_worker("--solvers 1")
-    send(process, events.schedule("b3", "finisher", "2027-01-08T11:00:00+02:00"))
-    send(process, events.retest("corn", 2, 6))
-    expect Exec.calls.size == 1 and verdict(process.stdout()).starts_with("queued")
-    process.close_input()
-    expect process.wait_for_exit(1m) == 0
-    expect verdict(process.stdout(), "finisher") == "approved 1500.000"
-    expect verdict(process.stdout()) == "approved 650.000"
-  })
-}
-
-test "a mix that no batch is waiting for doesn't go ahead of a recipe that one is" {
-  at_the_mill(() => {
-    // The early feed is approved without the spare mix.
-    more_recipes = [
-      `"recipes": {`,
-      `"early": {"batch_kg": 1, "ingredients": {"corn": {"kg": 1, "min_kg": 0},`,
-      `  "spare": {"kg": 0, "max_kg": 1}}},`,
-      `"spare": {"batch_kg": 1, "limits": {"protein": {"min": 8}},`,
-      `  "ingredients": {"corn": {"kg": 1, "min_kg": 0}, "soy": {"kg": 0, "max_kg": 1}}},`,
-    ]
-    write_file("plant.json", plant_file.replace(`"recipes": {`, more_recipes.join("\n")))
-    process = start_worker("--solvers 1")
-    send(process, events.schedule("b3", "early", "2027-01-08T09:00:00Z"))
-    send(process, events.retest("corn", 2, 7))
-    expect verdict(process.stdout()) == "solving: {too_low}"
-    expect verdict(process.stdout(), "spare").starts_with("queued")
-  })
-}
-
-test "two solvers work at once" {
-  at_the_mill(() => {
-    process = start_worker()
-    send(process, events.retest("corn", 2, 6))
-    expect Exec.calls.size == 2
-    expect verdict(process.stdout(), each("grower", "finisher")).starts_with("solving")
-  })
-}
-
-test "as many solvers run as --solvers says" {
-  solver_count = each(1, 2, 3)
-  at_the_mill(() => {
-    // Poor soy holds three recipes, and now the grower may do without its concentrate.
-    flexible = plant_file.replace(`"max_kg": 800`, `"max_kg": 1000`)
-    write_file("plant.json", flexible.replace(`"min_kg": 200`, `"min_kg": 0`))
-    send(start_worker("--solvers {solver_count}"), events.retest("soy", 2, 30))
-    expect Exec.calls.size == solver_count
-  })
-}
-
-test "each solver is asked about its own recipe, and answers that overlap in pieces are kept apart" {
-  at_the_mill(() => {
-    for at, answer in [more_concentrate, more_soy] {
-      (head, tail) = (answer[..30], answer[30..])
-      Exec.register_once("solve", Script {
-        steps: [:read_to_end, :stdout(head), :sleep(10s - 5s * at), :stdout(tail)],
-      })
-    }
-
-    ran = run_command(arguments, input: concat([morning, events.retest("corn", 2, 6)]))
-    expect Exec.stdin_of(0).starts_with(`{"recipe":"grower"`)
-    expect Exec.stdin_of(1).starts_with(`{"recipe":"finisher"`)
-    expect verdict(ran.stdout) == "approved 650.000"
-    expect verdict(ran.stdout, "finisher") == "approved 1500.000"
-  })
-}
-
-test "every approval that an event overturns is withdrawn at once" {
-  at_the_mill(() => {
-    process = start_worker()
-    before = process.stdout()
-    send(process, events.stock("salt", "b", 0.001))
-    expect process.stdout().trim_prefix(before).lines() == [
-      printed.accepted(14),
-      printed.held("minerals", ["the bin salt has no analysis for lot b"]),
-      printed.held("concentrate", ["the mix minerals is held"]),
-      printed.held("grower", ["the mix concentrate is held"]),
-      printed.held("finisher", ["the mix minerals is held"]),
-    ]
-  })
-}
-
-test "a solver that crashes or hangs leaves a hold, and is tried again" {
-  (script, reason) = each(
-    (Script { code: 3, steps: [:read_to_end, :stdout(more_concentrate)] }, "it exited with code 3"),
-    (answering(more_concentrate, 24h), "it took too long"),
-  )
-  at_the_mill(() => {
-    Exec.register_once("solve", script)
-    process = start_worker("--timeout 20s --retry 1m")
-    send(process, events.retest("corn", 2, 7))
-    wait(30s)
-    expect verdict(process.stdout()) == "failed: {too_low} / the solver failed: {reason}"
-    wait(90s)
-    expect verdict(process.stdout()) == "approved 650.000" and Exec.calls.size == 2
-  })
-}
-
-test "urgent recipes that keep timing out keep another queued, until a batch is moved or canceled" {
-  remedy = each(events.cancel("b2"), events.schedule("b2", "grower", "2027-01-08T13:00:00Z"))
-  more_recipes = [
-    `"recipes": {`,
-    `"late": {"batch_kg": 1, "limits": {"protein": {"min": 8}},`,
-    `  "ingredients": {"corn": {"kg": 1, "min_kg": 0}, "soy": {"kg": 0, "max_kg": 1}}},`,
-  ]
-  at_the_mill(() => {
-    write_file("plant.json", plant_file.replace(`"recipes": {`, more_recipes.join("\n")))
-    Exec.register("solve", answering(more_concentrate, 24h))
-    process = start_worker("--solvers 1")
-    send(process, events.schedule("b3", "finisher"))
-    send(process, events.schedule("b4", "late", "2027-01-08T12:00:00Z"))
-    send(process, events.retest("corn", 2, 6))
-    wait(1h)
-    expect verdict(process.stdout(), "late").starts_with("queued")
-    expect every call in 0..Exec.calls.size { not Exec.stdin_of(call).contains(`"late"`) }
-    send(process, remedy)
-    wait(5m)
-    expect verdict(process.stdout(), "late").starts_with("solving")
-  })
-}
+// The scene begins with the example plant, and a solver that answers `more_concentrate`.
+pub fn at_the_mill(scene: fn()) { with_program(main, scene) }
 
 type SlowReader { delay: Duration }
 
@@ -236,58 +52,74 @@ fn main_with_slow_reader(delay: Duration) -> u8 {
   with Stdout = SlowReader { delay } { main() }
 }
 
-test "a solver is judged by its own time, however slowly the mill reads" (
-  reading_seconds: u8,
-  grower_seconds: u8,
-  finisher_seconds: u8,
-) {
-  solver_count = each(1, 2)
-  with_program(
-    () => main_with_slow_reader(1s * reading_seconds),
-    () => {
-      Exec.register_once("solve", answering(more_concentrate, 1s * grower_seconds))
-      Exec.register_once("solve", answering(more_soy, 1s * finisher_seconds))
-      process = start_command("{arguments} --timeout 100500ms --solvers {solver_count}")
-      process.type_bytes(concat([morning, events.retest("corn", 2, 6)]))
-      process.close_input()
-      expect process.wait_for_exit(2h) == 0
-      for (recipe, seconds) in [("grower", grower_seconds), ("finisher", finisher_seconds)] {
-        told = verdict(process.stdout(), recipe)
-        expect if seconds <= 100 {
-          told.starts_with("approved")
-        } else {
-          told.ends_with("too long")
-        }
-      }
-    },
-  )
+// Each of the worker's writes to standard output takes this long.
+pub fn at_a_slow_mill(delay: Duration, scene: fn()) {
+  with_program(() => main_with_slow_reader(delay), scene)
 }
 
-// The simulated machine only has plain writes to standard error. test/logs.py tries the queue.
-test "a solver's log reaches standard error as it works, and the worker's comment follows it" {
-  at_the_mill(() => {
-    Exec.register("solve", Script {
-      code: 3,
-      steps: [:read_to_end, :stderr("solving\n"), :sleep(10s), :stderr("stuck\n")],
-    })
-
-    process = start_worker()
-    send(process, events.retest("corn", 2, 7))
-    expect process.stderr() == "solving\n"
-    wait(10s)
-    expect process.stderr()
-      == "solving\nstuck\nrecheck: grower: the solver failed: it exited with code 3\n"
+fn with_program(program: concurrent fn() -> u8, scene: fn()) {
+  scenarios.run(program, autostart: false, files: [("plant.json", plant_file)], () => {
+    Exec.register("solve", answering(more_concentrate))
+    scene()
   })
 }
 
-test "a solver that never works doesn't keep the worker from ending" {
+// Starts a worker, and sends it the morning's events.
+pub fn start_worker(options: Str = "") -> HostProcess {
+  process = start_command("{arguments} {options}")
+  process.type_bytes(morning)
+  wait(1s)
+  process
+}
+
+pub fn send(process: HostProcess, line: Str) {
+  process.type_text("{line}\n")
+  wait(1s)
+}
+
+// The last verdict on a recipe. An approval is known by its weight of corn.
+pub fn verdict(output: Str, recipe: Str = "grower") -> Text {
+  var latest = "none"
+  for line in output.lines() {
+    match json.try_decode<Verdict>(line) {
+      some(:approved(release)) if release.recipe == recipe =>
+        latest = "approved {release.weights[0].kg}"
+      some(:held(hold)) if hold.recipe == recipe =>
+        latest = "{hold.solver.name}: {hold.reasons.join(" / ")}"
+      else => {}
+    }
+  }
+
+  latest
+}
+
+// Each ticket's batch, and the weight of its feed's first ingredient.
+pub fn tickets(output: Str) -> List<Text> {
+  output.lines().filter_map(line => {
+    some(:mixing(ticket)) = json.try_decode<Reply>(line) else return none
+    some("{ticket.batch} {ticket.feed.weights[0].kg}")
+  })
+}
+
+// The lines that one whole run prints.
+pub fn output_for(lines: [Text]) -> List<Text> {
+  ran = run_command(arguments, input: lines.map(line => "{line}\n").join(""))
+  expect ran.exit_code == 0
+  ran.stdout.lines().map(line => copy line)
+}
+
+test "every approval that an event overturns is withdrawn at once" {
   at_the_mill(() => {
-    Exec.register("solve", answering("oops"))
-    ran = run_command("{arguments} --solvers 1 --retry 1s", input: concat([
-      morning,
-      events.retest("corn", 2, 6),
-    ]))
-    expect ran.exit_code == 0 and verdict(ran.stdout).starts_with("failed") and Exec.calls.size == 2
+    process = start_worker()
+    before = process.stdout()
+    send(process, events.stock("salt", "b", 0.001))
+    expect process.stdout().trim_prefix(before).lines() == [
+      printed.accepted(14),
+      printed.held("minerals", ["the bin salt has no analysis for lot b"]),
+      printed.held("concentrate", ["the mix minerals is held"]),
+      printed.held("grower", ["the mix concentrate is held"]),
+      printed.held("finisher", ["the mix minerals is held"]),
+    ]
   })
 }
 
@@ -552,13 +384,6 @@ test "damaged state is reported, and left as it is" {
     expect ran.exit_code == 1 and ran.stderr.contains("is damaged") and ran.stdout == ""
     expect read_file("state/mill.json") == "["
   })
-}
-
-// The lines that one whole run prints.
-fn output_for(lines: [Text]) -> List<Text> {
-  ran = run_command(arguments, input: lines.map(line => "{line}\n").join(""))
-  expect ran.exit_code == 0
-  ran.stdout.lines().map(line => copy line)
 }
 
 test "one start with the wrong plant doesn't erase a bin, which can be renamed once it's empty" {
