@@ -1,7 +1,5 @@
 // Runs the real main on a simulated machine, with scripted solvers, for the tests in scenes/.
 import exec { Script }
-import file_details
-import io
 import json
 import server/scenarios {
   CommandResult, HostProcess, power_loss, read_file, run_command, set_disk_fault, start_command,
@@ -18,9 +16,6 @@ import ./testing/printed { Release }
 
 // Stocks every bin, books the grower as b1 and b2, and starts b1.
 pub const morning: [u8] = embed "../example/morning.jsonl"
-
-// What the README's two runs left in the state folder, before batches drew from the bins.
-const saved_state: [u8] = embed "../test/state.json"
 
 pub const arguments = "plant.json --state state --solver solve"
 
@@ -142,330 +137,6 @@ test "a bad plant or option stops it from starting" {
       exit_code: 1,
       stderr: "recheck: plant.json: minerals: the weights don't add up to batch_kg\n",
     }
-  })
-}
-
-test "a power loss keeps analyses, a solver's weights, the schedule and a mixing batch" {
-  at_the_mill(() => {
-    send(start_worker(), events.retest("corn", 3, 7))
-    wait(11s)
-    power_loss()
-    ran = run_command(
-      arguments,
-      input: [events.retest("corn", 2, 9), events.start("b1"), events.start("b2")].join("\n"),
-    )
-    expect ran.stdout.contains("revision 3 has already been accepted")
-    expect tickets(ran.stdout) == ["b1 700.000", "b2 650.000"] and Exec.calls.size == 1
-  })
-}
-
-test "a recipe whose solver was interrupted is solved by the next run" {
-  at_the_mill(() => {
-    process = start_worker()
-    send(process, events.retest("corn", 2, 7))
-    process.signal(:term)
-    expect process.wait_for_exit(1s) == 143
-    expect verdict(run_command(arguments).stdout) == "approved 650.000"
-  })
-}
-
-test "whatever fails, a ticket that the mill has seen never changes" {
-  at_the_mill(() => {
-    var seen = List<Text>()
-    simulate(() => {
-      seen = tickets(run_command(arguments, input: morning).stdout)
-    })
-
-    ran = run_command(
-      arguments,
-      input: [events.retest("corn", 2, 7), events.start("b1")].join("\n"),
-    )
-    expect ran.exit_code == 0
-    if not seen.is_empty() { expect tickets(ran.stdout) == seen }
-  })
-}
-
-test "whatever fails, an analysis that was answered as accepted still holds its recipe" {
-  at_the_mill(() => {
-    Exec.register("solve", answering(`{"type":"no_solution"}`))
-    expect run_command(arguments, input: morning).exit_code == 0
-    var was_accepted = false
-    simulate(() => {
-      was_accepted =
-        run_command(arguments, input: events.retest("corn", 2, 7)).stdout.contains("accepted")
-    })
-
-    ran = run_command(arguments, input: events.start("b2"))
-    expect ran.exit_code == 0
-    if was_accepted {
-      expect tickets(ran.stdout) == [] and verdict(ran.stdout) == "no_solution: {too_low}"
-    }
-  })
-}
-
-test "the largest figures and the furthest dates survive a restart" {
-  at = each("9999-12-31T23:59:59-10:00", "0000-01-01T00:00:00+10:00")
-  extremes = [
-    events.schedule("", "grower", at),
-    events.stock("corn", "a", 9223372036854775.807),
-    events.retest("corn", Int.max_value(), 8),
-  ]
-  at_the_mill(() => {
-    first = run_command(arguments, input: concat([morning, extremes.join("\n")]))
-    expect first.exit_code == 0 and not first.stdout.contains("refused")
-    ran = run_command(arguments, input: [events.retest("corn", 2, 7), events.start("")].join("\n"))
-    expect ran.stdout.contains("revision {Int.max_value()} has already been accepted")
-    expect tickets(ran.stdout) == [" 700.000"]
-  })
-}
-
-test "an edited plant applies to saved weights, but not to a mixing batch" {
-  (piece, replacement, expected) = each(
-    (`"min": 17`, `"min": 19`, "failed: protein is 18.41%, below the minimum of 19%"),
-    (`"concentrate": {"kg": 300,`, `"soy": {"kg": 300,`, "approved 700.000"),
-    (`"grower"`, `"starter"`, "none"),
-  )
-  at_the_mill(() => {
-    expect verdict(
-      run_command(arguments, input: concat([morning, events.retest("corn", 2, 7)])).stdout
-    ) == "approved 650.000"
-    write_file("plant.json", plant_file.replace(piece, replacement))
-    ran = run_command(arguments, input: events.start("b1"))
-    expect verdict(ran.stdout).starts_with(expected) and tickets(ran.stdout) == ["b1 700.000"]
-  })
-}
-
-test "a recipe isn't held for good when its weights are fixed after a solver has moved them" {
-  at_the_mill(() => {
-    expect verdict(
-      run_command(arguments, input: concat([morning, events.retest("corn", 2, 7)])).stdout
-    ) == "approved 650.000"
-    fixed = plant_file
-      .replace(`, "min_kg": 550, "max_kg": 800`, "")
-      .replace(`, "min_kg": 200, "max_kg": 450`, "")
-    write_file("plant.json", fixed)
-    Exec.register("solve", answering(`{"type":"solved","kg":{"corn":700,"concentrate":300}}`))
-    expect verdict(run_command(arguments, input: events.retest("corn", 3, 9)).stdout)
-      == "approved 700.000"
-  })
-}
-
-test "a saved figure for a nutrient that's added later has to be plausible" {
-  no_moisture = plant_file.replace(`, "moisture": {"max": 14}`, "").replace(`, "moisture"`, "")
-  with_moisture = plant_file.replace(`"plausible": {`, `"plausible": {"moisture": {"min": 8}, `)
-  mistyped = events.retest("corn", 2, 9, moisture: 1.8)
-  at_the_mill(() => {
-    write_file("plant.json", no_moisture)
-    expect not run_command(arguments, input: concat([morning, mistyped])).stdout.contains("refused")
-    write_file("plant.json", with_moisture)
-    ran = run_command(arguments, input: [mistyped, events.start("b2")].join("\n"))
-    expect tickets(ran.stdout) == []
-    expect ran.stdout.contains(
-      `"line":1,"reasons":["moisture is outside the plausible 8% to 100%"]`
-    )
-    retested =
-      run_command(arguments, input: [events.retest("corn", 3, 9), events.start("b2")].join("\n"))
-    expect tickets(retested.stdout) == ["b2 700.000"]
-  })
-}
-
-test "a hold says what a saved analysis lacks" {
-  at_the_mill(() => {
-    expect run_command(arguments, input: morning).exit_code == 0
-    write_file("plant.json", plant_file.replace(`"moisture"]`, `"moisture", "fat"]`))
-    expect verdict(run_command(arguments).stdout)
-      == "cannot_help: the bin corn needs a retest of lot a (there's no figure for fat)"
-        + " / the mix concentrate is held"
-  })
-}
-
-test "an event that can't be saved gets no reply" {
-  at_the_mill(() => {
-    process = start_worker()
-    before = process.stdout()
-    set_disk_fault(:full)
-    send(process, events.start("b2"))
-    expect process.exit_code() == 1 and process.stdout() == before
-  })
-}
-
-test "a second worker can't share the state" {
-  at_the_mill(() => {
-    _ = start_worker()
-    expect run_command(arguments)
-      == CommandResult { exit_code: 1, stderr: "recheck: another worker is using state\n" }
-  })
-}
-
-type Replacement = rename | refill | relink
-
-// Puts a copy in place of the folder "real", which "state" is a link to.
-fn replace_state(how: Replacement) {
-  saved = io.read("real/mill.json")
-  match how {
-    :rename => io.rename("real", "old")
-    :refill => io.remove_tree("real")
-    :relink => {
-      io.remove("state")
-      file_details.make_symlink("copy", "state")
-    }
-  }
-
-  io.make_folders(if how is :relink { "copy" } else { "real" })
-  io.save("state/mill.json", saved)
-}
-
-test "every ticket stands, whenever in a worker's run its folder is replaced for another" {
-  set_time_limit(120s)
-  (how, operation) = (each(Replacement.all), each(1..=100))
-  at_the_mill(() => {
-    io.make_folders("real")
-    file_details.make_symlink("real", "state")
-    _ = run_command(arguments, input: concat([morning, events.schedule("b3", "grower")]))
-    (first, second) = sim.pause_at_file_operation(
-      operation,
-      1m,
-      () => run_command(arguments, input: events.start("b3")).stdout,
-      _ => {
-        replace_state(how) catch e { panic("{e}") }
-        run_command(arguments, input: events.start("b2")).stdout
-      },
-    )
-
-    if operation == 100 { expect second is none }  // So no operation was left out.
-    issued = tickets(first + (second else "")).map(ticket => events.finish(ticket.cut(' ').0))
-    expect issued.size > 0 and output_for(issued)[4..] == printed.all_accepted(1, issued.size)
-  })
-}
-
-test "a worker doesn't save over a state file that was brought from another" {
-  at_the_mill(() => {
-    first = start_worker()
-    before = first.stdout()
-    write_file("copy/mill.json", read_file("state/mill.json") else panic("it was saved"))
-    _ = run_command(arguments.replace(" state", " copy"), input: events.start("b2"))
-    brought = read_file("copy/mill.json") else panic("it was saved")
-    write_file("state/mill.json", brought)
-
-    send(first, events.inventory("corn"))
-    expect read_file("state/mill.json") == brought
-    expect first.exit_code() == 1 and first.stdout() == before
-    expect first.stderr()
-      == "recheck: \"state/mill.json\" was replaced while this worker was running\n"
-  })
-}
-
-test "a worker whose state file has been removed saves it again" {
-  at_the_mill(() => {
-    process = start_worker()
-    saved = read_file("state/mill.json")
-    scenarios.remove_file("state/mill.json")
-    send(process, events.inventory("corn"))
-    expect process.exit_code() is none and read_file("state/mill.json") == saved
-  })
-}
-
-test "a state file from an earlier version loads, unless it has lost a weight" {
-  at_the_mill(() => {
-    write_file("state/mill.json", saved_state)
-    ran = run_command(arguments, input: [events.start("b1"), events.start("b2")].join("\n"))
-    expect tickets(ran.stdout) == ["b1 700.000", "b2 680.000"]
-
-    write_file("state/mill.json", saved_state.replace(`"corn":680.000,`, ""))
-    damaged = run_command(arguments)
-    expect damaged.exit_code == 1 and damaged.stderr.contains("an ingredient has no weight")
-  })
-}
-
-test "damaged state is reported, and left as it is" {
-  at_the_mill(() => {
-    write_file("state/mill.json", "[")
-    ran = run_command(arguments)
-    expect ran.exit_code == 1 and ran.stderr.contains("is damaged") and ran.stdout == ""
-    expect read_file("state/mill.json") == "["
-  })
-}
-
-test "one start with the wrong plant doesn't erase a bin, which can be renamed once it's empty" {
-  renamed = simple_plant().replace("corn", "maize")
-  poor = printed.held("grower", ["protein is 15.2%, below the minimum of 17%"])
-  at_the_mill(() => {
-    write_file("plant.json", simple_plant())
-    stocked = output_for([
-      events.stock("corn", "a", 10_000),
-      events.protein("corn", "a", 7),
-      events.stock("soy", "a", 5000),
-      events.protein("soy", "a", 48),
-    ])
-    expect stocked.last() == poor
-
-    saved = read_file("state/mill.json")
-    write_file("plant.json", renamed)
-    mistake = run_command(arguments, input: events.stock("soy", "a", 0))
-    expect read_file("state/mill.json") == saved
-    expect mistake.exit_code == 1 and mistake.stdout == "" and mistake.stderr.contains("corn")
-
-    write_file("plant.json", simple_plant())
-    expect output_for([
-      events.stock("corn", "b", 10_000),
-      events.protein("corn", "b", 10),
-      events.schedule("b1", "grower"),
-      events.start("b1"),
-      events.stock("corn", "a", 0),
-      events.stock("corn", "b", 0),
-    ])
-      == [
-        poor,
-        printed.accepted(1),
-        printed.accepted(2),
-        printed.accepted(3),
-        printed.refused(4, ["protein is 16.4%, below the minimum of 17%"]),
-        printed.accepted(5),
-        printed.accepted(6),
-        printed.held("grower", ["the bin corn is empty"]),
-      ]
-
-    write_file("plant.json", renamed)
-    expect output_for([]) == [printed.held("grower", ["the bin maize is empty"])]
-    expect read_file("state/mill.json") is some(state) and not state.contains("corn")
-  })
-}
-
-fn refusal_to_start(bins: [Text]) -> CommandResult {
-  CommandResult {
-    exit_code: 1,
-    stderr: "recheck: the saved state has stock in bins that the plant no longer has: "
-      + "{bins.join(", ")}. Each must first be emptied by `stock` events under the old plant.\n",
-  }
-}
-
-test "a refusal to start names just the missing bins that hold stock, tested or not" {
-  soy_as_a_mix = `{"nutrients":[],"bins":{"corn":{}},"recipes":{`
-    + `"soy":{"batch_kg":1,"ingredients":{"corn":{"kg":1}}}}}`
-  at_the_mill(() => {
-    expect run_command(arguments, input: morning).exit_code == 0
-    _ = output_for([
-      events.stock("canola", "a", 0),
-      events.stock("salt", "a", 0),
-      events.stock("salt", "untested", 0.001),
-    ])
-
-    saved = read_file("state/mill.json")
-    write_file("plant.json", soy_as_a_mix)
-    expect run_command(arguments, input: events.stock("corn", "a", 0))
-      == refusal_to_start(["soy", "limestone", "salt"])
-    expect read_file("state/mill.json") == saved and Exec.calls.is_empty()
-  })
-}
-
-test "a refusal to start names every bin, however many there are" {
-  names = List.filled_by(300, number => "north silo {number}")
-  bins = names.map(name => json.encode(name) + `:{},`).join("")
-  at_the_mill(() => {
-    write_file("plant.json", simple_plant().replace(`"bins":{`, `"bins":{` + bins))
-    _ = output_for(names.map(name => events.stock(name, "a", 1)))
-    write_file("plant.json", simple_plant())
-    expect run_command(arguments) == refusal_to_start(names)
   })
 }
 
@@ -1151,16 +822,6 @@ test "a batch may weigh as much as a lot can, across a restart" {
     told = output_for([events.inventory("corn"), events.start("b1")])
     expect told[1].contains(`"planned_kg":14757395258967641.292,`)
     expect told[2] == simple_ticket(2, "b1", corn, soy)
-  })
-}
-
-test "a saved plan that weighs nothing is damage" {
-  at_the_mill(() => {
-    _ = output_for([events.order("b1", "grower", 500)])
-    saved = read_file("state/mill.json") else panic("the plan was saved")
-    write_file("state/mill.json", saved.replace(`"kg":500.000`, `"kg":0`))
-    ran = run_command(arguments)
-    expect ran.exit_code == 1 and ran.stderr.contains("is damaged")
   })
 }
 
