@@ -21,7 +21,7 @@ test "a batch whose weight rounds its feed outside a limit takes nothing, and st
   at_the_mill(() => {
     write_file("plant.json", simple_plant(protein: `{"min":17,"max":17}`))
 
-    // Just 17%.
+    // With these figures, the grower has exactly 17% protein.
     _ = output_for(events.delivery("corn", "a", 1000, 9) + events.delivery("soy", "a", 1000, 49))
     expect output_for([
       events.order("b1", "grower", 400.001),
@@ -73,6 +73,41 @@ test "an order that rounds to just outside a limit starts, with one gram moved" 
         printed.accepted(5),
         simple_ticket(6, "b2", 194.313, 55.687),
         printed.inventory(7, "soy", 4832.939, planned: 0, lots: [("a", 4832.939)]),
+      ]
+  })
+}
+
+test "a gram that moves to a mix is in its `make`, its draws and what's planned" {
+  plant_text = [
+    `{"nutrients":["protein"],"bins":{"corn":{},"soy":{},"peas":{}},"recipes":{`,
+    `"premix":{"batch_kg":100,"ingredients":{"soy":{"kg":50},"peas":{"kg":50}}},`,
+    `"grower":{"batch_kg":1000,"limits":{"protein":{"min":17}},`,
+    `  "ingredients":{"corn":{"kg":777.253},"premix":{"kg":222.747}}}}}`,
+  ].join("\n")
+  state = state_with([
+    ("corn", 10_000, `{"protein":8.97}`),
+    ("soy", 5000, `{"protein":48}`),
+    ("peas", 5000, `{"protein":42.04}`),
+  ])
+  premix = printed.release("premix", [("soy", 50), ("peas", 50)])
+  feed = printed.release("grower", [("corn", 388.626), ("premix", 111.374)])
+  draws = [printed.draw("corn", 388.626), printed.draw("peas", 55.687), printed.draw("soy", 55.687)]
+  at_the_mill(() => {
+    write_file("plant.json", plant_text)
+    write_file("state/mill.json", state)
+    expect output_for([
+      events.order("b1", "grower", 500),
+      events.inventory("soy"),
+      events.start("b1"),
+      events.inventory("soy"),
+    ])
+      == [
+        printed.approved(premix),
+        printed.approved(printed.release("grower", [("corn", 777.253), ("premix", 222.747)])),
+        printed.accepted(1),
+        printed.inventory(2, "soy", 5000, planned: 55.687, lots: [("a", 5000)]),
+        printed.ticket(3, "b1", feed, [(premix, 111.374)], draws),
+        printed.inventory(4, "soy", 4944.313, planned: 0, lots: [("a", 4944.313)]),
       ]
   })
 }
@@ -229,6 +264,43 @@ test "draws may miss a limit by a hundredth of it and no more, and are judged be
         rounding_refusal(4, "protein is 19.782608%, below the minimum of 20%"),
         printed.accepted(5),
         printed.refused(6, ["the bin bran has 0.007 kg, and the batch needs 0.014 kg"]),
+      ]
+  })
+}
+
+test "draws that miss two limits get a reason for each, in the plant's order of nutrients" {
+  plant_text = [
+    `{"nutrients":["protein","fiber"],"bins":{"bran":{},"peas":{}},"recipes":{`,
+    `"base":{"batch_kg":100,"ingredients":{"peas":{"kg":50},"bran":{"kg":50}}},`,
+    `"feed":{"batch_kg":100,"limits":{"fiber":{"max":10},"protein":{"min":20}},`,
+    `  "ingredients":{"base":{"kg":100}}}}}`,
+  ].join("\n")
+  state = state_with([
+    ("bran", 10, `{"protein":15,"fiber":12.5}`),
+    ("peas", 10, `{"protein":25,"fiber":7.5}`),
+  ])
+  base = printed.release("base", [("peas", 50), ("bran", 50)])
+  draws = [printed.draw("bran", 0.013), printed.draw("peas", 0.012)]
+  at_the_mill(() => {
+    write_file("plant.json", plant_text)
+    write_file("state/mill.json", state)
+    expect output_for([
+      events.order("b1", "feed", 0.023),
+      events.start("b1"),
+      events.order("b1", "feed", 0.025),
+      events.start("b1"),
+    ])
+      == [
+        printed.approved(base),
+        printed.approved(printed.release("feed", [("base", 100)])),
+        printed.accepted(1),
+        printed.refused(2, [
+          "protein is 19.782608%, below the minimum of 20%",
+          "fiber is 10.108696%, above the maximum of 10%",
+          "this comes from rounding to the gram",
+        ]),
+        printed.accepted(3),
+        printed.ticket(4, "b1", printed.release("feed", [("base", 0.025)]), [(base, 0.025)], draws),
       ]
   })
 }

@@ -7,6 +7,8 @@ import ../main {
   tickets, too_low, verdict,
 }
 import ../testing/events
+import ../testing/plants { state_with }
+import ../testing/printed
 
 with scenarios
 
@@ -78,6 +80,37 @@ test "a lone solver takes the soonest production first, and the queue is finishe
     expect process.wait_for_exit(1m) == 0
     expect verdict(process.stdout(), "finisher") == "approved 1500.000"
     expect verdict(process.stdout()) == "approved 650.000"
+  })
+}
+
+test "saved plans set the order of the queue, and a recipe with no batch comes last" {
+  recipe = `{"batch_kg":1000,"limits":{"protein":{"min":17}},`
+    + `"ingredients":{"corn":{"kg":800,"min_kg":600},"soy":{"kg":200,"max_kg":400}}}`
+  recipes = ["grower", "layer", "starter"].map(name => "\"{name}\":{recipe}").join(",")
+  plant_text = `{"nutrients":["protein"],"bins":{"corn":{},"soy":{}},"recipes":{` + recipes + "}}"
+  state = state_with(
+    [("corn", 10_000, `{"protein":7}`), ("soy", 5000, `{"protein":48}`)],
+    planned: `{"b1":{"recipe":"layer","at":"2027-01-08T10:00:00Z"},`
+      + `"b2":{"recipe":"starter","at":"2027-01-08T11:00:00+02:00"}}`,
+  )
+  poor: List<Text> = ["protein is 15.2%, below the minimum of 17%"]
+  failed = poor + ["the solver failed: it exited with code 1"]
+  at_the_mill(() => {
+    write_file("plant.json", plant_text)
+    write_file("state/mill.json", state)
+    Exec.register("solve", Script { code: 1, steps: [:read_to_end] })
+    ran = run_command("{arguments} --solvers 1")
+    expect ran.exit_code == 0 and ran.stderr.contains("starter")
+    expect ran.stdout.lines() == [
+      printed.held("grower", poor, "queued"),
+      printed.held("layer", poor, "queued"),
+      printed.held("starter", poor, "solving"),
+      printed.held("layer", poor, "solving"),
+      printed.held("starter", failed, "failed"),
+      printed.held("grower", poor, "solving"),
+      printed.held("layer", failed, "failed"),
+      printed.held("grower", failed, "failed"),
+    ]
   })
 }
 
