@@ -5,7 +5,7 @@ import random { Rng }
 import system { FakeDisk }
 import ./bin { Draw, LotWeight }
 import ./blend { Kg, Percent }
-import ./fixtures { as_sent }
+import ./testing/fixtures { as_sent }
 import ./formula { Release }
 import ./messages {
   BatchName, BinName, Booking, Event, Hold, Inventory, LabResult, Mixing, RecipeName, Stock,

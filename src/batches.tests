@@ -1,7 +1,6 @@
-import ./fixtures { analysis, concentrate, finisher, grower, plant_file, stocked_book }
-import ./plant
-
-const corn = 0
+import ./testing/fixtures {
+  analysis, concentrate, corn, finisher, grower, plant_file, stocked_book,
+}
 
 fn hour(count: Int) -> Moment { Moment.epoch() + 1h * count }
 
@@ -24,8 +23,7 @@ test "a ticket has a shared mix once, and leaves out one that weighs nothing" {
     `"canola": {"kg": 0, "max_kg": 550}`,
     `"concentrate": {"kg": 0, "max_kg": 550}`,
   )
-  lots = Map.of(stocked_book().bins, bin => (bin.setup.name, bin.lots))
-  var book = Book(plant.parse(edited), lots), batches = Batches()
+  var book = stocked_book(edited), batches = Batches()
   for batch in ["b1", "b2"] { batches.schedule(book, batch, "finisher", hour(8)) }
 
   expect batches.start(edit book, "b1").mixes.map(mix => mix.recipe) == ["minerals"]
@@ -46,8 +44,7 @@ test "a mix whose share rounds down to nothing stays on the ticket, and draws no
     .replace(`"kg": 700, "min_kg": 550, "max_kg": 800`, `"kg": 999.999`)
     .replace(`"kg": 300, "min_kg": 200, "max_kg": 450`, `"kg": 0.001`)
     .replace(`"min": 17, `, "")
-  lots = Map.of(stocked_book().bins, bin => (bin.setup.name, bin.lots))
-  var book = Book(plant.parse(edited), lots), batches = one_batch(book)
+  var book = stocked_book(edited), batches = one_batch(book)
   ticket = batches.start(edit book, "b1")
   expect ticket.make
     == [MixWeight { recipe: "minerals", kg: 0 }, MixWeight { recipe: "concentrate", kg: 0.001 }]
@@ -119,8 +116,7 @@ test "a mix that weighs nothing is only due with a held feed that may use it" {
     `"canola": {"kg": 0, "max_kg": 550`,
     `"concentrate": {"kg": 0, "max_kg": ` + "{max_kg}",
   )
-  lots = Map.of(stocked_book().bins, bin => (bin.setup.name, bin.lots))
-  var book = Book(plant.parse(edited), lots), batches = Batches()
+  var book = stocked_book(edited), batches = Batches()
   batches.schedule(book, "b1", "finisher", hour(8))
   if is_held { book.accept(corn, "a", analysis(2, 6, 13)) }
   expect (batches.due_times(book)[concentrate] == hour(8)) == (is_held and max_kg > 0)

@@ -1,10 +1,10 @@
+import ./testing/fixtures { exactly }
+
 const plausible = Limit { nutrient: "protein", min: 4, max: 16 }
 
 fn protein(percent: Percent, revision: Int = 1) -> Analysis {
   Analysis { revision, percent: Map.of_pairs([("protein", percent)]) }
 }
-
-fn exactly(percent: Percent) -> Profile { [Level { low: percent, high: percent }] }
 
 // Three tonnes at 8% and one at 12%.
 fn corn() -> Bin {

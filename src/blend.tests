@@ -1,5 +1,4 @@
-fn exactly(percent: Percent) -> Profile { [Level { low: percent, high: percent }] }
-fn portion(kg: Kg, percent: Percent) -> Portion { Portion { kg, profile: exactly(percent) } }
+import ./testing/fixtures { exactly, portion }
 
 test "a heavier portion counts for more" {
   expect blend([portion(3000, 8), portion(1000, 12)], 1) == exactly(9)

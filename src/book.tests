@@ -1,9 +1,8 @@
 import ./blend { Level }
-import ./fixtures { analysis, concentrate, example_plant, finisher, grower, minerals, stocked_book }
-
-const corn = 0
-const soy = 1
-const limestone = 3
+import ./testing/fixtures {
+  analysis, concentrate, corn, example_plant, finisher, grower, limestone, minerals, soy,
+  stocked_book,
+}
 
 fn Book.held(self) -> List<Text> {
   @formulas.filter(formula => not formula.is_approved()).map(formula => formula.recipe.name)

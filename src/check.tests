@@ -1,5 +1,5 @@
-import ./blend { Level }
 import ./recipe { Ingredient }
+import ./testing/fixtures { portion }
 
 const grower = Recipe {
   name: "grower",
@@ -9,10 +9,6 @@ const grower = Recipe {
     Ingredient { name: "soy", source: :bin(1), kg: 250, min_kg: 0, max_kg: 350 },
   ],
   limits: [recipe.Limit { nutrient: "protein", min: 18, max: 20 }],
-}
-
-fn portion(kg: Kg, protein: Percent) -> Portion {
-  Portion { kg, profile: [Level { low: protein, high: protein }] }
 }
 
 fn faults_of(corn: Kg, soy: Kg) -> List<Fault> {

@@ -1,6 +1,4 @@
-import ./fixtures { analysis, finisher, grower, stocked_book }
-
-const corn = 0
+import ./testing/fixtures { analysis, corn, finisher, grower, stocked_book }
 
 fn weights(formula: Formula) -> List<Kg> { formula.portions.map(portion => portion.kg) }
 

@@ -3,7 +3,7 @@ import exec { Script }
 import json
 import tasks
 import server/scenarios { HostProcess, run_command, start_command, wait }
-import ./fixtures { plant_file }
+import ./testing/fixtures { plant_file }
 import ./messages { Reply, Verdict }
 
 // Stocks every bin, books the grower as b1 and b2, and starts b1.
@@ -12,7 +12,6 @@ pub const morning: [u8] = embed "../example/morning.jsonl"
 pub const arguments = "plant.json --state state --solver solve"
 
 pub const more_concentrate = `{"type":"solved","kg":{"corn":650,"concentrate":350}}`
-pub const too_low = "protein is 16.78%, below the minimum of 17%"
 
 with scenarios
 

@@ -1,7 +1,7 @@
 import random { Rng }
 import ./bin { Analysis }
 import ./blend { Percent }
-import ./fixtures { concentrate, grower, stocked_book }
+import ./testing/fixtures { concentrate, grower, stocked_mill }
 import ./plant_sheet { pick }
 
 const booking = `{"type":"schedule","batch":"b1","recipe":"grower","at":"2027-01-08T09:00:00Z"}`
@@ -10,7 +10,7 @@ const reset = `{"type":"reset","recipe":"grower"}`
 
 // The reasons for which any of these lines is refused, once b1 has been booked.
 fn refusals(lines: [Str]) -> List<Text> {
-  var mill = Mill { book: stocked_book(), batches: Batches() }, found = List<Text>()
+  var mill = stocked_mill(), found = List<Text>()
   expect mill.handle_line(1, booking) == :accepted(Accepted { line: 1 })
   for line in lines {
     if mill.handle_line(2, line) is :refused(refused) { found.extend(refused.reasons) }
@@ -103,7 +103,7 @@ fn draw_figure(edit rng: Rng) -> (Text, Percent?) {
 }
 
 test "an analysis needs just the plant's nutrients, and keeps just its valid figures" (seed: u64) {
-  var rng = random.new(seed), mill = Mill { book: stocked_book(), batches: Batches() }
+  var rng = random.new(seed), mill = stocked_mill()
   needed: List<Text> = ["protein", "moisture"]
   var nutrients = needed + List.filled_by(rng.below(5), at => "extra{at}")
   rng.shuffle(edit nutrients)
@@ -133,7 +133,7 @@ test "a batch's steps have to come in order" {
 }
 
 test "a reset is refused with every reason for which the written weights would be held" {
-  var mill = Mill { book: stocked_book(), batches: Batches() }
+  var mill = stocked_mill()
   _ = mill.handle_line(1, corn(2, `{"protein":7,"moisture":16}`))
   expect mill.book.offer(grower, [650, 350]) == []
   expect mill.handle_line(2, reset) is :refused(refused)
@@ -150,7 +150,7 @@ test "a reset is refused with every reason for which the written weights would b
 }
 
 test "a reset takes a recipe's mixes as they are, and a mix's reset can hold a feed" {
-  var mill = Mill { book: stocked_book(), batches: Batches() }
+  var mill = stocked_mill()
   _ = mill.handle_line(1, corn(2, `{"protein":7,"moisture":13}`))
   expect mill.book.offer(concentrate, [450, 0, 50]) == []
   expect mill.handle_line(2, reset) is :accepted(_) and mill.book.formulas[grower].is_approved()
@@ -168,7 +168,7 @@ test "unknown names are refused" {
 
 // The inventory of corn, once all of these lines have been accepted.
 fn corn_after(lines: [Text]) -> Text {
-  var mill = Mill { book: stocked_book(), batches: Batches() }
+  var mill = stocked_mill()
   for line in lines { expect mill.handle_line(1, line) is :accepted(_) }
   json.encode(mill.handle_line(7, `{"type":"inventory","bin":"corn"}`))
 }
@@ -216,7 +216,7 @@ test "a line that can't be read is refused" {
 }
 
 test "a damaged line gets a reply" (position: u8, byte: u8) {
-  var mill = Mill { book: stocked_book(), batches: Batches() }
+  var mill = stocked_mill()
   var line = corn(2, `{"protein":7,"moisture":13}`).into_bytes()
   line[Int(position) % line.size] = byte
   expect mill.handle_line(7, line) is :accepted(Accepted { line: 7 })

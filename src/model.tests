@@ -1,12 +1,10 @@
 // Compares the worker with a plain model of the example plant, which works everything out from the
 // lots each time. The steps only use figures whose averages are whole millionths of a percent.
 import json
-import ./batches { Batches }
 import ./blend { Kg, Percent }
-import ./fixtures { analysis, as_sent, stocked_book }
+import ./testing/fixtures { analysis, as_sent, stocked_mill }
 import ./formula { Release }
 import ./messages { BatchName, Booking, Event, LabResult, Reply, Stock }
-import ./mill { Mill }
 import ./worker { Worker }
 
 type Choice = Int where 0 <= it <= 2
@@ -181,7 +179,7 @@ fn take_step(edit worker: Worker, edit model: Model, edit solving: List<Size>, s
 test "the mill is told what the model says, however answers and events interleave" (
   steps: List<Step>,
 ) {
-  var worker = Worker(Mill { book: stocked_book(), batches: Batches() }, 2)
+  var worker = Worker(stocked_mill(), 2)
   var model = Model {
     bins: [(9, 13), (48, 11), (36, 10)].map(((protein, moisture)) => {
       copy [ModelLot { tonnes: 10, revision: 1, protein, moisture }, ModelLot {}][..]

@@ -1,4 +1,4 @@
-import ./fixtures { concentrate, grower, stocked_book }
+import ./testing/fixtures { concentrate, grower, stocked_book }
 import ./plant
 
 // What two grams of "feed" need of the bins a, b and c, in a plant with these recipes.

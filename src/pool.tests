@@ -1,7 +1,8 @@
 import ./book { Book }
-import ./fixtures { analysis, concentrate, finisher, grower, minerals, stocked_book }
+import ./testing/fixtures {
+  analysis, concentrate, corn, finisher, grower, minerals, soy, stocked_book,
+}
 
-const corn = 0
 const unplanned: List<Moment?> = [none, none, none, none]
 
 // The grower and the finisher are both short of protein.
@@ -59,7 +60,7 @@ test "a failure is retried when its time comes" {
 
 test "no solver is asked to do without an ingredient that a recipe must have" {
   var book = stocked_book()
-  book.set_stock(1, "a", 0)  // That's the soy, which only the finisher may leave out.
+  book.set_stock(soy, "a", 0)  // Only the finisher may leave it out.
   pool = Pool(1, 4)
   expect [minerals, concentrate, grower, finisher].map(at => pool.progress(at, book.formulas[at]))
     == [:not_needed, :cannot_help, :cannot_help, :queued]

@@ -1,4 +1,4 @@
-import ./fixtures { analysis, example_plant, finisher, grower, stocked_book }
+import ./testing/fixtures { analysis, corn, example_plant, finisher, grower, soy, stocked_book }
 
 fn answer(output: Str) -> Answer { read_answer(example_plant().recipes[grower], output) }
 
@@ -19,8 +19,8 @@ test "a request has the limits, and the figures that the check will use" {
 
 test "a request has an average that needs rounding both ways" {
   var book = stocked_book()
-  book.set_stock(0, "b", 20_000)
-  book.accept(0, "b", analysis(1, 8, 13))
+  book.set_stock(corn, "b", 20_000)
+  book.accept(corn, "b", analysis(1, 8, 13))
   expect request(book.formulas[grower]).contains(`"protein":{"low":8.333333,"high":8.333334}`)
 }
 
@@ -33,7 +33,7 @@ test "a request has the current weights, and not the written ones" {
 
 test "an empty bin isn't offered" {
   var book = stocked_book()
-  book.set_stock(1, "a", 0)
+  book.set_stock(soy, "a", 0)
   asked = json.decode<Request>(request(book.formulas[finisher]))
   expect asked.ingredients.map(choice => choice.name) == ["corn", "canola", "minerals"]
 }

@@ -1,11 +1,8 @@
-import ./batches { Batches }
 import ./blend { Percent }
-import ./fixtures { analysis, grower, stocked_book }
-
-const too_low = "protein is 16.78%, below the minimum of 17%"
+import ./testing/fixtures { analysis, corn, grower, stocked_mill, too_low }
 
 fn Worker.retest_corn(edit self, revision: Int, protein: Percent) {
-  @mill.book.accept(0, "a", analysis(revision, protein, 13))
+  @mill.book.accept(corn, "a", analysis(revision, protein, 13))
 }
 
 fn Worker.answer(edit self, answer: Answer) { _ = @take_answer(grower, answer, Clock.monotonic()) }
@@ -26,7 +23,7 @@ fn Worker.news(edit self) -> List<Text> {
 
 // A solver is working on the grower, for corn with 7% protein.
 fn solving_grower(solver_count: PoolSize = 1) -> Worker {
-  var worker = Worker(Mill { book: stocked_book(), batches: Batches() }, solver_count)
+  var worker = Worker(stocked_mill(), solver_count)
   expect worker.news() == ["approved with 700.000"] and worker.assign_solvers() == []
   worker.retest_corn(2, 7)
   expect worker.assign_solvers() == [grower] and worker.news() == ["solving: {too_low}"]

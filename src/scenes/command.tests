@@ -1,6 +1,6 @@
 // Starting the worker, reading its input, and what it prints in reply.
 import server/scenarios { CommandResult, run_command, wait, write_file }
-import ../fixtures { plant_file }
+import ../testing/fixtures { plant_file }
 import ../main { arguments, at_the_mill, send, start_worker, output_for }
 import ../testing/events
 import ../testing/plants { simple_grower, simple_plant, simple_ticket, state_with }

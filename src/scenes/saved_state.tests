@@ -7,10 +7,10 @@ import server/scenarios {
   CommandResult, power_loss, read_file, run_command, set_disk_fault, wait, write_file,
 }
 import ../main {
-  answering, arguments, at_the_mill, morning, output_for, send, start_worker, tickets, too_low,
-  verdict,
+  answering, arguments, at_the_mill, morning, output_for, send, start_worker, tickets, verdict,
 }
 import ../testing/events
+import ../testing/fixtures { too_low }
 import ../testing/printed
 
 with scenarios
