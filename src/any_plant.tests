@@ -5,7 +5,6 @@ import random { Rng }
 import system { FakeDisk }
 import ./bin { Draw, LotWeight }
 import ./blend { Kg, Percent }
-import ./testing/fixtures { as_sent }
 import ./formula { Release }
 import ./messages {
   BatchName, BinName, Booking, Event, Hold, Inventory, LabResult, Mixing, RecipeName, Stock,
@@ -19,6 +18,7 @@ import ./plant_sheet {
 import ./pool { PoolSize }
 import ./solver
 import ./store { Store, StrandedStock }
+import ./testing/fixtures { as_sent }
 import ./tickets { MixWeight }
 import ./worker { Worker }
 

@@ -3,8 +3,8 @@ import exec { Script }
 import json
 import tasks
 import server/scenarios { HostProcess, run_command, start_command, wait }
-import ./testing/fixtures { plant_file }
 import ./messages { Reply, Verdict }
+import ./testing/fixtures { plant_file }
 
 // Stocks every bin, books the grower as b1 and b2, and starts b1.
 pub const morning: [u8] = embed "../example/morning.jsonl"

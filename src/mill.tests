@@ -1,12 +1,13 @@
 import random { Rng }
 import ./bin { Analysis }
 import ./blend { Percent }
-import ./testing/fixtures { concentrate, grower, stocked_mill }
 import ./plant_sheet { pick }
+import ./testing/events
+import ./testing/fixtures { concentrate, corn, grower, stocked_mill }
 
-const booking = `{"type":"schedule","batch":"b1","recipe":"grower","at":"2027-01-08T09:00:00Z"}`
-const start = `{"type":"start","batch":"b1"}`
-const reset = `{"type":"reset","recipe":"grower"}`
+const booking = events.schedule("b1", "grower")
+const start = events.start("b1")
+const reset = events.reset("grower")
 
 // The reasons for which any of these lines is refused, once b1 has been booked.
 fn refusals(lines: [Str]) -> List<Text> {
@@ -19,48 +20,35 @@ fn refusals(lines: [Str]) -> List<Text> {
   found
 }
 
-fn corn(revision: Int, percent: Str) -> Text {
-  `{"type":"analysis","bin":"corn","lot":"a","revision":`
-    + "{revision}"
-    + `,"percent":`
-    + percent
-    + "}"
-}
-
-fn booking_of(kg: Str) -> Text { booking.replace("}", `,"kg":` + kg + "}") }
-
 test "a batch's weight is read like a lot's" {
   kg: Text = each("500", "5e2", `"500"`, "0.001", "-1", "1.0001", "1e30", "null", "true", `""`)
-  expect refusals([booking_of(kg)]) == refusals([corn_stock("a", kg)])
+  expect refusals([events.raw_order("b1", "grower", kg)])
+    == refusals([events.raw_stock("corn", "a", kg)])
 }
 
 test "a schedule is only refused for weighing nothing if it's otherwise valid" {
-  empty = booking_of("0")
-  expect refusals([empty, empty.replace("grower", "layer"), start, empty])
+  empty = events.order("b1", "grower", 0)
+  expect refusals([empty, events.order("b1", "layer", 0), start, empty])
     == ["a batch can't weigh 0 kg", "no recipe is named layer", "the batch is already mixing"]
 }
 
 test "a start is refused with every reason for the hold" {
   expect refusals([start]) == []
-  expect refusals([corn(2, `{"protein":7,"moisture":16.5}`), start]) == [
+  expect refusals([events.retest("corn", 2, 7, moisture: 16.5), start]) == [
     "protein is 16.78%, below the minimum of 17%",
     "moisture is 14.46%, above the maximum of 14%",
   ]
-  expect refusals([
-    `{"type":"stock","bin":"corn","lot":"b","kg":500}`,
-    `{"type":"stock","bin":"salt","lot":"a","kg":0}`,
-    start,
-  ]) == ["the bin corn has no analysis for lot b", "the mix concentrate is held"]
-  expect refusals([`{"type":"stock","bin":"corn","lot":"a","kg":0}`, start])
-    == ["the bin corn is empty"]
+  expect refusals([events.stock("corn", "b", 500), events.stock("salt", "a", 0), start])
+    == ["the bin corn has no analysis for lot b", "the mix concentrate is held"]
+  expect refusals([events.stock("corn", "a", 0), start]) == ["the bin corn is empty"]
 }
 
 test "a refused analysis says why, and doesn't stop a batch" {
   expect refusals([
-    corn(0, `{"protein":7,"moisture":13}`),
-    corn(1, `{"protein":7,"moisture":13}`),
-    corn(2, `{"protein":7}`),
-    corn(2, `{"protein":70,"moisture":13}`),
+    events.retest("corn", 0, 7),
+    events.retest("corn", 1, 7),
+    events.analysis("corn", "a", `{"protein":7}`, revision: 2),
+    events.retest("corn", 2, 70),
     start,
   ])
     == [
@@ -72,8 +60,9 @@ test "a refused analysis says why, and doesn't stop a batch" {
 }
 
 test "a bad figure's reason names its nutrient, whatever else is wrong with the analysis" {
-  expect refusals([corn(each(0, 1, 2), `{"ash":null,"moisture":3200}`)])
-    == [`the line can't be read: "percent.moisture": must be 0 to 100`]
+  expect refusals([
+    events.analysis("corn", "a", `{"ash":null,"moisture":3200}`, revision: each(0, 1, 2)),
+  ]) == [`the line can't be read: "percent.moisture": must be 0 to 100`]
 }
 
 const other_values: List<Text> = [
@@ -115,11 +104,11 @@ test "an analysis needs just the plant's nutrients, and keeps just its valid fig
     if figure is some(percent) { valid[nutrient] = percent }
   }
 
-  reply = mill.handle_line(1, corn(2, "\{{members.join(",")}\}"))
+  reply = mill.handle_line(1, events.analysis("corn", "a", "\{{members.join(",")}\}", revision: 2))
   spoiled = needed.filter(nutrient => not valid.has(nutrient))
   if spoiled.is_empty() {
     expect reply is :accepted(_)
-    expect mill.book.bins[0].lots["a"].analysis == Analysis { revision: 2, percent: valid }
+    expect mill.book.bins[corn].lots["a"].analysis == Analysis { revision: 2, percent: valid }
   } else {
     expect reply is :refused(refused)
       and spoiled.any(nutrient => refused.reasons[0].contains(nutrient))
@@ -127,14 +116,14 @@ test "an analysis needs just the plant's nutrients, and keeps just its valid fig
 }
 
 test "a batch's steps have to come in order" {
-  (cancel, finish) = (`{"type":"cancel","batch":"b1"}`, `{"type":"finish","batch":"b1"}`)
+  (cancel, finish) = (events.cancel("b1"), events.finish("b1"))
   expect refusals([finish, start, cancel, finish, start])
     == ["the batch isn't mixing", "the batch is already mixing", "the batch isn't on the schedule"]
 }
 
 test "a reset is refused with every reason for which the written weights would be held" {
   var mill = stocked_mill()
-  _ = mill.handle_line(1, corn(2, `{"protein":7,"moisture":16}`))
+  _ = mill.handle_line(1, events.retest("corn", 2, 7, moisture: 16))
   expect mill.book.offer(grower, [650, 350]) == []
   expect mill.handle_line(2, reset) is :refused(refused)
     and refused.reasons == [
@@ -142,27 +131,24 @@ test "a reset is refused with every reason for which the written weights would b
       "moisture is 14.11%, above the maximum of 14%",
     ]
   expect mill.book.formulas[grower].portions.map(portion => portion.kg) == [650, 350]
-  expect refusals([
-    `{"type":"stock","bin":"corn","lot":"b","kg":500}`,
-    `{"type":"stock","bin":"salt","lot":"a","kg":0}`,
-    reset,
-  ]) == ["the bin corn has no analysis for lot b", "the mix concentrate is held"]
+  expect refusals([events.stock("corn", "b", 500), events.stock("salt", "a", 0), reset])
+    == ["the bin corn has no analysis for lot b", "the mix concentrate is held"]
 }
 
 test "a reset takes a recipe's mixes as they are, and a mix's reset can hold a feed" {
   var mill = stocked_mill()
-  _ = mill.handle_line(1, corn(2, `{"protein":7,"moisture":13}`))
+  _ = mill.handle_line(1, events.retest("corn", 2, 7))
   expect mill.book.offer(concentrate, [450, 0, 50]) == []
   expect mill.handle_line(2, reset) is :accepted(_) and mill.book.formulas[grower].is_approved()
-  expect mill.handle_line(3, reset.replace("grower", "concentrate")) is :accepted(_)
+  expect mill.handle_line(3, events.reset("concentrate")) is :accepted(_)
   expect mill.book.formulas[grower].faults == [:below("protein", 16.78, 17)]
 }
 
 test "unknown names are refused" {
   expect refusals([
-    booking.replace("grower", "layer"),
-    `{"type":"stock","bin":"oats","lot":"a","kg":1}`,
-    `{"type":"inventory","bin":"grower"}`,
+    events.schedule("b1", "layer"),
+    events.stock("oats", "a", 1),
+    events.inventory("grower"),
   ]) == ["no recipe is named layer", "no bin is named oats", "no bin is named grower"]
 }
 
@@ -170,16 +156,13 @@ test "unknown names are refused" {
 fn corn_after(lines: [Text]) -> Text {
   var mill = stocked_mill()
   for line in lines { expect mill.handle_line(1, line) is :accepted(_) }
-  json.encode(mill.handle_line(7, `{"type":"inventory","bin":"corn"}`))
-}
-
-fn corn_stock(lot: Str, kg: Str) -> Text {
-  `{"type":"stock","bin":"corn","lot":"L","kg":K}`.replace("K", kg).replace("L", lot)
+  json.encode(mill.handle_line(7, events.inventory("corn")))
 }
 
 test "an inventory lists the lots with stock, tested or not, in the order of their names' bytes" {
   expect corn_after(
-    ["🌽", "ｚ", "a9", "a10", "B"].map(lot => corn_stock(lot, "0.01")) + [corn_stock("a", "0")]
+    ["🌽", "ｚ", "a9", "a10", "B"].map(lot => events.stock("corn", lot, 0.01))
+      + [events.stock("corn", "a", 0)]
   )
     == `{"type":"inventory","line":7,"bin":"corn","kg":0.050,"planned_kg":0.000,"lots":[`
       + `{"lot":"B","kg":0.010},{"lot":"a10","kg":0.010},{"lot":"a9","kg":0.010},`
@@ -189,16 +172,16 @@ test "an inventory lists the lots with stock, tested or not, in the order of the
 test "an inventory adds up the planned batches, short or not, unless their recipe is held" {
   bookings: List<Text> = [
     booking,
-    booking.replace("b1", "b2"),
-    booking.replace("b1", "b3").replace("grower", "finisher"),
+    events.schedule("b2", "grower"),
+    events.schedule("b3", "finisher"),
   ]
-  expect corn_after(bookings + [corn_stock("a", "1")]).contains(`"kg":1.000,"planned_kg":3000.000,`)
-  expect corn_after(bookings + [corn(2, `{"protein":7,"moisture":13}`)])
-    .contains(`"planned_kg":1600.000,`)
+  expect corn_after(bookings + [events.stock("corn", "a", 1)])
+    .contains(`"kg":1.000,"planned_kg":3000.000,`)
+  expect corn_after(bookings + [events.retest("corn", 2, 7)]).contains(`"planned_kg":1600.000,`)
 }
 
 test "an inventory's total may be more than any lot can weigh" {
-  expect corn_after(["a", "b", "c"].map(lot => corn_stock(lot, "9223372036854775.807")))
+  expect corn_after(["a", "b", "c"].map(lot => events.stock("corn", lot, 9223372036854775.807)))
     .contains(`"bin":"corn","kg":27670116110564327.421,`)
 }
 
@@ -209,15 +192,15 @@ test "a line that can't be read is refused" {
     `{"type":"reset"}`,
     `{"type":"reset","recipe":"grower","batch":"b1"}`,
     `{"type":"stock","bin":"corn","lot":"a","kg":-1}`,
-    corn(2, `{"protein":9,"moisture":100.000001}`),
-    corn(2, `{"protein":9,"moisture":13}`).replace("revision", "revison"),
+    events.analysis("corn", "a", `{"protein":9,"moisture":100.000001}`, revision: 2),
+    `{"type":"analysis","bin":"corn","lot":"a","revison":2,"percent":{"protein":9,"moisture":13}}`,
   )
   expect refusals([line]) is [reason] and reason.starts_with("the line can't be read: ")
 }
 
 test "a damaged line gets a reply" (position: u8, byte: u8) {
   var mill = stocked_mill()
-  var line = corn(2, `{"protein":7,"moisture":13}`).into_bytes()
+  var line = events.retest("corn", 2, 7).into_bytes()
   line[Int(position) % line.size] = byte
   expect mill.handle_line(7, line) is :accepted(Accepted { line: 7 })
     | :refused(Refused { line: 7, .. })

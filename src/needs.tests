@@ -1,5 +1,5 @@
-import ./testing/fixtures { concentrate, grower, stocked_book }
 import ./plant
+import ./testing/fixtures { concentrate, grower, stocked_book }
 
 // What two grams of "feed" need of the bins a, b and c, in a plant with these recipes.
 fn bins_needed(recipes: [Str]) -> List<Kg> {

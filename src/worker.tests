@@ -1,4 +1,5 @@
 import ./blend { Percent }
+import ./testing/events
 import ./testing/fixtures { analysis, corn, grower, stocked_mill, too_low }
 
 fn Worker.retest_corn(edit self, revision: Int, protein: Percent) {
@@ -8,7 +9,7 @@ fn Worker.retest_corn(edit self, revision: Int, protein: Percent) {
 fn Worker.answer(edit self, answer: Answer) { _ = @take_answer(grower, answer, Clock.monotonic()) }
 
 fn Worker.reset(edit self) {
-  expect @mill.handle_line(1, `{"type":"reset","recipe":"grower"}`) is :accepted(_)
+  expect @mill.handle_line(1, events.reset("grower")) is :accepted(_)
 }
 
 // What the mill is told about the grower.

@@ -1,8 +1,8 @@
 // Starting the worker, reading its input, and what it prints in reply.
 import server/scenarios { CommandResult, run_command, wait, write_file }
-import ../testing/fixtures { plant_file }
-import ../main { arguments, at_the_mill, send, start_worker, output_for }
+import ../main { arguments, at_the_mill, output_for, send, start_worker }
 import ../testing/events
+import ../testing/fixtures { plant_file }
 import ../testing/plants { simple_grower, simple_plant, simple_ticket, state_with }
 import ../testing/printed
 

@@ -1,9 +1,9 @@
 // Restarting the worker with an edited plant: saved weights, saved analyses and missing bins.
 import json
 import server/scenarios { CommandResult, read_file, run_command, write_file }
-import ../testing/fixtures { plant_file }
 import ../main { answering, arguments, at_the_mill, morning, output_for, tickets, verdict }
 import ../testing/events
+import ../testing/fixtures { plant_file }
 import ../testing/plants { simple_plant }
 import ../testing/printed
 

@@ -2,10 +2,10 @@
 // replaced.
 import file_details
 import io
-import sim
 import server/scenarios {
   CommandResult, power_loss, read_file, run_command, set_disk_fault, wait, write_file,
 }
+import sim
 import ../main {
   answering, arguments, at_the_mill, morning, output_for, send, start_worker, tickets, verdict,
 }

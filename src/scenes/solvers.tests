@@ -1,12 +1,12 @@
 // Which recipes get a solver and when, and what becomes of a solver's answer or its failure.
 import exec { Script }
 import server/scenarios { run_command, start_command, wait, write_file }
-import ../testing/fixtures { plant_file, too_low }
 import ../main {
   answering, arguments, at_a_slow_mill, at_the_mill, more_concentrate, morning, send, start_worker,
   tickets, verdict,
 }
 import ../testing/events
+import ../testing/fixtures { plant_file, too_low }
 import ../testing/plants { state_with }
 import ../testing/printed
 
