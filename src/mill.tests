@@ -1,9 +1,8 @@
 import random { Rng }
 import ./bin { Analysis }
 import ./blend { Percent }
-import ./plant_sheet { pick }
 import ./testing/events
-import ./testing/fixtures { concentrate, corn, grower, stocked_mill }
+import ./testing/fixtures { concentrate, corn, grower, pick, stocked_mill }
 
 const booking = events.schedule("b1", "grower")
 const start = events.start("b1")

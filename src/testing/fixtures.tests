@@ -1,5 +1,6 @@
 // The example plant and a few plain values, for the other tests to share.
 import json
+import random { Rng }
 import ../batches { Batches }
 import ../bin { Analysis }
 import ../blend { Kg, Level, Percent, Portion, Profile }
@@ -58,3 +59,5 @@ pub fn stocked_mill() -> Mill { Mill { book: stocked_book(), batches: Batches() 
 // These two are for a plant with one nutrient.
 pub fn exactly(percent: Percent) -> Profile { [Level { low: percent, high: percent }] }
 pub fn portion(kg: Kg, percent: Percent) -> Portion { Portion { kg, profile: exactly(percent) } }
+
+pub fn pick<T: Copy>(edit rng: Rng, items: [T]) -> T { rng.choice(items) else panic("it's empty") }

@@ -1,9 +1,9 @@
-// A slow model of any plant, written from NOTES.md. It looks everything up by name, and works
-// everything out from the lots each time.
+// A slow model of any plant, written from README.md and NOTES.md. It looks everything up by name,
+// and works everything out from the lots each time. trials.tests compares the worker with it.
 import json
-import ./blend { Kg, Percent }
-import ./messages { Booking, Event, LabResult, SolverStatus }
-import ./plant_sheet { PlantSheet }
+import ../../blend { Kg, Percent }
+import ../../messages { Booking, Event, LabResult, SolverStatus }
+import ./random_plants { PlantSheet }
 
 pub type Weights = Map<Text, Kg>
 
@@ -68,7 +68,7 @@ fn percentages(lab: LabResult) -> Map<Text, Percent> {
   }))
 }
 
-fn exactly(percent: Map<Text, Percent>) -> Figures {
+fn as_figures(percent: Map<Text, Percent>) -> Figures {
   Map.of(
     percent.entry_list(),
     found => (found.key, (Int(found.value.units), Int(found.value.units))),
@@ -77,7 +77,7 @@ fn exactly(percent: Map<Text, Percent>) -> Figures {
 
 pub fn PlainMill.lot_figures(self, lot: PlainLot) -> Figures? {
   lab = try lot.result
-  if @is_believable(lab) { exactly(percentages(lab)) } else { none }
+  if @is_believable(lab) { as_figures(percentages(lab)) } else { none }
 }
 
 pub fn PlainMill.figures(self, name: Str) -> Figures? {

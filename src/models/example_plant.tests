@@ -1,11 +1,11 @@
 // Compares the worker with a plain model of the example plant, which works everything out from the
 // lots each time. The steps only use figures whose averages are whole millionths of a percent.
 import json
-import ./blend { Kg, Percent }
-import ./formula { Release }
-import ./messages { BatchName, Booking, Event, LabResult, Reply, Stock }
-import ./testing/fixtures { analysis, as_sent, stocked_mill }
-import ./worker { Worker }
+import ../blend { Kg, Percent }
+import ../formula { Release }
+import ../messages { BatchName, Booking, Event, LabResult, Reply, Stock }
+import ../testing/fixtures { analysis, as_sent, stocked_mill }
+import ../worker { Worker }
 
 type Choice = Int where 0 <= it <= 2
 

@@ -2,7 +2,8 @@
 // so that rounding often decides a verdict.
 import json { Json }
 import random { Rng }
-import ./blend { Kg, Percent }
+import ../../blend { Kg, Percent }
+import ../../testing/fixtures { pick }
 
 pub data PlantSheet {
   nutrients: List<Text>,
@@ -20,8 +21,6 @@ pub PlantSheet is Json
 pub const nutrient_names: List<Text> = ["protein", "moisture", "fat"]
 pub const bin_names: List<Text> = ["corn", "soy", "oats", "salt"]
 pub const recipe_names: List<Text> = ["r1", "r2", "r3", "r4", "r5", "r6"]
-
-pub fn pick<T: Copy>(edit rng: Rng, items: [T]) -> T { rng.choice(items) else panic("it's empty") }
 
 pub fn draw_percent(edit rng: Rng, low: Int, high: Int) -> Percent {
   Percent.units(10_000_000 + rng.between(low, high))

@@ -3,24 +3,24 @@
 import json
 import random { Rng }
 import system { FakeDisk }
-import ./bin { Draw, LotWeight }
-import ./blend { Kg, Percent }
-import ./formula { Release }
-import ./messages {
+import ../../bin { Draw, LotWeight }
+import ../../blend { Kg, Percent }
+import ../../formula { Release }
+import ../../messages {
   BatchName, BinName, Booking, Event, Hold, Inventory, LabResult, Mixing, RecipeName, Stock,
   Verdict,
 }
+import ../../plant
+import ../../pool { PoolSize }
+import ../../solver
+import ../../store { Store, StrandedStock }
+import ../../testing/fixtures { as_sent, pick }
+import ../../tickets { MixWeight }
+import ../../worker { Worker }
 import ./plain_mill { PlainMill, Weights, share_out }
-import ./plant
-import ./plant_sheet {
-  Bounds, PlantSheet, bin_names, draw_percent, draw_plant, nutrient_names, pick, recipe_names,
+import ./random_plants {
+  Bounds, PlantSheet, bin_names, draw_percent, draw_plant, nutrient_names, recipe_names,
 }
-import ./pool { PoolSize }
-import ./solver
-import ./store { Store, StrandedStock }
-import ./testing/fixtures { as_sent }
-import ./tickets { MixWeight }
-import ./worker { Worker }
 
 with Fs, Disk, FileInfo, FileControl = FakeDisk.new()
 
