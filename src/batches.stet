@@ -5,6 +5,7 @@ import ./check { Fault, draw_faults, nearly_meets_nutrient_limits }
 import ./formula { Formula, Release }
 import ./needs { Needs }
 import ./recipe { BatchKg }
+import ./scaling { is_scaled_as, scaled }
 import ./tickets {
   MixWeight, Ticket, are_releases_of, is_approved_in, mixes_within, needed_mixes,
   ticket_is_complete,
@@ -90,7 +91,7 @@ pub spec fn Batches.should_start(self, book: Book, batch: Str) -> Bool {
   recipe = book.find_recipe(plan.recipe) else return false
   formula = book.formulas[recipe]
   if not formula.is_approved() { return false }
-  if plan.kg is some(kg) and not formula.scaled(kg).is_approved() { return false }
+  if plan.kg is some(kg) and not scaled(formula, kg).is_approved() { return false }
   needs = Needs(book, recipe, plan.batch_kg(formula)).bins
   nearly_meets_nutrient_limits(formula.recipe, book.portions(needs)) and book.has_enough(needs)
 }
@@ -99,8 +100,8 @@ pub spec fn Batches.should_start(self, book: Book, batch: Str) -> Bool {
 spec fn is_batch_of(formula: Formula, own_kg: BatchKg?, feed: Release) -> Bool {
   formula.is_approved() and match own_kg {
     none => formula.is_released_as(feed)
-    some(kg) => any scaled: Formula {
-      formula.is_scaled_as(scaled, kg) and scaled.is_approved() and scaled.is_released_as(feed)
+    some(kg) => any batch: Formula {
+      is_scaled_as(formula, batch, kg) and batch.is_approved() and batch.is_released_as(feed)
     }
   }
 }
@@ -150,7 +151,7 @@ pub fn Batches.start(edit self, edit book: Book, batch: Str) -> Ticket {
   if not book.formulas[recipe].is_approved() { fail BatchRefusal.held(recipe) }
 
   kg = plan.kg else book.formulas[recipe].recipe.batch_kg
-  feed = book.formulas[recipe].scaled(kg)
+  feed = scaled(book.formulas[recipe], kg)
   if not feed.is_approved() { fail BatchRefusal.rounded_off_limits(recipe, feed.faults) }
 
   needs = Needs(book, recipe, kg)

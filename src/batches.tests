@@ -63,7 +63,7 @@ test "a batch of a held recipe can't start, even if its own weight would round i
   var book = stocked_book(), batches = Batches()
   batches.schedule(book, "b1", "grower", hour(8), kg: 0.003)
   book.accept(corn, "a", analysis(2, 7, 13))
-  expect book.formulas[grower].scaled(0.003).is_approved()
+  expect scaled(book.formulas[grower], 0.003).is_approved()
   expect batches.start(edit book, "b1") fails :held(2)
 }
 

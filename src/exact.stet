@@ -6,6 +6,7 @@ import ./book { Book }
 import ./check { nearly_meets_nutrient_limits }
 import ./formula { Formula }
 import ./recipe { Limit, Source }
+import ./scaling { is_scaled_as }
 
 // The true level of one nutrient in each bin and each recipe, in Percent's units. They're
 // fractions, so these are their numerators over one common denominator.
@@ -75,7 +76,7 @@ pub proof fn scaled_feed_is_within_limits(
   spec kg = feed.recipe.batch_kg
   spec limit = book.plant.recipes[recipe].limits[nutrient]
 
-  require book.formulas[recipe].is_scaled_as(feed, kg) and feed.is_approved()
+  require is_scaled_as(book.formulas[recipe], feed, kg) and feed.is_approved()
   require level * kg.units == levels.content(feed, feed.portions.size)
 
   claim limit.min.units * levels.denominator <= level <= limit.max.units * levels.denominator

@@ -2,6 +2,7 @@
 import ./blend { Kg }
 import ./book { Book }
 import ./formula { Formula }
+import ./scaling { feed_weights, ingredient_shares }
 
 // A weight for each of the book's bins, and for each of its recipes.
 pub data Needs { bins: List<Kg>, recipes: List<Kg> }
@@ -25,7 +26,12 @@ pub fn Needs.new(book: Book, feed: Size, batch_kg: Kg) -> Needs {
 
     total = needs.recipes[at]
     if total == 0 { continue }
-    shares = if at == feed { formula.feed_weights(total) } else { formula.shares(total) }
+    shares = if at == feed {
+      feed_weights(formula, total)
+    } else {
+      ingredient_shares(formula, total)
+    }
+
     needs.add_ingredients(formula, at, shares)
   }
 

@@ -1,29 +1,0 @@
-import ./testing/fixtures { analysis, corn, finisher, grower, stocked_book }
-
-fn weights(formula: Formula) -> List<Kg> { formula.portions.map(portion => portion.kg) }
-
-test "a scaled formula keeps its proportions, whatever its ingredients' ranges" {
-  formula = stocked_book().formulas[finisher]
-  expect weights(formula.scaled(500)) == [400, 87.5, 0, 12.5]
-  expect weights(formula.scaled(5000)) == [4000, 875, 0, 125]
-  expect formula.scaled(each(500, 5000)).is_approved()
-  expect formula.scaled(2000).release() == formula.release()
-}
-
-test "a scaled formula's spare gram goes to the earlier name, and not the earlier ingredient" {
-  expect stocked_book().formulas[grower].scaled(100.005).release().weights
-    == [Weight { ingredient: "corn", kg: 70.003 }, Weight { ingredient: "concentrate", kg: 30.002 }]
-}
-
-test "rounding to the gram can take a scaled formula outside a nutrient limit" {
-  var book = stocked_book()
-  expect book.formulas[grower].scaled(0.001).faults == [:below("protein", 9, 17)]
-  expect book.formulas[grower].scaled(0.002).faults == [:above("protein", 24.3, 20)]
-
-  // Now the grower has exactly its most moisture, so a spare gram has to move from the corn.
-  book.accept(corn, "a", analysis(2, 9, 15.842857))
-  expect book.formulas[grower].scaled(500).is_approved()
-  expect book.formulas[grower].shares(500.001) == [350.001, 150]
-  moved = book.formulas[grower].scaled(500.001)
-  expect weights(moved) == [350, 150.001] and moved.is_approved()
-}
