@@ -5,7 +5,7 @@ import ./check { Fault, draw_faults, nearly_meets_nutrient_limits }
 import ./formula { Formula, Release }
 import ./needs { Needs }
 import ./recipe { BatchKg }
-import ./scaling { is_scaled_as, scaled }
+import ./scaling { feed_weights, is_scaled_as, scaled }
 import ./tickets {
   MixWeight, Ticket, are_releases_of, is_approved_in, mixes_within, needed_mixes,
   ticket_is_complete,
@@ -92,7 +92,7 @@ pub spec fn Batches.should_start(self, book: Book, batch: Str) -> Bool {
   formula = book.formulas[recipe]
   if not formula.is_approved() { return false }
   if plan.kg is some(kg) and not scaled(formula, kg).is_approved() { return false }
-  needs = Needs(book, recipe, plan.batch_kg(formula)).bins
+  needs = Needs(book, recipe, feed_weights(formula, plan.batch_kg(formula))).bins
   nearly_meets_nutrient_limits(formula.recipe, book.portions(needs)) and book.has_enough(needs)
 }
 
@@ -125,12 +125,14 @@ pub spec fn Batches.started(self, before: Batches, book: Book, batch: Str, ticke
 }
 
 // Starting the batch has taken its ticket's draws from the bins, unless it was already mixing.
-// What left the bins is fit to be that feed.
+// What left the bins follows the ticket's feed weights, and is fit to be that feed.
 pub spec fn Batches.drew(self, before: Book, book: Book, batch: Str, ticket: Ticket) -> Bool {
   if @mixing.has(batch) { return identical(book, before) }
   recipe = before.find_recipe(ticket.feed.recipe) else return false
-  needs = Needs(before, recipe, ticket.feed.batch_kg).bins
-  ticket.draws is some(draws)
+  weights = feed_weights(before.formulas[recipe], ticket.feed.batch_kg)
+  needs = Needs(before, recipe, weights).bins
+  ticket.feed.weights.map(weight => weight.kg) == weights
+    and ticket.draws is some(draws)
     and draws.sum(draw => draw.kg.units) == ticket.feed.batch_kg.units
     and book.gave(before, needs, draws)
     and nearly_meets_nutrient_limits(before.formulas[recipe].recipe, before.portions(needs))
@@ -154,7 +156,7 @@ pub fn Batches.start(edit self, edit book: Book, batch: Str) -> Ticket {
   feed = scaled(book.formulas[recipe], kg)
   if not feed.is_approved() { fail BatchRefusal.rounded_off_limits(recipe, feed.faults) }
 
-  needs = Needs(book, recipe, kg)
+  needs = Needs(book, recipe, feed.weights())
   faults = draw_faults(book.formulas[recipe].recipe, book.portions(needs.bins))
   if not faults.is_empty() { fail BatchRefusal.rounded_off_limits(recipe, faults) }
 
@@ -168,7 +170,7 @@ pub fn Batches.start(edit self, edit book: Book, batch: Str) -> Ticket {
     mixes: mixes.map(mix => book.formulas[mix].release()),
     make: mixes.map(mix => MixWeight {
       recipe: book.formulas[mix].recipe.name,
-      kg: needs.recipes[mix],
+      kg: needs.mixes[mix],
     }),
   }
 
@@ -199,7 +201,8 @@ pub fn Batches.planned_grams(self, book: Book, bin: Size) -> i128 {
   for feed, formula in book.formulas {
     if formula.is_approved() and counts.get(formula.recipe.name) is some(sizes) {
       for kg, count in sizes {
-        total += i128(count) * Needs(book, feed, kg else formula.recipe.batch_kg).bins[bin].units
+        weights = feed_weights(formula, kg else formula.recipe.batch_kg)
+        total += i128(count) * Needs(book, feed, weights).bins[bin].units
       }
     }
   }

@@ -80,6 +80,8 @@ pub spec fn Formula.as_written(self) -> [Portion] {
   })
 }
 
+pub fn Formula.weights(self) -> List<Kg> { @portions.map(portion => portion.kg) }
+
 pub fn Formula.weights_by_name(self) -> Map<Text, Kg> {
   var weights = Map<Text, Kg>()
   for at, ingredient in @recipe.ingredients { weights[ingredient.name] = @portions[at].kg }

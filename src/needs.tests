@@ -1,30 +1,35 @@
 import ./plant
+import ./scaling { feed_weights }
 import ./testing/fixtures { concentrate, grower, stocked_book }
+
+fn needs_of(book: Book, feed: Size, kg: Kg) -> Needs {
+  Needs(book, feed, feed_weights(book.formulas[feed], kg))
+}
 
 // What two grams of "feed" need of the bins a, b and c, in a plant with these recipes.
 fn bins_needed(recipes: [Str]) -> List<Kg> {
   file = `{"nutrients":[],"bins":{"a":{},"b":{},"c":{}},"recipes":{` + recipes.join(",") + "}}"
   book = Book(plant.parse(file))
-  Needs(book, book.find_recipe("feed") else panic("there's a feed"), 0.002).bins
+  needs_of(book, book.find_recipe("feed") else panic("there's a feed"), 0.002).bins
 }
 
 test "a batch needs its share of each mix's current weights, at every depth" {
   var book = stocked_book()
-  expect Needs(book, grower, 1000)
-    == Needs { bins: [700, 180, 90, 24, 6], recipes: [30, 300, 1000, 0] }
+  expect needs_of(book, grower, 1000)
+    == Needs { bins: [700, 180, 90, 24, 6], mixes: [30, 300, 0, 0] }
   expect book.offer(concentrate, [450, 0, 50]) == []
-  expect Needs(book, grower, 1000).bins == [700, 270, 0, 24, 6]
+  expect needs_of(book, grower, 1000).bins == [700, 270, 0, 24, 6]
 }
 
 test "a batch may be smaller or larger than its recipe's" {
   book = stocked_book()
-  expect Needs(book, grower, 250)
-    == Needs { bins: [175, 45, 22.5, 6, 1.5], recipes: [7.5, 75, 250, 0] }
-  expect Needs(book, grower, 2500).bins == [1750, 450, 225, 60, 15]
+  expect needs_of(book, grower, 250)
+    == Needs { bins: [175, 45, 22.5, 6, 1.5], mixes: [7.5, 75, 0, 0] }
+  expect needs_of(book, grower, 2500).bins == [1750, 450, 225, 60, 15]
 
   // The concentrate comes before the corn by name, so it gets the spare gram.
-  expect Needs(book, grower, 0.005)
-    == Needs { bins: [0.003, 0.001, 0.001, 0, 0], recipes: [0, 0.002, 0.005, 0] }
+  expect needs_of(book, grower, 0.005)
+    == Needs { bins: [0.003, 0.001, 0.001, 0, 0], mixes: [0, 0.002, 0, 0] }
 }
 
 test "a mix with two users is shared once, and not once for each" {

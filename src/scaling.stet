@@ -48,7 +48,7 @@ pub fn feed_weights(formula: Formula, total: Kg) -> List<Kg> {
 // anew.
 pub fn scaled(formula: Formula, kg: BatchKg) -> Formula {
   proved require formula.is_approved()
-  claim is_scaled_as(formula, result, kg)
+  claim is_scaled_as(formula, result, kg) and result.weights() == feed_weights(formula, kg)
 
   // Only a nutrient's limit can rule out a weight, and nothing rules out the recipe's own.
   claim result.is_approved() == meets_nutrient_limits(formula.recipe, result.portions)
