@@ -6,10 +6,7 @@ import ./formula { Formula, Release }
 import ./needs { Needs }
 import ./recipe { BatchKg }
 import ./scaling { feed_weights, is_scaled_as, scaled }
-import ./tickets {
-  MixWeight, Ticket, are_releases_of, is_approved_in, mixes_within, needed_mixes,
-  ticket_is_complete,
-}
+import ./tickets { Ticket, are_releases_of, is_approved_in, needed_mixes, write_ticket }
 
 // A batch with no `kg` has its recipe's batch weight, as that is when it starts.
 pub data Plan { recipe: Text, at: Moment, kg: BatchKg? = none }
@@ -150,35 +147,33 @@ pub fn Batches.start(edit self, edit book: Book, batch: Str) -> Ticket {
   if @mixing.get(batch) is some(ticket) { return ticket }
   plan = @planned.get(batch) else fail BatchRefusal.not_planned
   recipe = book.find_recipe(plan.recipe) else fail BatchRefusal.unknown_recipe(plan.recipe)
-  if not book.formulas[recipe].is_approved() { fail BatchRefusal.held(recipe) }
-
-  kg = plan.kg else book.formulas[recipe].recipe.batch_kg
-  feed = scaled(book.formulas[recipe], kg)
-  if not feed.is_approved() { fail BatchRefusal.rounded_off_limits(recipe, feed.faults) }
-
+  feed = approved_feed(book, recipe, plan)
   needs = Needs(book, recipe, feed.weights())
-  faults = draw_faults(book.formulas[recipe].recipe, book.portions(needs.bins))
-  if not faults.is_empty() { fail BatchRefusal.rounded_off_limits(recipe, faults) }
+  check_draws(book, recipe, needs.bins)
 
-  shortages = book.shortages(needs.bins)
-  if not shortages.is_empty() { fail BatchRefusal.short(shortages) }
-
-  // The weights are released before the draw, which may put their recipes on hold.
-  mixes = mixes_within(book, recipe)
-  var ticket = Ticket {
-    feed: feed.release(),
-    mixes: mixes.map(mix => book.formulas[mix].release()),
-    make: mixes.map(mix => MixWeight {
-      recipe: book.formulas[mix].recipe.name,
-      kg: needs.mixes[mix],
-    }),
-  }
-
-  proof ticket_is_complete(book, recipe, ticket)
+  // The ticket is written before the draw, which may put its recipes on hold.
+  var ticket = write_ticket(book, recipe, feed, needs.mixes)
   ticket.draws = book.draw(needs.bins)
   @planned.swap_remove(batch)
   @mixing[batch] = ticket
   ticket
+}
+
+// The recipe at the batch's weight. Fails if the recipe is held, or if rounding breaks a limit.
+fn approved_feed(book: Book, recipe: Size, plan: Plan) -> Formula {
+  formula = book.formulas[recipe]
+  if not formula.is_approved() { fail BatchRefusal.held(recipe) }
+  feed = scaled(formula, plan.kg else formula.recipe.batch_kg)
+  if not feed.is_approved() { fail BatchRefusal.rounded_off_limits(recipe, feed.faults) }
+  feed
+}
+
+// Fails unless these weights from each bin are fit to be the feed, and the bins hold them.
+fn check_draws(book: Book, recipe: Size, needs: [Kg]) {
+  faults = draw_faults(book.formulas[recipe].recipe, book.portions(needs))
+  if not faults.is_empty() { fail BatchRefusal.rounded_off_limits(recipe, faults) }
+  shortages = book.shortages(needs)
+  if not shortages.is_empty() { fail BatchRefusal.short(shortages) }
 }
 
 pub fn Batches.finish(edit self, batch: Str) {

@@ -1,6 +1,7 @@
 import ./testing/fixtures {
   analysis, concentrate, corn, finisher, grower, plant_file, stocked_book,
 }
+import ./tickets { MixWeight }
 
 fn hour(count: Int) -> Moment { Moment.epoch() + 1h * count }
 

@@ -3,6 +3,7 @@ import ./bin { Draw }
 import ./blend { Kg }
 import ./book { Book }
 import ./formula { Formula, Release }
+import ./scaling { is_scaled_as }
 
 // All that the mill needs to make a batch: its recipe, and each mix within that, innermost first.
 // A ticket that was saved before batches drew from the bins has neither `make` nor `draws`.
@@ -68,7 +69,27 @@ pub spec fn are_releases_of(releases: [Release], formulas: [Formula], recipes: [
   }
 }
 
-pub fn mixes_within(book: Book, recipe: Size) -> List<Size> {
+// All of a ticket but its draws. `needs` has how much the batch needs of each of the book's
+// recipes.
+pub fn write_ticket(book: Book, recipe: Size, feed: Formula, needs: [Kg]) -> Ticket {
+  proved require recipe < book.formulas.size and book.formulas[recipe].is_approved()
+  proved require feed.is_approved()
+    and is_scaled_as(book.formulas[recipe], feed, feed.recipe.batch_kg)
+  claim feed.is_released_as(result.feed) and result.can_be_made(book)
+  claim are_releases_of(result.mixes, book.formulas, needed_mixes(book.formulas, recipe, 0))
+
+  mixes = mixes_within(book, recipe)
+  ticket = Ticket {
+    feed: feed.release(),
+    mixes: mixes.map(mix => book.formulas[mix].release()),
+    make: mixes.map(mix => MixWeight { recipe: book.formulas[mix].recipe.name, kg: needs[mix] }),
+  }
+
+  proof ticket_is_complete(book, recipe, ticket)
+  ticket
+}
+
+fn mixes_within(book: Book, recipe: Size) -> List<Size> {
   proved require recipe < book.formulas.size and book.formulas[recipe].is_approved()
   claim every mix in result {
     mix < book.formulas.size and book.formulas[mix].is_approved()
@@ -119,7 +140,7 @@ spec fn uses_ingredients_of(release: Release, formula: Formula) -> Bool {
   }
 }
 
-pub proof fn ticket_is_complete(book: Book, recipe: Size, ticket: Ticket) {
+proof fn ticket_is_complete(book: Book, recipe: Size, ticket: Ticket) {
   spec needed = needed_mixes(book.formulas, recipe, 0)
 
   require recipe < book.formulas.size and uses_ingredients_of(ticket.feed, book.formulas[recipe])
