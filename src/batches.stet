@@ -204,118 +204,3 @@ pub fn Batches.planned_grams(self, book: Book, bin: Size) -> i128 {
 
   total
 }
-
-// A batch that's planned for this time is of the recipe, or needs it as a mix at any depth.
-spec fn Batches.is_needed_at(self, book: Book, recipe: Int, time: Moment) -> Bool {
-  decreases book.formulas.size - recipe
-
-  formula = book.formulas.get(recipe) else return false
-  @is_planned_at(formula.recipe.name, time) or any user in recipe + 1..book.formulas.size {
-    book.formulas[user].needs(recipe) and @is_needed_at(book, user, time)
-  }
-}
-
-spec fn Batches.is_planned_at(self, recipe: Str, time: Moment) -> Bool {
-  any _, plan in @planned { plan.recipe == recipe and plan.at == time }
-}
-
-spec fn Batches.is_held_up_at(self, book: Book, time: Moment) -> Bool {
-  any feed in book.formulas {
-    not feed.is_approved() and @is_planned_at(feed.recipe.name, time)
-  }
-}
-
-// Each recipe is due at the first time that it's needed, and isn't due if there's none.
-pub spec fn Batches.are_due_times(self, book: Book, times: [Moment?]) -> Bool {
-  times.size == book.formulas.size and every recipe, due in times {
-    (if due is some(first) { @is_needed_at(book, recipe, first) }) and every time: Moment {
-      if @is_needed_at(book, recipe, time) { due is some(first) and first <= time }
-    }
-  }
-}
-
-// When each recipe is first needed, for a batch of its own or as a mix within another's.
-pub fn Batches.due_times(self, book: Book) -> List<Moment?> {
-  claim @are_due_times(book, result)
-
-  // A held recipe is never hurried for the sake of a batch that can start without it.
-  claim every recipe, due in result {
-    if due is some(time) and not book.formulas[recipe].is_approved() { @is_held_up_at(book, time) }
-  }
-
-  var times = @first_batches(book)
-  for user, formula in reverse book.formulas {
-    invariant every recipe, due in times {
-      if due is some(first) { @is_needed_through(book, recipe, first, user) }
-    }
-
-    invariant every recipe, due in times {
-      every time: Moment {
-        if @is_needed_through(book, recipe, time, user) { due is some(first) and first <= time }
-      }
-    }
-
-    prove every time: Moment {
-      @is_needed_through(book, user, time, user + 1) == @is_needed_at(book, user, time)
-    }
-
-    if times[user] is some(time) { bring_mixes_forward(edit times, formula, time) }
-  }
-
-  times
-}
-
-// Like is_needed_at, but it only looks for users of the mix among the recipes from `from` on.
-spec fn Batches.is_needed_through(self, book: Book, recipe: Int, time: Moment, from: Int) -> Bool {
-  formula = book.formulas.get(recipe) else return false
-  @is_planned_at(formula.recipe.name, time)
-    or any user in max(from, recipe + 1)..book.formulas.size {
-      book.formulas[user].needs(recipe) and @is_needed_at(book, user, time)
-    }
-}
-
-// When each recipe's first batch of its own is planned.
-fn Batches.first_batches(self, book: Book) -> List<Moment?> {
-  claim result.size == book.formulas.size
-  claim every recipe, due in result {
-    if due is some(first) { @is_planned_at(book.formulas[recipe].recipe.name, first) }
-  }
-
-  claim every recipe, due in result {
-    every _, plan in @planned {
-      if plan.recipe == book.formulas[recipe].recipe.name {
-        due is some(first) and first <= plan.at
-      }
-    }
-  }
-
-  var soonest = Map<Text, Moment>()
-  for _, plan in @planned {
-    invariant every name, first in soonest { @is_planned_at(name, first) }
-    invariant every batch, seen in @planned {
-      _rest.has(batch) or (soonest.get(seen.recipe) is some(first) and first <= seen.at)
-    }
-
-    edit due = soonest.get_or_insert(plan.recipe, plan.at)
-    due = min(due, plan.at)
-  }
-
-  book.formulas.map(formula => copy soonest.get(formula.recipe.name))
-}
-
-fn bring_mixes_forward(edit times: List<Moment?>, formula: Formula, time: Moment) {
-  claim times.size == old times.size
-  claim every mix, before in old times {
-    if formula.needs(mix) {
-      times[mix] == min(before else time, time)
-    } else {
-      times[mix] == before
-    }
-  }
-
-  for at, ingredient in formula.recipe.ingredients {
-    if ingredient.source is :mix(mix) and formula.needs_ingredient(at) {
-      times[mix] = min(times[mix] else time, time)
-    }
-  }
-}

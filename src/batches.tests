@@ -1,9 +1,7 @@
 import ./testing/fixtures {
-  analysis, concentrate, corn, finisher, grower, plant_file, stocked_book,
+  analysis, concentrate, corn, finisher, grower, hour, plant_file, stocked_book,
 }
 import ./tickets { MixWeight }
-
-fn hour(count: Int) -> Moment { Moment.epoch() + 1h * count }
 
 fn one_batch(book: Book) -> Batches {
   var batches = Batches()
@@ -100,25 +98,4 @@ test "a batch that's canceled or finished can't be started" {
 
   expect batches.start(edit book, "b1") fails :not_planned
   expect batches.cancel("b1") fails :not_planned
-}
-
-test "a mix is due with the first planned batch that needs it" {
-  var book = stocked_book(), batches = one_batch(book)
-  batches.schedule(book, "b2", "grower", hour(9))
-  batches.schedule(book, "b3", "finisher", hour(6))
-  expect batches.due_times(book) == [hour(6), hour(8), hour(8), hour(6)]
-  _ = batches.start(edit book, "b3")
-  expect batches.due_times(book) == [hour(8), hour(8), hour(8), none]
-}
-
-test "a mix that weighs nothing is only due with a held feed that may use it" {
-  (max_kg, is_held) = (each(0, 550), each(false, true))
-  edited = plant_file.replace(
-    `"canola": {"kg": 0, "max_kg": 550`,
-    `"concentrate": {"kg": 0, "max_kg": ` + "{max_kg}",
-  )
-  var book = stocked_book(edited), batches = Batches()
-  batches.schedule(book, "b1", "finisher", hour(8))
-  if is_held { book.accept(corn, "a", analysis(2, 6, 13)) }
-  expect (batches.due_times(book)[concentrate] == hour(8)) == (is_held and max_kg > 0)
 }

@@ -37,17 +37,6 @@ pub spec fn Formula.draws_on(self, mix: Int) -> Bool {
   }
 }
 
-// An approved recipe needs just what's in it. A held one needs all that a solver may put in it.
-pub fn Formula.needs_ingredient(self, at: Size) -> Bool {
-  if @is_approved() { @portions[at].kg > 0 } else { @recipe.ingredients[at].max_kg > 0 }
-}
-
-pub spec fn Formula.needs(self, mix: Int) -> Bool {
-  any at, ingredient in @recipe.ingredients {
-    ingredient.source is :mix(source) and source == mix and @needs_ingredient(at)
-  }
-}
-
 // The same recipe and weights, though perhaps under other figures.
 pub spec fn Formula.is_weighed_like(self, other: Formula) -> Bool {
   @recipe == other.recipe and every at, portion in @portions { portion.kg == other.portions[at].kg }

@@ -8,6 +8,7 @@ import ./pool { Pool, PoolSize, Progress }
 import ./reasons
 import ./solver { Answer }
 import ./tickets { is_approved_in }
+import ./urgency { due_times }
 
 pub type Worker {
   pub mill: Mill,
@@ -32,14 +33,14 @@ pub fn Worker.assign_solvers(edit self) -> List<Size> {
     old @pool,
     result,
     @mill.book.formulas,
-    @mill.batches.due_times(@mill.book),
+    due_times(@mill.batches, @mill.book),
   )
 
   // No solver stands idle while a recipe waits.
   claim @pool.busy_count() == @pool.size
     or every recipe, formula in @mill.book.formulas { not @pool.is_waiting(recipe, formula) }
 
-  due = @mill.batches.due_times(@mill.book)
+  due = due_times(@mill.batches, @mill.book)
   var recipes = List<Size>()
   while @pool.start_next(@mill.book.formulas, due) is some(recipe) {
     invariant @pool.handed_out(old @pool, recipes, @mill.book.formulas, due)

@@ -60,4 +60,6 @@ pub fn stocked_mill() -> Mill { Mill { book: stocked_book(), batches: Batches() 
 pub fn exactly(percent: Percent) -> Profile { [Level { low: percent, high: percent }] }
 pub fn portion(kg: Kg, percent: Percent) -> Portion { Portion { kg, profile: exactly(percent) } }
 
+pub fn hour(count: Int) -> Moment { Moment.epoch() + 1h * count }
+
 pub fn pick<T: Copy>(edit rng: Rng, items: [T]) -> T { rng.choice(items) else panic("it's empty") }
