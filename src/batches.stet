@@ -1,10 +1,11 @@
 // The production schedule, and the batches that are mixing.
 import ./blend { Kg }
-import ./book { Book, Shortage }
-import ./check { Fault, draw_faults, nearly_meets_nutrient_limits }
+import ./book { Book }
+import ./check { draw_faults, nearly_meets_nutrient_limits }
 import ./formula { Formula, Release }
 import ./needs { Needs }
 import ./recipe { BatchKg }
+import ./refusal { Refusal }
 import ./scaling { feed_weights, is_scaled_as, scaled }
 import ./tickets { Ticket, are_releases_of, is_approved_in, needed_mixes, write_ticket }
 
@@ -18,16 +19,6 @@ pub type Batches { pub readonly planned: Map<Text, Plan>, pub readonly mixing: M
   claim every method except [finish] {
     every batch, ticket in old @mixing { @mixing.get(batch) == ticket }
   }
-
-pub type BatchRefusal =
-  | unknown_recipe(Text)
-  | weighs_nothing
-  | not_planned
-  | already_mixing
-  | not_mixing
-  | held(recipe: Size)
-  | rounded_off_limits(recipe: Size, faults: List<Fault>)
-  | short(List<Shortage>)
 
 pub fn Batches.new(
   take planned: Map<Text, Plan> = Map(),
@@ -68,9 +59,9 @@ pub fn Batches.schedule(
     @took_plan(old self, batch, Plan { recipe, at, kg })
   }
 
-  if @mixing.has(batch) { fail BatchRefusal.already_mixing }
-  if book.find_recipe(recipe) is none { fail BatchRefusal.unknown_recipe(recipe) }
-  if kg == 0 { fail BatchRefusal.weighs_nothing }
+  if @mixing.has(batch) { fail Refusal.already_mixing }
+  if book.find_recipe(recipe) is none { fail Refusal.unknown_recipe(recipe) }
+  if kg == 0 { fail Refusal.weighs_nothing }
   @planned[batch] = Plan { recipe, at, kg }
 }
 
@@ -78,8 +69,8 @@ pub fn Batches.cancel(edit self, batch: Str) {
   claim succeeds == ((old @planned).has(batch) and not (old @mixing).has(batch))
   claim if fails { identical(self, old self) } else { @took_plan(old self, batch, none) }
 
-  if @mixing.has(batch) { fail BatchRefusal.already_mixing }
-  if @planned.swap_remove(batch) is none { fail BatchRefusal.not_planned }
+  if @mixing.has(batch) { fail Refusal.already_mixing }
+  if @planned.swap_remove(batch) is none { fail Refusal.not_planned }
 }
 
 pub spec fn Batches.should_start(self, book: Book, batch: Str) -> Bool {
@@ -145,8 +136,8 @@ pub fn Batches.start(edit self, edit book: Book, batch: Str) -> Ticket {
   }
 
   if @mixing.get(batch) is some(ticket) { return ticket }
-  plan = @planned.get(batch) else fail BatchRefusal.not_planned
-  recipe = book.find_recipe(plan.recipe) else fail BatchRefusal.unknown_recipe(plan.recipe)
+  plan = @planned.get(batch) else fail Refusal.not_planned
+  recipe = book.find_recipe(plan.recipe) else fail Refusal.unknown_recipe(plan.recipe)
   feed = approved_feed(book, recipe, plan)
   needs = Needs(book, recipe, feed.weights())
   check_draws(book, recipe, needs.bins)
@@ -162,18 +153,18 @@ pub fn Batches.start(edit self, edit book: Book, batch: Str) -> Ticket {
 // The recipe at the batch's weight. Fails if the recipe is held, or if rounding breaks a limit.
 fn approved_feed(book: Book, recipe: Size, plan: Plan) -> Formula {
   formula = book.formulas[recipe]
-  if not formula.is_approved() { fail BatchRefusal.held(recipe) }
+  if not formula.is_approved() { fail Refusal.held(recipe) }
   feed = scaled(formula, plan.kg else formula.recipe.batch_kg)
-  if not feed.is_approved() { fail BatchRefusal.rounded_off_limits(recipe, feed.faults) }
+  if not feed.is_approved() { fail Refusal.rounded_off_limits(recipe, feed.faults) }
   feed
 }
 
 // Fails unless these weights from each bin are fit to be the feed, and the bins hold them.
 fn check_draws(book: Book, recipe: Size, needs: [Kg]) {
   faults = draw_faults(book.formulas[recipe].recipe, book.portions(needs))
-  if not faults.is_empty() { fail BatchRefusal.rounded_off_limits(recipe, faults) }
+  if not faults.is_empty() { fail Refusal.rounded_off_limits(recipe, faults) }
   shortages = book.shortages(needs)
-  if not shortages.is_empty() { fail BatchRefusal.short(shortages) }
+  if not shortages.is_empty() { fail Refusal.short(shortages) }
 }
 
 pub fn Batches.finish(edit self, batch: Str) {
@@ -186,7 +177,7 @@ pub fn Batches.finish(edit self, batch: Str) {
 
   claim every other, ticket in old @mixing { other == batch or @mixing.get(other) == ticket }
 
-  if @mixing.swap_remove(batch) is none { fail BatchRefusal.not_mixing }
+  if @mixing.swap_remove(batch) is none { fail Refusal.not_mixing }
 }
 
 // What the planned batches would need of the bin, if each of them were the next to start.

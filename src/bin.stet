@@ -2,6 +2,7 @@
 import ./blend { Kg, Level, Percent, Portion, Profile, blend }
 import ./plant { BinSetup }
 import ./recipe { Limit }
+import ./refusal { Flaw, Refusal }
 import ./sharing { is_fair_share, share }
 
 // A retest of a lot has a higher revision.
@@ -69,12 +70,6 @@ pub spec fn is_average_of(profile: Profile?, lots: [Lot], nutrients: [Limit]) ->
       and (level.high.units - 1) * whole < content <= level.high.units * whole
   }
 }
-
-pub type AnalysisRefusal =
-  | outdated(latest: Int)
-  | conflicting(revision: Int)
-  | missing_nutrient(Text)
-  | implausible(Limit)
 
 pub fn Bin.new(take setup: BinSetup, take lots: Map<Text, Lot> = Map()) -> Bin {
   claim result.setup == old setup and identical(result.lots, old lots)
@@ -187,17 +182,17 @@ pub fn Bin.accept(edit self, lot: Str, analysis: Analysis) {
   claim every name, before in old @lots { @lots.get(name) is some(now) and now.kg == before.kg }
 
   if @lots.get(lot)?.analysis is some(latest) and analysis != latest {
-    if analysis.revision == latest.revision { fail AnalysisRefusal.conflicting(latest.revision) }
-    if analysis.revision < latest.revision { fail AnalysisRefusal.outdated(latest.revision) }
+    if analysis.revision == latest.revision { fail Refusal.conflicting(latest.revision) }
+    if analysis.revision < latest.revision { fail Refusal.outdated(latest.revision) }
   }
 
-  if analysis.flaw(@setup.plausible) is some(flaw) { fail flaw }
+  if analysis.flaw(@setup.plausible) is some(flaw) { fail Refusal.flawed(flaw) }
   if @lots.get(lot)?.analysis == analysis { return }
   @lots.get_or_insert(lot, Lot {}).analysis = analysis
   @profile = average(@lots, @setup.plausible)
 }
 
-pub fn Analysis.flaw(self, plausible: [Limit]) -> AnalysisRefusal? {
+pub fn Analysis.flaw(self, plausible: [Limit]) -> Flaw? {
   claim (result is none) == @is_plausible(plausible)
 
   for limit in plausible {

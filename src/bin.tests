@@ -46,10 +46,10 @@ test "a retest replaces a result, and neither a repeat nor a latecomer counts" {
 
 test "an implausible or incomplete result is refused" {
   var bin = corn()
-  expect bin.accept("b", protein(each(3.999999, 16.000001), revision: 2)) fails :implausible(_)
-  expect bin.accept("b", Analysis { revision: 2, percent: Map() }) fails :missing_nutrient(
-    "protein"
-  )
+  outlier = protein(each(3.999999, 16.000001), revision: 2)
+  expect bin.accept("b", outlier) fails :flawed(:implausible(_))
+  blank = Analysis { revision: 2, percent: Map() }
+  expect bin.accept("b", blank) fails :flawed(:missing_nutrient("protein"))
   expect bin.profile == exactly(9)
 }
 

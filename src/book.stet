@@ -5,6 +5,7 @@ import ./check { Fault, meets_limits }
 import ./formula { Formula }
 import ./plant { Plant }
 import ./recipe { Source }
+import ./refusal { Shortage }
 
 pub type Book {
   pub readonly bins: List<Bin>,
@@ -160,8 +161,6 @@ pub fn Book.portions(self, needs: [Kg]) -> List<Portion> {
     profile: if needs[at] > 0 { @bins[at].profile } else { none },
   })
 }
-
-pub data Shortage { bin: Text, kg: Kg, needed: Kg }
 
 pub fn Book.shortages(self, needs: [Kg]) -> List<Shortage> {
   require needs.size == @bins.size

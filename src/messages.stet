@@ -3,6 +3,7 @@ import json { Json }
 import ./bin { Analysis, Draw, LotWeight }
 import ./blend { Kg, Percent }
 import ./formula { Release }
+import ./refusal { Refusal }
 import ./tickets { MixWeight }
 
 pub type Event =
@@ -45,14 +46,10 @@ pub fn LabResult.analysis(self) -> Analysis {
   Analysis { revision: @revision, percent }
 }
 
-pub data BadFigure { nutrient: Text, problem: Text }
-
 // Fails if the nutrient has a value that isn't a valid percentage.
 pub fn LabResult.check_figure(self, nutrient: Str) {
   sent = @percent.get(nutrient) else return
-  _ = json.decode_strict<Percent>(sent.text()) catch e {
-    fail BadFigure { nutrient, problem: "{e.reason}" }
-  }
+  _ = json.decode_strict<Percent>(sent.text()) catch e { fail Refusal.bad_figure(nutrient, e) }
 }
 
 // Each event gets one reply, which has the number of its line.

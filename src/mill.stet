@@ -1,19 +1,14 @@
 // All that's known about the mill, and how each event changes it.
 import json
-import ./batches { BatchRefusal, Batches, Plan }
-import ./bin { AnalysisRefusal }
+import ./batches { Batches, Plan }
 import ./book { Book, keep_other_weights, keep_weights }
 import ./check { meets_limits }
-import ./messages {
-  Accepted, BadFigure, Event, Inventory, LabResult, Mixing, Refused, Reply, total_kg,
-}
+import ./messages { Accepted, Event, Inventory, LabResult, Mixing, Refused, Reply, total_kg }
 import ./reasons
+import ./refusal { Refusal }
 import ./tickets { Ticket }
 
 pub data Mill { book: Book, batches: Batches }
-
-data UnknownBin { name: Text }
-data ResetRefusal { reasons: List<Text> }
 
 spec fn Mill.should_accept(self, event: Event) -> Bool {
   match event {
@@ -94,16 +89,12 @@ pub fn Mill.handle_line(edit self, line: Int, text: [u8]) -> Reply {
   }
 
   @apply(line, json.decode_strict<Event>(text)) catch failure {
-    why: List<Text> = match failure {
-      json.Error(e) => ["the line can't be read: {e}"]
-      BadFigure(bad) => ["the line can't be read: \"percent.{bad.nutrient}\": {bad.problem}"]
-      UnknownBin(bin) => ["no bin is named {bin.name}"]
-      AnalysisRefusal(refusal) => [reasons.of_analysis(refusal)]
-      BatchRefusal(refusal) => reasons.of_batch(@book, refusal)
-      ResetRefusal(refusal) => refusal.reasons
+    refusal = match take failure {
+      json.Error(e) => Refusal.unreadable(e)
+      Refusal(refusal) => refusal
     }
 
-    :refused(Refused { line, reasons: why })
+    :refused(Refused { line, reasons: reasons.of_refusal(@book, refusal) })
   }
 }
 
@@ -115,13 +106,13 @@ fn Mill.apply(edit self, line: Int, event: Event) -> Reply {
     result is not :refused(_) and @took_event(old self, event, result)
   }
 
-  claim if fails BatchRefusal.held(recipe) {
+  claim if fails Refusal.held(recipe) {
     @book.formulas.get(recipe) is some(formula) and not formula.is_approved()
   }
 
-  claim if fails BatchRefusal.rounded_off_limits(_, faults) { faults.size > 0 }
-  claim if fails BatchRefusal.short(shortages) { shortages.size > 0 }
-  claim if fails ResetRefusal(refusal) { refusal.reasons.size > 0 }
+  claim if fails Refusal.rounded_off_limits(_, faults) { faults.size > 0 }
+  claim if fails Refusal.short(shortages) { shortages.size > 0 }
+  claim if fails Refusal.written_off_limits(_, faults) { faults.size > 0 }
 
   // A batch keeps its ticket until the mill says that it's finished.
   claim every batch, ticket in old @batches.mixing {
@@ -158,12 +149,10 @@ fn Mill.take_result(edit self, lab: LabResult) {
 
 // The written weights get the same check as a solver's.
 fn Mill.reset(edit self, name: Str) {
-  at = @book.find_recipe(name) else fail BatchRefusal.unknown_recipe(name)
-  recipe = @book.formulas[at].recipe
-  faults = @book.offer(at, recipe.ingredients.map(ingredient => ingredient.kg))
-  if not faults.is_empty() {
-    fail ResetRefusal { reasons: reasons.of_faults(@book, recipe, faults) }
-  }
+  recipe = @book.find_recipe(name) else fail Refusal.unknown_recipe(name)
+  written = @book.formulas[recipe].recipe.ingredients.map(ingredient => ingredient.kg)
+  faults = @book.offer(recipe, written)
+  if not faults.is_empty() { fail Refusal.written_off_limits(recipe, faults) }
 }
 
 fn Mill.inventory(self, line: Int, name: Str) -> Inventory {
@@ -177,4 +166,6 @@ fn Mill.inventory(self, line: Int, name: Str) -> Inventory {
   }
 }
 
-fn Mill.bin_named(self, name: Str) -> Size { @book.find_bin(name) else fail UnknownBin { name } }
+fn Mill.bin_named(self, name: Str) -> Size {
+  @book.find_bin(name) else fail Refusal.unknown_bin(name)
+}

@@ -1,10 +1,33 @@
 // Holds and refusals, in words for the people at the mill.
-import ./batches { BatchRefusal }
-import ./bin { AnalysisRefusal, Bin }
+import ./bin { Bin }
 import ./blend { Kg, Percent }
 import ./book { Book }
 import ./check { Fault }
 import ./recipe { Ingredient, Recipe }
+import ./refusal { Flaw, Refusal }
+
+pub fn of_refusal(book: Book, refusal: Refusal) -> List<Text> {
+  match refusal {
+    :unreadable(e) => ["the line can't be read: {e}"]
+    :unknown_bin(name) => ["no bin is named {name}"]
+    :unknown_recipe(name) => ["no recipe is named {name}"]
+    :bad_figure(nutrient, e) => ["the line can't be read: \"percent.{nutrient}\": {e.reason}"]
+    :outdated(latest) => ["revision {latest} has already been accepted"]
+    :conflicting(revision) => ["revision {revision} was accepted with other figures"]
+    :flawed(flaw) => [of_flaw(flaw)]
+    :weighs_nothing => ["a batch can't weigh 0 kg"]
+    :not_planned => ["the batch isn't on the schedule"]
+    :already_mixing => ["the batch is already mixing"]
+    :not_mixing => ["the batch isn't mixing"]
+    :held(recipe) => of_hold(book, recipe)
+    :rounded_off_limits(recipe, faults) => of_faults(book, book.formulas[recipe].recipe, faults)
+      + ["this comes from rounding to the gram"]
+    :short(shortages) => shortages.map(short => {
+      "the bin {short.bin} has {in_kg(short.kg)}, and the batch needs {in_kg(short.needed)}"
+    })
+    :written_off_limits(recipe, faults) => of_faults(book, book.formulas[recipe].recipe, faults)
+  }
+}
 
 pub fn of_faults(book: Book, recipe: Recipe, faults: [Fault]) -> List<Text> {
   claim result.size == faults.size
@@ -35,7 +58,7 @@ fn why_no_figures(bin: Bin) -> Text {
   var awaited = List<Text>(), problems = List<Text>()
   for lot in lots {
     if bin.lots[lot].analysis?.flaw(bin.setup.plausible) is some(flaw) {
-      problems.push("needs a retest of lot {lot} ({of_analysis(flaw)})")
+      problems.push("needs a retest of lot {lot} ({of_flaw(flaw)})")
     } else {
       awaited.push(lot)
     }
@@ -48,29 +71,11 @@ fn why_no_figures(bin: Bin) -> Text {
   problems.join(" and ")
 }
 
-pub fn of_analysis(refusal: AnalysisRefusal) -> Text {
-  match refusal {
-    :outdated(latest) => "revision {latest} has already been accepted"
-    :conflicting(revision) => "revision {revision} was accepted with other figures"
+fn of_flaw(flaw: Flaw) -> Text {
+  match flaw {
     :missing_nutrient(nutrient) => "there's no figure for {nutrient}"
     :implausible(limit) =>
       "{limit.nutrient} is outside the plausible {percent(limit.min)} to {percent(limit.max)}"
-  }
-}
-
-pub fn of_batch(book: Book, refusal: BatchRefusal) -> List<Text> {
-  match refusal {
-    :unknown_recipe(name) => ["no recipe is named {name}"]
-    :weighs_nothing => ["a batch can't weigh 0 kg"]
-    :not_planned => ["the batch isn't on the schedule"]
-    :already_mixing => ["the batch is already mixing"]
-    :not_mixing => ["the batch isn't mixing"]
-    :held(recipe) => of_hold(book, recipe)
-    :rounded_off_limits(recipe, faults) => of_faults(book, book.formulas[recipe].recipe, faults)
-      + ["this comes from rounding to the gram"]
-    :short(shortages) => shortages.map(short => {
-      "the bin {short.bin} has {in_kg(short.kg)}, and the batch needs {in_kg(short.needed)}"
-    })
   }
 }
 
