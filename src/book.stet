@@ -8,10 +8,12 @@ import ./recipe { Source }
 import ./refusal { Shortage }
 
 pub type Book {
+  pub readonly nutrients: List<Text>,
   pub readonly bins: List<Bin>,
   pub readonly formulas: List<Formula>,  // These are in the order of the plant's recipes.
   pub readonly plant: ProofOnly<Plant>,
 }
+  claim @nutrients == @plant.nutrients
   // Bins and recipes always have the plant's limits.
   claim @bins.size == @plant.bins.size and every at, bin in @bins { bin.setup == @plant.bins[at] }
   claim @formulas.size == @plant.recipes.size
@@ -93,7 +95,7 @@ pub fn Book.new(
   })
 
   recheck(edit formulas, bins, from: 0)
-  Book { bins, formulas, plant: proof_only(plant) }
+  Book { nutrients: plant.nutrients, bins, formulas, plant: proof_only(plant) }
 }
 
 pub fn Book.find_bin(self, name: Str) -> Size? {

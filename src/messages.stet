@@ -3,7 +3,6 @@ import json { Json }
 import ./bin { Analysis, Draw, LotWeight }
 import ./blend { Kg, Percent }
 import ./formula { Release }
-import ./refusal { Refusal }
 import ./tickets { MixWeight }
 
 pub type Event =
@@ -26,30 +25,31 @@ pub data BinName { bin: Text }
 pub Event is Json { tag = :member("type") }
 pub Booking is Json { null_is_none = false }
 
-// A laboratory may report more than the plant needs, in any form. Only valid percentages are kept.
-pub fn LabResult.analysis(self) -> Analysis {
-  claim result.revision == @revision
-  claim every nutrient, _ in result.percent { @percent.has(nutrient) }
+// A laboratory may report more than the plant needs, in any form. The analysis has just the valid
+// percentages, and `bad_figures` says what's wrong with each of the other values.
+pub data Reading { analysis: Analysis, bad_figures: Map<Text, json.Error> }
+
+pub fn LabResult.reading(self) -> Reading {
+  claim result.analysis.revision == @revision
+  claim every nutrient, _ in result.analysis.percent { @percent.has(nutrient) }
+  claim every nutrient, _ in result.bad_figures { not result.analysis.percent.has(nutrient) }
   claim every nutrient, sent in @percent {
     if json.decode_strict<Percent>(sent.text()) returns figure {
-      result.percent.get(nutrient) == figure
+      result.analysis.percent.get(nutrient) == figure
     } else {
-      not result.percent.has(nutrient)
+      not result.analysis.percent.has(nutrient)
     }
   }
 
-  var percent = Map<Text, Percent>()
+  var percent = Map<Text, Percent>(), bad_figures = Map<Text, json.Error>()
   for nutrient, sent in @percent {
-    percent[nutrient] = json.decode_strict<Percent>(sent.text()) catch _ { continue }
+    percent[nutrient] = json.decode_strict<Percent>(sent.text()) catch e {
+      bad_figures[nutrient] = e
+      continue
+    }
   }
 
-  Analysis { revision: @revision, percent }
-}
-
-// Fails if the nutrient has a value that isn't a valid percentage.
-pub fn LabResult.check_figure(self, nutrient: Str) {
-  sent = @percent.get(nutrient) else return
-  _ = json.decode_strict<Percent>(sent.text()) catch e { fail Refusal.bad_figure(nutrient, e) }
+  Reading { analysis: Analysis { revision: @revision, percent }, bad_figures }
 }
 
 // Each event gets one reply, which has the number of its line.

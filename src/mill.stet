@@ -3,7 +3,9 @@ import json
 import ./batches { Batches, Plan }
 import ./book { Book, keep_other_weights, keep_weights }
 import ./check { meets_limits }
-import ./messages { Accepted, Event, Inventory, LabResult, Mixing, Refused, Reply, total_kg }
+import ./messages {
+  Accepted, Event, Inventory, LabResult, Mixing, Reading, Refused, Reply, total_kg,
+}
 import ./reasons
 import ./refusal { Refusal }
 import ./tickets { Ticket }
@@ -14,7 +16,7 @@ spec fn Mill.should_accept(self, event: Event) -> Bool {
   match event {
     :stock(stock) => @book.find_bin(stock.bin) is not none
     :analysis(lab) => @book.find_bin(lab.bin) is some(bin)
-      and @book.bins[bin].should_accept(lab.lot, lab.analysis())
+      and @book.bins[bin].should_accept(lab.lot, lab.reading().analysis)
     :schedule(booking) => not @batches.mixing.has(booking.batch)
       and @book.find_recipe(booking.recipe) is not none
       and booking.kg != 0
@@ -42,7 +44,7 @@ spec fn Mill.took_event(self, before: Mill, event: Event, reply: Reply) -> Bool 
       and @book.bins[bin].took_stock(before.book.bins[bin], stock.lot, stock.kg)
     :analysis(lab) => before.book.find_bin(lab.bin) is some(bin)
       and @book.keeps_other_bins(before.book, bin)
-      and @book.bins[bin].took_analysis(before.book.bins[bin], lab.lot, lab.analysis())
+      and @book.bins[bin].took_analysis(before.book.bins[bin], lab.lot, lab.reading().analysis)
     :schedule(booking) => booking.kg != 0
       and @batches.took_plan(before.batches, booking.batch, Plan {
         recipe: booking.recipe,
@@ -137,11 +139,12 @@ fn Mill.apply(edit self, line: Int, event: Event) -> Reply {
   :accepted(Accepted { line })
 }
 
+// A bad figure only matters for a nutrient that the plant lists.
 fn Mill.take_result(edit self, lab: LabResult) {
   bin = @bin_named(lab.bin)
-  analysis = lab.analysis()
-  for limit in @book.bins[bin].setup.plausible {
-    if not analysis.percent.has(limit.nutrient) { lab.check_figure(limit.nutrient) }
+  Reading { analysis, bad_figures } = lab.reading()
+  for nutrient in @book.nutrients {
+    if bad_figures.get(nutrient) is some(problem) { fail Refusal.bad_figure(nutrient, problem) }
   }
 
   @book.accept(bin, lab.lot, analysis)
