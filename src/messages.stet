@@ -43,6 +43,9 @@ pub fn LabResult.reading(self) -> Reading {
 
   var percent = Map<Text, Percent>(), bad_figures = Map<Text, json.Error>()
   for nutrient, sent in @percent {
+    invariant every bad, _ in bad_figures { not percent.has(bad) and not _rest.has(bad) }
+    invariant every good, _ in percent { not _rest.has(good) }
+
     percent[nutrient] = json.decode_strict<Percent>(sent.text()) catch e {
       bad_figures[nutrient] = e
       continue

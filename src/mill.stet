@@ -108,6 +108,7 @@ fn Mill.apply(edit self, line: Int, event: Event) -> Reply {
     result is not :refused(_) and @took_event(old self, event, result)
   }
 
+  claim keep_weights(@book.formulas, old @book.formulas) or event is :reset(_)
   claim if fails Refusal.held(recipe) {
     @book.formulas.get(recipe) is some(formula) and not formula.is_approved()
   }
