@@ -175,8 +175,6 @@ pub fn Batches.finish(edit self, batch: Str) {
     not @mixing.has(batch) and @differs_only_in(old self, batch)
   }
 
-  claim every other, ticket in old @mixing { other == batch or @mixing.get(other) == ticket }
-
   if @mixing.swap_remove(batch) is none { fail Refusal.not_mixing }
 }
 

@@ -179,15 +179,17 @@ pub fn Bin.draw(edit self, kg: Kg) -> Draw {
 pub fn Bin.accept(edit self, lot: Str, analysis: Analysis) {
   claim succeeds == (old self).should_accept(lot, analysis)
   claim if fails { identical(self, old self) } else { @took_analysis(old self, lot, analysis) }
-  claim every name, before in old @lots { @lots.get(name) is some(now) and now.kg == before.kg }
 
-  if @lots.get(lot)?.analysis is some(latest) and analysis != latest {
+  is_repeat = @lots.get(lot)?.analysis == analysis
+  if not is_repeat and @lots.get(lot)?.analysis is some(latest) {
     if analysis.revision == latest.revision { fail Refusal.conflicting(latest.revision) }
     if analysis.revision < latest.revision { fail Refusal.outdated(latest.revision) }
   }
 
+  // Even a repeat is checked, since the plant may have been edited after it was accepted. Its lot
+  // then needs a retest, and accepting it again would tell the laboratory that all is well.
   if analysis.flaw(@setup.plausible) is some(flaw) { fail Refusal.flawed(flaw) }
-  if @lots.get(lot)?.analysis == analysis { return }
+  if is_repeat { return }
   @lots.get_or_insert(lot, Lot {}).analysis = analysis
   @profile = average(@lots, @setup.plausible)
 }
