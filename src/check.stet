@@ -1,6 +1,10 @@
-// The one test that stands between a set of weights and the mill.
-import ./blend { Kg, Level, Percent, Portion, blend, grams, least, most, total_grams }
-import ./recipe { Recipe }
+// Judges a recipe's weights, and what a batch would draw from the bins, by the recipe's limits.
+import ./blend { Kg, Percent, Portion, Profile, blend, grams, least, most, total_grams }
+import ./recipe { Limit, Recipe }
+
+// A batch's mixes are shared to the gram, so its draws may miss a limit by this many hundredths of
+// that limit. A recipe's own weights get no tolerance.
+const draw_tolerance = 1
 
 pub type Fault =
   | wrong_total(batch_kg: Kg)
@@ -71,31 +75,28 @@ fn nutrient_faults(recipe: Recipe, portions: [Portion]) -> List<Fault> {
 
   // If there's no blend, then the total or an ingredient has a fault.
   profile = blend(portions, recipe.limits.size) else return []
-  var faults = List<Fault>()
-  for nutrient, limit in recipe.limits {
-    level = profile[nutrient]
-    if level.low < limit.min { faults.push(:below(limit.nutrient, level.low, limit.min)) }
-    if level.high > limit.max { faults.push(:above(limit.nutrient, level.high, limit.max)) }
-  }
-
-  faults
+  level_faults(recipe.limits, profile, tolerance: 0)
 }
 
-// Judges what a batch takes from each bin. Its mixes have been shared to the gram, so it may miss a
-// limit by up to a hundredth of that limit.
+// `drawn` has what a batch takes from each bin.
 pub fn draw_faults(recipe: Recipe, drawn: [Portion]) -> List<Fault> {
   claim result.is_empty() == nearly_meets_nutrient_limits(recipe, drawn)
 
   profile = blend(drawn, recipe.limits.size) else panic("a batch only needs bins that have figures")
+  level_faults(recipe.limits, profile, draw_tolerance)
+}
+
+// The levels that miss a limit by more than `tolerance` hundredths of that limit.
+fn level_faults(limits: [Limit], profile: Profile, tolerance: u8) -> List<Fault> {
   var faults = List<Fault>()
-  for nutrient, limit in recipe.limits {
-    Level { low, high } = profile[nutrient]
-    if low.units * 100 < limit.min.units * 99 {
-      faults.push(:below(limit.nutrient, low, limit.min))
+  for nutrient, limit in limits {
+    level = profile[nutrient]
+    if (limit.min.units - level.low.units) * 100 > limit.min.units * tolerance {
+      faults.push(:below(limit.nutrient, level.low, limit.min))
     }
 
-    if high.units * 100 > limit.max.units * 101 {
-      faults.push(:above(limit.nutrient, high, limit.max))
+    if (level.high.units - limit.max.units) * 100 > limit.max.units * tolerance {
+      faults.push(:above(limit.nutrient, level.high, limit.max))
     }
   }
 

@@ -8,7 +8,7 @@ const grower = Recipe {
     Ingredient { name: "corn", source: :bin(0), kg: 750, min_kg: 600, max_kg: 1000 },
     Ingredient { name: "soy", source: :bin(1), kg: 250, min_kg: 0, max_kg: 350 },
   ],
-  limits: [recipe.Limit { nutrient: "protein", min: 18, max: 20 }],
+  limits: [Limit { nutrient: "protein", min: 18, max: 20 }],
 }
 
 fn faults_of(corn: Kg, soy: Kg) -> List<Fault> {
