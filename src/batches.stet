@@ -81,7 +81,7 @@ pub spec fn Batches.should_start(self, book: Book, batch: Str) -> Bool {
   if not formula.is_approved() { return false }
   if plan.kg is some(kg) and not scaled(formula, kg).is_approved() { return false }
   needs = Needs(book, recipe, feed_weights(formula, plan.batch_kg(formula))).bins
-  nearly_meets_nutrient_limits(formula.recipe, book.portions(needs)) and book.has_enough(needs)
+  nearly_meets_nutrient_limits(formula.recipe, book.portions(needs)) and book.has_stock_for(needs)
 }
 
 // The feed has the recipe's approved weights, or else shares of its own `kg` that meet the limits.

@@ -117,7 +117,7 @@ pub spec fn Bin.gave(self, before: Bin, draw: Draw) -> Bool {
     and draw.bin == @setup.name
     and grams_in(@lots.values()) == whole - draw.kg.units
     and draw.lots.sum(given => given.kg.units) == draw.kg.units
-    and are_in_order(draw.lots)
+    and are_sorted_by_name(draw.lots)
     and (every given in draw.lots { given.kg > 0 and before.lots.has(given.lot) })
     and @lots.size == before.lots.size
     and every name, lot in before.lots {
@@ -147,7 +147,7 @@ pub fn Bin.draw(edit self, kg: Kg) -> Draw {
     invariant lots.sum(part => part.kg.units) == shares[..at].sum(part => part.units)
     invariant grams_in(@lots.values())
       == grams_in(before.values()) - lots.sum(part => part.kg.units)
-    invariant are_in_order(lots)
+    invariant are_sorted_by_name(lots)
     invariant every part in lots {
       part.kg > 0
         and before.has(part.lot)
@@ -205,13 +205,13 @@ pub fn Analysis.flaw(self, plausible: [Limit]) -> Flaw? {
   none
 }
 
-spec fn are_in_order(lots: [LotWeight]) -> Bool {
+spec fn are_sorted_by_name(lots: [LotWeight]) -> Bool {
   lots.strictly_sorted((first, second) => first.lot < second.lot)
 }
 
 // These are the lots that have any stock, tested or not, in order of name.
 pub spec fn Bin.is_listed_as(self, stock: [LotWeight]) -> Bool {
-  are_in_order(stock)
+  are_sorted_by_name(stock)
     and (every held in stock { held.kg > 0 and @lots.get(held.lot)?.kg == held.kg })
     and every name, lot in @lots {
       lot.kg == 0 or any held in stock { held.lot == name }

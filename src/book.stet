@@ -20,11 +20,12 @@ pub type Book {
     and every at, formula in @formulas { formula.recipe == @plant.recipes[at] }
   claim every method { @plant == old @plant }
   claim every method except [offer] { keep_weights(@formulas, old @formulas) }
-  claim are_in_order(@formulas, @bins.size)
+  claim follow_their_sources(@formulas, @bins.size)
   // No verdict is ever out of date.
   claim every formula in @formulas { is_current(formula, @bins, @formulas) }
 
-spec fn are_in_order(formulas: [Formula], bin_count: Int) -> Bool {
+// Every ingredient exists, and each formula comes after the mixes that it uses.
+spec fn follow_their_sources(formulas: [Formula], bin_count: Int) -> Bool {
   every at, formula in formulas {
     every ingredient in formula.recipe.ingredients {
       match ingredient.source {
@@ -145,12 +146,13 @@ pub fn Book.accept(edit self, bin: Size, lot: Str, analysis: Analysis) {
 }
 
 // Here and below, `needs` has a weight for each bin.
-pub spec fn Book.has_enough(self, needs: [Kg]) -> Bool {
+pub spec fn Book.has_stock_for(self, needs: [Kg]) -> Bool {
   needs.size == @bins.size
     and every at, bin in @bins { needs[at].units <= grams_in(bin.lots.values()) }
 }
 
-// Each bin's weight, with its figures if any of it is needed.
+// Each bin's weight, with its figures if any of it is needed. Figures count for nothing without
+// weight, and a batch needs few of the bins, so copying them all would only slow down each start.
 pub fn Book.portions(self, needs: [Kg]) -> List<Portion> {
   require needs.size == @bins.size
   claim result.size == needs.size
@@ -166,7 +168,7 @@ pub fn Book.portions(self, needs: [Kg]) -> List<Portion> {
 
 pub fn Book.shortages(self, needs: [Kg]) -> List<Shortage> {
   require needs.size == @bins.size
-  claim result.is_empty() == @has_enough(needs)
+  claim result.is_empty() == @has_stock_for(needs)
 
   var shortages = List<Shortage>()
   for at, bin in @bins {
@@ -199,7 +201,7 @@ pub spec fn Book.gave(self, before: Book, needs: [Kg], draws: [Draw]) -> Bool {
 }
 
 pub fn Book.draw(edit self, needs: [Kg]) -> List<Draw> {
-  proved require @has_enough(needs)
+  proved require @has_stock_for(needs)
   claim @gave(old self, needs, result)
   claim result.sum(draw => draw.kg.units) == needs.sum(kg => kg.units)
 
@@ -253,15 +255,15 @@ pub fn Book.offer(edit self, recipe: Size, weights: [Kg]) -> List<Fault> {
 // Judges each formula again if its figures have changed. A mix comes before the recipes that use
 // it, so one pass carries a change through any depth of mixes.
 fn recheck(edit formulas: List<Formula>, bins: [Bin], from: Size) {
-  proved require from <= formulas.size and are_in_order(formulas, bins.size)
+  proved require from <= formulas.size and follow_their_sources(formulas, bins.size)
   proved require every at in 0..from { is_current(formulas[at], bins, formulas) }
-  claim formulas.size == old formulas.size and are_in_order(formulas, bins.size)
+  claim formulas.size == old formulas.size and follow_their_sources(formulas, bins.size)
   claim every formula in formulas { is_current(formula, bins, formulas) }
   claim every at in 0..from { identical(formulas[at], (old formulas)[at]) }
   claim keep_weights(formulas, old formulas)
 
   for next in from..formulas.size {
-    invariant formulas.size == old formulas.size and are_in_order(formulas, bins.size)
+    invariant formulas.size == old formulas.size and follow_their_sources(formulas, bins.size)
 
     // Refreshing a formula can't make an earlier one stale, since none of those uses it.
     invariant every at in 0..next { is_current(formulas[at], bins, formulas) }

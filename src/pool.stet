@@ -57,10 +57,10 @@ spec fn is_worth_solving(formula: Formula) -> Bool {
   ingredients = formula.recipe.ingredients
   (any at, portion in formula.portions {
     portion.kg != ingredients[at].min_kg or portion.kg != ingredients[at].max_kg
-  }) and has_enough(formula)
+  }) and has_usable_ingredients(formula)
 }
 
-spec fn has_enough(formula: Formula) -> Bool {
+spec fn has_usable_ingredients(formula: Formula) -> Bool {
   available_grams(formula, formula.portions.size) >= formula.recipe.batch_kg.units
     and every at, portion in formula.portions {
       portion.profile is not none or formula.recipe.ingredients[at].min_kg == 0
@@ -145,7 +145,7 @@ fn can_move(formula: Formula) -> Bool {
 }
 
 fn can_fill_batch(formula: Formula) -> Bool {
-  claim result == has_enough(formula)
+  claim result == has_usable_ingredients(formula)
   claim result or every portions: List<Portion> { not is_solution(portions, formula) }
 
   var total: i128 = 0
