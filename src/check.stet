@@ -86,16 +86,17 @@ pub fn draw_faults(recipe: Recipe, drawn: [Portion]) -> List<Fault> {
   level_faults(recipe.limits, profile, draw_tolerance)
 }
 
-// The levels that miss a limit by more than `tolerance` hundredths of that limit.
-fn level_faults(limits: [Limit], profile: Profile, tolerance: u8) -> List<Fault> {
+// The levels that miss a limit by more than `tolerance` hundredths of that limit. Every recheck
+// comes through here, so it's inlined, and a tolerance of 0 then costs nothing.
+inline fn level_faults(limits: [Limit], profile: Profile, tolerance: u8) -> List<Fault> {
   var faults = List<Fault>()
   for nutrient, limit in limits {
     level = profile[nutrient]
-    if (limit.min.units - level.low.units) * 100 > limit.min.units * tolerance {
+    if level.low.units < limit.min.units - limit.min.units * tolerance / 100 {
       faults.push(:below(limit.nutrient, level.low, limit.min))
     }
 
-    if (level.high.units - limit.max.units) * 100 > limit.max.units * tolerance {
+    if level.high.units > limit.max.units + limit.max.units * tolerance / 100 {
       faults.push(:above(limit.nutrient, level.high, limit.max))
     }
   }

@@ -26,10 +26,11 @@ pub Event is Json { tag = :member("type") }
 pub Booking is Json { null_is_none = false }
 
 // A laboratory may report more than the plant needs, in any form. The analysis has just the valid
-// percentages, and `bad_figures` says what's wrong with each of the other values.
+// percentages, and `bad_figures` says what's wrong with any other value for a nutrient that's
+// needed.
 pub data Reading { analysis: Analysis, bad_figures: Map<Text, json.Error> }
 
-pub fn LabResult.reading(self) -> Reading {
+pub fn LabResult.reading(self, needed: [Text]) -> Reading {
   claim result.analysis.revision == @revision
   claim every nutrient, _ in result.analysis.percent { @percent.has(nutrient) }
   claim every nutrient, _ in result.bad_figures { not result.analysis.percent.has(nutrient) }
@@ -47,7 +48,7 @@ pub fn LabResult.reading(self) -> Reading {
     invariant every good, _ in percent { not _rest.has(good) }
 
     percent[nutrient] = json.decode_strict<Percent>(sent.text()) catch e {
-      bad_figures[nutrient] = e
+      if needed.has(nutrient) { bad_figures[nutrient] = e }
       continue
     }
   }

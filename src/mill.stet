@@ -16,7 +16,7 @@ spec fn Mill.should_accept(self, event: Event) -> Bool {
   match event {
     :stock(stock) => @book.find_bin(stock.bin) is not none
     :analysis(lab) => @book.find_bin(lab.bin) is some(bin)
-      and @book.bins[bin].should_accept(lab.lot, lab.reading().analysis)
+      and @book.bins[bin].should_accept(lab.lot, lab.reading(@book.nutrients).analysis)
     :schedule(booking) => not @batches.mixing.has(booking.batch)
       and @book.find_recipe(booking.recipe) is not none
       and booking.kg != 0
@@ -44,7 +44,11 @@ spec fn Mill.took_event(self, before: Mill, event: Event, reply: Reply) -> Bool 
       and @book.bins[bin].took_stock(before.book.bins[bin], stock.lot, stock.kg)
     :analysis(lab) => before.book.find_bin(lab.bin) is some(bin)
       and @book.keeps_other_bins(before.book, bin)
-      and @book.bins[bin].took_analysis(before.book.bins[bin], lab.lot, lab.reading().analysis)
+      and @book.bins[bin].took_analysis(
+        before.book.bins[bin],
+        lab.lot,
+        lab.reading(before.book.nutrients).analysis,
+      )
     :schedule(booking) => booking.kg != 0
       and @batches.took_plan(before.batches, booking.batch, Plan {
         recipe: booking.recipe,
@@ -140,10 +144,10 @@ fn Mill.apply(edit self, line: Int, event: Event) -> Reply {
   :accepted(Accepted { line })
 }
 
-// A bad figure only matters for a nutrient that the plant lists.
+// Of several bad figures, the refusal names the first in the plant's order.
 fn Mill.take_result(edit self, lab: LabResult) {
   bin = @bin_named(lab.bin)
-  Reading { analysis, bad_figures } = lab.reading()
+  Reading { analysis, bad_figures } = lab.reading(@book.nutrients)
   for nutrient in @book.nutrients {
     if bad_figures.get(nutrient) is some(problem) { fail Refusal.bad_figure(nutrient, problem) }
   }

@@ -4,7 +4,7 @@ import ./book { Book }
 import ./formula { Formula }
 import ./scaling { ingredient_shares }
 
-// A weight for each of the book's bins, and for each of its recipes.
+// A weight for each of the book's bins, and for each of its recipes as a mix, which is often 0.
 pub data Needs { bins: List<Kg>, mixes: List<Kg> }
 
 spec fn grams(weights: [Kg]) -> Int { weights.sum(kg => kg.units) }
